@@ -1,0 +1,12 @@
+// The requests that write. Each edits a draft of the State, which is discarded if it's rejected.
+import ./protocol { Command }
+import ./state { State }
+
+// Returns the lines of the reply.
+pub fn run(edit state: State, command: Command) -> List<Text> {
+  match command {
+    :add_truck(truck, rates) => state.add_truck(truck, rates)
+  }
+
+  []
+}

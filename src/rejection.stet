@@ -1,0 +1,8 @@
+// Why a request was rejected. The client gets "ERR", the case's name and its explanation.
+pub table Rejection | explanation: Str {
+  unknown           | "there is no such command"
+  args              | "the command has the wrong number of arguments"
+  bad               | "an argument is malformed or out of range"
+  conflict          | "that was already sent with different values"
+  full              | "there is no room for another"
+}

@@ -1,0 +1,16 @@
+// The names and amounts that come in from the fleet office, with their ranges.
+
+// Amounts are exact hundredths of a liter, so that totals add up with no rounding.
+pub type Liters = Decimal(2)
+
+// Liters per hour, or per 100 km.
+pub type Rate = Liters where 0 <= it <= 500
+
+// The name of a truck or a tank.
+pub type Name = Text where is_name(it)
+
+const name_bytes = ascii_set_where(c => c is 'a'..='z' | 'A'..='Z' | '0'..='9' | '-' | '_')
+
+fn is_name(text: Str) -> Bool {
+  1 <= text.size <= 32 and text.bytes.all(byte => name_bytes.has(byte))
+}
