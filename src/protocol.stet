@@ -6,6 +6,9 @@ import ./units { Liters, Name, Rate }
 // A request that writes.
 pub type Command = | add_truck(truck: Name, rates: Rates)
 
+// Returns the token in a connection's first line.
+pub fn parse_auth(line: [u8]) -> Str? { (try line.utf8()).trim().strip_prefix("AUTH ") }
+
 pub fn parse(line: [u8]) -> Command {
   text = line.utf8() else fail Rejection.unknown
   match text.words().list() {

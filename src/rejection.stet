@@ -1,6 +1,7 @@
 // Why a request was rejected. The client gets "ERR", the case's name and its explanation.
 pub table Rejection | explanation: Str {
   unknown           | "there is no such command"
+  denied            | "the first line must be AUTH and a valid token"
   args              | "the command has the wrong number of arguments"
   bad               | "an argument is malformed or out of range"
   conflict          | "that was already sent with different values"

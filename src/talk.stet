@@ -1,6 +1,8 @@
 // Handles one connection. A write gets its reply only once it's on disk.
 import error
 import net
+import server/auth_throttle
+import server/config
 import server/listener
 import server/rules
 import ./commands
@@ -16,7 +18,20 @@ pub const options: listener.Options = listener.Options {
   shutdown_timeout: 4s,
 }
 
-pub fn handle_connection(edit connection: listener.Connection) {
+pub fn handle_connection(edit connection: listener.Connection, tokens: config.Tokens) {
+  if not is_authorized(edit connection, tokens) { return connection.send(refusal(:denied)) }
+  connection.send(success([]))
+  answer_requests(edit connection)
+}
+
+fn is_authorized(edit connection: listener.Connection, tokens: config.Tokens) -> Bool {
+  connection.mark_idle()
+  line = connection.read_line(max_line_size)
+  token = protocol.parse_auth(line) else return false
+  auth_throttle.verify_token_text(connection.socket, token, tokens) is :valid(_)
+}
+
+fn answer_requests(edit connection: listener.Connection) {
   loop {
     connection.mark_idle()  // A shutdown doesn't wait for a connection that is between requests.
     line = connection.read_line(max_line_size)
