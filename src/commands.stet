@@ -6,6 +6,8 @@ import ./state { State }
 pub fn run(edit state: State, command: Command) -> List<Text> {
   match command {
     :add_truck(truck, rates) => state.add_truck(truck, rates)
+    :add_tank(truck, tank, calibration) => state.truck_to_edit(truck).add_tank(tank, calibration)
+    :link(truck, first, second) => state.truck_to_edit(truck).link(first, second)
   }
 
   []

@@ -62,3 +62,12 @@ test "nothing is run for a client without a valid token" {
     expect send("office", "TRUCK KBX1 2.5 35") == "OK 0"
   })
 }
+
+test "tanks are added to a known truck, and linked" {
+  with_server(() => {
+    expect send("office", "TANK KBX1 left 0:0 600:300").starts_with("ERR missing")
+    expect send("office", "TRUCK KBX1 2.5 35\nTANK KBX1 left 0:0 600:300") == "OK 0\nOK 0"
+    expect send("office", "LINK KBX1 left right").starts_with("ERR missing")
+    expect send("office", "TANK KBX1 right 0:0 600:300\nLINK KBX1 left right") == "OK 0\nOK 0"
+  })
+}

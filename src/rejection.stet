@@ -4,6 +4,8 @@ pub table Rejection | explanation: Str {
   denied            | "the first line must be AUTH and a valid token"
   args              | "the command has the wrong number of arguments"
   bad               | "an argument is malformed or out of range"
+  points            | "a table needs two or more points, whose heights rise and whose liters never fall"
+  missing           | "there is no such truck, tank or event"
   conflict          | "that was already sent with different values"
   full              | "there is no room for another"
 }

@@ -27,3 +27,8 @@ pub fn State.add_truck(edit self, name: Name, rates: Rates) {
   if @trucks.size() >= max_trucks { fail Rejection.full }
   @trucks.insert(name, Truck(rates))
 }
+
+pub fn State.truck_to_edit(edit self, name: Name) -> edit Truck fails Rejection {
+  edit found = @trucks.get_to_edit(name) else fail Rejection.missing
+  found
+}

@@ -1,12 +1,42 @@
 // One truck, as the office described it.
 import server/store
-import ./units { Rate }
+import ./calibration { Calibration }
+import ./rejection { Rejection }
+import ./units { Name, Rate }
+
+const max_tanks = 8
 
 // What the engine usually burns.
 pub data Rates { idle_per_hour: Rate, per_100_km: Rate }
 
-pub type Truck { pub readonly rates: Rates }
+// Tanks that are linked have the same `group`, which is the position of the first of them.
+pub data Tank { name: Name, calibration: Calibration, group: Size }
+
+pub type Truck { pub readonly rates: Rates, pub readonly tanks: List<Tank> = [] }
 
 pub Truck is store.Row
 
 pub fn Truck.new(rates: Rates) -> Truck { Truck { rates } }
+
+// Adding the same tank again does nothing, so that a client can retry.
+pub fn Truck.add_tank(edit self, name: Name, calibration: Calibration) {
+  if @tanks.first_where(tank => tank.name == name) is some(known) {
+    if known.calibration != calibration { fail Rejection.conflict }
+    return
+  }
+
+  if @tanks.size >= max_tanks { fail Rejection.full }
+  @tanks.push(Tank { name, calibration, group: @tanks.size })
+}
+
+// Links two tanks, and so all the tanks that either is already linked to.
+pub fn Truck.link(edit self, first: Name, second: Name) {
+  groups = [@group_of(first), @group_of(second)]
+  for edit tank in @tanks {
+    if groups.has(tank.group) { tank.group = min(groups[0], groups[1]) }
+  }
+}
+
+fn Truck.group_of(self, name: Name) -> Size {
+  @tanks.first_where(tank => tank.name == name)?.group else fail Rejection.missing
+}

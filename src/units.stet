@@ -3,6 +3,12 @@
 // Amounts are exact hundredths of a liter, so that totals add up with no rounding.
 pub type Liters = Decimal(2)
 
+// What one tank can hold.
+pub type Volume = Liters where 0 <= it <= 100_000
+
+// A sensor's reading, in millimeters or in whatever unit its tank's table uses.
+pub type Height = Int where 0 <= it <= 65_535
+
 // Liters per hour, or per 100 km.
 pub type Rate = Liters where 0 <= it <= 500
 
