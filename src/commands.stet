@@ -3,11 +3,12 @@ import ./protocol { Command }
 import ./state { State }
 
 // Returns the lines of the reply.
-pub fn run(edit state: State, command: Command) -> List<Text> {
+pub fn run(edit state: State, command: Command, now: Moment) -> List<Text> {
   match command {
     :add_truck(truck, rates) => state.add_truck(truck, rates)
     :add_tank(truck, tank, calibration) => state.truck_to_edit(truck).add_tank(tank, calibration)
     :link(truck, first, second) => state.truck_to_edit(truck).link(first, second)
+    :add_reading(truck, reading) => state.add_reading(truck, reading, now)
   }
 
   []

@@ -1,5 +1,6 @@
 // These tests run the real main on a simulated network, disk and clock.
-import server/scenarios { checkpoint, power_loss, send_sigterm, start, write_bytes }
+import tasks
+import server/scenarios { checkpoint, power_loss, send_sigterm, set_disk_fault, start, write_bytes }
 
 with scenarios
 
@@ -69,5 +70,59 @@ test "tanks are added to a known truck, and linked" {
     expect send("office", "TRUCK KBX1 2.5 35\nTANK KBX1 left 0:0 600:300") == "OK 0\nOK 0"
     expect send("office", "LINK KBX1 left right").starts_with("ERR missing")
     expect send("office", "TANK KBX1 right 0:0 600:300\nLINK KBX1 left right") == "OK 0\nOK 0"
+  })
+}
+
+// Adds a truck whose one tank holds a liter for each millimeter.
+fn add_truck() {
+  expect send("office", "TRUCK KBX1 2 30\nTANK KBX1 main 0:0 400:400") == "OK 0\nOK 0"
+}
+
+// A reading from the truck while it's parked in a level yard.
+fn in_yard(minute: Int, height: Int) -> Text {
+  "READ KBX1 2027-01-05T06:{minute.zero_pad(2)}:00Z 0 off {height} level"
+}
+
+test "readings are saved once each, in order" {
+  with_server(() => {
+    add_truck()
+    expect send("office", "{in_yard(1, 300)}\n{in_yard(2, 299)}\n{in_yard(1, 300)}")
+      == "OK 0\nOK 0\nOK 0"
+    expect send("office", in_yard(1, 301)).starts_with("ERR conflict")
+    expect send("office", in_yard(0, 300)).starts_with("ERR late")
+    expect send("office", "READ KBX1 2127-01-05T06:00:00Z 0 off 300").starts_with("ERR future")
+    expect send("office", "READINGS KBX1").starts_with("OK 2\n")
+    expect send("office", "READINGS KBX1 2027-01-05T06:02:00Z") == """
+      OK 1
+      reading time=2027-01-05T06:02:00Z speed=0 engine=off ground=level heights=299 liters=299.00
+      """
+    expect send("office", "READINGS KBX2").starts_with("ERR missing")
+  })
+}
+
+test "of two different readings for the same moment, only one is saved" {
+  with_server(() => {
+    add_truck()
+    sign_in("depot")
+    replies = simulate(
+      only: [],
+      () => tasks.all(() => send("office", in_yard(1, 300)), () => send("depot", in_yard(1, 200))),
+    )
+    expect [replies.0, replies.1].sorted()
+      == ["ERR conflict that was already sent with different values", "OK 0"]
+  })
+}
+
+test "a reading that can't be saved ends the connection, so later ones don't overtake it" {
+  with_server(() => {
+    add_truck()
+    set_disk_fault(:full)
+    reply = write_bytes("office", "{in_yard(1, 300)}\n{in_yard(2, 300)}\n", 10s)
+    expect reply.bytes() == "ERR down the data could not be saved or read\n"
+    expect reply.is_closed()
+
+    set_disk_fault(:ok)
+    sign_in("again")
+    expect send("again", "READINGS KBX1") == "OK 0"
   })
 }

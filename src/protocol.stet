@@ -1,28 +1,57 @@
 // Parses a line into a request. Every number's range is checked here.
+import time
 import ./calibration { Calibration, Point }
+import ./reading { Engine, Mark, Reading }
 import ./rejection { Rejection }
 import ./truck { Rates }
-import ./units { Height, Liters, Name, Rate, Volume }
+import ./units { Height, Liters, Name, Rate, Speed, Volume }
+
+pub type Request = command(Command) | query(Query)
 
 // A request that writes.
 pub type Command =
   | add_truck(truck: Name, rates: Rates)
   | add_tank(truck: Name, tank: Name, calibration: Calibration)
   | link(truck: Name, first: Name, second: Name)
+  | add_reading(truck: Name, reading: Reading)
+
+// A request that only reads.
+pub type Query = | readings(truck: Name, from: Moment)
 
 // Returns the token in a connection's first line.
 pub fn parse_auth(line: [u8]) -> Str? { (try line.utf8()).trim().strip_prefix("AUTH ") }
 
-pub fn parse(line: [u8]) -> Command {
+pub fn parse(line: [u8]) -> Request {
   text = line.utf8() else fail Rejection.unknown
   words = text.words().list()
+  match words {
+    ["TRUCK" | "TANK" | "LINK" | "READ", ..] => :command(command(words))
+    ["READINGS", ..] => :query(query(words))
+    else => fail Rejection.unknown
+  }
+}
+
+fn command(words: [Str]) -> Command {
   match words {
     ["TRUCK", truck, idle, driving] =>
       :add_truck(name(truck), Rates { idle_per_hour: rate(idle), per_100_km: rate(driving) })
     ["TANK", truck, tank, ..] => :add_tank(name(truck), name(tank), tank_table(words[3..]))
     ["LINK", truck, first, second] => :link(name(truck), name(first), name(second))
-    ["TRUCK" | "TANK" | "LINK", ..] => fail Rejection.args
-    else => fail Rejection.unknown
+    ["READ", truck, at, speed, engine, heights, ..] => :add_reading(name(truck), Reading {
+      time: moment(at),
+      speed: Speed.of(whole_number(speed)) else fail Rejection.bad,
+      engine: Engine.from_name(engine) else fail Rejection.bad,
+      heights: heights.split(',').list().map(word => height(word)),
+      mark: mark(words[6..]),
+    })
+    else => fail Rejection.args
+  }
+}
+
+fn query(words: [Str]) -> Query {
+  match words {
+    ["READINGS", truck, ..] => :readings(name(truck), start_time(words[2..]))
+    else => fail Rejection.args
   }
 }
 
@@ -44,4 +73,23 @@ fn tank_table(words: [Str]) -> Calibration {
 fn point(word: Str) -> Point {
   (before, some(after)) = word.cut(':') else fail Rejection.bad
   Point { height: height(before), liters: Volume.of(liters(after)) else fail Rejection.bad }
+}
+
+// Whole seconds put a limit on how many readings it takes to settle a level.
+fn moment(word: Str) -> Moment {
+  at = time.parse(word) else fail Rejection.bad
+  if at < Moment.epoch() or at != Moment.from_seconds(at.seconds()) { fail Rejection.bad }
+  at
+}
+
+// Returns a request's last argument, if it has one.
+fn optional(rest: [Str]) -> Str? {
+  if rest.size > 1 { fail Rejection.args }
+  rest.first()
+}
+
+fn start_time(rest: [Str]) -> Moment { moment(optional(rest) else return Moment.epoch()) }
+
+fn mark(rest: [Str]) -> Mark {
+  Mark.from_name(optional(rest) else return :unmarked) else fail Rejection.bad
 }

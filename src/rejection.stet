@@ -7,5 +7,9 @@ pub table Rejection | explanation: Str {
   points            | "a table needs two or more points, whose heights rise and whose liters never fall"
   missing           | "there is no such truck, tank or event"
   conflict          | "that was already sent with different values"
+  started           | "tanks and links can't change once a truck has readings"
+  heights           | "a reading needs one height for each tank, within that tank's table"
+  late              | "the truck already has a later reading"
+  future            | "the time is more than an hour ahead of the server's clock"
   full              | "there is no room for another"
 }

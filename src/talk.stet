@@ -5,8 +5,10 @@ import server/auth_throttle
 import server/config
 import server/listener
 import server/rules
+import server/store
 import ./commands
 import ./protocol
+import ./queries
 import ./rejection { Rejection }
 import ./state { database }
 
@@ -53,8 +55,11 @@ fn answer_requests(edit connection: listener.Connection) {
 }
 
 fn respond(line: [u8]) -> List<Text> {
-  command = protocol.parse(line)
-  database.change(rules.no_caller(), (state, _) => commands.run(edit state, command))
+  match protocol.parse(line) {
+    :query(query) => store.read_state(database.state(), state => queries.run(state, query))
+    :command(command) =>
+      database.change(rules.no_caller(), (state, tx) => commands.run(edit state, command, tx.now))
+  }
 }
 
 fn success(lines: [Text]) -> Text {

@@ -1,8 +1,9 @@
 // One truck, as the office described it.
 import server/store
 import ./calibration { Calibration }
+import ./reading { Reading }
 import ./rejection { Rejection }
-import ./units { Name, Rate }
+import ./units { Name, Rate, Volume }
 
 const max_tanks = 8
 
@@ -12,7 +13,11 @@ pub data Rates { idle_per_hour: Rate, per_100_km: Rate }
 // Tanks that are linked have the same `group`, which is the position of the first of them.
 pub data Tank { name: Name, calibration: Calibration, group: Size }
 
-pub type Truck { pub readonly rates: Rates, pub readonly tanks: List<Tank> = [] }
+pub type Truck {
+  pub readonly rates: Rates,
+  pub readonly tanks: List<Tank> = [],
+  pub readonly latest: Reading? = none,
+}
 
 pub Truck is store.Row
 
@@ -25,6 +30,7 @@ pub fn Truck.add_tank(edit self, name: Name, calibration: Calibration) {
     return
   }
 
+  @check_not_started()
   if @tanks.size >= max_tanks { fail Rejection.full }
   @tanks.push(Tank { name, calibration, group: @tanks.size })
 }
@@ -32,6 +38,8 @@ pub fn Truck.add_tank(edit self, name: Name, calibration: Calibration) {
 // Links two tanks, and so all the tanks that either is already linked to.
 pub fn Truck.link(edit self, first: Name, second: Name) {
   groups = [@group_of(first), @group_of(second)]
+  if groups[0] == groups[1] { return }
+  @check_not_started()
   for edit tank in @tanks {
     if groups.has(tank.group) { tank.group = min(groups[0], groups[1]) }
   }
@@ -39,4 +47,25 @@ pub fn Truck.link(edit self, first: Name, second: Name) {
 
 fn Truck.group_of(self, name: Name) -> Size {
   @tanks.first_where(tank => tank.name == name)?.group else fail Rejection.missing
+}
+
+// A change to the tanks would look like a refill or a drop, and would alter what old readings mean.
+fn Truck.check_not_started(self) {
+  if @latest is not none { fail Rejection.started }
+}
+
+pub fn Truck.liters_in_tanks(self, reading: Reading) -> List<Volume> {
+  if reading.heights.size != @tanks.size { fail Rejection.heights }
+  var amounts = List<Volume>()
+  for index, tank in @tanks {
+    amounts.push(tank.calibration.liters_at(reading.heights[index]) else fail Rejection.heights)
+  }
+
+  amounts
+}
+
+pub fn Truck.add_reading(edit self, reading: Reading) {
+  if @latest is some(previous) and reading.time <= previous.time { fail Rejection.late }
+  _ = @liters_in_tanks(reading)
+  @latest = reading
 }

@@ -1,5 +1,5 @@
 import ./calibration { Point }
-import ./units { Volume }
+import ./units { Height, Volume }
 
 // A box whose sensor reads from 0 to 1,000.
 fn box_tank(capacity: Volume) -> Calibration {
@@ -32,4 +32,26 @@ test "links join up" {
   truck.link("d", "a")
   expect truck.tanks.map(tank => tank.group) == [0, 1, 0, 0]
   expect truck.link("a", "e") fails Rejection.missing
+}
+
+fn parked_at(seconds: Int, heights: List<Height>) -> Reading {
+  Reading { time: Moment.from_seconds(seconds), speed: 0, engine: :off, heights }
+}
+
+test "a reading has to fit the tanks, and come after the last one" {
+  var truck = truck_with(["left", "right"])
+  expect truck.add_reading(parked_at(10, [500])) fails Rejection.heights
+  expect truck.add_reading(parked_at(10, [500, 1001])) fails Rejection.heights
+  truck.add_reading(parked_at(10, [500, 1000]))
+  expect truck.add_reading(parked_at(each(9, 10), [500, 500])) fails Rejection.late
+}
+
+test "once there are readings, the setup can be repeated but not changed" {
+  var truck = truck_with(["a", "b", "c"])
+  truck.link("a", "b")
+  truck.add_reading(parked_at(10, [1, 2, 3]))
+  truck.add_tank("a", box_tank(200))
+  truck.link("b", "a")
+  expect truck.add_tank("d", box_tank(200)) fails Rejection.started
+  expect truck.link("a", "c") fails Rejection.started
 }

@@ -9,6 +9,9 @@ pub type Volume = Liters where 0 <= it <= 100_000
 // A sensor's reading, in millimeters or in whatever unit its tank's table uses.
 pub type Height = Int where 0 <= it <= 65_535
 
+// In km/h.
+pub type Speed = Int where 0 <= it <= 250
+
 // Liters per hour, or per 100 km.
 pub type Rate = Liters where 0 <= it <= 500
 

@@ -1,0 +1,22 @@
+// The lines of a reply. Each is a word that says what it is, and then its fields as NAME=VALUE.
+import time
+import ./reading { Reading }
+import ./truck { Truck }
+
+pub fn timestamp(moment: Moment) -> Text { time.Timestamp.of(moment).text() }
+
+pub fn reading(truck: Truck, row: Reading) -> Text {
+  amounts = truck.liters_in_tanks(row) catch _ { panic("a saved reading fits its truck's tables") }
+  fields: List<Text> = [
+    "time={timestamp(row.time)}",
+    "speed={row.speed}",
+    "engine={row.engine.name}",
+    "ground={row.mark.name}",
+    "heights={row.heights.map(height => "{height}").join(",")}",
+    "liters={amounts.map(amount => "{amount}").join(",")}",
+  ]
+  "reading {fields.join(" ")}"
+}
+
+// Ends a page that isn't the last. The client repeats its request with this as the last argument.
+pub fn more(cursor: Str) -> Text { "more from={cursor}" }
