@@ -1,9 +1,9 @@
 // Parses a line into a request. Every number's range is checked here.
 import time
 import ./calibration { Calibration, Point }
+import ./odometer { Rates }
 import ./reading { Engine, Mark, Reading }
 import ./rejection { Rejection }
-import ./truck { Rates }
 import ./units { Height, Liters, Name, Rate, Speed, Volume }
 
 pub type Request = command(Command) | query(Query)

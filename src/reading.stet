@@ -13,3 +13,6 @@ pub data Reading {
   heights: List<Height>,  // one for each tank, in the order that the tanks were added
   mark: Mark = :unmarked,
 }
+
+// GPS gives a parked truck a small speed now and then.
+pub fn Reading.is_moving(self) -> Bool { @speed > 2 }

@@ -1,9 +1,10 @@
 // The stored data, and the rules that every change to it has to follow.
 import server/saved_state
 import server/store
+import ./odometer { Rates }
 import ./reading { Reading }
 import ./rejection { Rejection }
-import ./truck { Rates, Truck }
+import ./truck { Truck }
 import ./units { Name }
 
 const max_trucks = 10_000

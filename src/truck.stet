@@ -1,14 +1,12 @@
 // One truck, as the office described it.
 import server/store
 import ./calibration { Calibration }
+import ./odometer { Odometer, Rates }
 import ./reading { Reading }
 import ./rejection { Rejection }
-import ./units { Name, Rate, Volume }
+import ./units { Name, Volume }
 
 const max_tanks = 8
-
-// What the engine usually burns.
-pub data Rates { idle_per_hour: Rate, per_100_km: Rate }
 
 // Tanks that are linked have the same `group`, which is the position of the first of them.
 pub data Tank { name: Name, calibration: Calibration, group: Size }
@@ -17,6 +15,7 @@ pub type Truck {
   pub readonly rates: Rates,
   pub readonly tanks: List<Tank> = [],
   pub readonly latest: Reading? = none,
+  odometer: Odometer = Odometer {},
 }
 
 pub Truck is store.Row
@@ -67,5 +66,6 @@ pub fn Truck.liters_in_tanks(self, reading: Reading) -> List<Volume> {
 pub fn Truck.add_reading(edit self, reading: Reading) {
   if @latest is some(previous) and reading.time <= previous.time { fail Rejection.late }
   _ = @liters_in_tanks(reading)
+  if @latest is some(previous) { @odometer.advance(previous, reading) }
   @latest = reading
 }
