@@ -1,4 +1,5 @@
 // The requests that write. Each edits a draft of the State, which is discarded if it's rejected.
+import ./lines
 import ./protocol { Command }
 import ./state { State }
 
@@ -8,7 +9,10 @@ pub fn run(edit state: State, command: Command, now: Moment) -> List<Text> {
     :add_truck(truck, rates) => state.add_truck(truck, rates)
     :add_tank(truck, tank, calibration) => state.truck_to_edit(truck).add_tank(tank, calibration)
     :link(truck, first, second) => state.truck_to_edit(truck).link(first, second)
-    :add_reading(truck, reading) => state.add_reading(truck, reading, now)
+    :add_reading(truck, reading) => {
+      findings = state.add_reading(truck, reading, now)
+      return findings.levels.map(report => lines.level(report))
+    }
   }
 
   []

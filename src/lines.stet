@@ -1,6 +1,7 @@
 // The lines of a reply. Each is a word that says what it is, and then its fields as NAME=VALUE.
 import time
 import ./reading { Reading }
+import ./supply { LevelReport }
 import ./truck { Truck }
 
 pub fn timestamp(moment: Moment) -> Text { time.Timestamp.of(moment).text() }
@@ -16,6 +17,16 @@ pub fn reading(truck: Truck, row: Reading) -> Text {
     "liters={amounts.map(amount => "{amount}").join(",")}",
   ]
   "reading {fields.join(" ")}"
+}
+
+pub fn level(report: LevelReport) -> Text {
+  fields: List<Text> = [
+    "tanks={report.supply}",
+    "time={timestamp(report.settled.to)}",
+    "settled={report.settled.liters}",
+    "ground={report.settled.ground.name}",
+  ]
+  "level {fields.join(" ")}"
 }
 
 // Ends a page that isn't the last. The client repeats its request with this as the last argument.

@@ -126,3 +126,18 @@ test "a reading that can't be saved ends the connection, so later ones don't ove
     expect send("again", "READINGS KBX1") == "OK 0"
   })
 }
+
+// Sends a reading from the yard for each minute from `first` on.
+fn park(connection: Str, first: Int, heights: [Int]) -> Text {
+  send(connection, List.filled_by(heights.size, i => in_yard(first + i, heights[i])).join("\n"))
+}
+
+test "a level is returned as it settles, and can be listed later" {
+  with_server(() => {
+    add_truck()
+    level = "level tanks=main time=2027-01-05T06:03:00Z settled=300.00 ground=level"
+    expect park("office", 0, [340, 301, 299, 300]) == "OK 0\nOK 0\nOK 0\nOK 1\n{level}"
+    expect send("office", "LEVELS KBX1") == "OK 1\n{level}"
+    expect send("office", "LEVELS KBX1 2027-01-05T06:03:01Z") == "OK 0"
+  })
+}

@@ -16,7 +16,7 @@ pub type Command =
   | add_reading(truck: Name, reading: Reading)
 
 // A request that only reads.
-pub type Query = | readings(truck: Name, from: Moment)
+pub type Query = readings(truck: Name, from: Moment) | levels(truck: Name, from: Moment)
 
 // Returns the token in a connection's first line.
 pub fn parse_auth(line: [u8]) -> Str? { (try line.utf8()).trim().strip_prefix("AUTH ") }
@@ -26,7 +26,7 @@ pub fn parse(line: [u8]) -> Request {
   words = text.words().list()
   match words {
     ["TRUCK" | "TANK" | "LINK" | "READ", ..] => :command(command(words))
-    ["READINGS", ..] => :query(query(words))
+    ["READINGS" | "LEVELS", ..] => :query(query(words))
     else => fail Rejection.unknown
   }
 }
@@ -51,6 +51,7 @@ fn command(words: [Str]) -> Command {
 fn query(words: [Str]) -> Query {
   match words {
     ["READINGS", truck, ..] => :readings(name(truck), start_time(words[2..]))
+    ["LEVELS", truck, ..] => :levels(name(truck), start_time(words[2..]))
     else => fail Rejection.args
   }
 }

@@ -46,6 +46,8 @@ pub type Settler { window: Window? = none, calm_from: Moment? = none, gaps: Int 
 
 pub Settler is Bytes
 
+pub fn Settler.new() -> Settler { Settler {} }
+
 // `liters` is what the reading shows in all of the supply's tanks.
 pub fn Settler.add(
   edit self,

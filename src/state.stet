@@ -4,6 +4,7 @@ import server/store
 import ./odometer { Rates }
 import ./reading { Reading }
 import ./rejection { Rejection }
+import ./supply { Findings, LevelReport }
 import ./truck { Truck }
 import ./units { Name }
 
@@ -12,9 +13,13 @@ const max_trucks = 10_000
 // Readings have to be in order, so one with a wild date would shut out all those after it.
 const max_time_ahead = 1h
 
+// The levels that settled at one reading.
+pub data Levels { time: Moment, reports: List<LevelReport> }
+
 pub type State {
   trucks: store.Table<Name, Truck> = store.Table(max_rows: max_trucks),
   pub readonly readings: store.Table<(Name, Moment), Reading, store.OnDisk> = store.Table(),
+  pub readonly levels: store.Table<(Name, Moment), Levels, store.OnDisk> = store.Table(),
 }
 
 pub State is store.Tables
@@ -48,13 +53,18 @@ pub fn State.truck_to_edit(edit self, name: Name) -> edit Truck fails Rejection 
 }
 
 // Adding the same reading again does nothing, so that a client can retry.
-pub fn State.add_reading(edit self, name: Name, reading: Reading, now: Moment) {
+pub fn State.add_reading(edit self, name: Name, reading: Reading, now: Moment) -> Findings {
   if reading.time > now + max_time_ahead { fail Rejection.future }
   if @readings.get((name, reading.time)) is some(known) {
     if known != reading { fail Rejection.conflict }
-    return
+    return Findings {}
   }
 
-  @truck_to_edit(name).add_reading(reading)
+  findings = @truck_to_edit(name).add_reading(reading)
   @readings.insert((name, reading.time), reading)
+  if not findings.levels.is_empty() {
+    @levels.insert((name, reading.time), Levels { time: reading.time, reports: findings.levels })
+  }
+
+  findings
 }

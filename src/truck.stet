@@ -1,10 +1,12 @@
-// One truck, as the office described it.
+// One truck, with its tanks as the office described them and the supplies of fuel that they make.
 import server/store
 import ./calibration { Calibration }
+import ./gauge { Gauge }
 import ./odometer { Odometer, Rates }
 import ./reading { Reading }
 import ./rejection { Rejection }
-import ./units { Name, Volume }
+import ./supply { Findings, Supply }
+import ./units { Liters, Name, Volume }
 
 const max_tanks = 8
 
@@ -16,6 +18,7 @@ pub type Truck {
   pub readonly tanks: List<Tank> = [],
   pub readonly latest: Reading? = none,
   odometer: Odometer = Odometer {},
+  pub readonly supplies: List<Supply> = [],  // made at the first reading
 }
 
 pub Truck is store.Row
@@ -63,9 +66,36 @@ pub fn Truck.liters_in_tanks(self, reading: Reading) -> List<Volume> {
   amounts
 }
 
-pub fn Truck.add_reading(edit self, reading: Reading) {
-  if @latest is some(previous) and reading.time <= previous.time { fail Rejection.late }
-  _ = @liters_in_tanks(reading)
-  if @latest is some(previous) { @odometer.advance(previous, reading) }
+pub fn Truck.add_reading(edit self, reading: Reading) -> Findings {
+  amounts = @liters_in_tanks(reading)
+  if @latest is some(previous) {
+    if reading.time <= previous.time { fail Rejection.late }
+    @odometer.advance(previous, reading)
+  } else {
+    @supplies = @new_supplies()
+  }
+
   @latest = reading
+  var findings = Findings {}
+  for edit each_supply in @supplies {
+    total = each_supply.tanks.sum(tank => Liters(amounts[tank]))
+    each_supply.add_reading(reading, @odometer, total, edit findings)
+  }
+
+  findings
+}
+
+// The engine draws on the first tank and those that are linked to it, and on no others.
+fn Truck.new_supplies(self) -> List<Supply> {
+  var supplies = List<Supply>()
+  for group, first in @tanks {
+    if first.group != group { continue }
+    members = List.filled_by(@tanks.size, i => Size(i)).filter(i => @tanks[i].group == group)
+    supplies.push(Supply(members.map(i => @tanks[i].name).join("+"), members, Gauge {
+      capacity: members.sum(i => Liters(@tanks[i].calibration.capacity())),
+      rates: if group == 0 { @rates } else { Rates { idle_per_hour: 0, per_100_km: 0 } },
+    }))
+  }
+
+  supplies
 }

@@ -42,16 +42,28 @@ test "a reading has to fit the tanks, and come after the last one" {
   var truck = truck_with(["left", "right"])
   expect truck.add_reading(parked_at(10, [500])) fails Rejection.heights
   expect truck.add_reading(parked_at(10, [500, 1001])) fails Rejection.heights
-  truck.add_reading(parked_at(10, [500, 1000]))
+  _ = truck.add_reading(parked_at(10, [500, 1000]))
   expect truck.add_reading(parked_at(each(9, 10), [500, 500])) fails Rejection.late
 }
 
 test "once there are readings, the setup can be repeated but not changed" {
   var truck = truck_with(["a", "b", "c"])
   truck.link("a", "b")
-  truck.add_reading(parked_at(10, [1, 2, 3]))
+  _ = truck.add_reading(parked_at(10, [1, 2, 3]))
   truck.add_tank("a", box_tank(200))
   truck.link("b", "a")
   expect truck.add_tank("d", box_tank(200)) fails Rejection.started
   expect truck.link("a", "c") fails Rejection.started
+}
+
+test "linked tanks have one level, however the fuel swings between them" {
+  var truck = truck_with(["left", "spare", "right"])
+  truck.link("left", "right")
+  for minute, left in [500, 900, 100] {
+    _ = truck.add_reading(parked_at(minute * 60, [left, 250, 1000 - left]))
+  }
+
+  levels = truck.add_reading(parked_at(180, [300, 250, 700])).levels
+  expect levels.map(level => "{level.supply} {level.settled.liters}")
+    == ["left+right 200.00", "spare 50.00"]
 }
