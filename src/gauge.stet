@@ -13,3 +13,6 @@ pub fn Gauge.noise(self) -> Liters {
 
   max(@capacity.div(50, :up), min_noise)
 }
+
+// The most that a slope is expected to add to a level.
+pub fn Gauge.slope_error(self) -> Liters { max(@capacity.div(5, :up), @noise()) }

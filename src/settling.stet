@@ -29,6 +29,7 @@ pub data Level {
   liters: Liters,      // as of `to`
   odometer: Odometer,  // as of `to`
   millimeters: Int,    // the distance between `from` and `to`
+  is_standing: Bool,
   ground: Ground,
 }
 
@@ -84,6 +85,7 @@ pub fn Settler.add(
         liters: max(amount - burned, 0),  // A dry tank had nothing to burn.
         odometer: totals,
         millimeters,
+        is_standing: motion is :standing,
         ground: ground(window.mark, odometer.is_cruising(millimeters, elapsed)),
       }
     }

@@ -1,0 +1,109 @@
+// Compares each settled level with those before it, to spot fuel going in or out. What's spotted is
+// only pending, since a slope can explain it, and reconcile.stet has the last word.
+import bytes { Bytes }
+import ./gauge { Gauge }
+import ./settling { Level }
+import ./units { Liters }
+
+pub type Kind =
+  | refill
+  | drop        // a doubtful drop, which is the only kind that's called a loss
+  | unobserved  // whatever happened in a gap, in either direction
+  | adjustment  // a difference that can't be shown to be fuel going in or out
+
+// A change between two levels, apart from what the engine burned. `liters` is negative for a fall.
+pub data Change { before: Level, after: Level, liters: Liters, is_adjustment: Bool = false }
+
+// The kind isn't stored, so no code can give a change across a gap any other label.
+pub fn Change.kind(self) -> Kind {
+  claim (result is :unobserved) == (@before.odometer.gaps != @after.odometer.gaps)
+
+  if has_gap(@before, @after) { return :unobserved }
+  if @is_adjustment { :adjustment } else if @liters < 0 { :drop } else { :refill }
+}
+
+// The net amount of the changes of one kind.
+pub fn total(changes: [Change], kind: Kind) -> Liters {
+  changes.sum(change => if change.kind() == kind { change.liters } else { 0 })
+}
+
+pub fn net(changes: [Change]) -> Liters { changes.sum(change => change.liters) }
+
+pub fn has_gap(from: Level, to: Level) -> Bool { from.odometer.gaps != to.odometer.gaps }
+
+pub fn has_stop(from: Level, to: Level) -> Bool {
+  from.is_standing or from.odometer.standing_readings != to.odometer.standing_readings
+}
+
+fn is_same_stop(from: Level, to: Level) -> Bool {
+  from.is_standing
+    and from.odometer.moving_readings == to.odometer.moving_readings
+    and not has_gap(from, to)
+}
+
+// `resting` is the first level since the truck stopped or its fuel changed. Fuel that's drained too
+// slowly to show between two levels shows against that one.
+pub type Spotter { previous: Level, resting: Level }
+
+pub Spotter is Bytes
+
+pub fn Spotter.new(first: Level) -> Spotter { Spotter { previous: first, resting: first } }
+
+// `cleaned` is the previous level with the effect of slopes taken out.
+pub fn Spotter.spot(edit self, gauge: Gauge, level: Level, cleaned: Liters) -> Change? {
+  is_resting = is_same_stop(@previous, level)
+  change: Change? = if has_gap(@previous, level) {
+    difference(gauge, @previous, level)
+  } else if is_resting {
+    change_at_rest(gauge, @previous, level) else change_at_rest(gauge, @resting, level)
+  } else {
+    refill_on_the_way(gauge, @previous, level, cleaned)
+  }
+
+  if change is not none or not is_resting { @resting = level }
+  @previous = level
+  change
+}
+
+fn difference(gauge: Gauge, before: Level, after: Level) -> Change {
+  burn = gauge.rates.burn(before.odometer, after.odometer)
+  Change { before, after, liters: after.liters - before.liters + burn.usual }
+}
+
+// Within one stop, both levels are on the same slope, so even a small change stands out.
+fn change_at_rest(gauge: Gauge, before: Level, after: Level) -> Change? {
+  fall = before.liters - after.liters
+  burn = gauge.rates.burn(before.odometer, after.odometer)
+  if -gauge.noise() <= fall <= burn.most + gauge.noise() { return none }
+  difference(gauge, before, after)
+}
+
+// A driver often fills up and leaves before a level has settled on both sides of the refill. Unless
+// that's spotted, it would hide a drop that came before the next level ground.
+fn refill_on_the_way(gauge: Gauge, before: Level, after: Level, cleaned: Liters) -> Change? {
+  base = max(before.liters, cleaned)  // The end of a climb isn't a refill.
+  is_level = before.ground is :level and after.ground is :level
+  margin = if is_level { gauge.noise() } else { gauge.slope_error() }
+  if not has_stop(before, after) or after.liters - base <= margin { return none }
+  burn = gauge.rates.burn(before.odometer, after.odometer)
+  Change { before, after, liters: after.liters - base + burn.usual }
+}
+
+// Adds a change to those that are pending, or joins it to the last if it continues or undoes that.
+pub fn add_pending(edit pending: List<Change>, change: Change, noise: Liters) {
+  if pending.last() is some(last) and belongs_to(change, last, noise) {
+    joined = Change { ..last, after: change.after, liters: last.liters + change.liters }
+    _ = pending.pop()
+    if joined.liters.abs() > noise { pending.push(joined) }
+  } else {
+    pending.push(change)
+  }
+}
+
+fn belongs_to(change: Change, last: Change, noise: Liters) -> Bool {
+  match (last.kind(), change.kind()) {
+    (:refill, :refill) | (:drop, :drop) => is_same_stop(last.after, change.after)
+    (:drop, :refill) => last.liters + change.liters <= noise  // The drop has recovered.
+    else => false
+  }
+}
