@@ -36,6 +36,19 @@ pub fn reconcile(gauge: Gauge, last: Check, pending: [Change], level: Level) -> 
   account_for_the_rest(last, kept, level, burn, noise)
 }
 
+// Closes the books on ground that may not be level, so a fall is only an adjustment.
+pub fn without_blame(gauge: Gauge, last: Check, pending: [Change], level: Level) -> Closing {
+  known = pending.map(change => Change { ..change, is_adjustment: change.liters < 0 })
+  burn = gauge.rates.burn(last.level.odometer, level.odometer)
+  account_for_the_rest(
+    Check { ..last, is_on_level_ground: false },
+    known,
+    level,
+    burn,
+    gauge.noise(),
+  )
+}
+
 // Cuts each drop down to what's still missing at `level`, compared both with the level just before
 // that drop and with the books, by which `missing` liters are gone in all.
 fn without_recovered_drops(

@@ -1,0 +1,129 @@
+// Decides when a supply's books can be closed. Anything but plain consumption has to last on level
+// ground first, since a hill can look like a drop or a refill.
+import bytes { Bytes }
+import ./books { Books }
+import ./changes { Change, Spotter }
+import ./gauge { Gauge }
+import ./odometer
+import ./reconcile { Check, Closing }
+import ./settling { Level }
+import ./units { Liters }
+
+// A change lasts if it shows in this many levels on ground that's marked as level, or throughout
+// this much open road. That's more than any slope: at 3%, it would be a climb of 3,000 meters.
+const marked_levels_needed = 3
+const open_road_needed = 100 * odometer.millimeters_per_km
+
+// Some trucks never reach ground that's known to be level. Past either limit, their books are
+// closed anyway, with nothing called a drop.
+const max_pending = 50
+const max_tankfuls_unchecked = 2
+
+// A closing of the books, and the level that it was made at.
+pub data Verdict { level: Level, closing: Closing }
+
+pub type Auditor {
+  pub readonly books: Books,
+  pub readonly check: Check,
+  pub readonly pending: List<Change> = [],
+  pub readonly cleaned: Liters,  // the latest level, with the effect of slopes taken out
+  spotter: Spotter,
+  watched: List<Level> = [],  // the levels that have shown what's pending, on likely level ground
+}
+  claim @books.end == @check.fuel
+
+pub Auditor is Bytes
+
+pub fn Auditor.new(first: Level) -> Auditor {
+  Auditor {
+    books: Books(first.liters),
+    check: Check { level: first, fuel: first.liters, is_on_level_ground: first.ground is :level },
+    cleaned: first.liters,
+    spotter: Spotter(first),
+  }
+}
+
+// Returns what was posted to the books, if anything was.
+pub fn Auditor.add_level(edit self, gauge: Gauge, level: Level) -> Verdict? {
+  if @spotter.spot(gauge, level, @cleaned) is some(change) {
+    changes.add_pending(edit @pending, change, gauge.noise())
+    @watched.clear()
+  }
+
+  var verdict = @watch(gauge, level)
+  if verdict is some(confirmed) {
+    @close(confirmed, is_on_level_ground: true)
+  } else if @is_overdue(gauge, level) {
+    forced = Verdict { level, closing: reconcile.without_blame(gauge, @check, @pending, level) }
+    @close(forced, is_on_level_ground: false)
+    verdict = forced
+  }
+
+  @cleaned = @clean(gauge, level)
+  verdict
+}
+
+fn Auditor.watch(edit self, gauge: Gauge, level: Level) -> Verdict? {
+  if level.ground is :slope | :unknown { return none }
+  latest = @verdict_at(gauge, level)
+  if @is_routine(gauge, latest) { return latest }
+
+  // A drop has to show without a break. So does the absence of one, or a descent could hide it.
+  if @watched.last() is some(previous)
+      and @verdict_at(gauge, previous).has_drop() != latest.has_drop() {
+    @watched.clear()
+  }
+
+  @watched.push(level)
+  marked = @watched.filter(each => each.ground is :level)
+  if marked.size >= marked_levels_needed { return @choose(gauge, marked) }
+  if @watched.sum(each => each.millimeters) >= open_road_needed { return @choose(gauge, @watched) }
+
+  none
+}
+
+fn Auditor.verdict_at(self, gauge: Gauge, level: Level) -> Verdict {
+  Verdict { level, closing: reconcile.reconcile(gauge, @check, @pending, level) }
+}
+
+fn Verdict.has_drop(self) -> Bool { @closing.lost() > 0 }
+
+// A level that agrees with the books is its own evidence that the ground is level.
+fn Auditor.is_routine(self, gauge: Gauge, verdict: Verdict) -> Bool {
+  least = gauge.rates.burn(@check.level.odometer, verdict.level.odometer).least
+  @check.is_on_level_ground
+    and verdict.closing.changes.is_empty()
+    and verdict.closing.consumption >= least
+}
+
+// Some of the levels may be on slopes. The middle one is the likeliest to be right, but a drop is
+// never more than the smallest that they show.
+fn Auditor.choose(self, gauge: Gauge, levels: [Level]) -> Verdict {
+  by_height = levels.sorted_by(level => {
+    level.liters + gauge.rates.burn(@check.level.odometer, level.odometer).usual
+  })
+
+  verdicts = by_height.map(level => @verdict_at(gauge, level))
+  middle = verdicts[verdicts.size / 2]
+  kindest = verdicts.min_by(verdict => verdict.closing.lost()) else panic("there's a middle one")
+  if kindest.closing.lost() < middle.closing.lost() { kindest } else { middle }
+}
+
+fn Auditor.is_overdue(self, gauge: Gauge, level: Level) -> Bool {
+  burned = gauge.rates.burn(@check.level.odometer, level.odometer).usual
+  @pending.size > max_pending or burned > gauge.capacity * max_tankfuls_unchecked
+}
+
+fn Auditor.close(edit self, verdict: Verdict, is_on_level_ground: Bool) {
+  @books.post(verdict.closing)
+  @check = Check { level: verdict.level, fuel: @books.end, is_on_level_ground }
+  @pending.clear()
+  @watched.clear()
+}
+
+// Returns the amount nearest to `level` that the engine and the pending changes can explain.
+fn Auditor.clean(self, gauge: Gauge, level: Level) -> Liters {
+  unburned = @books.end + changes.net(@pending)
+  most = gauge.rates.burn(@check.level.odometer, level.odometer).most
+  level.liters.clamp(unburned - most, unburned).clamp(0, gauge.capacity)
+}
