@@ -10,8 +10,9 @@ pub fn run(edit state: State, command: Command, now: Moment) -> List<Text> {
     :add_tank(truck, tank, calibration) => state.truck_to_edit(truck).add_tank(tank, calibration)
     :link(truck, first, second) => state.truck_to_edit(truck).link(first, second)
     :add_reading(truck, reading) => {
-      findings = state.add_reading(truck, reading, now)
-      return findings.levels.map(report => lines.level(report))
+      news = state.add_reading(truck, reading, now)
+      return news.levels.map(report => lines.level(report))
+        + news.events.map(row => lines.event(row))
     }
   }
 

@@ -1,6 +1,8 @@
 // The lines of a reply. Each is a word that says what it is, and then its fields as NAME=VALUE.
 import time
+import ./changes { Change }
 import ./reading { Reading }
+import ./state { NumberedEvent }
 import ./supply { LevelReport }
 import ./truck { Truck }
 
@@ -23,10 +25,33 @@ pub fn level(report: LevelReport) -> Text {
   fields: List<Text> = [
     "tanks={report.supply}",
     "time={timestamp(report.settled.to)}",
+    "cleaned={report.cleaned}",
     "settled={report.settled.liters}",
     "ground={report.settled.ground.name}",
   ]
   "level {fields.join(" ")}"
+}
+
+pub fn event(row: NumberedEvent) -> Text {
+  fields: List<Text> = [
+    "id={row.id}",
+    "tanks={row.event.supply}",
+    "kind={row.event.change.kind().name}",
+    change_fields(row.event.change),
+    "checked={timestamp(row.event.check.to)}",
+  ]
+  "event {fields.join(" ")}"
+}
+
+fn change_fields(change: Change) -> Text {
+  fields: List<Text> = [
+    "liters={change.liters}",
+    "from={timestamp(change.before.from)}",
+    "to={timestamp(change.after.to)}",
+    "before={change.before.liters}",
+    "after={change.after.liters}",
+  ]
+  fields.join(" ")
 }
 
 // Ends a page that isn't the last. The client repeats its request with this as the last argument.

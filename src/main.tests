@@ -135,9 +135,50 @@ fn park(connection: Str, first: Int, heights: [Int]) -> Text {
 test "a level is returned as it settles, and can be listed later" {
   with_server(() => {
     add_truck()
-    level = "level tanks=main time=2027-01-05T06:03:00Z settled=300.00 ground=level"
+    level = "level tanks=main time=2027-01-05T06:03:00Z cleaned=300.00 settled=300.00 ground=level"
     expect park("office", 0, [340, 301, 299, 300]) == "OK 0\nOK 0\nOK 0\nOK 1\n{level}"
     expect send("office", "LEVELS KBX1") == "OK 1\n{level}"
     expect send("office", "LEVELS KBX1 2027-01-05T06:03:01Z") == "OK 0"
+  })
+}
+
+// The last of these readings confirms that 50 liters went from the yard.
+const theft = [300, 300, 300, 300, 250, 250, 250, 250, 250, 250, 250, 250, 250]
+const theft_event = "event id=1 tanks=main kind=drop liters=-50.00 from=2027-01-05T06:01:00Z to=2027-01-05T06:06:00Z before=300.00 after=250.00 checked=2027-01-05T06:09:00Z"
+
+test "an event is returned when it's confirmed, and can be listed later" {
+  with_server(() => {
+    add_truck()
+    expect park("office", 0, theft)
+      .ends_with("cleaned=250.00 settled=250.00 ground=level\n{theft_event}")
+    _ = park("office", 13, List.filled(9, 390))
+    expect send("office", "EVENTS KBX1").starts_with("OK 2\n{theft_event}\n")
+    expect send("office", "EVENTS KBX1 2")
+      .starts_with("OK 1\nevent id=2 tanks=main kind=refill liters=140.00 ")
+  })
+}
+
+test "whatever fails, an acknowledged reading is kept, and a retry doesn't count a drop twice" {
+  with_server(() => {
+    add_truck()
+    _ = park("office", 0, theft[..12])
+    reply = simulate(() => send("office", in_yard(12, 250)))
+
+    sign_in("again")
+    if reply.starts_with("OK") { expect send("again", "EVENTS KBX1") == "OK 1\n{theft_event}" }
+    _ = park("again", 0, theft)
+    expect send("again", "EVENTS KBX1") == "OK 1\n{theft_event}"
+    expect send("again", "READINGS KBX1").starts_with("OK 13\n")
+  })
+}
+
+test "two offices that stream the same readings at once get one event" {
+  with_server(() => {
+    add_truck()
+    for i in 0..2 { sign_in("client-{i}") }
+
+    replies = simulate(only: [], () => tasks.map_index(2, i => park("client-{i}", 0, theft)))
+    expect replies.sum(reply => reply.count("event")) == 1
+    expect send("office", "EVENTS KBX1") == "OK 1\n{theft_event}"
   })
 }

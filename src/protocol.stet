@@ -16,7 +16,10 @@ pub type Command =
   | add_reading(truck: Name, reading: Reading)
 
 // A request that only reads.
-pub type Query = readings(truck: Name, from: Moment) | levels(truck: Name, from: Moment)
+pub type Query =
+  | readings(truck: Name, from: Moment)
+  | levels(truck: Name, from: Moment)
+  | events(truck: Name, from: Int)
 
 // Returns the token in a connection's first line.
 pub fn parse_auth(line: [u8]) -> Str? { (try line.utf8()).trim().strip_prefix("AUTH ") }
@@ -26,7 +29,7 @@ pub fn parse(line: [u8]) -> Request {
   words = text.words().list()
   match words {
     ["TRUCK" | "TANK" | "LINK" | "READ", ..] => :command(command(words))
-    ["READINGS" | "LEVELS", ..] => :query(query(words))
+    ["READINGS" | "LEVELS" | "EVENTS", ..] => :query(query(words))
     else => fail Rejection.unknown
   }
 }
@@ -52,6 +55,7 @@ fn query(words: [Str]) -> Query {
   match words {
     ["READINGS", truck, ..] => :readings(name(truck), start_time(words[2..]))
     ["LEVELS", truck, ..] => :levels(name(truck), start_time(words[2..]))
+    ["EVENTS", truck, ..] => :events(name(truck), whole_number(optional(words[2..]) else "1"))
     else => fail Rejection.args
   }
 }

@@ -22,6 +22,11 @@ pub fn run(state: State, query: Query) -> List<Text> {
         row => lines.timestamp(row.time),
       )
     }
+    :events(name, from) => {
+      _ = state.truck(name)
+      rows = state.events.all().under(name).from((name, from)).limit(page_size + 1).values()
+      page(rows, row => [lines.event(row)], row => "{row.id}")
+    }
   }
 }
 

@@ -4,7 +4,7 @@ import server/store
 import ./odometer { Rates }
 import ./reading { Reading }
 import ./rejection { Rejection }
-import ./supply { Findings, LevelReport }
+import ./supply { Event, LevelReport }
 import ./truck { Truck }
 import ./units { Name }
 
@@ -16,10 +16,17 @@ const max_time_ahead = 1h
 // The levels that settled at one reading.
 pub data Levels { time: Moment, reports: List<LevelReport> }
 
+pub data NumberedEvent { truck: Name, id: Int, event: Event }
+
+// What one reading added to the levels and the events.
+pub data News { levels: List<LevelReport> = [], events: List<NumberedEvent> = [] }
+
 pub type State {
   trucks: store.Table<Name, Truck> = store.Table(max_rows: max_trucks),
   pub readonly readings: store.Table<(Name, Moment), Reading, store.OnDisk> = store.Table(),
   pub readonly levels: store.Table<(Name, Moment), Levels, store.OnDisk> = store.Table(),
+  // Each truck's events are numbered from 1.
+  pub readonly events: store.Table<(Name, Int), NumberedEvent, store.OnDisk> = store.Table(),
 }
 
 pub State is store.Tables
@@ -31,6 +38,20 @@ pub State is saved_state.Stored {
   fn rules(before: State, after: State, edit tx: saved_state.Tx) {
     readings_are_fixed = after.readings.all_old_rows(before.readings, _ => false)
     tx.guard_rule("a reading is never changed or removed", readings_are_fixed)
+
+    reports_are_fixed = after.levels.all_old_rows(before.levels, _ => false)
+      and after.events.all_old_rows(before.events, _ => false)
+    tx.guard_rule("a level or an event is never changed or removed", reports_are_fixed)
+
+    events_match = after.events.totals_match(
+      before.events,
+      key: row => row.truck,
+      amount: row => row.event.change.liters.units,
+      totals: after.trucks,
+      totals_before: before.trucks,
+      total: each => each.posted_liters().units,
+    )
+    tx.guard_rule("a truck's events add up to the changes in its books", events_match)
   }
 }
 
@@ -53,11 +74,11 @@ pub fn State.truck_to_edit(edit self, name: Name) -> edit Truck fails Rejection 
 }
 
 // Adding the same reading again does nothing, so that a client can retry.
-pub fn State.add_reading(edit self, name: Name, reading: Reading, now: Moment) -> Findings {
+pub fn State.add_reading(edit self, name: Name, reading: Reading, now: Moment) -> News {
   if reading.time > now + max_time_ahead { fail Rejection.future }
   if @readings.get((name, reading.time)) is some(known) {
     if known != reading { fail Rejection.conflict }
-    return Findings {}
+    return News {}
   }
 
   findings = @truck_to_edit(name).add_reading(reading)
@@ -66,5 +87,13 @@ pub fn State.add_reading(edit self, name: Name, reading: Reading, now: Moment) -
     @levels.insert((name, reading.time), Levels { time: reading.time, reports: findings.levels })
   }
 
-  findings
+  var news = News { levels: findings.levels }
+  for event in findings.events {
+    latest = @events.all().under(name).reversed().limit(1).values().first()
+    numbered = NumberedEvent { truck: name, id: (latest?.id else 0) + 1, event }
+    @events.insert((name, numbered.id), numbered)
+    news.events.push(numbered)
+  }
+
+  news
 }

@@ -1,22 +1,28 @@
 // Follows one supply of fuel, which is a tank along with all those that are linked to it. Only
 // their total is looked at, so fuel that moves between them changes nothing.
 import bytes { Bytes }
+import ./auditor { Auditor }
+import ./changes { Change }
 import ./gauge { Gauge }
 import ./odometer { Odometer }
 import ./reading { Reading }
 import ./settling { Level, Settler }
 import ./units { Liters }
 
-pub data LevelReport { supply: Text, settled: Level }
+pub data LevelReport { supply: Text, settled: Level, cleaned: Liters }
+
+// A change that has been posted to the books, which were closed at the level `check`.
+pub data Event { supply: Text, change: Change, check: Level }
 
 // What one reading brought to light.
-pub data Findings { levels: List<LevelReport> = [] }
+pub data Findings { levels: List<LevelReport> = [], events: List<Event> = [] }
 
 pub type Supply {
   pub readonly name: Text,
   pub readonly tanks: List<Size>,  // their positions in the truck
   gauge: Gauge,
   settler: Settler = Settler.new(),
+  pub readonly auditor: Auditor? = none,  // made at the first level
 }
 
 pub Supply is Bytes
@@ -34,5 +40,17 @@ pub fn Supply.add_reading(
   edit findings: Findings,
 ) {
   level = @settler.add(@gauge, reading, totals, liters) else return
-  findings.levels.push(LevelReport { supply: @name, settled: level })
+  edit current = @auditor else {
+    @auditor = Auditor(level)
+    findings.levels.push(LevelReport { supply: @name, settled: level, cleaned: level.liters })
+    return
+  }
+
+  if current.add_level(@gauge, level) is some(verdict) {
+    for change in verdict.closing.changes {
+      findings.events.push(Event { supply: @name, change, check: verdict.level })
+    }
+  }
+
+  findings.levels.push(LevelReport { supply: @name, settled: level, cleaned: current.cleaned })
 }

@@ -85,6 +85,12 @@ pub fn Truck.add_reading(edit self, reading: Reading) -> Findings {
   findings
 }
 
+// The net amount of all the changes that the truck's books have taken in.
+pub fn Truck.posted_liters(self) -> Liters {
+  books = @supplies.filter_map(each_supply => each_supply.auditor?.books)
+  books.sum(each => each.refills - each.unexplained())
+}
+
 // The engine draws on the first tank and those that are linked to it, and on no others.
 fn Truck.new_supplies(self) -> List<Supply> {
   var supplies = List<Supply>()
