@@ -63,6 +63,8 @@ pub fn Auditor.add_level(edit self, gauge: Gauge, level: Level) -> Verdict? {
   verdict
 }
 
+pub fn Auditor.latest_level(self) -> Level { @spotter.previous }
+
 fn Auditor.watch(edit self, gauge: Gauge, level: Level) -> Verdict? {
   if level.ground is :slope | :unknown { return none }
   latest = @verdict_at(gauge, level)

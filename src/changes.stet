@@ -43,7 +43,7 @@ fn is_same_stop(from: Level, to: Level) -> Bool {
 
 // `resting` is the first level since the truck stopped or its fuel changed. Fuel that's drained too
 // slowly to show between two levels shows against that one.
-pub type Spotter { previous: Level, resting: Level }
+pub type Spotter { pub readonly previous: Level, resting: Level }
 
 pub Spotter is Bytes
 

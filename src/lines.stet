@@ -43,6 +43,19 @@ pub fn event(row: NumberedEvent) -> Text {
   "event {fields.join(" ")}"
 }
 
+// A pending change isn't called a drop or a refill, since a slope may yet explain it.
+pub fn pending(tanks: Str, change: Change) -> Text {
+  seen = if change.kind() is :unobserved {
+    "unobserved"
+  } else if change.liters < 0 {
+    "fall"
+  } else {
+    "rise"
+  }
+
+  "pending tanks={tanks} kind={seen} {change_fields(change)}"
+}
+
 fn change_fields(change: Change) -> Text {
   fields: List<Text> = [
     "liters={change.liters}",

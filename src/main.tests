@@ -182,3 +182,28 @@ test "two offices that stream the same readings at once get one event" {
     expect send("office", "EVENTS KBX1") == "OK 1\n{theft_event}"
   })
 }
+
+test "a fall is pending until it's confirmed, and then comes with its readings" {
+  with_server(() => {
+    add_truck()
+    expect send("office", "STATUS KBX1") == "OK 0"
+    _ = park("office", 0, theft[..7])
+    expect send("office", "EVENTS KBX1") == "OK 0"
+    expect send("office", "EVIDENCE KBX1 1").starts_with("ERR missing")
+    expect send("office", "STATUS KBX1") == """
+      OK 2
+      level tanks=main time=2027-01-05T06:06:00Z cleaned=250.00 settled=250.00 ground=level
+      pending tanks=main kind=fall liters=-50.00 from=2027-01-05T06:01:00Z to=2027-01-05T06:06:00Z before=300.00 after=250.00
+      """
+
+    _ = park("office", 7, theft[7..])
+    expect send("office", "STATUS KBX1").starts_with("OK 1\nlevel ")
+    readings = List.filled_by(9, i => {
+      "reading time=2027-01-05T06:0{i + 1}:00Z speed=0 engine=off ground=level heights={theft[i + 1]} liters={theft[i + 1]}.00"
+    })
+
+    expect send("office", "EVIDENCE KBX1 1") == "OK 10\n{theft_event}\n{readings.join("\n")}"
+    expect send("office", "EVIDENCE KBX1 1 2027-01-05T06:09:00Z")
+      == "OK 2\n{theft_event}\n{readings[8]}"
+  })
+}

@@ -20,6 +20,8 @@ pub type Query =
   | readings(truck: Name, from: Moment)
   | levels(truck: Name, from: Moment)
   | events(truck: Name, from: Int)
+  | evidence(truck: Name, event: Int, from: Moment)
+  | status(truck: Name)
 
 // Returns the token in a connection's first line.
 pub fn parse_auth(line: [u8]) -> Str? { (try line.utf8()).trim().strip_prefix("AUTH ") }
@@ -29,7 +31,7 @@ pub fn parse(line: [u8]) -> Request {
   words = text.words().list()
   match words {
     ["TRUCK" | "TANK" | "LINK" | "READ", ..] => :command(command(words))
-    ["READINGS" | "LEVELS" | "EVENTS", ..] => :query(query(words))
+    ["READINGS" | "LEVELS" | "EVENTS" | "EVIDENCE" | "STATUS", ..] => :query(query(words))
     else => fail Rejection.unknown
   }
 }
@@ -56,6 +58,9 @@ fn query(words: [Str]) -> Query {
     ["READINGS", truck, ..] => :readings(name(truck), start_time(words[2..]))
     ["LEVELS", truck, ..] => :levels(name(truck), start_time(words[2..]))
     ["EVENTS", truck, ..] => :events(name(truck), whole_number(optional(words[2..]) else "1"))
+    ["EVIDENCE", truck, event, ..] =>
+      :evidence(name(truck), whole_number(event), start_time(words[3..]))
+    ["STATUS", truck] => :status(name(truck))
     else => fail Rejection.args
   }
 }
