@@ -49,3 +49,19 @@ pub fn Books.post(edit self, closing: Closing) {
     @end += change.liters
   }
 }
+
+// The books for the period since an earlier copy of them.
+pub fn Books.since(self, earlier: Books) -> Books {
+  require @start == earlier.start
+  claim result.start == earlier.end and result.end == @end
+
+  Books {
+    start: earlier.end,
+    refills: @refills - earlier.refills,
+    consumption: @consumption - earlier.consumption,
+    drops: @drops - earlier.drops,
+    unobserved: @unobserved - earlier.unobserved,
+    adjustments: @adjustments - earlier.adjustments,
+    end: @end,
+  }
+}

@@ -3,7 +3,7 @@ import time
 import ./changes { Change }
 import ./reading { Reading }
 import ./state { NumberedEvent }
-import ./supply { LevelReport }
+import ./supply { LevelReport, Statement }
 import ./truck { Truck }
 
 pub fn timestamp(moment: Moment) -> Text { time.Timestamp.of(moment).text() }
@@ -65,6 +65,24 @@ fn change_fields(change: Change) -> Text {
     "after={change.after.liters}",
   ]
   fields.join(" ")
+}
+
+pub fn balance(opening: Statement, closing: Statement) -> Text {
+  books = closing.books.since(opening.books)
+  fields: List<Text> = [
+    "tanks={closing.supply}",
+    "from={timestamp(opening.time)}",
+    "to={timestamp(closing.time)}",
+    "start={books.start}",
+    "refills={books.refills}",
+    "consumption={books.consumption}",
+    "unexplained={books.unexplained()}",
+    "end={books.end}",
+    "drops={books.drops}",
+    "unobserved={books.unobserved}",
+    "adjustments={books.adjustments}",
+  ]
+  "balance {fields.join(" ")}"
 }
 
 // Ends a page that isn't the last. The client repeats its request with this as the last argument.

@@ -207,3 +207,20 @@ test "a fall is pending until it's confirmed, and then comes with its readings" 
       == "OK 2\n{theft_event}\n{readings[8]}"
   })
 }
+
+test "the balance covers the truck's whole life, or a period of it" {
+  with_server(() => {
+    add_truck()
+    expect send("office", "BALANCE KBX1") == "OK 0"
+    _ = park("office", 0, theft[..] + List.filled(9, 390))
+    expect send("office", "BALANCE KBX1") == """
+      OK 1
+      balance tanks=main from=2027-01-05T06:03:00Z to=2027-01-05T06:18:00Z start=300.00 refills=140.00 consumption=0.00 unexplained=50.00 end=390.00 drops=50.00 unobserved=0.00 adjustments=0.00
+      """
+    expect send("office", "BALANCE KBX1 2027-01-05T05:00:00Z 2027-01-05T06:10:00Z")
+      .contains(" start=300.00 refills=0.00 consumption=0.00 unexplained=50.00 end=250.00 ")
+    expect send("office", "BALANCE KBX1 2027-01-05T06:10:00Z 2027-01-05T07:00:00Z")
+      .contains(" start=250.00 refills=140.00 consumption=0.00 unexplained=0.00 end=390.00 ")
+    expect send("office", "BALANCE KBX1 2027-01-05T05:00:00Z 2027-01-05T06:00:00Z") == "OK 0"
+  })
+}

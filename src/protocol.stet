@@ -15,6 +15,8 @@ pub type Command =
   | link(truck: Name, first: Name, second: Name)
   | add_reading(truck: Name, reading: Reading)
 
+pub data Period { from: Moment, to: Moment } where from <= to
+
 // A request that only reads.
 pub type Query =
   | readings(truck: Name, from: Moment)
@@ -22,6 +24,7 @@ pub type Query =
   | events(truck: Name, from: Int)
   | evidence(truck: Name, event: Int, from: Moment)
   | status(truck: Name)
+  | balance(truck: Name, period: Period?)
 
 // Returns the token in a connection's first line.
 pub fn parse_auth(line: [u8]) -> Str? { (try line.utf8()).trim().strip_prefix("AUTH ") }
@@ -31,7 +34,8 @@ pub fn parse(line: [u8]) -> Request {
   words = text.words().list()
   match words {
     ["TRUCK" | "TANK" | "LINK" | "READ", ..] => :command(command(words))
-    ["READINGS" | "LEVELS" | "EVENTS" | "EVIDENCE" | "STATUS", ..] => :query(query(words))
+    ["READINGS" | "LEVELS" | "EVENTS" | "EVIDENCE" | "STATUS" | "BALANCE", ..] =>
+      :query(query(words))
     else => fail Rejection.unknown
   }
 }
@@ -61,6 +65,8 @@ fn query(words: [Str]) -> Query {
     ["EVIDENCE", truck, event, ..] =>
       :evidence(name(truck), whole_number(event), start_time(words[3..]))
     ["STATUS", truck] => :status(name(truck))
+    ["BALANCE", truck] => :balance(name(truck), none)
+    ["BALANCE", truck, from, to] => :balance(name(truck), period(moment(from), moment(to)))
     else => fail Rejection.args
   }
 }
@@ -90,6 +96,11 @@ fn moment(word: Str) -> Moment {
   at = time.parse(word) else fail Rejection.bad
   if at < Moment.epoch() or at != Moment.from_seconds(at.seconds()) { fail Rejection.bad }
   at
+}
+
+fn period(from: Moment, to: Moment) -> Period {
+  if to < from { fail Rejection.bad }
+  Period { from, to }
 }
 
 // Returns a request's last argument, if it has one.

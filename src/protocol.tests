@@ -45,6 +45,8 @@ test "a malformed reading is rejected" {
 
 expect parse("READ KBX1 2027-01-05T06:00:00Z 0 on 5 level 6") fails Rejection.args
 
+expect parse("BALANCE KBX1 2027-01-05T06:00:01Z 2027-01-05T06:00:00Z") fails Rejection.bad
+
 test "no line makes the parser panic" (line: List<u8>) {
   _ = parse(line) catch _ { return }
 }

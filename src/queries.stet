@@ -1,10 +1,10 @@
 // The requests that only read.
 import ./lines
-import ./protocol { Query }
+import ./protocol { Period, Query }
 import ./reading { Reading }
 import ./rejection { Rejection }
 import ./state { State }
-import ./supply { Event, LevelReport }
+import ./supply { Event, LevelReport, Statement }
 import ./truck { Truck }
 import ./units { Name }
 
@@ -34,6 +34,8 @@ pub fn run(state: State, query: Query) -> List<Text> {
     }
     :evidence(name, id, from) => evidence(state, name, id, from)
     :status(name) => status(state.truck(name))
+    :balance(name, period) =>
+      state.truck(name).supplies.filter_map(each => balance(state, name, each.name, period))
   }
 }
 
@@ -67,6 +69,26 @@ fn status(known: Truck) -> List<Text> {
   }
 
   reply
+}
+
+// Each end of the period moves back to the last time that the books were closed, so that the
+// balances of periods that meet add up. Returns none if the books hadn't opened by its end.
+fn balance(state: State, name: Name, tanks: Text, period: Period?) -> Text? {
+  closing = try last_statement(state, name, tanks, period?.to)
+  opening = if period is some(span)
+      and last_statement(state, name, tanks, span.from) is some(found) {
+    found
+  } else {
+    state.statements.all().under((name, tanks)).limit(1).values()[0]
+  }
+
+  lines.balance(opening, closing)
+}
+
+fn last_statement(state: State, name: Name, tanks: Text, by: Moment?) -> Statement? {
+  var walk = state.statements.all().under((name, tanks))
+  if by is some(time) { walk = walk.through((name, tanks, time)) }
+  walk.reversed().limit(1).values().first()
 }
 
 fn reading_page(known: Truck, rows: [Reading]) -> List<Text> {

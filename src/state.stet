@@ -4,7 +4,7 @@ import server/store
 import ./odometer { Rates }
 import ./reading { Reading }
 import ./rejection { Rejection }
-import ./supply { Event, LevelReport }
+import ./supply { Event, LevelReport, Statement }
 import ./truck { Truck }
 import ./units { Name }
 
@@ -27,6 +27,9 @@ pub type State {
   pub readonly levels: store.Table<(Name, Moment), Levels, store.OnDisk> = store.Table(),
   // Each truck's events are numbered from 1.
   pub readonly events: store.Table<(Name, Int), NumberedEvent, store.OnDisk> = store.Table(),
+  // These are found by truck, supply and time.
+  pub readonly statements: store.Table<(Name, Text, Moment), Statement, store.OnDisk> =
+    store.Table(),
 }
 
 pub State is store.Tables
@@ -41,7 +44,8 @@ pub State is saved_state.Stored {
 
     reports_are_fixed = after.levels.all_old_rows(before.levels, _ => false)
       and after.events.all_old_rows(before.events, _ => false)
-    tx.guard_rule("a level or an event is never changed or removed", reports_are_fixed)
+      and after.statements.all_old_rows(before.statements, _ => false)
+    tx.guard_rule("a report is never changed or removed", reports_are_fixed)
 
     events_match = after.events.totals_match(
       before.events,
@@ -85,6 +89,10 @@ pub fn State.add_reading(edit self, name: Name, reading: Reading, now: Moment) -
   @readings.insert((name, reading.time), reading)
   if not findings.levels.is_empty() {
     @levels.insert((name, reading.time), Levels { time: reading.time, reports: findings.levels })
+  }
+
+  for statement in findings.statements {
+    @statements.insert((name, statement.supply, statement.time), statement)
   }
 
   var news = News { levels: findings.levels }

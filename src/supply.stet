@@ -2,6 +2,7 @@
 // their total is looked at, so fuel that moves between them changes nothing.
 import bytes { Bytes }
 import ./auditor { Auditor }
+import ./books { Books }
 import ./changes { Change }
 import ./gauge { Gauge }
 import ./odometer { Odometer }
@@ -14,8 +15,15 @@ pub data LevelReport { supply: Text, settled: Level, cleaned: Liters }
 // A change that has been posted to the books, which were closed at the level `check`.
 pub data Event { supply: Text, change: Change, check: Level }
 
+// The books as they were closed at the level that ended at `time`.
+pub data Statement { supply: Text, time: Moment, books: Books }
+
 // What one reading brought to light.
-pub data Findings { levels: List<LevelReport> = [], events: List<Event> = [] }
+pub data Findings {
+  levels: List<LevelReport> = [],
+  events: List<Event> = [],
+  statements: List<Statement> = [],
+}
 
 pub type Supply {
   pub readonly name: Text,
@@ -41,12 +49,20 @@ pub fn Supply.add_reading(
 ) {
   level = @settler.add(@gauge, reading, totals, liters) else return
   edit current = @auditor else {
-    @auditor = Auditor(level)
-    findings.levels.push(LevelReport { supply: @name, settled: level, cleaned: level.liters })
+    opened = Auditor(level)
+    findings.levels.push(LevelReport { supply: @name, settled: level, cleaned: opened.cleaned })
+    findings.statements.push(Statement { supply: @name, time: level.to, books: opened.books })
+    @auditor = opened
     return
   }
 
   if current.add_level(@gauge, level) is some(verdict) {
+    findings.statements.push(Statement {
+      supply: @name,
+      time: verdict.level.to,
+      books: current.books,
+    })
+
     for change in verdict.closing.changes {
       findings.events.push(Event { supply: @name, change, check: verdict.level })
     }
