@@ -45,10 +45,7 @@ pub fn Auditor.new(first: Level) -> Auditor {
 
 // Returns what was posted to the books, if anything was.
 pub fn Auditor.add_level(edit self, gauge: Gauge, level: Level) -> Verdict? {
-  if @spotter.spot(gauge, level, @cleaned) is some(change) {
-    changes.add_pending(edit @pending, change, gauge.noise())
-    @watched.clear()
-  }
+  if @spotter.spot(gauge, level, @cleaned) is some(change) { @add_pending(gauge, change) }
 
   var verdict = @watch(gauge, level)
   if verdict is some(confirmed) {
@@ -64,6 +61,16 @@ pub fn Auditor.add_level(edit self, gauge: Gauge, level: Level) -> Verdict? {
 }
 
 pub fn Auditor.latest_level(self) -> Level { @spotter.previous }
+
+// A new change starts the watch again, but drops that were seen to recover stay forgiven.
+fn Auditor.add_pending(edit self, gauge: Gauge, change: Change) {
+  if @watched.last() is some(latest) and not @verdict_at(gauge, latest).has_drop() {
+    @pending.retain(earlier => earlier.kind() is not :drop)
+  }
+
+  changes.add_pending(edit @pending, change, gauge.noise())
+  @watched.clear()
+}
 
 fn Auditor.watch(edit self, gauge: Gauge, level: Level) -> Verdict? {
   if level.ground is :slope | :unknown { return none }
@@ -98,8 +105,8 @@ fn Auditor.is_routine(self, gauge: Gauge, verdict: Verdict) -> Bool {
     and verdict.closing.consumption >= least
 }
 
-// Some of the levels may be on slopes. The middle one is the likeliest to be right, but a drop is
-// never more than the smallest that they show.
+// Some of the levels may be on slopes. The middle one is the likeliest to be right, but a loss
+// beyond what was seen at a stop is never more than the smallest that they show.
 fn Auditor.choose(self, gauge: Gauge, levels: [Level]) -> Verdict {
   by_height = levels.sorted_by(level => {
     level.liters + gauge.rates.burn(@check.level.odometer, level.odometer).usual
@@ -108,7 +115,8 @@ fn Auditor.choose(self, gauge: Gauge, levels: [Level]) -> Verdict {
   verdicts = by_height.map(level => @verdict_at(gauge, level))
   middle = verdicts[verdicts.size / 2]
   kindest = verdicts.min_by(verdict => verdict.closing.lost()) else panic("there's a middle one")
-  if kindest.closing.lost() < middle.closing.lost() { kindest } else { middle }
+  seen = -changes.total(@pending, :drop)
+  if middle.closing.lost() > max(seen, kindest.closing.lost()) { kindest } else { middle }
 }
 
 fn Auditor.is_overdue(self, gauge: Gauge, level: Level) -> Bool {

@@ -48,6 +48,11 @@ test "a climb doesn't make a drop larger" {
     == ["10: drop -50.00"]
 }
 
+test "a short descent doesn't make a drop smaller" {
+  night = [in_yard(300), parked(300), parked(240)]
+  expect posted(night + road(times(3, -35) + times(20, -60))) == ["12: drop -60.00"]
+}
+
 test "books that begin on a descent don't end in a drop" {
   expect posted(road(times(4, 50) + times(20, 0))) == ["10: adjustment -50.00"]
 }

@@ -6,7 +6,7 @@ import ./odometer { Burn }
 import ./settling { Level }
 import ./units { Liters }
 
-// Where the books were last closed. `fuel` can differ from the level by up to the noise. That's
+// Where the books were last closed. `fuel` can differ from the level by a little. That's
 // carried forward and not written off, so that a slow leak adds up until it shows.
 pub data Check { level: Level, fuel: Liters, is_on_level_ground: Bool }
 
@@ -26,7 +26,7 @@ pub fn reconcile(gauge: Gauge, last: Check, pending: [Change], level: Level) -> 
   misfit = (shortfall + net(pending)).abs()
   is_unchanged = shortfall.abs() <= noise + min(burn.usual - burn.least, misfit)
   kept: List<Change> = if not is_unchanged {
-    without_recovered_drops(gauge, pending, level, shortfall + net(pending) - total(pending, :drop))
+    lasting_changes(gauge, pending, level, shortfall + net(pending) - total(pending, :drop))
   } else if changes.has_gap(last.level, level) {
     pending.filter(change => change.kind() is not :drop)
   } else {
@@ -49,34 +49,41 @@ pub fn without_blame(gauge: Gauge, last: Check, pending: [Change], level: Level)
   )
 }
 
-// Cuts each drop down to what's still missing at `level`, compared both with the level just before
-// that drop and with the books, by which `missing` liters are gone in all.
-fn without_recovered_drops(
-  gauge: Gauge,
-  pending: [Change],
-  level: Level,
-  missing: Liters,
-) -> List<Change> {
-  var kept = List<Change>()
+// Keeps the changes that still show at `level`, and cuts a drop down by what has recovered. By the
+// books, `missing` liters are gone in all.
+fn lasting_changes(gauge: Gauge, pending: [Change], level: Level, missing: Liters) -> List<Change> {
+  var kept = List<Change>(), unclaimed = missing
   for change in reverse pending {
+    if has_gone_back(gauge, change, net(kept), level) { continue }
     if change.kind() is not :drop {
       kept.insert(0, change)
-      continue
-    }
-
-    burn = gauge.rates.burn(change.before.odometer, level.odometer)
-    fall = change.before.liters + net(kept) - level.liters
-    size = min(min(-change.liters, fall - burn.usual), missing + total(kept, :drop))
-    if fall > burn.most + gauge.noise() and size > gauge.noise() {
+    } else if unclaimed > gauge.noise() {
+      // The stop measured the drop better than the road can, so it stands if they about agree.
+      burn = gauge.rates.burn(change.before.odometer, level.odometer)
+      left = max(unclaimed, change.before.liters + net(kept) - burn.usual - level.liters)
+      size = if -change.liters <= left + gauge.noise() { -change.liters } else { left }
       kept.insert(0, Change { ..change, liters: -size })
+      unclaimed -= size
     }
   }
 
   kept
 }
 
+// Whether `level` is back where it was before a change, given the `later` liters that followed.
+fn has_gone_back(gauge: Gauge, change: Change, later: Liters, level: Level) -> Bool {
+  burn = gauge.rates.burn(change.before.odometer, level.odometer)
+  (least, most) = (burn.least - gauge.noise(), burn.most + gauge.noise())
+  fall = change.before.liters - level.liters
+  match change.kind() {
+    :drop => fall + later <= most or least <= fall <= most  // The later changes may be slopes too.
+    :refill => fall + later >= burn.usual - gauge.noise()
+    :unobserved | :adjustment => false
+  }
+}
+
 // Gives what the changes don't explain to the first of these that can take it: a gap, the engine, a
-// refill whose size was misjudged, or a new change.
+// refill whose size was misjudged, the sensors' noise, or a new change.
 fn account_for_the_rest(
   last: Check,
   take known: List<Change>,
@@ -91,20 +98,21 @@ fn account_for_the_rest(
     return Closing { consumption: burn.usual, changes: all }
   }
 
-  if -noise <= fall <= burn.most + noise {
-    return Closing { consumption: min(max(fall, 0), burn.most), changes: all }
-  }
+  if 0 <= fall <= burn.most { return Closing { consumption: fall, changes: all } }
 
   rest = burn.usual - fall
-  if last.is_on_level_ground
-      and all.find_last_where(change => change.kind() is :refill) is some(refill) {
-    if all[refill].liters + rest > noise {
+  if last.is_on_level_ground {
+    if all.find_last_where(change => change.kind() is :refill) is some(refill) {
       all[refill].liters += rest
-      return Closing { consumption: burn.usual, changes: all }
+      if all[refill].liters > noise { return Closing { consumption: burn.usual, changes: all } }
+      _ = all.remove(refill)
+      return account_for_the_rest(last, all, level, burn, noise)
     }
 
-    _ = all.remove(refill)
-    return account_for_the_rest(last, all, level, burn, noise)
+    // A drop that wasn't seen at a stop rests on two levels that may each be off by the noise.
+    if -noise <= fall <= burn.most + noise * 2 {
+      return Closing { consumption: fall.clamp(0, burn.most), changes: all }
+    }
   }
 
   // Books that began on a slope were wrong from the start, and nobody refuels a moving truck.

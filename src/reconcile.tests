@@ -21,8 +21,8 @@ fn outcome(from: Level, pending: [Change], to: Level) -> Text {
 
 test "a fall that the engine can explain is consumption" {
   expect outcome(in_yard(300), [], in_yard(255, km: 100)) == "burned 45.00"
-  expect outcome(in_yard(300), [], in_yard(242, km: 100)) == "burned 50.00"
-  expect outcome(in_yard(300), [], in_yard(241, km: 100)) == "burned 40.00, drop -19.00"
+  expect outcome(in_yard(300), [], in_yard(234, km: 100)) == "burned 50.00"
+  expect outcome(in_yard(300), [], in_yard(233, km: 100)) == "burned 40.00, drop -27.00"
 }
 
 test "a drop is reported as far as it hasn't recovered" {
@@ -42,6 +42,11 @@ test "of two drops, only the one that recovers is taken back" {
   expect outcome(in_yard(300), lasting_first, in_yard(232, km: 20)) == "burned 8.00, drop -60.00"
   lasting_second = [step(300, 270), step(296, 236, km: 10)]
   expect outcome(in_yard(300), lasting_second, in_yard(232, km: 20)) == "burned 8.00, drop -60.00"
+}
+
+test "a drop that recovers isn't kept alive by a later rise that was a slope too" {
+  pending = [step(100, 300), step(300, 270), step(300, 350)]
+  expect outcome(in_yard(100), pending, in_yard(300)) == "burned 0.00, refill 200.00"
 }
 
 test "a refill doesn't hide a drop" {

@@ -1,0 +1,206 @@
+// Drives a simulated truck whose true fuel is known, and compares the reports with the truth. The
+// simulation shares no arithmetic with the server.
+import random
+import ./books { Books }
+import ./calibration { Calibration, Point }
+import ./changes { Kind }
+import ./odometer { Rates }
+import ./reading { Engine, Mark, Reading }
+import ./supply { Event }
+import ./truck { Truck }
+import ./units { Height, Liters, Speed }
+
+const interval = 20s
+
+// The truck has two linked tanks of 300 liters, so its noise is 12 liters.
+type Trip {
+  rng: random.Rng,
+  has_marks: Bool,  // whether its tracker knows when the ground is level
+  thirst: F64,      // its burn, as a share of what the office said
+  truck: Truck,
+  fuel: F64 = 400.0,
+  time: Moment = Moment.epoch(),
+  events: List<Event> = [],
+  silences: List<Moment> = [],  // the middle of each gap
+}
+
+// `tilt` is the liters that a slope adds to what the sensors show. `flow` is liters a minute in.
+data Stretch {
+  minutes: Int,
+  speed: Speed = 0,
+  engine: Engine = :on,
+  tilt: F64 = 0.0,
+  effort: F64 = 1.0,
+  flow: F64 = 0.0,
+}
+
+fn Trip.new(seed: u32, has_marks: Bool) -> Trip {
+  var rng = random.new(seed), new_truck = Truck(Rates { idle_per_hour: 2.5, per_100_km: 35 })
+  points: List<Point> = [Point { height: 0, liters: 0 }, Point { height: 3000, liters: 300 }]
+  for name in ["left", "right"] {
+    new_truck.add_tank(name, Calibration.from_points(points) else panic("it's valid"))
+  }
+
+  new_truck.link("left", "right")
+  thirst = 0.85 + 0.3 * rng.float()
+  Trip { rng, has_marks, thirst, truck: new_truck }
+}
+
+// The seeds are fixed, since random sloshing can put a size outside any margin once in a while.
+fn each_trip() -> Trip { Trip(u32(each(0..100)), each(false, true)) }
+
+fn Trip.between(edit self, low: F64, high: F64) -> F64 { low + (high - low) * @rng.float() }
+
+fn Trip.go(edit self, stretch: Stretch) {
+  hours = interval.float_seconds() / 3600.0
+  per_hour = if stretch.engine is :off {
+    0.0
+  } else if stretch.speed == 0 {
+    2.5
+  } else {
+    0.35 * F64(stretch.speed)
+  }
+
+  slosh = if stretch.speed == 0 { 1.0 } else { 25.0 }
+  mark: Mark = if not @has_marks {
+    :unmarked
+  } else if stretch.tilt == 0.0 {
+    :level
+  } else {
+    :slope
+  }
+
+  for _ in 0..stretch.minutes * 3 {
+    @time += interval
+    @fuel += (stretch.flow * 60.0 - per_hour * stretch.effort * @thirst) * hours
+    shown = @fuel + stretch.tilt + @between(-slosh, slosh)
+    crossflow = @between(-30.0, 30.0)
+    heights: List<Height> = [height(shown / 2.0 + crossflow), height(shown / 2.0 - crossflow)]
+    reading = Reading { time: @time, speed: stretch.speed, engine: stretch.engine, heights, mark }
+    @events.append(@truck.add_reading(reading).events)
+  }
+}
+
+// A sensor can't read past the top or the bottom of its tank.
+fn height(liters: F64) -> Height { (liters * 10.0).round().to_int_clamped(0, 3000) }
+
+fn Trip.cruise(edit self, minutes: Int) { @go(Stretch { minutes, speed: 70 }) }
+
+fn Trip.park(edit self, minutes: Int, tilt: F64 = 0.0) {
+  @go(Stretch { minutes, engine: :off, tilt })
+}
+
+fn Trip.pump(edit self, liters: F64, minutes: Int, tilt: F64 = 0.0) {
+  @go(Stretch { minutes, engine: :off, tilt, flow: liters / F64(minutes) })
+}
+
+fn Trip.go_silent(edit self, change: F64) {
+  @silences.push(@time + 30m)
+  @time += 1h
+  @fuel += change
+}
+
+// One thing that happens on an honest trip, and then some flat road.
+fn Trip.wander(edit self) {
+  minutes = 5 + @rng.below(35)
+  tilt = @between(-50.0, 50.0)
+  match @rng.below(8) {
+    0 => @go(Stretch { minutes: 2 * minutes, speed: 25, tilt: -tilt.abs(), effort: 2.4 })
+    1 => @go(Stretch { minutes, speed: 30, tilt: tilt.abs(), effort: 0.2 })
+    2 => @go(Stretch { minutes, speed: 60, tilt })
+    3 => @park(3 * minutes, tilt)
+    4 => {
+      // The truck is jacked up, or its trailer comes off.
+      @park(10)
+      @park(minutes, tilt)
+    }
+    5 => @go(Stretch { minutes, tilt })
+    6 => @go_silent(-tilt.abs())
+    else => @go(Stretch { minutes, speed: 15 })
+  }
+
+  @cruise(minutes + @rng.below(30))
+  if @fuel < 220.0 {
+    @park(@rng.below(6))
+    @pump(500.0 - @fuel, 5)
+    @park(@rng.below(6))
+  }
+}
+
+fn Trip.total(self, kind: Kind) -> Liters {
+  changes.total(@events.map(event => event.change), kind)
+}
+
+fn Trip.books(self) -> Books {
+  @truck.supplies[0].auditor?.books else panic("no level has settled")
+}
+
+fn is_near(reported: Liters, truth: F64, margin: F64) -> Bool {
+  (F64(reported.units) / 100.0 - truth).abs() <= margin
+}
+
+test "an honest trip has no drop, and its books end at the true level" {
+  var trip = each_trip()
+  for _ in 0..10 { trip.wander() }
+
+  trip.cruise(200)
+  expect trip.total(:drop) == 0
+  expect trip.truck.supplies[0].auditor is some(auditor)
+    and is_near(auditor.cleaned, trip.fuel, 12.0)
+
+  books = trip.books()
+  expect books.start
+      + trip.total(:refill)
+      - books.consumption
+      + trip.total(:unobserved)
+      + trip.total(:adjustment)
+    == books.end
+
+  for event in trip.events {
+    spans_silence =
+      trip.silences.any(time => event.change.before.from < time < event.change.after.to)
+    expect spans_silence == (event.change.kind() is :unobserved)
+  }
+}
+
+test "fuel that's siphoned at a stop is reported, even on a slope" {
+  var trip = each_trip()
+  for _ in 0..3 { trip.wander() }
+
+  trip.cruise(120)
+  tilt = trip.between(-15.0, 15.0)
+  trip.park(30, tilt)
+  began = trip.time
+  trip.pump(-70.0, 1 + trip.rng.below(60), tilt)
+  trip.park(30, tilt)
+  ended = trip.time
+  trip.cruise(120)
+
+  drops = trip.events.filter(event => event.change.kind() is :drop)
+  expect drops is [found]
+    and is_near(found.change.liters, -70.0, 24.0)
+    and began - 30m <= found.change.before.from
+    and found.change.after.to <= ended
+}
+
+test "a refill with no wait at the pump doesn't hide that night's drop" {
+  var trip = each_trip()
+  trip.cruise(300)
+  trip.pump(250.0, 5)
+  trip.cruise(15)
+  trip.park(30)
+  trip.pump(-60.0, 5)
+  trip.park(30)
+  trip.cruise(120)
+  expect is_near(trip.total(:refill), 250.0, 24.0) and is_near(trip.total(:drop), -60.0, 24.0)
+}
+
+test "a leak on the road adds up to drops" {
+  var trip = each_trip()
+  trip.cruise(120)
+  trip.go(Stretch { minutes: 120, speed: 70, flow: -1.0 })
+  trip.cruise(200)
+
+  // Twice the noise can be carried, and the engine is allowed some of the rest.
+  expect -132 <= trip.total(:drop) <= -66 and trip.total(:refill) == 0
+}
