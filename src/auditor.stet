@@ -45,6 +45,9 @@ pub fn Auditor.new(first: Level) -> Auditor {
 
 // Returns what was posted to the books, if anything was.
 pub fn Auditor.add_level(edit self, gauge: Gauge, level: Level) -> Verdict? {
+  // **Level ground.** No drop is posted at a level that's on a slope, or on unknown ground.
+  claim if level.ground is :slope | :unknown { @books.drops == old @books.drops }
+
   if @spotter.spot(gauge, level, @cleaned) is some(change) { @add_pending(gauge, change) }
 
   var verdict = @watch(gauge, level)
@@ -125,6 +128,8 @@ fn Auditor.is_overdue(self, gauge: Gauge, level: Level) -> Bool {
 }
 
 fn Auditor.close(edit self, verdict: Verdict, is_on_level_ground: Bool) {
+  claim @books.drops == old @books.drops + verdict.closing.lost()
+
   @books.post(verdict.closing)
   @check = Check { level: verdict.level, fuel: @books.end, is_on_level_ground }
   @pending.clear()

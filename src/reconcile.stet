@@ -15,8 +15,47 @@ pub data Closing { consumption: Liters, changes: List<Change> }
 
 pub fn Closing.lost(self) -> Liters { -total(@changes, :drop) }
 
+spec fn exact_net(all: [Change]) -> Liters { all.sum(change => change.liters) }
+
+spec fn has_no_drop(all: [Change]) -> Bool {
+  every change in all { change.kind() is not :drop }
+}
+
+// Whether `level` is where the engine alone would have left the fuel since `earlier`.
+spec fn is_back_to(gauge: Gauge, earlier: Level, level: Level) -> Bool {
+  burn = gauge.rates.burn(earlier.odometer, level.odometer)
+  earlier.liters - burn.most - gauge.noise()
+    <= level.liters
+    <= earlier.liters - burn.least + gauge.noise()
+}
+
 // `pending` has the changes that were spotted since `last`.
 pub fn reconcile(gauge: Gauge, last: Check, pending: [Change], level: Level) -> Closing {
+  spec engine = gauge.rates.burn(last.level.odometer, level.odometer)
+  spec gone = last.fuel - level.liters
+
+  // **No blame.** If the fuel is where the books expect it, there's no drop, whatever is pending.
+  claim if -gauge.noise() <= gone - engine.usual <= gauge.noise() { has_no_drop(result.changes) }
+
+  // **Recovery.** A drop that was spotted earlier is left out if the fuel is back where it was.
+  claim every change in result.changes {
+    if change.kind() is :drop and change.before != last.level {
+      not is_back_to(gauge, change.before, level)
+    }
+  }
+
+  // **Losses.** With nothing else to explain it, fuel that the engine can't have burned is a drop.
+  claim if pending.is_empty()
+      and last.is_on_level_ground
+      and not changes.has_gap(last.level, level)
+      and gone > engine.most + gauge.noise() * 2 {
+    result.changes is [change] and change.kind() is :drop and change.liters == engine.usual - gone
+  }
+
+  // **The books follow the tank,** and never by blaming the engine for more than it can burn.
+  claim -gauge.noise() <= gone + exact_net(result.changes) - result.consumption <= gauge.noise() * 2
+  claim 0 <= result.consumption <= engine.most
+
   noise = gauge.noise()
   burn = gauge.rates.burn(last.level.odometer, level.odometer)
   shortfall = last.fuel - burn.usual - level.liters
@@ -38,6 +77,8 @@ pub fn reconcile(gauge: Gauge, last: Check, pending: [Change], level: Level) -> 
 
 // Closes the books on ground that may not be level, so a fall is only an adjustment.
 pub fn without_blame(gauge: Gauge, last: Check, pending: [Change], level: Level) -> Closing {
+  claim has_no_drop(result.changes)
+
   known = pending.map(change => Change { ..change, is_adjustment: change.liters < 0 })
   burn = gauge.rates.burn(last.level.odometer, level.odometer)
   account_for_the_rest(
@@ -52,6 +93,11 @@ pub fn without_blame(gauge: Gauge, last: Check, pending: [Change], level: Level)
 // Keeps the changes that still show at `level`, and cuts a drop down by what has recovered. By the
 // books, `missing` liters are gone in all.
 fn lasting_changes(gauge: Gauge, pending: [Change], level: Level, missing: Liters) -> List<Change> {
+  claim if pending.is_empty() { result.is_empty() }
+  claim every change in result {
+    if change.kind() is :drop { not is_back_to(gauge, change.before, level) }
+  }
+
   var kept = List<Change>(), unclaimed = missing
   for change in reverse pending {
     if has_gone_back(gauge, change, net(kept), level) { continue }
@@ -86,12 +132,31 @@ fn has_gone_back(gauge: Gauge, change: Change, later: Liters, level: Level) -> B
 // refill whose size was misjudged, the sensors' noise, or a new change.
 fn account_for_the_rest(
   last: Check,
-  take known: List<Change>,
+  known: [Change],
   level: Level,
   burn: Burn,
   noise: Liters,
 ) -> Closing {
-  var all = known
+  require noise > 0
+  spec gone = last.fuel - level.liters
+  claim terminates
+  claim -noise <= gone + exact_net(result.changes) - result.consumption <= noise * 2
+  claim 0 <= result.consumption <= burn.most
+
+  // Any new drop begins at the last check, and needs level ground there and no gap since.
+  spec can_blame = last.is_on_level_ground and not changes.has_gap(last.level, level)
+  claim every change in result.changes {
+    if change.kind() is :drop {
+      known.has(change) or (can_blame and change.before == last.level)
+    }
+  }
+
+  claim if known.is_empty() and gone <= burn.most + noise * 2 { has_no_drop(result.changes) }
+  claim if known.is_empty() and can_blame and gone > burn.most + noise * 2 {
+    result.changes is [change] and change.kind() is :drop and change.liters == burn.usual - gone
+  }
+
+  var all = copy known
   fall = last.fuel + net(all) - level.liters
   if all.find_last_where(change => change.kind() is :unobserved) is some(gap) {
     all[gap].liters += burn.usual - fall
@@ -106,6 +171,8 @@ fn account_for_the_rest(
       all[refill].liters += rest
       if all[refill].liters > noise { return Closing { consumption: burn.usual, changes: all } }
       _ = all.remove(refill)
+
+      // allow(deep-input): each call has one refill fewer, and the auditor limits what's pending.
       return account_for_the_rest(last, all, level, burn, noise)
     }
 
