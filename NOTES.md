@@ -4,8 +4,13 @@
 - **How does the server know that the ground is level?** SPEC.md gives it heights, speed and engine
   state, and none of those shows a slope. For now the office may mark a reading `level` or `slope`.
   Without marks, 100 km at cruising speed is taken to include level ground, and a drop waits for that.
+  So rule 1 is only as good as the marks, or that assumption. A truck that stays parked on unmarked
+  ground has its fall listed as pending, and not as a drop.
 - **How is consumption told from loss?** There's no flow meter. For now the office gives each truck's
   usual burn, and a fall that the engine could have burned is consumption.
+- **Are the thresholds below right for these trucks?** They were tried only on simulated trips.
+- **May old readings be removed, and can a tank be calibrated again?** For now nothing is removed,
+  and a truck whose tanks change is added under a new name.
 
 ## Rules that must always hold
 1. A drop that recovers once the truck is on level ground is never reported as a loss.
@@ -15,3 +20,32 @@
 5. Fuel that's really gone is reported, with the readings that show it.
 6. A reading that was acknowledged is never lost or counted twice, and a report is never rewritten.
 7. Nobody reads or writes a fleet's data without a token.
+
+## Other rules
+- The noise is 2% of the linked tanks' capacity, and at least 5 liters. A smaller change is carried
+  forward until it adds up. A drop that wasn't seen within one stop has to be twice the noise.
+- The engine may burn a quarter more than usual, and three times as much below 50 km/h. It burns
+  nothing while it's off, or in a gap, where its burn is part of the unobserved change.
+- Up to 2 km/h is standing. A standing level skips the stop's first minute, and takes 2 minutes and
+  3 readings. A moving one takes 5 minutes and 5 readings, and up to an hour on a rough road.
+- A level that agrees with the books closes them at once, on marked level ground or open road.
+- A new pending change starts the wait for level ground again.
+- The driver gets the benefit of the doubt. A rise that's no larger than the drop before it is a
+  recovery, and a refill and a drop that cancel out before level ground are both left out.
+- What the spotted changes don't explain goes to a gap if there was one, then to the engine, then to
+  the size of a refill, and only then to a new event.
+- Every gap gives an unobserved event, even of 0 liters. Gaps with no level between them give one.
+- A rise between two stops is pending only if it's over a fifth of the capacity, or if both are
+  marked level. A smaller one is found on level ground. A rise with no stop at all is an adjustment.
+- After two tankfuls or 50 pending changes with no level ground, the books are closed anyway, and
+  the pending falls become adjustments.
+- A balance runs between closings of the books: each end moves back to the last one, or the start
+  forward to the first. It leaves out what's pending.
+- A reading is refused if it's older than the truck's latest, more than an hour ahead of the server's
+  clock, or has a height outside its tank's table. An exact repeat is accepted and does nothing.
+- Tanks and links can't change after a truck's first reading.
+- Names have up to 32 letters, digits, `-` and `_`. There can be 10,000 trucks of 8 tanks, and a line
+  can have 8,192 bytes. Heights are whole numbers up to 65,535, and speeds up to 250. Liters have two
+  decimal places, up to 100,000 in a tank and 500 in a rate.
+- The server closes a connection after `ERR denied`, `unknown`, `long` or `down`, or 15 idle minutes.
+  After `down` a write may have been saved, so send it again.
