@@ -41,27 +41,45 @@ fn is_same_stop(from: Level, to: Level) -> Bool {
     and not has_gap(from, to)
 }
 
-// `resting` is the first level since the truck stopped or its fuel changed. Fuel that's drained too
-// slowly to show between two levels shows against that one.
-pub type Spotter { pub readonly previous: Level, resting: Level }
+pub type Spotter {
+  pub readonly previous: Level,
+  // The latest level at which the fuel was still. A siphon may have begun during `previous`.
+  calm: Level,
+  // The first level since the truck stopped or its fuel changed. A slow drain shows against this.
+  resting: Level,
+  // The change within this stop that ended at `previous`, or 0. It may not be over yet.
+  flow: Liters = 0,
+}
 
 pub Spotter is Bytes
 
-pub fn Spotter.new(first: Level) -> Spotter { Spotter { previous: first, resting: first } }
+pub fn Spotter.new(first: Level) -> Spotter {
+  Spotter { previous: first, calm: first, resting: first }
+}
 
 // `cleaned` is the previous level with the effect of slopes taken out.
 pub fn Spotter.spot(edit self, gauge: Gauge, level: Level, cleaned: Liters) -> Change? {
-  is_resting = is_same_stop(@previous, level)
-  change: Change? = if has_gap(@previous, level) {
-    difference(gauge, @previous, level)
-  } else if is_resting {
-    change_at_rest(gauge, @previous, level) else change_at_rest(gauge, @resting, level)
+  if is_same_stop(@previous, level) { return @spot_at_rest(gauge, level) }
+
+  before = @previous
+  self = Spotter(level)
+  if has_gap(before, level) { return difference(gauge, before, level) }
+  refill_on_the_way(gauge, before, level, cleaned)
+}
+
+fn Spotter.spot_at_rest(edit self, gauge: Gauge, level: Level) -> Change? {
+  step = difference(gauge, @previous, level)
+  is_still = step.liters.abs() * 4 <= gauge.noise()
+  change: Change? = if not is_still and step.liters.units.sign() == @flow.units.sign() {
+    step
   } else {
-    refill_on_the_way(gauge, @previous, level, cleaned)
+    change_at_rest(gauge, @calm, level) else change_at_rest(gauge, @resting, level)
   }
 
-  if change is not none or not is_resting { @resting = level }
   @previous = level
+  @flow = change?.liters else 0
+  if change is not none { @resting = level }
+  if change is not none or is_still { @calm = level }
   change
 }
 

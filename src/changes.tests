@@ -25,6 +25,10 @@ test "a slow drain is one drop" {
   expect at_one_stop([200, 197, 194, 191, 188, 185, 182]) == "drop -18.00"
 }
 
+test "a drop includes the start and the end of the siphoning" {
+  expect at_one_stop([200, 200, 195, 175, 155, 150, 150]) == "drop -50.00"
+}
+
 test "a drop that recovers is taken back, in whole or in part" {
   expect at_one_stop([200, 160, 203]) == ""
   expect at_one_stop([200, 160, 180]) == "drop -20.00"

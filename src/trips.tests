@@ -178,7 +178,7 @@ test "fuel that's siphoned at a stop is reported, even on a slope" {
 
   drops = trip.events.filter(event => event.change.kind() is :drop)
   expect drops is [found]
-    and is_near(found.change.liters, -70.0, 24.0)
+    and is_near(found.change.liters, -70.0, 20.0)
     and began - 30m <= found.change.before.from
     and found.change.after.to <= ended
 }
@@ -192,7 +192,7 @@ test "a refill with no wait at the pump doesn't hide that night's drop" {
   trip.pump(-60.0, 5)
   trip.park(30)
   trip.cruise(120)
-  expect is_near(trip.total(:refill), 250.0, 24.0) and is_near(trip.total(:drop), -60.0, 24.0)
+  expect is_near(trip.total(:refill), 250.0, 24.0) and is_near(trip.total(:drop), -60.0, 12.0)
 }
 
 test "a leak on the road adds up to drops" {
