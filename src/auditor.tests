@@ -53,6 +53,12 @@ test "a short descent doesn't make a drop smaller" {
   expect posted(night + road(times(3, -35) + times(20, -60))) == ["12: drop -60.00"]
 }
 
+test "a drop that was seen to recover doesn't come back after a gap" {
+  morning = [in_yard(100), parked(100), parked(300), parked(260), in_yard(299.6, km: 1)]
+  evening = List.filled(4, in_yard(200, km: 1, gaps: 1))
+  expect posted(morning[..] + evening) == ["7: refill 200.00", "7: unobserved -99.60"]
+}
+
 test "books that begin on a descent don't end in a drop" {
   expect posted(road(times(4, 50) + times(20, 0))) == ["10: adjustment -50.00"]
 }
