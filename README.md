@@ -67,7 +67,7 @@ sensors' noise, and those estimates are only tested.
 - The books always balance exactly, for a truck's life and for any period.
 - No drop is posted while the latest level is on a slope or on unknown ground.
 - At the level that the books are closed on, there's no drop if the fuel is where the books expect
-  it. A drop that was spotted since the last check is left out if the fuel is back where it was
+  it. A drop that was spotted at an earlier level is left out if the fuel is back where it was
   before that drop.
 - If the last check was on level ground, and there's no gap or other change since, a fall of more
   than the engine can burn plus twice the noise is a drop at that level.

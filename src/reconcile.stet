@@ -39,7 +39,7 @@ pub fn reconcile(gauge: Gauge, last: Check, pending: [Change], level: Level) -> 
 
   // **Recovery.** A drop that was spotted earlier is left out if the fuel is back where it was.
   claim every change in result.changes {
-    if change.kind() is :drop and change.before != last.level {
+    if change.kind() is :drop and change.after != level {
       not is_back_to(gauge, change.before, level)
     }
   }
@@ -143,12 +143,10 @@ fn account_for_the_rest(
   claim -noise <= gone + exact_net(result.changes) - result.consumption <= noise * 2
   claim 0 <= result.consumption <= burn.most
 
-  // Any new drop begins at the last check, and needs level ground there and no gap since.
+  // Any new drop ends at this level, and needs level ground at the last check and no gap since.
   spec can_blame = last.is_on_level_ground and not changes.has_gap(last.level, level)
   claim every change in result.changes {
-    if change.kind() is :drop {
-      known.has(change) or (can_blame and change.before == last.level)
-    }
+    if change.kind() is :drop { known.has(change) or (can_blame and change.after == level) }
   }
 
   claim if known.is_empty() and gone <= burn.most + noise * 2 { has_no_drop(result.changes) }
