@@ -1,0 +1,161 @@
+// What becomes of a fall that's seen within one stop, by where the truck drives before and after.
+// There's a reading a minute, with no marks and no sloshing, so every size can be checked.
+import ./calibration { Calibration, Point }
+import ./changes { Kind }
+import ./odometer { Rates }
+import ./reading { Reading }
+import ./supply { Event }
+import ./truck { Truck }
+import ./units { Height, Liters, Speed }
+
+// The truck has one tank of 600 liters, so its noise is 12 liters.
+type Drive {
+  truck: Truck,
+  fuel: Liters = 500,
+  time: Moment = Moment.epoch(),
+  events: List<Event> = [],
+  siphonings: List<Moment> = [],  // the start of each
+}
+
+const siphoning_minutes = 10
+
+// Every drive begins on open road.
+fn Drive.new() -> Drive {
+  var new_truck = Truck(Rates { idle_per_hour: 2.5, per_100_km: 40 })
+  points: List<Point> = [Point { height: 0, liters: 0 }, Point { height: 60_000, liters: 600 }]
+  new_truck.add_tank("main", Calibration.from_points(points) else panic("it's valid"))
+
+  var drive = Drive { truck: new_truck }
+  drive.cruise(180)
+  drive
+}
+
+// `tilt` is the liters that the gauge shows too many.
+fn Drive.read(edit self, speed: Speed, tilt: Liters) {
+  @time += 1m
+  height = Height.of((@fuel + tilt).units) else panic("the fuel fits in the tank")
+  reading = Reading {
+    time: @time,
+    speed,
+    engine: if speed == 0 { :off } else { :on },
+    heights: [height],
+  }
+
+  @events.append(@truck.add_reading(reading).events)
+}
+
+fn Drive.go(edit self, minutes: Int, speed: Speed, per_km: Liters, tilt: Liters) {
+  burn = (per_km * speed).div(60, :half_up)
+  for _ in 0..minutes {
+    @fuel -= burn
+    @read(speed, tilt)
+  }
+}
+
+fn Drive.cruise(edit self, minutes: Int, tilt: Liters = 0) { @go(minutes, 60, 0.4, tilt) }
+
+fn Drive.crawl(edit self, minutes: Int = 120, per_km: Liters = 0.4, tilt: Liters = 0) {
+  @go(minutes, 30, per_km, tilt)
+}
+
+fn Drive.park(edit self, minutes: Int, tilt: Liters = 0) { @go(minutes, 0, 0, tilt) }
+
+fn Drive.pump(edit self, liters: Liters, minutes: Int, tilt: Liters = 0) {
+  for _ in 0..minutes {
+    @fuel += liters.div(minutes, :half_up)
+    @read(0, tilt)
+  }
+}
+
+fn Drive.siphon(edit self, liters: Liters = 60, tilt: Liters = 0) {
+  @park(30, tilt)
+  @siphonings.push(@time)
+  @pump(-liters, siphoning_minutes, tilt)
+  @park(30, tilt)
+}
+
+fn Drive.lean(edit self, liters: Liters = 60, tilt: Liters = 0) {
+  @park(30, tilt)
+  @park(40, tilt - liters)
+}
+
+fn Drive.refill(edit self, liters: Liters = 200, tilt: Liters = 0) {
+  @park(10, tilt)
+  @pump(liters, 5, tilt)
+  @park(10, tilt)
+}
+
+fn Drive.go_silent(edit self, change: Liters = 0) {
+  @time += 20m
+  @fuel += change
+}
+
+fn is_near(reported: Liters, truth: Liters) -> Bool { (reported - truth).abs() <= 12 }
+
+// Ends the drive on open road, and expects just these events, with a drop for each siphoning.
+fn Drive.ends_with(edit self, expected: [(Kind, Liters)]) {
+  @cruise(180)
+  found = @events.map(event => event.change)
+  expect found.map(change => change.kind()) == expected.map(each => each.0)
+  for index, change in found { expect is_near(change.liters, expected[index].1) }
+
+  // A drop's evidence has the whole siphoning, and nothing from outside its stop.
+  drops = found.filter(change => change.kind() is :drop)
+  expect drops.size == @siphonings.size
+  for index, began in @siphonings {
+    expect drops[index].before.from <= began
+    expect began + 1m * siphoning_minutes <= drops[index].after.to
+    expect drops[index].before.is_standing
+    expect drops[index].before.odometer.moving_readings
+      == drops[index].after.odometer.moving_readings
+  }
+}
+
+test "a siphoning isn't put down to the slow road after it" {
+  var drive = Drive()
+  drive.siphon()
+  drive.crawl()
+  drive.ends_with([(:drop, -60)])
+  expect drive.truck.supplies[0].auditor is some(auditor)
+    and is_near(auditor.books.consumption, 165)
+}
+
+test "a siphoning isn't put in a later gap" {
+  var drive = Drive()
+  drive.siphon()
+  drive.crawl()
+  drive.go_silent()
+  drive.ends_with([(:drop, -60), (:unobserved, 0)])
+}
+
+test "a siphoning isn't put in an earlier gap" {
+  var drive = Drive()
+  drive.go_silent()
+  drive.cruise(20)
+  drive.siphon()
+  drive.crawl()
+  drive.ends_with([(:unobserved, 0), (:drop, -60)])
+}
+
+test "a siphoning isn't taken off the refill after a descent" {
+  var drive = Drive()
+  drive.siphon()
+  drive.cruise(20)
+  drive.cruise(10, tilt: 45)
+  drive.refill()
+  drive.ends_with([(:drop, -60), (:refill, 200)])
+}
+
+test "a lean is no drop, whether it ends before a hard climb or after it" {
+  var drive = Drive()
+  drive.lean()
+  drive.crawl(per_km: 1, tilt: each(0, -60))
+  drive.ends_with([])
+}
+
+test "fuel that goes in a gap is no drop" {
+  var drive = Drive()
+  drive.go_silent(-60)
+  drive.crawl()
+  drive.ends_with([(:unobserved, -60)])
+}
