@@ -1,5 +1,6 @@
 // What becomes of a fall that's seen within one stop, by where the truck drives before and after.
 // There's a reading a minute, with no marks and no sloshing, so every size can be checked.
+import random
 import ./calibration { Calibration, Point }
 import ./changes { Kind }
 import ./odometer { Rates }
@@ -15,6 +16,7 @@ type Drive {
   time: Moment = Moment.epoch(),
   events: List<Event> = [],
   siphonings: List<Moment> = [],  // the start of each
+  unusual: Liters = 0,            // how far the engine has strayed from its usual burn, in all
 }
 
 const siphoning_minutes = 10
@@ -46,6 +48,7 @@ fn Drive.read(edit self, speed: Speed, tilt: Liters) {
 
 fn Drive.go(edit self, minutes: Int, speed: Speed, per_km: Liters, tilt: Liters) {
   burn = (per_km * speed).div(60, :half_up)
+  @unusual += ((per_km - 0.4).abs() * speed * minutes).div(60, :up)
   for _ in 0..minutes {
     @fuel -= burn
     @read(speed, tilt)
@@ -90,14 +93,16 @@ fn Drive.go_silent(edit self, change: Liters = 0) {
   @fuel += change
 }
 
-fn is_near(reported: Liters, truth: Liters) -> Bool { (reported - truth).abs() <= 12 }
-
 // Ends the drive on open road, and expects just these events, with a drop for each siphoning.
 fn Drive.ends_with(edit self, expected: [(Kind, Liters)]) {
   @cruise(180)
   found = @events.map(event => event.change)
   expect found.map(change => change.kind()) == expected.map(each => each.0)
-  for index, change in found { expect is_near(change.liters, expected[index].1) }
+  for index, change in found {
+    // A gap also takes whatever the engine burned beyond its usual rate.
+    margin = if change.kind() is :unobserved { 12 + @unusual } else { 12 }
+    expect (change.liters - expected[index].1).abs() <= margin
+  }
 
   // A drop's evidence has the whole siphoning, and nothing from outside its stop.
   drops = found.filter(change => change.kind() is :drop)
@@ -117,7 +122,7 @@ test "a siphoning isn't put down to the slow road after it" {
   drive.crawl()
   drive.ends_with([(:drop, -60)])
   expect drive.truck.supplies[0].auditor is some(auditor)
-    and is_near(auditor.books.consumption, 165)
+    and (auditor.books.consumption - 165).abs() <= 12
 }
 
 test "a siphoning isn't put in a later gap" {
@@ -158,4 +163,60 @@ test "fuel that goes in a gap is no drop" {
   drive.go_silent(-60)
   drive.crawl()
   drive.ends_with([(:unobserved, -60)])
+}
+
+fn draw(edit rng: random.Rng, low: Int, high: Int) -> Liters {
+  Liters.units((low + rng.below(high - low + 1)) * 100)
+}
+
+// Up to three things that happen on an honest drive, each followed by a little level road. Returns
+// the events that they should give. It keeps to what README.md says the readings can tell apart, so
+// slopes are clear steps that don't touch a gap, and a refill is larger than any lean.
+fn Drive.wander(edit self, edit rng: random.Rng) -> List<(Kind, Liters)> {
+  var truth = List<(Kind, Liters)>()
+  for _ in 0..rng.below(4) {
+    minutes = 10 + rng.below(30)
+    size = draw(edit rng, 30, 60)
+    (tilt, fall) = (size * (2 * rng.below(2) - 1), -size * rng.below(2))
+    match if @fuel < 280 { 0 } else { rng.below(8) } {
+      0 => if @fuel < 400 {
+        liters = 530 - @fuel
+        @refill(liters)
+        truth.push((:refill, liters))
+      }
+      1 => {
+        @go_silent(fall)
+        truth.push((:unobserved, fall))
+      }
+      2 => @crawl(3 * minutes)
+      3 => @crawl(3 * minutes, per_km: 1, tilt: fall)
+      4 => @crawl(minutes, per_km: 0.1, tilt: size)
+      5 => {
+        @cruise(minutes, tilt)
+        @cruise(minutes)  // Fast slopes make up less than half of the open road.
+      }
+      6 => @park(minutes, tilt)
+      else => @lean(liters: tilt)
+    }
+
+    @cruise(15)
+  }
+
+  truth
+}
+
+test "wherever the truck drives, a siphoning is a drop at its stop and a lean is nothing" {
+  var rng = random.new(u32(each(0..300))), drive = Drive()
+  var truth = drive.wander(edit rng)
+  (liters, tilt) = (draw(edit rng, 30, 80), draw(edit rng, -15, 15))
+  if each(true, false) {
+    drive.siphon(liters, tilt)
+    truth.push((:drop, -liters))
+  } else {
+    drive.lean(liters, tilt)
+  }
+
+  drive.crawl(15)
+  truth.append(drive.wander(edit rng))
+  drive.ends_with(truth)
 }
