@@ -6,13 +6,19 @@ import ./changes { Change, Spotter }
 import ./gauge { Gauge }
 import ./odometer
 import ./reconcile { Check, Closing }
+import ./recovery
 import ./settling { Level }
+import ./tracking
 import ./units { Liters }
 
 // A change lasts if it shows in this many levels on ground that's marked as level, or throughout
 // this much open road. That's more than any slope: at 3%, it would be a climb of 3,000 meters.
 const marked_levels_needed = 3
 const open_road_needed = 100 * odometer.millimeters_per_km
+const longest_fast_slope = open_road_needed / 2
+
+// A fall has seemed to come back once this many levels in a row have shown no drop.
+const levels_to_come_back = 3
 
 // Some trucks never reach ground that's known to be level. Past either limit, their books are
 // closed anyway, with nothing called a drop.
@@ -25,10 +31,11 @@ pub data Verdict { level: Level, closing: Closing }
 pub type Auditor {
   pub readonly books: Books,
   pub readonly check: Check,
-  pub readonly pending: List<Change> = [],
+  pending: List<Change> = [],
   pub readonly cleaned: Liters,  // the latest level, with the effect of slopes taken out
   spotter: Spotter,
   watched: List<Level> = [],  // the levels that have shown what's pending, on likely level ground
+  recovered: Liters = 0,  // how much of the pending falls seems to be back, for the cleaned level
 }
   claim @books.end == @check.fuel
 
@@ -44,19 +51,24 @@ pub fn Auditor.new(first: Level) -> Auditor {
 }
 
 // Returns what was posted to the books, if anything was.
-pub fn Auditor.add_level(edit self, gauge: Gauge, level: Level) -> Verdict? {
+pub fn Auditor.add_level(edit self, gauge: Gauge, settled: Level) -> Verdict? {
   // **Level ground.** No drop is posted at a level that's on a slope, or on unknown ground.
-  claim if level.ground is :slope | :unknown { @books.drops == old @books.drops }
+  claim if settled.ground is :slope | :unknown { @books.drops == old @books.drops }
 
+  level = Level { ..settled, track: tracking.follow(gauge, @spotter.previous, settled) }
   if @spotter.spot(gauge, level, @cleaned) is some(change) { @add_pending(gauge, change) }
 
   var verdict = @watch(gauge, level)
   if verdict is some(confirmed) {
     @close(confirmed, is_on_level_ground: true)
   } else if @is_overdue(gauge, level) {
-    forced = Verdict { level, closing: reconcile.without_blame(gauge, @check, @pending, level) }
-    @close(forced, is_on_level_ground: false)
-    verdict = forced
+    @pending = recovery.without_recovered(gauge, @waiting(gauge), level)
+    @recovered = 0
+    if @is_overdue(gauge, level) {
+      forced = Verdict { level, closing: reconcile.without_blame(gauge, @check, @pending, level) }
+      @close(forced, is_on_level_ground: false)
+      verdict = forced
+    }
   }
 
   @cleaned = @clean(gauge, level)
@@ -65,10 +77,20 @@ pub fn Auditor.add_level(edit self, gauge: Gauge, level: Level) -> Verdict? {
 
 pub fn Auditor.latest_level(self) -> Level { @spotter.previous }
 
-// A new change starts the watch again, but drops that were seen to recover stay forgiven.
+// The changes that wait for level ground.
+pub fn Auditor.waiting(self, gauge: Gauge) -> List<Change> {
+  changes.summary(@pending, gauge.noise())
+}
+
+// A new change starts the watch again, but falls that were back for longer than a slope could
+// explain stay forgiven.
 fn Auditor.add_pending(edit self, gauge: Gauge, change: Change) {
-  if @watched.last() is some(latest) and not @verdict_at(gauge, latest).has_drop() {
-    @pending.retain(earlier => earlier.kind() is not :drop)
+  if changes.has_fall(@pending)
+      and @watched.last() is some(latest)
+      and (latest.ground is :level or @watched_distance() >= longest_fast_slope)
+      and not @verdict_at(gauge, latest).has_drop() {
+    @pending = reconcile.lasting_changes(gauge, @check, @pending, latest)
+    @recovered = 0
   }
 
   changes.add_pending(edit @pending, change, gauge.noise())
@@ -78,7 +100,9 @@ fn Auditor.add_pending(edit self, gauge: Gauge, change: Change) {
 fn Auditor.watch(edit self, gauge: Gauge, level: Level) -> Verdict? {
   if level.ground is :slope | :unknown { return none }
   latest = @verdict_at(gauge, level)
-  if @is_routine(gauge, latest) { return latest }
+
+  // A descent can make a fall seem to have come back, so that takes the whole watch.
+  if @is_routine(gauge, latest) and not changes.has_fall(@pending) { return latest }
 
   // A drop has to show without a break. So does the absence of one, or a descent could hide it.
   if @watched.last() is some(previous)
@@ -87,11 +111,26 @@ fn Auditor.watch(edit self, gauge: Gauge, level: Level) -> Verdict? {
   }
 
   @watched.push(level)
+  @note_recovery(gauge, latest)
   marked = @watched.filter(each => each.ground is :level)
   if marked.size >= marked_levels_needed { return @choose(gauge, marked) }
-  if @watched.sum(each => each.millimeters) >= open_road_needed { return @choose(gauge, @watched) }
+  if @watched_distance() >= open_road_needed { return @choose(gauge, @watched) }
 
   none
+}
+
+fn Auditor.watched_distance(self) -> Int { @watched.sum(each => each.millimeters) }
+
+fn Auditor.note_recovery(edit self, gauge: Gauge, latest: Verdict) {
+  @recovered = 0
+  if latest.has_drop() { return }
+
+  unburned = latest.level.liters + tracking.likely_burn(gauge, @check.level, latest.level)
+  surplus = unburned - (@books.end + changes.net(@pending))
+  @recovered = surplus.clamp(0, -changes.total(@pending, :drop))
+  if @watched.size >= levels_to_come_back {
+    for edit change in @pending { change.has_come_back = change.kind() is :drop }
+  }
 }
 
 fn Auditor.verdict_at(self, gauge: Gauge, level: Level) -> Verdict {
@@ -116,6 +155,12 @@ fn Auditor.choose(self, gauge: Gauge, levels: [Level]) -> Verdict {
   })
 
   verdicts = by_height.map(level => @verdict_at(gauge, level))
+
+  // If a fall has stayed back, the levels that agree with the books are the level ones.
+  if verdicts.first_where(verdict => @is_routine(gauge, verdict)) is some(routine) {
+    return routine
+  }
+
   middle = verdicts[verdicts.size / 2]
   kindest = verdicts.min_by(verdict => verdict.closing.lost()) else panic("there's a middle one")
   seen = -changes.total(@pending, :drop)
@@ -134,11 +179,12 @@ fn Auditor.close(edit self, verdict: Verdict, is_on_level_ground: Bool) {
   @check = Check { level: verdict.level, fuel: @books.end, is_on_level_ground }
   @pending.clear()
   @watched.clear()
+  @recovered = 0
 }
 
 // Returns the amount nearest to `level` that the engine and the pending changes can explain.
 fn Auditor.clean(self, gauge: Gauge, level: Level) -> Liters {
-  unburned = @books.end + changes.net(@pending)
+  unburned = @books.end + changes.net(@pending) + @recovered
   most = gauge.rates.burn(@check.level.odometer, level.odometer).most
   level.liters.clamp(unburned - most, unburned).clamp(0, gauge.capacity)
 }

@@ -10,7 +10,7 @@ fn spotted(levels: [Level]) -> Text {
     }
   }
 
-  pending.map(change => "{change.kind().name} {change.liters}").join(", ")
+  summary(pending, tank.noise()).map(change => "{change.kind().name} {change.liters}").join(", ")
 }
 
 fn at_one_stop(amounts: [Liters]) -> Text { spotted(amounts.map(liters => parked(liters))) }

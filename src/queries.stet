@@ -65,7 +65,7 @@ fn status(known: Truck) -> List<Text> {
       cleaned: auditor.cleaned,
     }))
 
-    for change in auditor.pending { reply.push(lines.pending(each_supply.name, change)) }
+    for change in each_supply.pending() { reply.push(lines.pending(each_supply.name, change)) }
   }
 
   reply

@@ -1,8 +1,9 @@
 // Accounts for the difference between the books and a level on level ground. Wherever it can't be
 // sure, the driver gets the benefit of the doubt.
-import ./changes { Change, net, total }
+import ./changes { Change, has_fall, net, total }
 import ./gauge { Gauge }
 import ./odometer { Burn }
+import ./recovery { is_back_to, is_plainly_gone, refilled }
 import ./settling { Level }
 import ./units { Liters }
 
@@ -21,12 +22,20 @@ spec fn has_no_drop(all: [Change]) -> Bool {
   every change in all { change.kind() is not :drop }
 }
 
-// Whether `level` is where the engine alone would have left the fuel since `earlier`.
-spec fn is_back_to(gauge: Gauge, earlier: Level, level: Level) -> Bool {
-  burn = gauge.rates.burn(earlier.odometer, level.odometer)
-  earlier.liters - burn.most - gauge.noise()
-    <= level.liters
-    <= earlier.liters - burn.least + gauge.noise()
+spec fn has_drop_at(all: [Change], fall: Change) -> Bool {
+  any change in all {
+    change.kind() is :drop and change.before == fall.before and change.after == fall.after
+  }
+}
+
+// Whether there's a fall that a refill before it, or a change across a gap, could make up for.
+spec fn can_be_made_up(pending: [Change], noise: Liters) -> Bool {
+  any fall in 0..pending.size {
+    pending[fall].kind() is :drop and any other in 0..pending.size {
+      (pending[other].kind() is :refill and other < fall)
+        or (pending[other].kind() is :unobserved and pending[other].liters.abs() > noise)
+    }
+  }
 }
 
 // `pending` has the changes that were spotted since `last`.
@@ -34,14 +43,25 @@ pub fn reconcile(gauge: Gauge, last: Check, pending: [Change], level: Level) -> 
   spec engine = gauge.rates.burn(last.level.odometer, level.odometer)
   spec gone = last.fuel - level.liters
 
-  // **No blame.** If the fuel is where the books expect it, there's no drop, whatever is pending.
-  claim if -gauge.noise() <= gone - engine.usual <= gauge.noise() { has_no_drop(result.changes) }
+  // **No blame.** If the fuel is where the books expect it, and nothing has made up for a fall,
+  // there's no drop.
+  claim if -gauge.noise() <= gone - engine.usual <= gauge.noise()
+      and not can_be_made_up(pending, gauge.noise()) {
+    has_no_drop(result.changes)
+  }
 
   // **Recovery.** A drop that was spotted earlier is left out if the fuel is back where it was.
   claim every change in result.changes {
     if change.kind() is :drop and change.after != level {
-      not is_back_to(gauge, change.before, level)
+      not is_back_to(gauge, change.before, refilled(pending), level)
     }
+  }
+
+  // **Losses at a stop.** A lone fall that the levels since then can't account for is a drop there.
+  claim if pending is [fall]
+      and is_plainly_gone(gauge, last, fall, level)
+      and gone - engine.usual > gauge.noise() {
+    has_drop_at(result.changes, fall)
   }
 
   // **Losses.** With nothing else to explain it, fuel that the engine can't have burned is a drop.
@@ -63,11 +83,18 @@ pub fn reconcile(gauge: Gauge, last: Check, pending: [Change], level: Level) -> 
   // If the fuel is about where the engine alone would have left it, and the pending changes fit no
   // better, then whatever came and went was slopes.
   misfit = (shortfall + net(pending)).abs()
-  is_unchanged = shortfall.abs() <= noise + min(burn.usual - burn.least, misfit)
+  is_unchanged = if has_fall(pending) {
+    shortfall.abs() <= noise and not can_hide_a_fall(pending, noise)
+  } else {
+    shortfall.abs() <= noise + min(burn.usual - burn.least, misfit)
+  }
+
   kept: List<Change> = if not is_unchanged {
-    lasting_changes(gauge, pending, level, shortfall + net(pending) - total(pending, :drop))
+    lasting_changes(gauge, last, pending, level)
+  } else if has_fall(pending) {
+    pending.filter(change => change.kind() is :unobserved)
   } else if changes.has_gap(last.level, level) {
-    pending.filter(change => change.kind() is not :drop)
+    changes.summary(pending, noise).filter(change => change.kind() is not :drop)
   } else {
     []
   }
@@ -90,42 +117,64 @@ pub fn without_blame(gauge: Gauge, last: Check, pending: [Change], level: Level)
   )
 }
 
-// Keeps the changes that still show at `level`, and cuts a drop down by what has recovered. By the
-// books, `missing` liters are gone in all.
-fn lasting_changes(gauge: Gauge, pending: [Change], level: Level, missing: Liters) -> List<Change> {
+// Whether the fuel could be where the books expect it, even though a fall was real.
+fn can_hide_a_fall(pending: [Change], noise: Liters) -> Bool {
+  last_fall = pending.find_last_where(change => change.kind() is :drop) else return false
+  pending[..last_fall].any(change => change.kind() is :refill)
+    or pending.any(change => change.kind() is :unobserved and change.liters.abs() > noise)
+}
+
+// Keeps the changes that still show at `level`, and cuts a drop down by what has come back.
+pub fn lasting_changes(gauge: Gauge, last: Check, pending: [Change], level: Level) -> List<Change> {
   claim if pending.is_empty() { result.is_empty() }
   claim every change in result {
-    if change.kind() is :drop { not is_back_to(gauge, change.before, level) }
+    if change.kind() is :drop {
+      not is_back_to(gauge, change.before, refilled(pending), level)
+    }
   }
 
-  var kept = List<Change>(), unclaimed = missing
-  for change in reverse pending {
-    if has_gone_back(gauge, change, net(kept), level) { continue }
-    if change.kind() is not :drop {
-      kept.insert(0, change)
-    } else if unclaimed > gauge.noise() {
-      // The stop measured the drop better than the road can, so it stands if they about agree.
-      burn = gauge.rates.burn(change.before.odometer, level.odometer)
-      left = max(unclaimed, change.before.liters + net(kept) - burn.usual - level.liters)
-      size = if -change.liters <= left + gauge.noise() { -change.liters } else { left }
-      kept.insert(0, Change { ..change, liters: -size })
-      unclaimed -= size
+  spec is_lost = pending is [fall] and is_plainly_gone(gauge, last, fall, level)
+  claim if is_lost { has_drop_at(result, pending[0]) }
+
+  noise = gauge.noise()
+  var kept = List<Change>()
+  for index, change in reverse pending {
+    invariant refilled(kept) <= refilled(pending[index..])
+    invariant if is_lost {
+      if index == 0 { has_drop_at(kept, pending[0]) } else { kept.is_empty() }
+    }
+
+    invariant every each in kept {
+      if each.kind() is :drop { not is_back_to(gauge, each.before, refilled(pending), level) }
+    }
+
+    match change.kind() {
+      :drop => {
+        lasting = recovery.lasting_drop(gauge, last, pending[..index], change, edit kept, level)
+        if lasting is some(drop) { kept.insert(0, drop) }
+      }
+      :refill => {
+        if has_gone_back(gauge, change, net(kept), level) { continue }
+
+        // Rises at one stop are one refill, unless the first may be the end of a lean.
+        may_be_recovery = pending[..index].any(fall => changes.can_undo(change, fall, noise))
+        if not may_be_recovery and kept.first() is some(next) and changes.continues(next, change) {
+          kept[0] = changes.join(change, next)
+        } else {
+          kept.insert(0, change)
+        }
+      }
+      :unobserved | :adjustment => kept.insert(0, change)
     }
   }
 
   kept
 }
 
-// Whether `level` is back where it was before a change, given the `later` liters that followed.
-fn has_gone_back(gauge: Gauge, change: Change, later: Liters, level: Level) -> Bool {
-  burn = gauge.rates.burn(change.before.odometer, level.odometer)
-  (least, most) = (burn.least - gauge.noise(), burn.most + gauge.noise())
-  fall = change.before.liters - level.liters
-  match change.kind() {
-    :drop => fall + later <= most or least <= fall <= most  // The later changes may be slopes too.
-    :refill => fall + later >= burn.usual - gauge.noise()
-    :unobserved | :adjustment => false
-  }
+// Whether `level` is back where it was before a rise, given the `later` liters that followed.
+fn has_gone_back(gauge: Gauge, rise: Change, later: Liters, level: Level) -> Bool {
+  burn = gauge.rates.burn(rise.before.odometer, level.odometer)
+  rise.before.liters + later - level.liters >= burn.usual - gauge.noise()
 }
 
 // Gives what the changes don't explain to the first of these that can take it: a gap, the engine, a
@@ -149,7 +198,12 @@ fn account_for_the_rest(
     if change.kind() is :drop { known.has(change) or (can_blame and change.after == level) }
   }
 
-  claim if known.is_empty() and gone <= burn.most + noise * 2 { has_no_drop(result.changes) }
+  claim every change in known {
+    if change.kind() is :drop { result.changes.has(change) }
+  }
+
+  spec has_only_gaps = every change in known { change.kind() is :unobserved }
+  claim if has_only_gaps and gone <= burn.most + noise * 2 { has_no_drop(result.changes) }
   claim if known.is_empty() and can_blame and gone > burn.most + noise * 2 {
     result.changes is [change] and change.kind() is :drop and change.liters == burn.usual - gone
   }

@@ -3,6 +3,7 @@ import bytes { Bytes }
 import ./gauge { Gauge }
 import ./odometer { Odometer }
 import ./reading { Mark, Reading }
+import ./tracking { Track }
 import ./units { Liters }
 
 // Fuel keeps swinging for a while after the truck stops.
@@ -31,6 +32,7 @@ pub data Level {
   millimeters: Int,    // the distance between `from` and `to`
   is_standing: Bool,
   ground: Ground,
+  track: Track = Track {},  // filled in by the auditor
 }
 
 // Readings that haven't made a level yet. Each amount has the fuel that was burned since `from`

@@ -220,3 +220,173 @@ test "wherever the truck drives, a siphoning is a drop at its stop and a lean is
   truth.append(drive.wander(edit rng))
   drive.ends_with(truth)
 }
+
+test "the engine's allowance doesn't hide a siphoning, however long or steep the slow road" {
+  var drive = Drive()
+  liters: Liters = each(20, 60)
+  drive.siphon(liters)
+  drive.crawl(200, per_km: each(0.4, 1.2), tilt: each(0, -45))
+  drive.ends_with([(:drop, -liters)])
+}
+
+test "a long coast downhill doesn't hide a siphoning" {
+  var drive = Drive()
+  drive.siphon()
+  drive.crawl(per_km: 0.1)
+  drive.ends_with([(:drop, -60)])
+}
+
+test "a descent doesn't forgive a siphoning, even if it's 90 km long" {
+  var drive = Drive()
+  drive.siphon()
+  (minutes, tilt): (Int, Liters) = each((10, 45), (45, 45), (10, 80), (90, 60))
+  drive.cruise(minutes, tilt)
+  drive.crawl()
+  drive.ends_with([(:drop, -60)])
+}
+
+test "a rise that went away before a gap doesn't forgive a siphoning" {
+  var drive = Drive()
+  drive.siphon()
+  drive.cruise(30, tilt: 60)
+  drive.crawl()
+  change: Liters = each(0, -40)
+  drive.go_silent(change)
+  drive.ends_with([(:drop, -60), (:unobserved, change)])
+}
+
+test "a rise at a stop doesn't forgive a siphoning if it goes away" {
+  var drive = Drive()
+  drive.siphon()
+  drive.cruise(each(0, 20))
+  drive.park(each(0, 20))
+  drive.park(20, tilt: 60)
+  drive.park(each(0, 20))
+  drive.crawl()
+  drive.ends_with([(:drop, -60)])
+}
+
+test "a refill doesn't forgive a siphoning, even on a slope or at a slow pump" {
+  var drive = Drive()
+  tilt: Liters = each(0, 45)
+  drive.siphon()
+  drive.cruise(20)
+  drive.cruise(10, tilt)
+  drive.park(10, tilt)
+  drive.pump(150, each(5, 30), tilt)
+  drive.park(10, tilt)
+  drive.ends_with([(:drop, -60), (:refill, 150)])
+}
+
+test "fuel that went in earlier doesn't make up for a siphoning" {
+  var drive = Drive()
+  kind: Kind = each(:refill, :unobserved)
+  if kind is :refill { drive.refill(60) } else { drive.go_silent(60) }
+  drive.cruise(20)
+  drive.siphon()
+  drive.ends_with([(kind, 60), (:drop, -60)])
+}
+
+test "leaving a sloping stop isn't fuel coming back" {
+  var drive = Drive()
+  drive.siphon(tilt: each(-60, 60))
+  drive.crawl()
+  drive.ends_with([(:drop, -60)])
+}
+
+test "a fall is forgiven only as far as it comes back" {
+  var drive = Drive()
+  drive.siphon()
+  drive.park(20, tilt: -40)
+  drive.crawl(per_km: each(0.4, 1))
+  drive.ends_with([(:drop, -60)])
+}
+
+test "a lean doesn't take the place of a siphoning at another stop" {
+  var drive = Drive()
+  drive.lean()
+  drive.crawl(20)
+  drive.siphon()
+  drive.crawl(20)
+  drive.lean()
+  drive.crawl()
+  drive.ends_with([(:drop, -60)])
+}
+
+test "a lean is no drop, however slowly it ends" {
+  var drive = Drive()
+  drive.lean()
+  if each(true, false) {
+    drive.cruise(90, tilt: -60)
+  } else {
+    per_km: Liters = each(0.4, 1)
+    minutes = each(1, 5, 8)
+    for left in reverse 0..12 {
+      drive.crawl(minutes, per_km, tilt: Liters.units(-500 * left))
+    }
+  }
+
+  drive.ends_with([])
+}
+
+test "a lean that ends at the pump isn't part of the refill" {
+  var drive = Drive()
+  drive.lean()
+  drive.park(each(0, 20), tilt: -30)
+  drive.refill(150)
+  drive.ends_with([(:refill, 150)])
+}
+
+test "a pause at the pump doesn't split a refill" {
+  var drive = Drive()
+  drive.refill(80)
+  drive.refill(80)
+  drive.ends_with([(:refill, 160)])
+}
+
+test "the end of a slope that the truck stopped on is no drop" {
+  var drive = Drive()
+  drive.crawl(each(0, 20), tilt: 45)
+  drive.park(20, tilt: 45)
+  drive.park(20)
+  drive.ends_with([])
+}
+
+test "a lean is no drop if it ends in a gap, or fuel goes in a gap after it has ended" {
+  var drive = Drive()
+  drive.lean()
+  drive.crawl(each(0, 30), tilt: -60)
+  is_back = each(true, false)
+  if is_back { drive.crawl(15) }
+  change: Liters = if is_back { -60 } else { 0 }
+  drive.go_silent(change)
+  drive.ends_with([(:unobserved, change)])
+}
+
+test "a lean that has been over for 50 km doesn't come back in a climb that ends in a gap" {
+  var drive = Drive()
+  drive.lean()
+  drive.cruise(60)
+  drive.crawl(20, tilt: -45)
+  drive.go_silent(-45)
+  drive.ends_with([(:unobserved, -45)])
+}
+
+test "leans that come too often to wait out leave no events behind" {
+  var drive = Drive()
+  for _ in 0..60 {
+    drive.lean()
+    drive.cruise(12)
+  }
+
+  drive.ends_with([])
+}
+
+test "the cleaned level is right again as soon as a lean is over on open road" {
+  var drive = Drive()
+  drive.lean()
+  drive.cruise(10)
+  drive.park(each(0, 10))
+  expect drive.truck.supplies[0].auditor is some(auditor)
+    and (auditor.cleaned - drive.fuel).abs() <= 2
+}

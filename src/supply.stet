@@ -39,6 +39,11 @@ pub fn Supply.new(take name: Text, take tanks: List<Size>, gauge: Gauge) -> Supp
   Supply { name, tanks, gauge }
 }
 
+// The changes that wait for level ground.
+pub fn Supply.pending(self) -> List<Change> {
+  if @auditor is some(current) { current.waiting(@gauge) } else { [] }
+}
+
 // `liters` is what the reading shows in all of the supply's tanks.
 pub fn Supply.add_reading(
   edit self,

@@ -204,3 +204,20 @@ test "a leak on the road adds up to drops" {
   // Twice the noise can be carried, and the engine is allowed some of the rest.
   expect -132 <= trip.total(:drop) <= -66 and trip.total(:refill) == 0
 }
+
+test "sloshing on a slow road doesn't hide a siphoning, even with a gap after it" {
+  var trip = each_trip()
+  trip.cruise(150)
+  trip.park(30)
+  trip.pump(-70.0, 10)
+  trip.park(30)
+  ended = trip.time
+  trip.go(Stretch { minutes: 120, speed: 30 })
+  trip.go_silent(0.0)
+  trip.cruise(200)
+
+  drops = trip.events.filter(event => event.change.kind() is :drop)
+
+  // Now and then, sloshing this rough looks like a climb, which makes the drop smaller.
+  expect drops is [found] and -82 <= found.change.liters <= -30 and found.change.after.to <= ended
+}

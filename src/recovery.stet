@@ -1,0 +1,175 @@
+// Works out how much of a fall that was seen within one stop is still missing at a later level.
+import ./changes { Change, is_same_stop, net }
+import ./gauge { Gauge }
+import ./reconcile { Check }
+import ./settling { Level }
+import ./tracking { likely_burn, possible_burn }
+import ./units { Liters }
+
+pub spec fn refilled(all: [Change]) -> Liters {
+  all.sum(change => if change.kind() is :refill { change.liters } else { 0 })
+}
+
+// Whether `level`, less what was `added`, is back to where the fuel was at a stop and on the way
+// in.
+pub spec fn is_back_to(gauge: Gauge, stop: Level, added: Liters, level: Level) -> Bool {
+  before = stop.liters + max(-stop.track.arrival, 0)
+  level.liters - added >= before - possible_burn(gauge, stop, level) - gauge.noise()
+}
+
+// Whether a fall began at a level that the books had expected, and `level` is further below that
+// than the engine can explain.
+pub spec fn is_plainly_gone(gauge: Gauge, last: Check, fall: Change, level: Level) -> Bool {
+  stop = fall.before
+  fall.kind() is :drop
+    and fall.liters < -gauge.noise()
+    and stop.liters <= last.fuel - likely_burn(gauge, last.level, stop) + gauge.noise()
+    and level.liters < stop.liters - possible_burn(gauge, stop, level) - gauge.noise() * 2
+}
+
+// What a stop's slope added to its levels: the best guess, and what can be relied on.
+data Tilt { likely: Liters, sure: Liters }
+
+// Returns what's left of `fall` at `level`. `earlier` has the changes between `last` and the fall.
+// `later` has those after it that still show, and loses any that were its recovery.
+pub fn lasting_drop(
+  gauge: Gauge,
+  last: Check,
+  earlier: [Change],
+  fall: Change,
+  edit later: List<Change>,
+  level: Level,
+) -> Change? {
+  claim refilled(later) <= refilled(old later)
+  claim every change in later { (old later).has(change) }
+  claim if result is some(drop) {
+    drop.before == fall.before
+      and drop.after == fall.after
+      and drop.liters < 0
+      and drop.is_adjustment == fall.is_adjustment
+      and not is_back_to(gauge, fall.before, refilled(later), level)
+  }
+
+  spec is_lost =
+    earlier.is_empty() and (old later).is_empty() and is_plainly_gone(gauge, last, fall, level)
+  claim if is_lost { result is not none }
+
+  var missing = try missing_liters(gauge, last, earlier, fall, later, level)
+
+  // Nothing else brought the fuel back, so any small rises that came next were its recovery.
+  var rest = fall
+  while later.first() is some(rise) and changes.can_undo(rise, rest, gauge.noise()) {
+    invariant refilled(later) <= refilled(old later)
+    invariant every change in later { (old later).has(change) }
+    invariant not is_back_to(gauge, fall.before, refilled(later), level)
+    invariant if is_lost { later.is_empty() and missing > gauge.noise() }
+
+    rest.liters += later.remove(0).liters
+    missing = try missing_liters(gauge, last, earlier, fall, later, level)
+  }
+
+  size = size_of_drop(gauge, fall, missing, level)
+  if size > gauge.noise() { Change { ..fall, liters: -size } } else { none }
+}
+
+// A rougher judgment, for when level ground hasn't come. It leaves out each fall that was back by
+// the next change, or by `level`.
+pub fn without_recovered(gauge: Gauge, pending: [Change], level: Level) -> List<Change> {
+  var kept = List<Change>()
+  for index, change in pending {
+    next = pending.get(index + 1)?.before else level
+    missing = change.before.liters - likely_burn(gauge, change.before, next) - next.liters
+    if change.kind() is not :drop or missing > gauge.noise() { kept.push(change) }
+  }
+
+  kept
+}
+
+// The stop measured the drop better than the road can, so it stands if they about agree. Sloshing
+// can look like a little extra burn, so the more of that there was, the less they have to.
+fn size_of_drop(gauge: Gauge, fall: Change, missing: Liters, level: Level) -> Liters {
+  usual = gauge.rates.burn(fall.before.odometer, level.odometer).usual
+  extra = (likely_burn(gauge, fall.before, level) - usual).clamp(0, gauge.noise())
+  if -fall.liters <= missing + gauge.noise() + extra { -fall.liters } else { missing }
+}
+
+// Returns none if the fuel has come back.
+fn missing_liters(
+  gauge: Gauge,
+  last: Check,
+  earlier: [Change],
+  fall: Change,
+  later: [Change],
+  level: Level,
+) -> Liters? {
+  claim if is_back_to(gauge, fall.before, refilled(later), level) { result is none }
+  claim if earlier.is_empty() and later.is_empty() and is_plainly_gone(gauge, last, fall, level) {
+    result is some(liters) and liters > gauge.noise()
+  }
+
+  tilt = tilt_at(gauge, last, earlier, fall.before)
+
+  // A change that isn't certain can hide a recovery, or look like one going away. So what was back
+  // before it stays back, and a rise across a gap is fuel coming back.
+  var added: Liters = 0, least: Liters? = none
+  for index, change in later {
+    invariant added <= refilled(later[..index])
+    invariant if index == 0 { added == 0 and least is none }
+
+    if not is_certain(gauge, change) {
+      so_far = try missing_at(gauge, fall, tilt, added, change.before)
+      least = min(least else so_far, so_far)
+    }
+
+    added += if change.kind() is :refill { change.liters } else { min(change.liters, 0) }
+  }
+
+  at_end = try missing_at(gauge, fall, tilt, added, level)
+  missing = min(least else at_end, at_end)
+
+  // A rise and a fall that cancel out within one stop are a lean that came and went.
+  if earlier.last() is some(rise)
+      and rise.liters > gauge.noise()
+      and is_same_stop(rise.after, fall.before)
+      and (missing - rise.liters).abs() <= gauge.noise() {
+    return none
+  }
+
+  missing
+}
+
+// `added` is the net amount of the changes between the fall and `level`.
+fn missing_at(gauge: Gauge, fall: Change, tilt: Tilt, added: Liters, level: Level) -> Liters? {
+  gone = fall.before.liters + added - level.liters
+
+  // Small errors add up along the road, and mustn't bring back a fall that was seen to recover.
+  margin = if fall.has_come_back { gauge.noise() * 2 } else { gauge.noise() }
+  if gone - tilt.sure - possible_burn(gauge, fall.before, level) <= margin { return none }
+  gone - tilt.likely - likely_burn(gauge, fall.before, level)
+}
+
+// The books show a stop's slope if nothing has put them in doubt, and so does a step on the way in.
+fn tilt_at(gauge: Gauge, last: Check, earlier: [Change], stop: Level) -> Tilt {
+  claim result.sure >= min(stop.track.arrival, 0)
+  claim if earlier.is_empty()
+      and stop.liters <= last.fuel - likely_burn(gauge, last.level, stop) + gauge.noise() {
+    result.sure <= 0 and result.likely <= gauge.noise()
+  }
+
+  by_books = stop.liters - (last.fuel + net(earlier) - likely_burn(gauge, last.level, stop))
+
+  // The earlier falls may have been leans.
+  without_falls = by_books + changes.total(earlier, :drop)
+  likely = min(by_books, max(stop.track.arrival, min(without_falls, 0)))
+  are_books_sure = last.is_on_level_ground
+    and earlier.all(change => change.kind() is :refill and is_certain(gauge, change))
+  sure = if are_books_sure { max(by_books, min(stop.track.arrival, 0)) } else { max(likely, 0) }
+  Tilt { likely, sure: if sure > gauge.noise() { sure } else { min(sure, 0) } }
+}
+
+// Whether a change's size can be relied on. A lean can look like a small refill, and a slope can
+// add to any change that wasn't seen within one stop.
+fn is_certain(gauge: Gauge, change: Change) -> Bool {
+  is_same_stop(change.before, change.after)
+    and (change.kind() is :drop or change.liters > gauge.slope_error())
+}

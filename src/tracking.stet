@@ -1,0 +1,86 @@
+// Follows the fuel from each level to the next, to see how hard the engine really worked. An engine
+// takes fuel steadily and never gives any back, while a slope or a lean moves the level in a step.
+import ./changes { has_gap, is_same_stop }
+import ./gauge { Gauge }
+import ./settling { Level }
+import ./units { Liters }
+
+// What the levels up to one of them have shown. The first two are running totals, as in an
+// odometer, and stand still wherever the levels show nothing about the engine.
+pub data Track {
+  extra: Liters = 0,     // what the engine was seen to burn beyond its usual rate
+  spared: Liters = 0,    // what it might have burned, and was seen not to
+  lag: Liters = 0,       // how far the level is below the fuel that's being followed
+  doubtful: Liters = 0,  // what was spared while the level crept up above that
+  arrival: Liters = 0,   // how far the level rose as the truck pulled in to this stop
+}
+
+type Step = up | down
+
+// Returns the track of `level`, which came next after `previous`.
+pub fn follow(gauge: Gauge, previous: Level, level: Level) -> Track {
+  if is_same_stop(previous, level) { return previous.track }
+
+  var track = Track { ..previous.track, lag: 0, doubtful: 0, arrival: 0 }
+  if has_gap(previous, level) { return track }
+
+  burn = gauge.rates.burn(previous.odometer, level.odometer)
+  if level.is_standing and not previous.is_standing {
+    track.arrival = level.liters - previous.liters + burn.usual
+  }
+
+  // Between levels that are far apart, a climb could hide the end of a lean. That's likeliest as
+  // the truck leaves a stop.
+  noise = gauge.noise()
+  if burn.most - burn.usual > (if previous.is_standing { noise } else { noise * 2 }) {
+    return track
+  }
+
+  fall = previous.liters + previous.track.lag - level.liters
+  var burned = fall.clamp(burn.least, burn.most)
+  if step(fall - burned, noise) is some(direction) {
+    // On a rough road, a small step only counts if the next level shows it too.
+    is_second = step(previous.track.lag, noise) == direction
+    if is_second or previous.is_standing or (fall - burned).abs() >= noise * 2 {
+      // A long creep is a lean that's fading, which would have hidden a climb.
+      doubtful = previous.track.doubtful
+      if direction is :up and doubtful * 2 > noise { track.spared -= doubtful }
+      return track
+    }
+
+    burned = burn.usual
+  }
+
+  spared = burn.most - burned
+  track.extra += burned - burn.usual
+  track.spared += spared
+  track.lag = fall - burned
+  if track.lag < 0 {
+    track.doubtful = previous.track.doubtful
+      + if level.liters > previous.liters { spared } else { 0 }
+  }
+
+  track
+}
+
+// A step up can be a little under the noise, so that the end of the smallest lean is one.
+fn step(lag: Liters, noise: Liters) -> Step? {
+  if lag > noise { :down } else if -lag * 4 > noise * 3 { :up } else { none }
+}
+
+// The best guess at what the engine burned between two levels.
+pub fn likely_burn(gauge: Gauge, from: Level, to: Level) -> Liters {
+  burn = gauge.rates.burn(from.odometer, to.odometer)
+  (burn.usual + to.track.extra - from.track.extra).clamp(burn.least, burn.most)
+}
+
+// The most that it can have burned, given the levels in between. That's never less than usual,
+// since a lean that fades slowly looks like a thrifty engine.
+pub fn possible_burn(gauge: Gauge, from: Level, to: Level) -> Liters {
+  spec engine = gauge.rates.burn(from.odometer, to.odometer)
+  claim engine.usual <= result <= engine.most
+
+  burn = gauge.rates.burn(from.odometer, to.odometer)
+  least = max(burn.usual, likely_burn(gauge, from, to))
+  (burn.most - (to.track.spared - from.track.spared)).clamp(least, burn.most)
+}
