@@ -6,8 +6,14 @@
   Without marks, 100 km at cruising speed is taken to include level ground, and a drop waits for that.
   So rule 1 is only as good as the marks, or that assumption. A truck that stays parked on unmarked
   ground has its fall listed as pending, and not as a drop.
+- **Rules 1 and 8 pull against each other on a few drives, which look alike.** README.md gives those
+  that go to the driver. In the other direction, a lean that ends, and is followed within 50 km by a
+  climb that runs into a gap, or by a lean at the pump, looks like a rise that went away. It can then
+  be reported as a drop. Marking the ground settles most such cases. Is that balance right?
+- **Is a small refill after a siphoning a recovery?** For now it is, if it's no larger than the fall,
+  since the end of a lean looks the same. The office would need the receipt to tell them apart.
 - **How is consumption told from loss?** There's no flow meter. For now the office gives each truck's
-  usual burn, and a fall that the engine could have burned is consumption.
+  usual burn, and a fall on the road that the engine could have burned is consumption.
 - **Are the thresholds below right for these trucks?** They were tried only on simulated trips.
 - **May old readings be removed, and can a tank be calibrated again?** For now nothing is removed,
   and a truck whose tanks change is added under a new name.
@@ -20,6 +26,8 @@
 5. Fuel that's really gone is reported, with the readings that show it.
 6. A reading that was acknowledged is never lost or counted twice, and a report is never rewritten.
 7. Nobody reads or writes a fleet's data without a token.
+8. Fuel that's seen to go at a stop, and never comes back, is reported as a drop at that stop. Its
+   liters don't go to consumption, to a gap or to a refill.
 
 ## Other rules
 - The noise is 2% of the linked tanks' capacity, and at least 5 liters. A smaller change is carried
@@ -28,17 +36,24 @@
   nothing while it's off, or in a gap, where its burn is part of the unobserved change.
 - Up to 2 km/h is standing. A standing level skips the stop's first minute, and takes 2 minutes and
   3 readings. A moving one takes 5 minutes and 5 readings, and up to an hour on a rough road.
-- A level that agrees with the books closes them at once, on marked level ground or open road.
-- A new pending change starts the wait for level ground again.
+- A level that agrees with the books closes them at once, on marked level ground or open road, unless
+  a fall is pending. Then it takes the whole wait, and STATUS lists a fall that came back on the road
+  until that's over.
+- A new pending change starts the wait for level ground again. A fall that had been back for 50 km of
+  open road by then, or on marked level ground, stays forgiven.
 - The driver gets the benefit of the doubt. A rise that's no larger than the drop before it is a
-  recovery, and a refill and a drop that cancel out before level ground are both left out.
+  recovery, if nothing else brought that back. A rise and then a fall that cancel out within one stop
+  are both left out, and so is a fall that only ends the slope that the truck stopped on.
+- A fall is forgiven if no more than the noise is missing, or twice the noise once it has seemed to be
+  back for three levels. It keeps its whole size if no more than the noise came back, or up to twice
+  that after a climb.
 - What the spotted changes don't explain goes to a gap if there was one, then to the engine, then to
   the size of a refill, and only then to a new event.
 - Every gap gives an unobserved event, even of 0 liters. Gaps with no level between them give one.
 - A rise between two stops is pending only if it's over a fifth of the capacity, or if both are
   marked level. A smaller one is found on level ground. A rise with no stop at all is an adjustment.
 - After two tankfuls or 50 pending changes with no level ground, the books are closed anyway, and
-  the pending falls become adjustments.
+  the pending falls become adjustments. Falls that came back are left out first, and don't count.
 - A balance runs between closings of the books: each end moves back to the last one, or the start
   forward to the first. It leaves out what's pending.
 - A reading is refused if it's older than the truck's latest, more than an hour ahead of the server's

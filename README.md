@@ -61,14 +61,36 @@ levels from readings that are marked `level`, which is about 10 minutes in a yar
 takes 100 km at 50 km/h or more, which assumes that fast slopes make up less than half of that
 distance. NOTES.md has the other thresholds.
 
+**A fall within one stop is forgiven only as far as the fuel comes back,** and stays back on level
+ground. The rest is a drop at that stop. What the engine might have burned isn't fuel coming back,
+and nor is a rise that goes away again in a step while the readings continue.
+
+Where the readings can't tell, the rule is that **a rise is fuel coming back, unless it's seen to go
+away faster than the engine can burn.** That favors the driver, so a real loss can be missed, or
+reported as smaller than it was, in these cases:
+- **A hard climb.** A level that sinks no faster than the engine can burn, which is three times its
+  usual rate below 50 km/h, counts as burned. If it then rises again, that's fuel coming back. The
+  engine also gets its whole allowance wherever no level settles for a long way. On a rough road,
+  sloshing can look like such a climb, and hide a loss of up to about 40 liters in a 600-liter tank.
+- **A gap.** A rise across a gap is fuel coming back, even if it was a refill. So is a rise that's
+  still there when a gap begins, and the end of a slope that began in one. The same goes for a slope
+  that touches a refill which is small, or wasn't seen within one stop.
+
 ## What's proved
-These are about settled levels. They use the server's own estimate of the engine's burn and the
-sensors' noise, and those estimates are only tested.
+These are about settled levels. They use the server's own estimate of the engine's burn, of what
+the levels allow for it, and of the sensors' noise. Those estimates are only tested.
 - The books always balance exactly, for a truck's life and for any period.
 - No drop is posted while the latest level is on a slope or on unknown ground.
 - At the level that the books are closed on, there's no drop if the fuel is where the books expect
-  it. A drop that was spotted at an earlier level is left out if the fuel is back where it was
-  before that drop.
+  it, unless a refill before a fall or a change across a gap could have made up for that fall.
+- A drop that was spotted at an earlier level is left out if the fuel is back where it was before
+  that drop. That's within the noise, apart from any pending refills, and less the engine's usual
+  burn or any more that the levels allow. If the level fell as the truck pulled in to that stop, it
+  has to be back where it was on the way in.
+- If one fall is all that's pending, and it began at a level that the books expected, it's a drop at
+  its own stop whenever the books are still short, and the fuel is still down by twice the noise more
+  than the levels allow for the engine. Its size, and a fall with gaps, refills or other falls around
+  it, are only tested.
 - If the last check was on level ground, and there's no gap or other change since, a fall of more
   than the engine can burn plus twice the noise is a drop at that level.
 - Each closing leaves the books within twice the noise of its level, and never charges the engine
