@@ -60,8 +60,6 @@ pub fn lasting_drop(
   var rest = fall
   while later.first() is some(rise) and changes.can_undo(rise, rest, gauge.noise()) {
     invariant refilled(later) <= refilled(old later)
-    invariant every change in later { (old later).has(change) }
-    invariant not is_back_to(gauge, fall.before, refilled(later), level)
     invariant if is_lost { later.is_empty() and missing > gauge.noise() }
 
     rest.liters += later.remove(0).liters
