@@ -108,13 +108,14 @@ fn missing_liters(
   tilt = tilt_at(gauge, last, earlier, fall.before)
 
   // A change that isn't certain can hide a recovery, or look like one going away. So what was back
-  // before it stays back, and a rise across a gap is fuel coming back.
+  // before it stays back, and a rise across a gap is fuel coming back. Once a fall has come back,
+  // no change is certain enough to undo that, since a lean can add to the largest refill.
   var added: Liters = 0, least: Liters? = none
   for index, change in later {
     invariant added <= refilled(later[..index])
     invariant if index == 0 { added == 0 and least is none }
 
-    if not is_certain(gauge, change) {
+    if fall.has_come_back or not is_certain(gauge, change) {
       so_far = try missing_at(gauge, fall, tilt, added, change.before)
       least = min(least else so_far, so_far)
     }

@@ -390,3 +390,13 @@ test "the cleaned level is right again as soon as a lean is over on open road" {
   expect drive.truck.supplies[0].auditor is some(auditor)
     and (auditor.cleaned - drive.fuel).abs() <= 2
 }
+
+test "a lean that's over doesn't come back if the truck leans again at the pump" {
+  var drive = Drive()
+  drive.lean()
+  drive.cruise(30)
+  drive.refill(130)
+  drive.park(20, tilt: 40)
+  drive.cruise(180)
+  expect drive.events.map(event => event.change.kind()) == [:refill]
+}
