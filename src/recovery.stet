@@ -157,12 +157,27 @@ fn tilt_at(gauge: Gauge, last: Check, earlier: [Change], stop: Level) -> Tilt {
 
   by_books = stop.liters - (last.fuel + net(earlier) - likely_burn(gauge, last.level, stop))
 
-  // The earlier falls may have been leans.
+  // The earlier falls may have been leans, and so may the small rises.
   without_falls = by_books + changes.total(earlier, :drop)
-  likely = min(by_books, max(stop.track.arrival, min(without_falls, 0)))
+  without_rises = by_books + earlier.sum(change => if 0 < change.liters <= gauge.slope_error() {
+    change.liters
+  } else {
+    0
+  })
+
+  likely = min(without_rises, max(stop.track.arrival, min(without_falls, 0)))
   are_books_sure = last.is_on_level_ground
     and earlier.all(change => change.kind() is :refill and is_certain(gauge, change))
-  sure = if are_books_sure { max(by_books, min(stop.track.arrival, 0)) } else { max(likely, 0) }
+  step_down = min(stop.track.arrival, 0)
+  sure = if are_books_sure {
+    max(by_books, step_down)
+  } else if changes.has_fall(earlier) and not changes.has_gap(last.level, stop) {
+    // If the slope were ignored, fuel that went here would be blamed on the earlier fall.
+    max(likely, step_down)
+  } else {
+    max(likely, 0)
+  }
+
   Tilt { likely, sure: if sure > gauge.noise() { sure } else { min(sure, 0) } }
 }
 

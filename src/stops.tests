@@ -400,3 +400,23 @@ test "a lean that's over doesn't come back if the truck leans again at the pump"
   drive.cruise(180)
   expect drive.events.map(event => event.change.kind()) == [:refill]
 }
+
+test "a lean that raised the level earlier doesn't make a drop of one that lowers it" {
+  var drive = Drive()
+  drive.go_silent()
+  drive.cruise(15)
+  drive.lean(-50)
+  drive.cruise(15)
+  drive.lean(tilt: 15)
+  drive.crawl(15)
+  drive.ends_with([(:unobserved, 0)])
+}
+
+test "a siphoning on a slope isn't blamed on the lean at the stop before it" {
+  var drive = Drive()
+  drive.lean(40)
+  drive.cruise(15)
+  drive.siphon(30, tilt: -20)
+  drive.crawl(15)
+  drive.ends_with([(:drop, -30)])
+}
