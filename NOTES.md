@@ -45,8 +45,8 @@
   recovery, if nothing else brought that back. A rise and then a fall that cancel out within one stop
   are both left out, and so is a fall that only ends the slope that the truck stopped on.
 - A fall is forgiven if no more than the noise is missing, or twice the noise once it has seemed to be
-  back for three levels. It keeps its whole size if no more than the noise came back, or up to twice
-  that after a climb.
+  back for three levels, with no step down on the open road since. It keeps its whole size if no more
+  than the noise came back, or up to twice that after a climb.
 - What the spotted changes don't explain goes to a gap if there was one, then to the engine, then to
   the size of a refill, and only then to a new event.
 - Every gap gives an unobserved event, even of 0 liters. Gaps with no level between them give one.

@@ -99,6 +99,12 @@ fn Auditor.add_pending(edit self, gauge: Gauge, change: Change) {
 
 fn Auditor.watch(edit self, gauge: Gauge, level: Level) -> Verdict? {
   if level.ground is :slope | :unknown { return none }
+
+  // A rise that goes away again in a step wasn't fuel coming back.
+  if @watched.last() is some(previous) and is_step_down(gauge, previous, level) {
+    for edit change in @pending { change.has_come_back = false }
+  }
+
   latest = @verdict_at(gauge, level)
 
   // A descent can make a fall seem to have come back, so that takes the whole watch.
@@ -117,6 +123,10 @@ fn Auditor.watch(edit self, gauge: Gauge, level: Level) -> Verdict? {
   if @watched_distance() >= open_road_needed { return @choose(gauge, @watched) }
 
   none
+}
+
+fn is_step_down(gauge: Gauge, from: Level, to: Level) -> Bool {
+  from.liters - to.liters > gauge.rates.burn(from.odometer, to.odometer).most + gauge.noise() * 2
 }
 
 fn Auditor.watched_distance(self) -> Int { @watched.sum(each => each.millimeters) }

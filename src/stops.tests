@@ -420,3 +420,10 @@ test "a siphoning on a slope isn't blamed on the lean at the stop before it" {
   drive.crawl(15)
   drive.ends_with([(:drop, -30)])
 }
+
+test "a descent that has ended doesn't help to forgive a small siphoning" {
+  var drive = Drive()
+  drive.siphon(22)
+  drive.cruise(30, tilt: 45)
+  drive.ends_with([(:drop, -22)])
+}
