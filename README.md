@@ -58,8 +58,9 @@ its kind is one of these:
 
 **An event waits for level ground,** and until then only shows in `STATUS`. That takes three settled
 levels from readings that are marked `level`, which is about 10 minutes in a yard. Without marks it
-takes 100 km at 50 km/h or more, which assumes that fast slopes make up less than half of that
-distance. NOTES.md has the other thresholds.
+takes 100 km at 50 km/h or more, or up to 150 km while over a third of its levels disagree with the
+rest. That assumes that fast slopes make up less than half of the distance. NOTES.md has the other
+thresholds.
 
 **A fall within one stop is forgiven only as far as the fuel comes back,** and stays back on level
 ground. The rest is a drop at that stop. What the engine might have burned isn't fuel coming back,

@@ -17,6 +17,9 @@ const marked_levels_needed = 3
 const open_road_needed = 100 * odometer.millimeters_per_km
 const longest_fast_slope = open_road_needed / 2
 
+// Where the road rolls so much that its levels disagree, the watch goes on for this far.
+const rolling_road_needed = 150 * odometer.millimeters_per_km
+
 // A fall has seemed to come back once this many levels in a row have shown no drop.
 const levels_to_come_back = 3
 
@@ -120,9 +123,19 @@ fn Auditor.watch(edit self, gauge: Gauge, level: Level) -> Verdict? {
   @note_recovery(gauge, latest)
   marked = @watched.filter(each => each.ground is :level)
   if marked.size >= marked_levels_needed { return @choose(gauge, marked) }
-  if @watched_distance() >= open_road_needed { return @choose(gauge, @watched) }
+  distance = @watched_distance()
+  if distance < open_road_needed { return none }
+  if distance < rolling_road_needed and @is_road_rolling(gauge) { return none }
+  @choose(gauge, @watched)
+}
 
-  none
+// Whether over a third of the watched levels are far from the middle one, which may then be on a
+// slope itself.
+fn Auditor.is_road_rolling(self, gauge: Gauge) -> Bool {
+  unburned =
+    @watched.map(level => level.liters + tracking.likely_burn(gauge, @check.level, level)).sorted()
+  middle = unburned[unburned.size / 2]
+  unburned.count(liters => (liters - middle).abs() > gauge.noise() * 2) * 3 > unburned.size
 }
 
 fn is_step_down(gauge: Gauge, from: Level, to: Level) -> Bool {

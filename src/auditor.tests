@@ -88,3 +88,9 @@ test "a truck that never finds level ground gets its books, and no blame" {
 test "pending changes don't pile up without limit" {
   expect posted(List.filled_by(52, i => parked(300, gaps: i))).size == 51
 }
+
+test "levels that disagree make the wait longer, up to 150 km" {
+  night = [in_yard(300), parked(300), parked(240)]
+  rolling = List.filled_by(20, i => if i % 2 == 0 { -60 } else { -100 })
+  expect posted(night + road(rolling)) == ["17: drop -60.00"]
+}

@@ -427,3 +427,13 @@ test "a descent that has ended doesn't help to forgive a small siphoning" {
   drive.cruise(30, tilt: 45)
   drive.ends_with([(:drop, -22)])
 }
+
+test "the books aren't closed on two descents that fill over half of 100 km" {
+  var drive = Drive()
+  drive.go_silent()
+  drive.cruise(6)
+  drive.cruise(30, tilt: 50)
+  drive.cruise(36)
+  drive.cruise(30, tilt: 50)
+  drive.ends_with([(:unobserved, 0)])
+}
