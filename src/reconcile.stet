@@ -87,16 +87,13 @@ pub fn reconcile(gauge: Gauge, last: Check, pending: [Change], level: Level) -> 
     shortfall.abs() <= noise and not can_hide_a_fall(pending, noise)
   } else {
     shortfall.abs() <= noise + min(burn.usual - burn.least, misfit)
+      and not changes.has_gap(last.level, level)
   }
 
-  kept: List<Change> = if not is_unchanged {
-    lasting_changes(gauge, last, pending, level)
-  } else if has_fall(pending) {
+  kept = if is_unchanged {
     pending.filter(change => change.kind() is :unobserved)
-  } else if changes.has_gap(last.level, level) {
-    changes.summary(pending, noise).filter(change => change.kind() is not :drop)
   } else {
-    []
+    lasting_changes(gauge, last, pending, level)
   }
 
   account_for_the_rest(last, kept, level, burn, noise)

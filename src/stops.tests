@@ -437,3 +437,11 @@ test "the books aren't closed on two descents that fill over half of 100 km" {
   drive.cruise(30, tilt: 50)
   drive.ends_with([(:unobserved, 0)])
 }
+
+test "a lean that raises the level isn't a refill that a gap has to make up for" {
+  var drive = Drive()
+  drive.go_silent()
+  drive.cruise(15)
+  drive.lean(-60)
+  drive.ends_with([(:unobserved, 0)])
+}
