@@ -395,7 +395,8 @@ test "a lean that's over doesn't come back if the truck leans again at the pump"
   var drive = Drive()
   drive.lean()
   drive.cruise(30)
-  drive.refill(130)
+  drive.park(10)
+  drive.pump(130, 5)
   drive.park(20, tilt: 40)
   drive.cruise(180)
   expect drive.events.map(event => event.change.kind()) == [:refill]
