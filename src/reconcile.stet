@@ -3,7 +3,7 @@
 import ./changes { Change, has_fall, net, total }
 import ./gauge { Gauge }
 import ./odometer { Burn }
-import ./recovery { is_back_to, is_plainly_gone, refilled }
+import ./recovery { is_back_to, is_plainly_gone, is_recovery, refilled, refilled_after }
 import ./settling { Level }
 import ./units { Liters }
 
@@ -28,6 +28,40 @@ spec fn has_drop_at(all: [Change], fall: Change) -> Bool {
   }
 }
 
+// Whether the fuel is back where it was before the fall at `at`. Only later refills are set aside.
+pub spec fn has_recovered(gauge: Gauge, pending: [Change], at: Int, level: Level) -> Bool {
+  0 <= at < pending.size
+    and is_back_to(
+      gauge,
+      pending[at].before,
+      refilled_after(pending[at], pending[at + 1..], gauge.noise()),
+      level,
+    )
+}
+
+spec fn is_part_of(drop: Change, fall: Change) -> Bool {
+  fall.kind() is :drop
+    and drop.before == fall.before
+    and drop.after == fall.after
+    and fall.liters <= drop.liters
+}
+
+// Whether `drop` is all or part of a pending fall that hasn't recovered.
+pub spec fn is_still_missing(gauge: Gauge, pending: [Change], drop: Change, level: Level) -> Bool {
+  any at in 0..pending.size {
+    is_part_of(drop, pending[at]) and not has_recovered(gauge, pending, at, level)
+  }
+}
+
+// Whether the books are short by more than the engine and the sensors can explain, with level
+// ground at the last check and no gap since.
+pub spec fn is_short(gauge: Gauge, last: Check, level: Level) -> Bool {
+  most = gauge.rates.burn(last.level.odometer, level.odometer).most
+  last.is_on_level_ground
+    and last.level.odometer.gaps == level.odometer.gaps
+    and last.fuel - level.liters > most + gauge.noise() * 2
+}
+
 // Whether there's a fall that a refill before it, or a change across a gap, could make up for.
 spec fn can_be_made_up(pending: [Change], noise: Liters) -> Bool {
   any fall in 0..pending.size {
@@ -50,11 +84,23 @@ pub fn reconcile(gauge: Gauge, last: Check, pending: [Change], level: Level) -> 
     has_no_drop(result.changes)
   }
 
-  // **Recovery.** A drop that was spotted earlier is left out if the fuel is back where it was.
+  // **Recovery.** A drop is a pending fall that hasn't recovered, or else it's a shortfall over the
+  // whole stretch since the last check.
   claim every change in result.changes {
-    if change.kind() is :drop and change.after != level {
-      not is_back_to(gauge, change.before, refilled(pending), level)
+    if change.kind() is :drop {
+      is_still_missing(gauge, pending, change, level)
+        or (change.before == last.level and change.after == level and is_short(gauge, last, level))
     }
+  }
+
+  // So a driver isn't blamed if the truck leans after a refill, and the level comes back. It may do
+  // that on the road, or in a rise while the truck still stands there.
+  claim if (pending.size == 2
+        or (pending.size == 3 and is_recovery(pending[2], pending[1], gauge.noise())))
+      and pending[0].kind() is :refill
+      and is_back_to(gauge, pending[1].before, 0, level)
+      and not is_short(gauge, last, level) {
+    has_no_drop(result.changes)
   }
 
   // **Losses at a stop.** A lone fall that the levels since then can't account for is a drop there.
@@ -124,10 +170,9 @@ fn can_hide_a_fall(pending: [Change], noise: Liters) -> Bool {
 // Keeps the changes that still show at `level`, and cuts a drop down by what has come back.
 pub fn lasting_changes(gauge: Gauge, last: Check, pending: [Change], level: Level) -> List<Change> {
   claim if pending.is_empty() { result.is_empty() }
+  claim every change in result { change.kind() is not :adjustment }
   claim every change in result {
-    if change.kind() is :drop {
-      not is_back_to(gauge, change.before, refilled(pending), level)
-    }
+    if change.kind() is :drop { is_still_missing(gauge, pending, change, level) }
   }
 
   spec is_lost = pending is [fall] and is_plainly_gone(gauge, last, fall, level)
@@ -141,8 +186,14 @@ pub fn lasting_changes(gauge: Gauge, last: Check, pending: [Change], level: Leve
       if index == 0 { has_drop_at(kept, pending[0]) } else { kept.is_empty() }
     }
 
+    invariant if index > 0 {
+      refilled_after(pending[index - 1], kept, noise)
+        <= refilled_after(pending[index - 1], pending[index..], noise)
+    }
+
+    invariant every each in kept { each.kind() is not :adjustment }
     invariant every each in kept {
-      if each.kind() is :drop { not is_back_to(gauge, each.before, refilled(pending), level) }
+      if each.kind() is :drop { is_still_missing(gauge, pending, each, level) }
     }
 
     match change.kind() {
@@ -161,7 +212,8 @@ pub fn lasting_changes(gauge: Gauge, last: Check, pending: [Change], level: Leve
           kept.insert(0, change)
         }
       }
-      :unobserved | :adjustment => kept.insert(0, change)
+      :unobserved => kept.insert(0, change)
+      :adjustment => {}  // Only a closing makes one, so none is ever pending.
     }
   }
 
@@ -190,9 +242,15 @@ fn account_for_the_rest(
   claim 0 <= result.consumption <= burn.most
 
   // Any new drop ends at this level, and needs level ground at the last check and no gap since.
+  spec has_no_adjustment = every change in known { change.kind() is not :adjustment }
   spec can_blame = last.is_on_level_ground and not changes.has_gap(last.level, level)
   claim every change in result.changes {
-    if change.kind() is :drop { known.has(change) or (can_blame and change.after == level) }
+    if change.kind() is :drop and not known.has(change) {
+      can_blame
+        and change.before == last.level
+        and change.after == level
+        and if has_no_adjustment { gone > burn.most + noise * 2 }
+    }
   }
 
   claim every change in known {

@@ -10,6 +10,20 @@ pub spec fn refilled(all: [Change]) -> Liters {
   all.sum(change => if change.kind() is :refill { change.liters } else { 0 })
 }
 
+// Whether a rise that comes next after a fall is small enough to be the fuel coming back.
+pub spec fn is_recovery(rise: Change, fall: Change, noise: Liters) -> Bool {
+  fall.kind() is :drop and rise.kind() is :refill and rise.liters <= noise - fall.liters
+}
+
+// What went in during the changes that are `later` than a fall, apart from its own recovery.
+pub spec fn refilled_after(fall: Change, later: [Change], noise: Liters) -> Liters {
+  if later.size > 0 and is_recovery(later[0], fall, noise) {
+    refilled(later[1..])
+  } else {
+    refilled(later)
+  }
+}
+
 // Whether `level`, less what was `added`, is back to where the fuel was at a stop and on the way
 // in.
 pub spec fn is_back_to(gauge: Gauge, stop: Level, added: Liters, level: Level) -> Bool {
@@ -45,9 +59,9 @@ pub fn lasting_drop(
   claim if result is some(drop) {
     drop.before == fall.before
       and drop.after == fall.after
-      and drop.liters < 0
+      and fall.liters <= drop.liters < -gauge.noise()
       and drop.is_adjustment == fall.is_adjustment
-      and not is_back_to(gauge, fall.before, refilled(later), level)
+      and not is_back_to(gauge, fall.before, refilled_after(fall, old later, gauge.noise()), level)
   }
 
   spec is_lost =
@@ -60,6 +74,9 @@ pub fn lasting_drop(
   var rest = fall
   while later.first() is some(rise) and changes.can_undo(rise, rest, gauge.noise()) {
     invariant refilled(later) <= refilled(old later)
+    invariant (later == old later and rest == fall)
+      or refilled(later) <= refilled_after(fall, old later, gauge.noise())
+    invariant not is_back_to(gauge, fall.before, refilled(later), level)
     invariant if is_lost { later.is_empty() and missing > gauge.noise() }
 
     rest.liters += later.remove(0).liters
