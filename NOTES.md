@@ -47,6 +47,8 @@
 - A fall is forgiven if no more than the noise is missing, or twice the noise once it has seemed to be
   back for three levels, with no step down on the open road since. It keeps its whole size if no more
   than the noise came back, or up to twice that after a climb.
+- If the fuel is where the books expect it, the drops are cut down to what came in to make up for
+  them, plus the noise. The latest are cut first.
 - What the spotted changes don't explain goes to a gap if there was one, then to the engine, then to
   the size of a refill, and only then to a new event.
 - Every gap gives an unobserved event, even of 0 liters. Gaps with no level between them give one.

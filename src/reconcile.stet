@@ -62,14 +62,25 @@ pub spec fn is_short(gauge: Gauge, last: Check, level: Level) -> Bool {
     and last.fuel - level.liters > most + gauge.noise() * 2
 }
 
-// Whether there's a fall that a refill before it, or a change across a gap, could make up for.
-spec fn can_be_made_up(pending: [Change], noise: Liters) -> Bool {
-  any fall in 0..pending.size {
-    pending[fall].kind() is :drop and any other in 0..pending.size {
-      (pending[other].kind() is :refill and other < fall)
-        or (pending[other].kind() is :unobserved and pending[other].liters.abs() > noise)
+spec fn exact_loss(all: [Change]) -> Liters {
+  all.sum(change => if change.kind() is :drop { -change.liters } else { 0 })
+}
+
+// The fuel that came in and could make up for a fall: the refills before the last one, and the net
+// change across the gaps that showed one. A later refill is the fall's recovery, unless fuel also
+// went in a gap.
+spec fn made_up(pending: [Change], noise: Liters) -> Liters {
+  last_fall = pending.find_last_where(change => change.kind() is :drop) else return 0
+  fell_in_gap = pending.any(change => change.kind() is :unobserved and change.liters < -noise)
+  in_gaps = pending.sum(change => {
+    if change.kind() is :unobserved and (change.liters < -noise or change.liters > noise) {
+      change.liters
+    } else {
+      0
     }
-  }
+  })
+
+  in_gaps + if fell_in_gap { refilled(pending) } else { refilled(pending[..last_fall]) }
 }
 
 // `pending` has the changes that were spotted since `last`.
@@ -77,12 +88,12 @@ pub fn reconcile(gauge: Gauge, last: Check, pending: [Change], level: Level) -> 
   spec engine = gauge.rates.burn(last.level.odometer, level.odometer)
   spec gone = last.fuel - level.liters
 
-  // **No blame.** If the fuel is where the books expect it, and nothing has made up for a fall,
-  // there's no drop.
-  claim if -gauge.noise() <= gone - engine.usual <= gauge.noise()
-      and not can_be_made_up(pending, gauge.noise()) {
-    has_no_drop(result.changes)
-  }
+  // **No blame.** If the fuel is where the books expect it, there's no drop, except as far as other
+  // fuel came in to make up for one.
+  spec do_books_agree = -gauge.noise() <= gone - engine.usual <= gauge.noise()
+  spec came_in = made_up(pending, gauge.noise())
+  claim if do_books_agree and came_in <= 0 { has_no_drop(result.changes) }
+  claim if do_books_agree and came_in > 0 { exact_loss(result.changes) <= came_in + gauge.noise() }
 
   // **Recovery.** A drop is a pending fall that hasn't recovered, or else it's a shortfall over the
   // whole stretch since the last check.
@@ -129,8 +140,10 @@ pub fn reconcile(gauge: Gauge, last: Check, pending: [Change], level: Level) -> 
   // If the fuel is about where the engine alone would have left it, and the pending changes fit no
   // better, then whatever came and went was slopes.
   misfit = (shortfall + net(pending)).abs()
+  is_as_expected = shortfall.abs() <= noise
+  cover = cover_for_falls(pending, noise)
   is_unchanged = if has_fall(pending) {
-    shortfall.abs() <= noise and not can_hide_a_fall(pending, noise)
+    is_as_expected and cover <= 0 and not has_large_gap(pending, noise)
   } else {
     shortfall.abs() <= noise + min(burn.usual - burn.least, misfit)
       and not changes.has_gap(last.level, level)
@@ -138,6 +151,8 @@ pub fn reconcile(gauge: Gauge, last: Check, pending: [Change], level: Level) -> 
 
   kept = if is_unchanged {
     pending.filter(change => change.kind() is :unobserved)
+  } else if is_as_expected {
+    limit_drops(lasting_changes(gauge, last, pending, level), max(cover, 0) + noise, noise)
   } else {
     lasting_changes(gauge, last, pending, level)
   }
@@ -160,11 +175,62 @@ pub fn without_blame(gauge: Gauge, last: Check, pending: [Change], level: Level)
   )
 }
 
-// Whether the fuel could be where the books expect it, even though a fall was real.
-fn can_hide_a_fall(pending: [Change], noise: Liters) -> Bool {
-  last_fall = pending.find_last_where(change => change.kind() is :drop) else return false
-  pending[..last_fall].any(change => change.kind() is :refill)
-    or pending.any(change => change.kind() is :unobserved and change.liters.abs() > noise)
+fn is_large_gap(change: Change, noise: Liters) -> Bool {
+  change.kind() is :unobserved and change.liters.abs() > noise
+}
+
+fn has_large_gap(pending: [Change], noise: Liters) -> Bool {
+  pending.any(change => is_large_gap(change, noise))
+}
+
+// How much of the pending falls could be real, even though the fuel is where the books expect it.
+fn cover_for_falls(pending: [Change], noise: Liters) -> Liters {
+  require noise > 0
+  claim result == made_up(pending, noise)
+
+  last_fall = pending.find_last_where(change => change.kind() is :drop) else return 0
+  fell_in_gap = pending.any(change => is_large_gap(change, noise) and change.liters < 0)
+  counted = if fell_in_gap { pending.size } else { last_fall }
+  total(pending[..counted], :refill)
+    + pending.sum(change => if is_large_gap(change, noise) { change.liters } else { 0 })
+}
+
+// Cuts the drops down until they add up to no more than `limit`, and leaves out any that are then
+// within the noise.
+fn limit_drops(all: [Change], limit: Liters, noise: Liters) -> List<Change> {
+  require limit >= 0 and noise > 0
+  claim exact_loss(result) <= limit
+  claim if limit <= noise { has_no_drop(result) }
+  claim every change in result {
+    if change.kind() is :drop {
+      any fall in all { is_part_of(change, fall) }
+    } else {
+      all.has(change)
+    }
+  }
+
+  var kept = List<Change>(), left = limit
+  for change in all {
+    invariant left >= 0 and exact_loss(kept) + left == limit and left <= limit
+    invariant if limit <= noise { has_no_drop(kept) }
+    invariant every each in kept {
+      if each.kind() is :drop {
+        any fall in all { is_part_of(each, fall) }
+      } else {
+        all.has(each)
+      }
+    }
+
+    size = min(-change.liters, left)
+    if change.kind() is not :drop {
+      kept.push(change)
+    } else if size > noise {
+      kept.push(Change { ..change, liters: -size })
+      left -= size
+    }
+  }
+
+  kept
 }
 
 // Keeps the changes that still show at `level`, and cuts a drop down by what has come back.
@@ -257,8 +323,10 @@ fn account_for_the_rest(
     if change.kind() is :drop { result.changes.has(change) }
   }
 
-  spec has_only_gaps = every change in known { change.kind() is :unobserved }
-  claim if has_only_gaps and gone <= burn.most + noise * 2 { has_no_drop(result.changes) }
+  claim if has_no_adjustment and gone <= burn.most + noise * 2 {
+    exact_loss(result.changes) == exact_loss(known)
+  }
+
   claim if known.is_empty() and can_blame and gone > burn.most + noise * 2 {
     result.changes is [change] and change.kind() is :drop and change.liters == burn.usual - gone
   }

@@ -76,3 +76,29 @@ test "a rise is a refill only if the truck stopped" {
   expect outcome(cruising(200, km: 10), [], cruising(240, km: 20))
     == "burned 4.00, adjustment 44.00"
 }
+
+test "if the books agree, a drop is at most the refill that could make up for it, plus the noise" {
+  // The second stop is on a slope that adds 45 liters, which nothing else shows.
+  small = [step(300, 315), step(360, 300, km: 1)]
+  expect outcome(in_yard(300), small, in_yard(299.6, km: 1))
+    == "burned 0.40, refill 23.00, drop -23.00"
+  large = [step(300, 360), step(360, 300, km: 1)]
+  expect outcome(in_yard(300), large, in_yard(299.6, km: 1))
+    == "burned 0.40, refill 60.00, drop -60.00"
+}
+
+// A change at a stop that came after one gap.
+fn step_after_gap(from: Liters, to: Liters) -> Change {
+  Change { before: parked(from, gaps: 1), after: parked(to, gaps: 1), liters: to - from }
+}
+
+test "if the books agree, a fall in a gap makes up for no drop" {
+  pending = [gap(300, 260), step_after_gap(360, 300)]
+  expect not outcome(in_yard(300), pending, in_yard(300, gaps: 1)).contains("drop")
+}
+
+test "a refill that makes up for both a drop and a gap hides neither" {
+  pending = [step(300, 240), gap(240, 200), step_after_gap(200, 300)]
+  expect outcome(in_yard(300), pending, in_yard(300, gaps: 1))
+    == "burned 0.00, drop -60.00, unobserved -40.00, refill 100.00"
+}
