@@ -39,6 +39,10 @@ pub fn has_fall(changes: [Change]) -> Bool { changes.any(change => change.kind()
 
 pub fn has_gap(from: Level, to: Level) -> Bool { from.odometer.gaps != to.odometer.gaps }
 
+pub spec fn gaps_in(all: [Change]) -> [Change] {
+  all.filter(change => change.kind() is :unobserved)
+}
+
 pub fn has_stop(from: Level, to: Level) -> Bool {
   from.is_standing or from.odometer.standing_readings != to.odometer.standing_readings
 }
@@ -67,6 +71,18 @@ pub fn Spotter.new(first: Level) -> Spotter {
 
 // `cleaned` is the previous level with the effect of slopes taken out.
 pub fn Spotter.spot(edit self, gauge: Gauge, level: Level, cleaned: Liters) -> Change? {
+  claim @previous == level
+
+  // All that the level moved across a gap is one change, apart from any burn that was seen.
+  spec from = old @previous
+  claim if from.odometer.gaps != level.odometer.gaps {
+    result is some(change)
+      and change.before == from
+      and change.after == level
+      and change.liters
+        == level.liters - from.liters + gauge.rates.burn(from.odometer, level.odometer).usual
+  }
+
   if is_same_stop(@previous, level) { return @spot_at_rest(gauge, level) }
 
   before = @previous
@@ -118,6 +134,9 @@ fn refill_on_the_way(gauge: Gauge, before: Level, after: Level, cleaned: Liters)
 // Adds a change to those that are pending, or joins it to the one that it continues. A rise after a
 // fall is kept apart from it, since it may yet grow into a refill or go away again.
 pub fn add_pending(edit pending: List<Change>, change: Change, noise: Liters) {
+  // A gap is never joined to anything.
+  claim gaps_in(pending) == gaps_in(old pending) + gaps_in([change])
+
   if pending.last_items(2) is [fall, rise]
       and continues(change, fall)
       and can_undo(rise, fall, noise) {

@@ -1,6 +1,6 @@
 // Accounts for the difference between the books and a level on level ground. Wherever it can't be
 // sure, the driver gets the benefit of the doubt.
-import ./changes { Change, has_fall, net, total }
+import ./changes { Change, gaps_in, has_fall, net, total }
 import ./gauge { Gauge }
 import ./odometer { Burn }
 import ./recovery { is_back_to, is_plainly_gone, is_recovery, refilled, refilled_after }
@@ -66,6 +66,17 @@ spec fn exact_loss(all: [Change]) -> Liters {
   all.sum(change => if change.kind() is :drop { -change.liters } else { 0 })
 }
 
+// Whether `posted` has the same gaps as `seen`, and only the last of them differs in its liters.
+pub spec fn has_same_gaps(posted: [Change], seen: [Change]) -> Bool {
+  (now, then) = (gaps_in(posted), gaps_in(seen))
+  last = then.size - 1
+  now.size == then.size
+    and then.size > 0
+    and now[..last] == then[..last]
+    and now[last].before == then[last].before
+    and now[last].after == then[last].after
+}
+
 // The fuel that came in and could make up for a fall: the refills before the last one, and the net
 // change across the gaps that showed one. A later refill is the fall's recovery, unless fuel also
 // went in a gap.
@@ -129,6 +140,19 @@ pub fn reconcile(gauge: Gauge, last: Check, pending: [Change], level: Level) -> 
     result.changes is [change] and change.kind() is :drop and change.liters == engine.usual - gone
   }
 
+  // **Gaps.** Each is an event with the liters that were seen across it, and the last also takes
+  // all that's unexplained. None of that goes to the engine, a refill, a drop or the next closing.
+  claim if gaps_in(pending).size > 0 {
+    has_same_gaps(result.changes, pending)
+      and result.consumption == engine.usual
+      and gone + exact_net(result.changes) == engine.usual
+      and refilled(result.changes) <= refilled(pending)
+      and every change in result.changes {
+        change.kind() is not :adjustment
+          and if change.kind() is :drop { is_still_missing(gauge, pending, change, level) }
+      }
+  }
+
   // **The books follow the tank,** and never by blaming the engine for more than it can burn.
   claim -gauge.noise() <= gone + exact_net(result.changes) - result.consumption <= gauge.noise() * 2
   claim 0 <= result.consumption <= engine.most
@@ -150,13 +174,15 @@ pub fn reconcile(gauge: Gauge, last: Check, pending: [Change], level: Level) -> 
   }
 
   kept = if is_unchanged {
-    pending.filter(change => change.kind() is :unobserved)
+    only_gaps(pending)
   } else if is_as_expected {
     limit_drops(lasting_changes(gauge, last, pending, level), max(cover, 0) + noise, noise)
   } else {
     lasting_changes(gauge, last, pending, level)
   }
 
+  prove gaps_in(kept) == gaps_in(pending)
+  prove refilled(kept) <= refilled(pending)
   account_for_the_rest(last, kept, level, burn, noise)
 }
 
@@ -173,6 +199,15 @@ pub fn without_blame(gauge: Gauge, last: Check, pending: [Change], level: Level)
     burn,
     gauge.noise(),
   )
+}
+
+fn only_gaps(all: [Change]) -> List<Change> {
+  claim gaps_in(result) == gaps_in(all) and refilled(result) == 0
+  claim every change in result { change.kind() is :unobserved }
+
+  gaps = all.filter(change => change.kind() is :unobserved)
+  proof filter_all(gaps, change => change.kind() is :unobserved)
+  gaps
 }
 
 fn is_large_gap(change: Change, noise: Liters) -> Bool {
@@ -200,6 +235,7 @@ fn cover_for_falls(pending: [Change], noise: Liters) -> Liters {
 fn limit_drops(all: [Change], limit: Liters, noise: Liters) -> List<Change> {
   require limit >= 0 and noise > 0
   claim exact_loss(result) <= limit
+  claim gaps_in(result) == gaps_in(all) and refilled(result) == refilled(all)
   claim if limit <= noise { has_no_drop(result) }
   claim every change in result {
     if change.kind() is :drop {
@@ -210,7 +246,8 @@ fn limit_drops(all: [Change], limit: Liters, noise: Liters) -> List<Change> {
   }
 
   var kept = List<Change>(), left = limit
-  for change in all {
+  for index, change in all {
+    invariant gaps_in(kept) == gaps_in(all[..index]) and refilled(kept) == refilled(all[..index])
     invariant left >= 0 and exact_loss(kept) + left == limit and left <= limit
     invariant if limit <= noise { has_no_drop(kept) }
     invariant every each in kept {
@@ -236,6 +273,7 @@ fn limit_drops(all: [Change], limit: Liters, noise: Liters) -> List<Change> {
 // Keeps the changes that still show at `level`, and cuts a drop down by what has come back.
 pub fn lasting_changes(gauge: Gauge, last: Check, pending: [Change], level: Level) -> List<Change> {
   claim if pending.is_empty() { result.is_empty() }
+  claim gaps_in(result) == gaps_in(pending) and refilled(result) <= refilled(pending)
   claim every change in result { change.kind() is not :adjustment }
   claim every change in result {
     if change.kind() is :drop { is_still_missing(gauge, pending, change, level) }
@@ -248,6 +286,7 @@ pub fn lasting_changes(gauge: Gauge, last: Check, pending: [Change], level: Leve
   var kept = List<Change>()
   for index, change in reverse pending {
     invariant refilled(kept) <= refilled(pending[index..])
+    invariant gaps_in(kept) == gaps_in(pending[index..])
     invariant if is_lost {
       if index == 0 { has_drop_at(kept, pending[0]) } else { kept.is_empty() }
     }
@@ -325,6 +364,14 @@ fn account_for_the_rest(
 
   claim if has_no_adjustment and gone <= burn.most + noise * 2 {
     exact_loss(result.changes) == exact_loss(known)
+  }
+
+  claim if gaps_in(known).size > 0 {
+    has_same_gaps(result.changes, known)
+      and result.consumption == burn.usual
+      and gone + exact_net(result.changes) == burn.usual
+      and refilled(result.changes) == refilled(known)
+      and every change in result.changes { change.kind() is :unobserved or known.has(change) }
   }
 
   claim if known.is_empty() and can_blame and gone > burn.most + noise * 2 {

@@ -102,3 +102,9 @@ test "a refill that makes up for both a drop and a gap hides neither" {
   expect outcome(in_yard(300), pending, in_yard(300, gaps: 1))
     == "burned 0.00, drop -60.00, unobserved -40.00, refill 100.00"
 }
+
+test "of two gaps, the first keeps what was seen across it, and the second takes the rest" {
+  second = Change { before: parked(250, gaps: 1), after: parked(240, gaps: 2), liters: -10 }
+  expect outcome(in_yard(300), [gap(300, 250), second], in_yard(220, gaps: 2))
+    == "burned 0.00, unobserved -50.00, unobserved -30.00"
+}

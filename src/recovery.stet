@@ -1,5 +1,5 @@
 // Works out how much of a fall that was seen within one stop is still missing at a later level.
-import ./changes { Change, is_same_stop, net }
+import ./changes { Change, gaps_in, is_same_stop, net }
 import ./gauge { Gauge }
 import ./reconcile { Check }
 import ./settling { Level }
@@ -55,6 +55,7 @@ pub fn lasting_drop(
   level: Level,
 ) -> Change? {
   claim refilled(later) <= refilled(old later)
+  claim gaps_in(later) == gaps_in(old later)
   claim every change in later { (old later).has(change) }
   claim if result is some(drop) {
     drop.before == fall.before
@@ -74,6 +75,7 @@ pub fn lasting_drop(
   var rest = fall
   while later.first() is some(rise) and changes.can_undo(rise, rest, gauge.noise()) {
     invariant refilled(later) <= refilled(old later)
+    invariant gaps_in(later) == gaps_in(old later)
     invariant (later == old later and rest == fall)
       or refilled(later) <= refilled_after(fall, old later, gauge.noise())
     invariant not is_back_to(gauge, fall.before, refilled(later), level)
