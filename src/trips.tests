@@ -222,6 +222,15 @@ test "sloshing on a slow road doesn't hide a siphoning, even with a gap after it
   expect drops is [found] and -82 <= found.change.liters <= -30 and found.change.after.to <= ended
 }
 
+test "a thousand more honest trips with no marks have no drop" {
+  set_time_limit(120s)
+  var trip = Trip(u32(each(100..1100)), has_marks: false)
+  for _ in 0..10 { trip.wander() }
+
+  trip.cruise(200)
+  expect trip.total(:drop) == 0
+}
+
 test "these honest trips once gave a drop, from a lean and then a slope at the pump" {
   var trip = Trip(each(829, 2037, 3084, 3395, 3429, 3497, 5803, 13817), has_marks: false)
   for _ in 0..10 { trip.wander() }
