@@ -5,7 +5,7 @@ import ./books { Books }
 import ./changes { Change, Spotter }
 import ./gauge { Gauge }
 import ./odometer
-import ./reconcile { Check, Closing }
+import ./reconcile { Check, Closing, exact_loss }
 import ./recovery
 import ./settling { Level }
 import ./tracking
@@ -41,6 +41,7 @@ pub type Auditor {
   recovered: Liters = 0,  // how much of the pending falls seems to be back, for the cleaned level
 }
   claim @books.end == @check.fuel
+  claim every level in @watched { level.ground is :level | :open_road }
 
 pub Auditor is Bytes
 
@@ -58,18 +59,26 @@ pub fn Auditor.add_level(edit self, gauge: Gauge, settled: Level) -> Verdict? {
   // **Level ground.** No drop is posted at a level that's on a slope, or on unknown ground.
   claim if settled.ground is :slope | :unknown { @books.drops == old @books.drops }
 
+  // The books change only through `close`, and by just what's returned.
+  claim never uses Books.post except [Auditor.close]
+  claim if result is none { @books == old @books }
+  claim if result is some(verdict) {
+    @books.drops == old @books.drops + exact_loss(verdict.closing.changes)
+      and (verdict.level.ground is :level | :open_road or @books.drops == old @books.drops)
+  }
+
   level = Level { ..settled, track: tracking.follow(gauge, @spotter.previous, settled) }
   if @spotter.spot(gauge, level, @cleaned) is some(change) { @add_pending(gauge, change) }
 
   var verdict = @watch(gauge, level)
   if verdict is some(confirmed) {
-    @close(confirmed, is_on_level_ground: true)
+    @close(gauge, confirmed, is_on_level_ground: true)
   } else if @is_overdue(gauge, level) {
     @pending = recovery.without_recovered(gauge, @waiting(gauge), level)
     @recovered = 0
     if @is_overdue(gauge, level) {
       forced = Verdict { level, closing: reconcile.without_blame(gauge, @check, @pending, level) }
-      @close(forced, is_on_level_ground: false)
+      @close(gauge, forced, is_on_level_ground: false)
       verdict = forced
     }
   }
@@ -101,6 +110,10 @@ fn Auditor.add_pending(edit self, gauge: Gauge, change: Change) {
 }
 
 fn Auditor.watch(edit self, gauge: Gauge, level: Level) -> Verdict? {
+  claim if result is some(verdict) { @is_reconciled(gauge, verdict) }
+  claim if level.ground is :slope | :unknown { result is none }
+  claim @books == old @books
+
   if level.ground is :slope | :unknown { return none }
 
   // A rise that goes away again in a step wasn't fuel coming back.
@@ -156,6 +169,11 @@ fn Auditor.note_recovery(edit self, gauge: Gauge, latest: Verdict) {
   }
 }
 
+spec fn Auditor.is_reconciled(self, gauge: Gauge, verdict: Verdict) -> Bool {
+  verdict.level.ground is :level | :open_road
+    and verdict.closing == reconcile.reconcile(gauge, @check, @pending, verdict.level)
+}
+
 fn Auditor.verdict_at(self, gauge: Gauge, level: Level) -> Verdict {
   Verdict { level, closing: reconcile.reconcile(gauge, @check, @pending, level) }
 }
@@ -173,6 +191,9 @@ fn Auditor.is_routine(self, gauge: Gauge, verdict: Verdict) -> Bool {
 // Some of the levels may be on slopes. The middle one is the likeliest to be right, but a loss
 // beyond what was seen at a stop is never more than the smallest that they show.
 fn Auditor.choose(self, gauge: Gauge, levels: [Level]) -> Verdict {
+  claim levels.has(result.level)
+  claim result.closing == reconcile.reconcile(gauge, @check, @pending, result.level)
+
   by_height = levels.sorted_by(level => {
     level.liters + gauge.rates.burn(@check.level.odometer, level.odometer).usual
   })
@@ -195,8 +216,16 @@ fn Auditor.is_overdue(self, gauge: Gauge, level: Level) -> Bool {
   @pending.size > max_pending or burned > gauge.capacity * max_tankfuls_unchecked
 }
 
-fn Auditor.close(edit self, verdict: Verdict, is_on_level_ground: Bool) {
-  claim @books.drops == old @books.drops + verdict.closing.lost()
+fn Auditor.close(edit self, gauge: Gauge, verdict: Verdict, is_on_level_ground: Bool) {
+  // **What's posted** is `reconcile`'s answer on level ground, so its claims hold of the books.
+  // Anywhere else, it's the answer that has no drop.
+  proved require if is_on_level_ground {
+    @is_reconciled(gauge, verdict)
+  } else {
+    verdict.closing == reconcile.without_blame(gauge, @check, @pending, verdict.level)
+  }
+
+  claim @books.drops == old @books.drops + exact_loss(verdict.closing.changes)
 
   @books.post(verdict.closing)
   @check = Check { level: verdict.level, fuel: @books.end, is_on_level_ground }

@@ -14,7 +14,11 @@ pub data Check { level: Level, fuel: Liters, is_on_level_ground: Bool }
 // All that happened to the fuel between two checks.
 pub data Closing { consumption: Liters, changes: List<Change> }
 
-pub fn Closing.lost(self) -> Liters { -total(@changes, :drop) }
+pub fn Closing.lost(self) -> Liters {
+  claim result == exact_loss(@changes)
+
+  -total(@changes, :drop)
+}
 
 spec fn exact_net(all: [Change]) -> Liters { all.sum(change => change.liters) }
 
@@ -62,7 +66,7 @@ pub spec fn is_short(gauge: Gauge, last: Check, level: Level) -> Bool {
     and last.fuel - level.liters > most + gauge.noise() * 2
 }
 
-spec fn exact_loss(all: [Change]) -> Liters {
+pub spec fn exact_loss(all: [Change]) -> Liters {
   all.sum(change => if change.kind() is :drop { -change.liters } else { 0 })
 }
 

@@ -7,6 +7,7 @@ import ./changes { Change }
 import ./gauge { Gauge }
 import ./odometer { Odometer }
 import ./reading { Reading }
+import ./reconcile { exact_loss }
 import ./settling { Level, Settler }
 import ./units { Liters }
 
@@ -39,6 +40,12 @@ pub fn Supply.new(take name: Text, take tanks: List<Size>, gauge: Gauge) -> Supp
   Supply { name, tanks, gauge }
 }
 
+spec fn dropped(events: [Event]) -> Liters {
+  events.sum(event => if event.change.kind() is :drop { -event.change.liters } else { 0 })
+}
+
+spec fn Supply.drops(self) -> Liters { @auditor?.books.drops else 0 }
+
 // The changes that wait for level ground.
 pub fn Supply.pending(self) -> List<Change> {
   if @auditor is some(current) { current.waiting(@gauge) } else { [] }
@@ -52,6 +59,9 @@ pub fn Supply.add_reading(
   liters: Liters,
   edit findings: Findings,
 ) {
+  // The events that are reported add up to the drops in the books.
+  claim dropped(findings.events) - dropped(old findings.events) == @drops() - (old self).drops()
+
   level = @settler.add(@gauge, reading, totals, liters) else return
   edit current = @auditor else {
     opened = Auditor(level)
@@ -68,7 +78,10 @@ pub fn Supply.add_reading(
       books: current.books,
     })
 
-    for change in verdict.closing.changes {
+    for index, change in verdict.closing.changes {
+      invariant dropped(findings.events)
+        == dropped(old findings.events) + exact_loss(verdict.closing.changes[..index])
+
       findings.events.push(Event { supply: @name, change, check: verdict.level })
     }
   }
