@@ -9,7 +9,7 @@ import ./odometer { Odometer }
 import ./reading { Reading }
 import ./reconcile { exact_loss }
 import ./settling { Level, Settler }
-import ./units { Liters }
+import ./units { Liters, Volume }
 
 pub data LevelReport { supply: Text, settled: Level, cleaned: Liters }
 
@@ -51,8 +51,28 @@ pub fn Supply.pending(self) -> List<Change> {
   if @auditor is some(current) { current.waiting(@gauge) } else { [] }
 }
 
+// `amounts` has what the reading shows in each of the truck's tanks. Nothing after this sees more
+// than their total.
+pub fn Supply.add_amounts(
+  edit self,
+  reading: Reading,
+  totals: Odometer,
+  amounts: [Volume],
+  edit findings: Findings,
+) {
+  // **Linked tanks.** Wherever the fuel is among the supply's tanks, the rest of the server is told
+  // the same.
+  spec in_all = (old @tanks).sum(tank => Liters(amounts[tank]))
+  claim before Supply.add_reading(_, seen, _, liters, _) {
+    seen.heights.is_empty() and liters == in_all
+  }
+
+  total = @tanks.sum(tank => Liters(amounts[tank]))
+  @add_reading(Reading { ..reading, heights: [] }, totals, total, edit findings)
+}
+
 // `liters` is what the reading shows in all of the supply's tanks.
-pub fn Supply.add_reading(
+fn Supply.add_reading(
   edit self,
   reading: Reading,
   totals: Odometer,

@@ -39,6 +39,20 @@ pub fn Truck.add_tank(edit self, name: Name, calibration: Calibration) {
 
 // Links two tanks, and so all the tanks that either is already linked to.
 pub fn Truck.link(edit self, first: Name, second: Name) {
+  claim @tanks.size == (old @tanks).size
+  claim if succeeds {
+    (old @tanks).find_where(tank => tank.name == first) is some(i)
+      and (old @tanks).find_where(tank => tank.name == second) is some(j)
+      and @tanks[i].group == @tanks[j].group
+  }
+
+  // No link is undone.
+  claim every i in 0..@tanks.size {
+    every j in 0..@tanks.size {
+      if (old @tanks)[i].group == (old @tanks)[j].group { @tanks[i].group == @tanks[j].group }
+    }
+  }
+
   groups = [@group_of(first), @group_of(second)]
   if groups[0] == groups[1] { return }
   @check_not_started()
@@ -57,6 +71,13 @@ fn Truck.check_not_started(self) {
 }
 
 pub fn Truck.liters_in_tanks(self, reading: Reading) -> List<Volume> {
+  // Each height is read by its own tank's table.
+  claim if succeeds {
+    result.size == @tanks.size == reading.heights.size and every i in 0..result.size {
+      @tanks[i].calibration.liters_at(reading.heights[i]) == result[i]
+    }
+  }
+
   if reading.heights.size != @tanks.size { fail Rejection.heights }
   var amounts = List<Volume>()
   for index, tank in @tanks {
@@ -78,8 +99,7 @@ pub fn Truck.add_reading(edit self, reading: Reading) -> Findings {
   @latest = reading
   var findings = Findings {}
   for edit each_supply in @supplies {
-    total = each_supply.tanks.sum(tank => Liters(amounts[tank]))
-    each_supply.add_reading(reading, @odometer, total, edit findings)
+    each_supply.add_amounts(reading, @odometer, amounts, edit findings)
   }
 
   findings
@@ -91,12 +111,26 @@ pub fn Truck.posted_liters(self) -> Liters {
   books.sum(each => each.refills - each.unexplained())
 }
 
+spec fn Truck.is_group(self, members: [Size], group: Int) -> Bool {
+  every i in 0..@tanks.size { members.has(i) == (@tanks[i].group == group) }
+}
+
 // The engine draws on the first tank and those that are linked to it, and on no others.
 fn Truck.new_supplies(self) -> List<Supply> {
+  // A supply has all the tanks of one group, and no others.
+  claim every each in result {
+    any group in 0..@tanks.size { @is_group(each.tanks, group) }
+  }
+
   var supplies = List<Supply>()
   for group, first in @tanks {
+    invariant every each in supplies {
+      any other in 0..@tanks.size { @is_group(each.tanks, other) }
+    }
+
     if first.group != group { continue }
     members = List.filled_by(@tanks.size, i => Size(i)).filter(i => @tanks[i].group == group)
+    prove @is_group(members, group)
     supplies.push(Supply(members.map(i => @tanks[i].name).join("+"), members, Gauge {
       capacity: members.sum(i => Liters(@tanks[i].calibration.capacity())),
       rates: if group == 0 { @rates } else { Rates { idle_per_hour: 0, per_100_km: 0 } },

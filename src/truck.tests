@@ -67,3 +67,22 @@ test "linked tanks have one level, however the fuel swings between them" {
   expect levels.map(level => "{level.supply} {level.settled.liters}")
     == ["left+right 200.00", "spare 50.00"]
 }
+
+// A reading every minute, in a level yard, of the fuel in two linked tanks.
+fn findings_of(totals: [Height], lefts: [Height]) -> List<Findings> {
+  var truck = truck_with(["left", "right"]), all = List<Findings>()
+  truck.link("left", "right")
+  for minute, total in totals {
+    heights: List<Height> = [lefts[minute], total - lefts[minute]]
+    all.push(truck.add_reading(Reading { ..parked_at(minute * 60, heights), mark: :level }))
+  }
+
+  all
+}
+
+test "no report depends on how the fuel is split between linked tanks" (splits: [u8; 30]) {
+  totals = List.filled_by(30, i => Height(if i < 15 { 900 } else { 600 }))
+  found = findings_of(totals, splits[..].map(split => Height(Int(split) * 2)))
+  expect found == findings_of(totals, List.filled(30, Height(300)))
+  expect found.flat_map(each => each.events).map(event => event.change.liters) == [-60]
+}
