@@ -92,6 +92,13 @@ pub fn Spotter.spot(edit self, gauge: Gauge, level: Level, cleaned: Liters) -> C
 }
 
 fn Spotter.spot_at_rest(edit self, gauge: Gauge, level: Level) -> Change? {
+  // **Sloshing.** Unless fuel is already flowing, a level that's within the noise is no change.
+  claim if old @flow == 0
+      and (level.liters - (old @calm).liters).abs() <= gauge.noise()
+      and (level.liters - (old @resting).liters).abs() <= gauge.noise() {
+    result is none
+  }
+
   step = difference(gauge, @previous, level)
   is_still = step.liters.abs() * 4 <= gauge.noise()
   change: Change? = if not is_still and step.liters.units.sign() == @flow.units.sign() {

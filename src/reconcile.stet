@@ -110,6 +110,11 @@ pub fn reconcile(gauge: Gauge, last: Check, pending: [Change], level: Level) -> 
   claim if do_books_agree and came_in <= 0 { has_no_drop(result.changes) }
   claim if do_books_agree and came_in > 0 { exact_loss(result.changes) <= came_in + gauge.noise() }
 
+  // **Sloshing.** With nothing pending, a level that's within the noise of the books is no event.
+  claim if pending.is_empty() and last.is_on_level_ground and do_books_agree {
+    result.changes.is_empty()
+  }
+
   // **Recovery.** A drop is a pending fall that hasn't recovered, or else it's a shortfall over the
   // whole stretch since the last check.
   claim every change in result.changes {
@@ -376,6 +381,12 @@ fn account_for_the_rest(
       and gone + exact_net(result.changes) == burn.usual
       and refilled(result.changes) == refilled(known)
       and every change in result.changes { change.kind() is :unobserved or known.has(change) }
+  }
+
+  claim if known.is_empty()
+      and last.is_on_level_ground
+      and -noise <= gone <= burn.most + noise * 2 {
+    result.changes.is_empty()
   }
 
   claim if known.is_empty() and can_blame and gone > burn.most + noise * 2 {

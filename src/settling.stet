@@ -101,6 +101,19 @@ pub fn Settler.add(
 
 // Returns the mean of the middle half of the amounts, or none if they're too spread out to trust.
 fn Window.steady_amount(self, noise: Liters) -> Liters? {
+  // **Sloshing.** However wild the highest and the lowest quarter are, the answer is among the
+  // rest.
+  spec in_order = @amounts.sorted()
+  spec wild = in_order.size / 4
+  claim if result is some(amount) {
+    in_order[wild] <= amount <= in_order[in_order.size - wild - 1]
+  }
+
+  // In a standing truck, there's a level exactly when the rest are within the noise of each other.
+  claim if @motion is :standing {
+    (result is not none) == (in_order[in_order.size - wild - 1] - in_order[wild] <= noise)
+  }
+
   sorted = @amounts.sorted()
   middle = sorted[sorted.size / 4..sorted.size - sorted.size / 4]
   spread = middle[middle.size - 1] - middle[0]
@@ -111,7 +124,23 @@ fn Window.steady_amount(self, noise: Liters) -> Liters? {
     :moving => spread * 2 <= noise * sorted.size.isqrt()
   }
 
-  if is_steady { middle.sum().div(middle.size, :half_even) } else { none }
+  if is_steady { mean(middle) } else { none }
+}
+
+fn mean(sorted: [Liters]) -> Liters {
+  require sorted.size > 0
+  proved require every amount in sorted { sorted[0] <= amount <= sorted[sorted.size - 1] }
+  claim sorted[0] <= result <= sorted[sorted.size - 1]
+
+  proof sum_is_between(sorted, sorted[0], sorted[sorted.size - 1])
+  sorted.sum().div(sorted.size, :half_even)
+}
+
+proof fn sum_is_between(amounts: [Liters], low: Liters, high: Liters) {
+  require every amount in amounts { low <= amount <= high }
+  claim low.units * amounts.size <= amounts.sum().units <= high.units * amounts.size
+
+  if amounts.size > 0 { sum_is_between(amounts[..amounts.size - 1], low, high) }
 }
 
 table shared_mark(earlier: Mark, latest: Mark) -> Mark {
