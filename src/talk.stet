@@ -5,6 +5,7 @@ import server/auth_throttle
 import server/config
 import server/listener
 import server/rules
+import server/saved_state
 import server/store
 import ./commands
 import ./protocol
@@ -21,6 +22,10 @@ pub const options: listener.Options = listener.Options {
 }
 
 pub fn handle_connection(edit connection: listener.Connection, tokens: config.Tokens) {
+  // **Tokens.** No request is run until this connection has given a valid one.
+  claim before respond(_) { auth_throttle.verify_token_text returned :valid(_) }
+  claim never uses saved_state.Store except [respond]
+
   if not is_authorized(edit connection, tokens) { return connection.send(refusal(:denied)) }
   connection.send(success([]))
   answer_requests(edit connection)
