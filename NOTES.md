@@ -7,9 +7,9 @@
   So rule 1 is only as good as the marks, or that assumption. A truck that stays parked on unmarked
   ground has its fall listed as pending, and not as a drop.
 - **Rules 1 and 8 pull against each other on a few drives, which look alike.** README.md gives those
-  that go to the driver. In the other direction, a lean that ends, and is followed within 50 km by a
-  climb that runs into a gap, or by a lean at the pump, looks like a rise that went away. It can then
-  be reported as a drop. Marking the ground settles most such cases. Is that balance right?
+  that go to the driver, and those that don't. The worst is a lean that ends in a gap in which fuel
+  goes, which is reported as a drop. Forgiving it would also forgive a siphoning that's followed by a
+  gap. Marking the ground settles most other such cases. Is that balance right?
 - **Is a small refill after a siphoning a recovery?** For now it is, if it's no larger than the fall,
   since the end of a lean looks the same. The office would need the receipt to tell them apart.
 - **How is consumption told from loss?** There's no flow meter. For now the office gives each truck's
@@ -40,7 +40,8 @@
   a fall is pending. Then it takes the whole wait, and STATUS lists a fall that came back on the road
   until that's over.
 - A new pending change starts the wait for level ground again. A fall that had been back for 50 km of
-  open road by then, or on marked level ground, stays forgiven.
+  open road by then, or on marked level ground, stays forgiven. So does one that had seemed to be back
+  for three levels, and still was as the new change began.
 - The driver gets the benefit of the doubt. A rise that's no larger than the drop before it is a
   recovery, if nothing else brought that back. A rise and then a fall that cancel out within one stop
   are both left out, and so is a fall that only ends the slope that the truck stopped on.

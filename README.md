@@ -76,32 +76,87 @@ reported as smaller than it was, in these cases:
 - **A gap.** A rise across a gap is fuel coming back, even if it was a refill. So is a rise that's
   still there when a gap begins, and the end of a slope that began in one. The same goes for a slope
   that touches a refill which is small, or wasn't seen within one stop.
+- **A small siphoning on a slope.** If the stop shows too little, leaving it looks like fuel coming
+  back. That can hide up to about 45 liters, which go to consumption, or to a gap if there's one.
+
+**The doubt can also go against the driver,** mostly where the ground isn't marked. So read a drop's
+evidence before you blame anyone. These can give a drop or a refill that never happened:
+- **A lean whose end is hidden.** If it ends in a gap in which fuel goes, or runs into a climb and
+  then a gap, the readings are those of a siphoning.
+- **Slopes with no level road between them,** or fast slopes over half of the wait for level ground.
+- **A lean before a small siphoning on a slope,** which can put the drop at the wrong stop.
+- **A lean that raises the level near a gap or a refill,** which can be called a refill, or add to one.
+
+Here's how often that happened in one-off runs of simulated trips, with a 600-liter tank:
+
+| Trips | Wrong |
+|-|-|
+| 30,000 honest drives with a lean, no sloshing, and level road between slopes | No drop. 4 had another wrong event |
+| The same with a siphoning of 30 to 80 liters | 40 missed it, 1 blamed the wrong stop, and 11 had a wrong size |
+| 16,000 honest trips with heavy sloshing, half of them marked | No drop |
+| 16,000 such trips with no marks, where half of the slopes, leans and gaps run into the next | **4% had a false drop** |
+| 6,000 of those with a siphoning | 11% had no drop at its stop |
 
 ## What's proved
 These are about settled levels. They use the server's own estimate of the engine's burn, of what
 the levels allow for it, and of the sensors' noise. Those estimates are only tested.
-- The books always balance exactly, for a truck's life and for any period.
+
+**The books**
+- They always balance exactly, for a truck's life and for any period.
+- What's posted is always the answer that the claims below are about, for the changes then pending
+  and a level on marked level ground or open road. The one exception is a closing that's forced for
+  want of level ground, which has no drop. The drop events add up to the drops in the books.
 - No drop is posted while the latest level is on a slope or on unknown ground.
-- At the level that the books are closed on, there's no drop if the fuel is where the books expect
-  it, unless a refill before a fall or a change across a gap could have made up for that fall.
-- A drop that was spotted at an earlier level is left out if the fuel is back where it was before
-  that drop. That's within the noise, apart from any pending refills, and less the engine's usual
-  burn or any more that the levels allow. If the level fell as the truck pulled in to that stop, it
-  has to be back where it was on the way in.
+- Each closing on level ground leaves the books within twice the noise of its level, and never
+  charges the engine more than it can burn.
+
+**Recovery and blame,** at the level that the books are closed on
+- A fall at a stop is no drop if the fuel is back where it was before. That's within the noise, and
+  less the engine's usual burn or any more that the levels allow. Refills before the fall make no
+  difference. Those after it are set aside, except for a rise that comes next and is no larger than
+  the fall plus the noise. If the level fell as the truck pulled in, it has to be back where it was on
+  the way in.
+- A drop is never more than the fall that was seen. The only other kind needs level ground at the
+  last check, no gap since, and books that are short by twice the noise more than the engine can burn.
+- If the fuel is where the books expect it, there's no drop unless other fuel came in, and then the
+  drops are at most that plus the noise. What came in is the refills before the last fall, plus the
+  net change across the gaps that showed more than the noise. If the fuel fell in one of those, later
+  refills count too.
+
+**Losses**
 - If one fall is all that's pending, and it began at a level that the books expected, it's a drop at
   its own stop whenever the books are still short, and the fuel is still down by twice the noise more
-  than the levels allow for the engine. Its size, and a fall with gaps, refills or other falls around
-  it, are only tested.
+  than the levels allow for the engine. Its exact size, and reporting a fall with gaps, refills or
+  other falls around it, are only tested.
 - If the last check was on level ground, and there's no gap or other change since, a fall of more
   than the engine can burn plus twice the noise is a drop at that level.
-- Each closing leaves the books within twice the noise of its level, and never charges the engine
-  more than it can burn.
+
+**Gaps**
 - Every silence of over 10 minutes is counted as a gap, and a change is labeled unobserved exactly
   when the count differs between its two levels.
+- All that the level moved across a gap is spotted as one change, and added to those pending.
+- At a closing on level ground, each pending gap is an event with those liters, and the last also
+  takes all that's unexplained. The engine is then charged just its usual burn, and neither a drop nor the
+  refills in all are larger than what was spotted. That a gap stays pending until then is only tested, and so is what
+  a forced closing does with it.
+
+**Tanks and sloshing**
+- Every height within a table, and no other, gives liters. They're on the line between the two points
+  around it, to the nearest hundredth, and each tank is read by its own table.
+- `LINK` puts two tanks in one group and undoes no link. A supply has just the tanks of one group,
+  and all that follows sees only their total. That every group gets a supply is only tested.
+- A window of readings settles to an amount within its middle half, however wild the rest are. When
+  standing, it settles exactly if that half is within the noise. Choosing the windows, allowing for
+  the burn in them, and how well the waves on a rough road cancel out are only tested.
+- Within a stop where no fuel is flowing, a level within the noise of the last still one, and of the
+  first since the fuel changed, is no change. With nothing pending and level ground at the last check,
+  a level within the noise of the books is no event.
+
+**Tokens.** No request is run until its connection has given a token that was found to be valid.
 
 Checked on every write: readings and reports are never changed or removed, and a truck's events add
 up to the changes in its books.
 
-The rest is only tested. That includes settling the slosh, linked tanks, spotting changes, judging
-which ground is level and which level to close on, the sizes of events, tokens, the text of replies,
-and surviving crashes. Simulated trips over hills, with a known amount of fuel, test it end to end.
+The rest is only tested. That includes spotting falls and refills, which of them stay pending, judging
+which ground is level and which level to close on, the text of replies, and surviving crashes.
+Simulated trips over hills, with a known amount of fuel, test it end to end.
