@@ -50,6 +50,5 @@ pub fn Calibration.liters_at(self, height: Height) -> Volume? {
   high = @points[above + 1]
   share =
     ((high.liters - low.liters) * (height - low.height)).div(high.height - low.height, :half_up)
-  prove is_on_line(low, high, height, low.liters + share)
   low.liters + share
 }

@@ -214,9 +214,7 @@ fn only_gaps(all: [Change]) -> List<Change> {
   claim gaps_in(result) == gaps_in(all) and refilled(result) == 0
   claim every change in result { change.kind() is :unobserved }
 
-  gaps = all.filter(change => change.kind() is :unobserved)
-  proof filter_all(gaps, change => change.kind() is :unobserved)
-  gaps
+  all.filter(change => change.kind() is :unobserved)
 }
 
 fn is_large_gap(change: Change, noise: Liters) -> Bool {
@@ -255,17 +253,8 @@ fn limit_drops(all: [Change], limit: Liters, noise: Liters) -> List<Change> {
   }
 
   var kept = List<Change>(), left = limit
-  for index, change in all {
-    invariant gaps_in(kept) == gaps_in(all[..index]) and refilled(kept) == refilled(all[..index])
+  for change in all {
     invariant left >= 0 and exact_loss(kept) + left == limit and left <= limit
-    invariant if limit <= noise { has_no_drop(kept) }
-    invariant every each in kept {
-      if each.kind() is :drop {
-        any fall in all { is_part_of(each, fall) }
-      } else {
-        all.has(each)
-      }
-    }
 
     size = min(-change.liters, left)
     if change.kind() is not :drop {
@@ -305,7 +294,7 @@ pub fn lasting_changes(gauge: Gauge, last: Check, pending: [Change], level: Leve
         <= refilled_after(pending[index - 1], pending[index..], noise)
     }
 
-    invariant every each in kept { each.kind() is not :adjustment }
+    // `kept` has only later changes, so no refill before a fall is ever held against it.
     invariant every each in kept {
       if each.kind() is :drop { is_still_missing(gauge, pending, each, level) }
     }

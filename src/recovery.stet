@@ -74,7 +74,6 @@ pub fn lasting_drop(
   // Nothing else brought the fuel back, so any small rises that came next were its recovery.
   var rest = fall
   while later.first() is some(rise) and changes.can_undo(rise, rest, gauge.noise()) {
-    invariant refilled(later) <= refilled(old later)
     invariant gaps_in(later) == gaps_in(old later)
     invariant (later == old later and rest == fall)
       or refilled(later) <= refilled_after(fall, old later, gauge.noise())

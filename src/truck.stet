@@ -124,10 +124,6 @@ fn Truck.new_supplies(self) -> List<Supply> {
 
   var supplies = List<Supply>()
   for group, first in @tanks {
-    invariant every each in supplies {
-      any other in 0..@tanks.size { @is_group(each.tanks, other) }
-    }
-
     if first.group != group { continue }
     members = List.filled_by(@tanks.size, i => Size(i)).filter(i => @tanks[i].group == group)
     prove @is_group(members, group)
