@@ -224,3 +224,16 @@ test "the balance covers the truck's whole life, or a period of it" {
     expect send("office", "BALANCE KBX1 2027-01-05T05:00:00Z 2027-01-05T06:00:00Z") == "OK 0"
   })
 }
+
+test "a siphoning from a truck that idles in a level yard is reported, and every reading is kept" {
+  with_server(() => {
+    add_truck()
+    heights = List.filled_by(45, i => 300 - 2 * (i - 9).clamp(0, 25))
+    readings = List.filled_by(45, i => in_yard(i, heights[i]).replace(" off ", " on "))
+    _ = send("office", readings.join("\n"))
+
+    sign_in("again")
+    expect send("again", "READINGS KBX1").starts_with("OK 45\n")
+    expect send("again", "EVENTS KBX1").starts_with("OK 1\nevent id=1 tanks=main kind=drop ")
+  })
+}
