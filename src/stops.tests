@@ -1,5 +1,5 @@
 // What becomes of a fall that's seen within one stop, by where the truck drives before and after.
-// There's a reading a minute, with no marks and no sloshing, so every size can be checked.
+// There's a reading a minute, with no sloshing, so every size can be checked.
 import random
 import ./calibration { Calibration, Point }
 import ./changes { Kind }
@@ -13,6 +13,8 @@ import ./units { Height, Liters, Speed }
 type Drive {
   truck: Truck,
   fuel: Liters = 500,
+  has_marks: Bool = false,  // whether the tracker says, for now, when the ground is level
+  is_idling: Bool = false,  // whether the engine runs at a stop
   time: Moment = Moment.epoch(),
   events: List<Event> = [],
   siphonings: List<Moment> = [],  // the start of each
@@ -35,12 +37,14 @@ fn Drive.new() -> Drive {
 // `tilt` is the liters that the gauge shows too many.
 fn Drive.read(edit self, speed: Speed, tilt: Liters) {
   @time += 1m
+  if speed == 0 and @is_idling { @fuel -= 0.04 }
   height = Height.of((@fuel + tilt).units) else panic("the fuel fits in the tank")
   reading = Reading {
     time: @time,
     speed,
-    engine: if speed == 0 { :off } else { :on },
+    engine: if speed == 0 and not @is_idling { :off } else { :on },
     heights: [height],
+    mark: if not @has_marks { :unmarked } else if tilt == 0 { :level } else { :slope },
   }
 
   @events.append(@truck.add_reading(reading).events)
@@ -488,4 +492,17 @@ test "a lean that raises the level isn't a refill that a gap has to make up for"
   drive.cruise(15)
   drive.lean(-60)
   drive.ends_with([(:unobserved, 0)])
+}
+
+test "a siphoning in a level yard is reported at any pace, with the engine on or off" {
+  var drive = Drive { ..Drive(), has_marks: true, is_idling: each(true, false) }
+  drive.park(each(30..33))
+  drive.pump(-60, each(1, 5, 20, 60, 200))
+  drive.park(30)
+  drive.cruise(180)
+
+  // A slow one is reported in parts, and the last part may be within the noise.
+  found = drive.events.map(event => event.change)
+  expect found.all(change => change.kind() is :drop)
+  expect -61 <= changes.net(found) <= -48
 }

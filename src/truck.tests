@@ -1,5 +1,7 @@
+import random
 import ./calibration { Point }
-import ./units { Height, Volume }
+import ./reading { Engine, Mark }
+import ./units { Height, Speed, Volume }
 
 // A box whose sensor reads from 0 to 1,000.
 fn box_tank(capacity: Volume) -> Calibration {
@@ -85,4 +87,26 @@ test "no report depends on how the fuel is split between linked tanks" (splits: 
   found = findings_of(totals, splits[..].map(split => Height(Int(split) * 2)))
   expect found == findings_of(totals, List.filled(30, Height(300)))
   expect found.flat_map(each => each.events).map(event => event.change.liters) == [-60]
+}
+
+// The stretches needn't make sense, since a tracker can send anything.
+test "a truck takes every reading that's in order and within its table" {
+  var rng = random.new(u32(each(0..300))), truck = truck_with(["main"])
+  var second = 0, height = 500
+  speeds: List<Speed> = [0, 0, 0, 2, 30, 70]
+  for _ in 0..30 {
+    speed = speeds[rng.below(speeds.size)]
+    engine = Engine.all[rng.below(Engine.all.size)]
+    mark = Mark.all[rng.below(Mark.all.size)]
+    interval = [20, 60, 60, 300, 601][rng.below(5)]
+    flow = (rng.below(21) - 10) * rng.below(2)
+    height += (rng.below(401) - 200) * rng.below(2)
+    for _ in 0..rng.below(40) {
+      second += interval
+      height = (height + flow).clamp(0, 1000)
+      reading = Reading { ..parked_at(second, [Height(height)]), speed, engine, mark }
+      _ = truck.add_reading(reading)
+      expect truck.latest == reading
+    }
+  }
 }
