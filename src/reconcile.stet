@@ -5,11 +5,22 @@ import ./gauge { Gauge }
 import ./odometer { Burn }
 import ./recovery { is_back_to, is_plainly_gone, is_recovery, refilled, refilled_after }
 import ./settling { Level }
+import ./tracking { likely_burn }
 import ./units { Liters }
 
 // Where the books were last closed. `fuel` can differ from the level by a little. That's
 // carried forward and not written off, so that a slow leak adds up until it shows.
 pub data Check { level: Level, fuel: Liters, is_on_level_ground: Bool }
+
+// What the books expect at `level` from the engine alone. That may come before the check, since the
+// books can be closed while a slow fall is still within the noise.
+pub fn Check.expected_at(self, gauge: Gauge, level: Level) -> Liters {
+  if level.to < @level.to {
+    @fuel + likely_burn(gauge, level, @level)
+  } else {
+    @fuel - likely_burn(gauge, @level, level)
+  }
+}
 
 // All that happened to the fuel between two checks.
 pub data Closing { consumption: Liters, changes: List<Change> }

@@ -37,7 +37,7 @@ pub spec fn is_plainly_gone(gauge: Gauge, last: Check, fall: Change, level: Leve
   stop = fall.before
   fall.kind() is :drop
     and fall.liters < -gauge.noise()
-    and stop.liters <= last.fuel - likely_burn(gauge, last.level, stop) + gauge.noise()
+    and stop.liters <= last.expected_at(gauge, stop) + gauge.noise()
     and level.liters < stop.liters - possible_burn(gauge, stop, level) - gauge.noise() * 2
 }
 
@@ -168,12 +168,11 @@ fn missing_at(gauge: Gauge, fall: Change, tilt: Tilt, added: Liters, level: Leve
 // The books show a stop's slope if nothing has put them in doubt, and so does a step on the way in.
 fn tilt_at(gauge: Gauge, last: Check, earlier: [Change], stop: Level) -> Tilt {
   claim result.sure >= min(stop.track.arrival, 0)
-  claim if earlier.is_empty()
-      and stop.liters <= last.fuel - likely_burn(gauge, last.level, stop) + gauge.noise() {
+  claim if earlier.is_empty() and stop.liters <= last.expected_at(gauge, stop) + gauge.noise() {
     result.sure <= 0 and result.likely <= gauge.noise()
   }
 
-  by_books = stop.liters - (last.fuel + net(earlier) - likely_burn(gauge, last.level, stop))
+  by_books = stop.liters - (last.expected_at(gauge, stop) + net(earlier))
 
   // The earlier falls may have been leans, and so may the small rises.
   without_falls = by_books + changes.total(earlier, :drop)

@@ -501,8 +501,9 @@ test "a siphoning in a level yard is reported at any pace, with the engine on or
   drive.park(30)
   drive.cruise(180)
 
-  // A slow one is reported in parts, and the last part may be within the noise.
+  // A slow one is reported in parts. A part that the idling engine could about explain is carried
+  // forward, as far as twice the noise.
   found = drive.events.map(event => event.change)
   expect found.all(change => change.kind() is :drop)
-  expect -61 <= changes.net(found) <= -48
+  expect -61 <= changes.net(found) <= if drive.is_idling { -36 } else { -48 }
 }
