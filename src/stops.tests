@@ -507,3 +507,10 @@ test "a siphoning in a level yard is reported at any pace, with the engine on or
   expect found.all(change => change.kind() is :drop)
   expect -61 <= changes.net(found) <= if drive.is_idling { -36 } else { -48 }
 }
+
+test "a long climb and then a fast descent are no drop" {
+  var drive = Drive()
+  drive.crawl(200, per_km: 1, tilt: -40)
+  drive.cruise(15, tilt: 60)
+  drive.ends_with([])
+}
