@@ -514,3 +514,12 @@ test "a long climb and then a fast descent are no drop" {
   drive.cruise(15, tilt: 60)
   drive.ends_with([])
 }
+
+test "a hill gives no event, even with no level road between the climb and the descent" {
+  var rng = random.new(u32(each(0..500))), drive = Drive()
+  per_km = Liters.units(40 + rng.below(71))
+  drive.crawl(30 + rng.below(240), per_km, tilt: draw(edit rng, -60, 0))
+  drive.crawl(20 * rng.below(2), per_km: 0.1, tilt: draw(edit rng, 0, 60))
+  drive.cruise(5 + rng.below(35), tilt: draw(edit rng, -60, 60))
+  drive.ends_with([])
+}
