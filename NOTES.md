@@ -38,7 +38,7 @@
   3 readings. A moving one takes 5 minutes and 5 readings, and up to an hour on a rough road.
 - A level that agrees with the books closes them at once, on marked level ground or open road, unless
   a fall is pending. Then it takes the whole wait, and STATUS lists a fall that came back on the road
-  until that's over.
+  until that's over. On open road, the level also has to agree with the burn that the levels showed.
 - A new pending change starts the wait for level ground again. A fall that had been back for 50 km of
   open road by then, or on marked level ground, stays forgiven. So does one that had seemed to be back
   for three levels, and still was as the new change began.

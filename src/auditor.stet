@@ -180,12 +180,17 @@ fn Auditor.verdict_at(self, gauge: Gauge, level: Level) -> Verdict {
 
 fn Verdict.has_drop(self) -> Bool { @closing.lost() > 0 }
 
-// A level that agrees with the books is its own evidence that the ground is level.
+// A level that agrees with the books is its own evidence that the ground is level. After a slow
+// road, the engine's allowance is wide enough to hold a slope. So unless it's marked, the level
+// also has to agree with the burn that was seen on the way.
 fn Auditor.is_routine(self, gauge: Gauge, verdict: Verdict) -> Bool {
-  least = gauge.rates.burn(@check.level.odometer, verdict.level.odometer).least
+  Verdict { level, closing } = verdict
+  least = gauge.rates.burn(@check.level.odometer, level.odometer).least
+  seen = tracking.possible_burn(gauge, @check.level, level)
   @check.is_on_level_ground
-    and verdict.closing.changes.is_empty()
-    and verdict.closing.consumption >= least
+    and closing.changes.is_empty()
+    and closing.consumption >= least
+    and (level.ground is :level or (closing.consumption - seen).abs() <= gauge.noise())
 }
 
 // Some of the levels may be on slopes. The middle one is the likeliest to be right, but a loss
