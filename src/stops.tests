@@ -523,3 +523,11 @@ test "a hill gives no event, even with no level road between the climb and the d
   drive.cruise(5 + rng.below(35), tilt: draw(edit rng, -60, 60))
   drive.ends_with([])
 }
+
+test "a lean that swings the other way before it ends is no drop" {
+  var drive = Drive()
+  drive.refill(100)
+  drive.lean(30)
+  drive.park(20, tilt: 40)
+  drive.ends_with([(:refill, 100)])
+}
