@@ -531,3 +531,20 @@ test "a lean that swings the other way before it ends is no drop" {
   drive.park(20, tilt: 40)
   drive.ends_with([(:refill, 100)])
 }
+
+test "however a truck leans at a stop, there's no drop if the fuel is all there on level ground" {
+  var rng = random.new(u32(each(0..500))), drive = Drive()
+  var truth = List<(Kind, Liters)>()
+  if rng.below(2) == 0 {
+    drive.refill(100)
+    truth.push((:refill, 100))
+  }
+
+  drive.cruise(15)
+  drive.park(20)
+  for _ in 0..2 {
+    drive.park(10 + rng.below(30), tilt: draw(edit rng, -60, 60))
+  }
+
+  drive.ends_with(truth)
+}
