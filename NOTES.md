@@ -43,8 +43,9 @@
   open road by then, or on marked level ground, stays forgiven. So does one that had seemed to be back
   for three levels, and still was as the new change began.
 - The driver gets the benefit of the doubt. A rise that's no larger than the drop before it is a
-  recovery, if nothing else brought that back. A rise and then a fall that cancel out within one stop
-  are both left out, and so is a fall that only ends the slope that the truck stopped on.
+  recovery, if nothing else brought that back. So is a larger one, if no more than that is left of it
+  on level ground. A rise and then a fall that cancel out within one stop are both left out, and so is
+  a fall that only ends the slope that the truck stopped on.
 - A fall is forgiven if no more than the noise is missing, or twice the noise once it has seemed to be
   back for three levels, with no step down on the open road since. It keeps its whole size if no more
   than the noise came back, or up to twice that after a climb.

@@ -316,7 +316,14 @@ pub fn lasting_changes(gauge: Gauge, last: Check, pending: [Change], level: Leve
         if lasting is some(drop) { kept.insert(0, drop) }
       }
       :refill => {
-        if has_gone_back(gauge, change, net(kept), level) { continue }
+        left = Change { ..change, liters: left_of_rise(gauge, change, net(kept), level) }
+        if left.liters <= noise { continue }
+
+        // If no more of a rise is left than would undo the fall before it, the rest was a lean.
+        if index > 0 and changes.can_undo(left, pending[index - 1], noise) {
+          kept.insert(0, left)
+          continue
+        }
 
         // Rises at one stop are one refill, unless the first may be the end of a lean.
         may_be_recovery = pending[..index].any(fall => changes.can_undo(change, fall, noise))
@@ -334,10 +341,12 @@ pub fn lasting_changes(gauge: Gauge, last: Check, pending: [Change], level: Leve
   kept
 }
 
-// Whether `level` is back where it was before a rise, given the `later` liters that followed.
-fn has_gone_back(gauge: Gauge, rise: Change, later: Liters, level: Level) -> Bool {
+// How much of a rise still shows at `level`, given the `later` liters that followed.
+fn left_of_rise(gauge: Gauge, rise: Change, later: Liters, level: Level) -> Liters {
+  claim result <= rise.liters
+
   burn = gauge.rates.burn(rise.before.odometer, level.odometer)
-  rise.before.liters + later - level.liters >= burn.usual - gauge.noise()
+  min(level.liters + burn.usual - later - rise.before.liters, rise.liters)
 }
 
 // Gives what the changes don't explain to the first of these that can take it: a gap, the engine, a

@@ -3,7 +3,7 @@ import ./changes { Change, gaps_in, is_same_stop, net }
 import ./gauge { Gauge }
 import ./reconcile { Check }
 import ./settling { Level }
-import ./tracking { likely_burn, possible_burn }
+import ./tracking { doubtful_burn, likely_burn, possible_burn }
 import ./units { Liters }
 
 pub spec fn refilled(all: [Change]) -> Liters {
@@ -101,12 +101,10 @@ pub fn without_recovered(gauge: Gauge, pending: [Change], level: Level) -> List<
   kept
 }
 
-// The stop measured the drop better than the road can, so it stands if they about agree. Sloshing
-// can look like a little extra burn, so the more of that there was, the less they have to.
+// The stop measured the drop better than the road can, so it stands if they about agree.
 fn size_of_drop(gauge: Gauge, fall: Change, missing: Liters, level: Level) -> Liters {
-  usual = gauge.rates.burn(fall.before.odometer, level.odometer).usual
-  extra = (likely_burn(gauge, fall.before, level) - usual).clamp(0, gauge.noise())
-  if -fall.liters <= missing + gauge.noise() + extra { -fall.liters } else { missing }
+  margin = gauge.noise() + doubtful_burn(gauge, fall.before, level)
+  if -fall.liters <= missing + margin { -fall.liters } else { missing }
 }
 
 // Returns none if the fuel has come back.
@@ -145,10 +143,11 @@ fn missing_liters(
   missing = min(least else at_end, at_end)
 
   // A rise and a fall that cancel out within one stop are a lean that came and went.
+  margin = gauge.noise() + doubtful_burn(gauge, fall.before, level)
   if earlier.last() is some(rise)
       and rise.liters > gauge.noise()
       and is_same_stop(rise.after, fall.before)
-      and (missing - rise.liters).abs() <= gauge.noise() {
+      and -gauge.noise() <= rise.liters - missing <= margin {
     return none
   }
 

@@ -74,6 +74,13 @@ pub fn likely_burn(gauge: Gauge, from: Level, to: Level) -> Liters {
   (burn.usual + to.track.extra - from.track.extra).clamp(burn.least, burn.most)
 }
 
+// The part of that guess which may only be sloshing or a small slope, since they look like a little
+// extra burn.
+pub fn doubtful_burn(gauge: Gauge, from: Level, to: Level) -> Liters {
+  usual = gauge.rates.burn(from.odometer, to.odometer).usual
+  (likely_burn(gauge, from, to) - usual).clamp(0, gauge.noise())
+}
+
 // The most that it can have burned, given the levels in between. That's never less than usual,
 // since a lean that fades slowly looks like a thrifty engine.
 pub fn possible_burn(gauge: Gauge, from: Level, to: Level) -> Liters {
