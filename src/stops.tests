@@ -552,3 +552,10 @@ test "however a truck leans at a stop, there's no drop if the fuel is all there 
   drive.cruise(180)
   expect drive.events.map(event => event.change.liters) == [100, -16]
 }
+
+test "a refill isn't lost in the hard climb after it" {
+  var drive = Drive()
+  drive.refill(60)
+  drive.crawl(200, per_km: 1)
+  drive.ends_with([(:refill, 60)])
+}
