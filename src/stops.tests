@@ -559,3 +559,13 @@ test "a refill isn't lost in the hard climb after it" {
   drive.crawl(200, per_km: 1)
   drive.ends_with([(:refill, 60)])
 }
+
+test "however hard the engine works after a stop, a refill there is reported and a lean isn't" {
+  var rng = random.new(u32(each(0..300))), drive = Drive()
+  (liters, is_refill) = (draw(edit rng, 30, 100), each(true, false))
+  if is_refill { drive.refill(liters) } else { drive.lean(-liters) }
+
+  per_km = Liters.units(40 + rng.below(71))
+  drive.crawl(30 + rng.below(270), per_km, tilt: draw(edit rng, 30, 60) * -rng.below(2))
+  drive.ends_with(if is_refill { [(:refill, liters)] } else { [] })
+}
