@@ -5,7 +5,7 @@ import ./gauge { Gauge }
 import ./odometer { Burn }
 import ./recovery { is_back_to, is_plainly_gone, is_recovery, refilled, refilled_after }
 import ./settling { Level }
-import ./tracking { likely_burn }
+import ./tracking { doubtful_burn, likely_burn }
 import ./units { Liters }
 
 // Where the books were last closed. `fuel` can differ from the level by a little. That's
@@ -179,12 +179,12 @@ pub fn reconcile(gauge: Gauge, last: Check, pending: [Change], level: Level) -> 
 
   noise = gauge.noise()
   burn = gauge.rates.burn(last.level.odometer, level.odometer)
-  shortfall = last.fuel - burn.usual - level.liters
+  shortfall = last.expected_at(gauge, level) - level.liters
 
   // If the fuel is about where the engine alone would have left it, and the pending changes fit no
   // better, then whatever came and went was slopes.
   misfit = (shortfall + net(pending)).abs()
-  is_as_expected = shortfall.abs() <= noise
+  is_as_expected = (last.fuel - burn.usual - level.liters).abs() <= noise
   cover = cover_for_falls(pending, noise)
   is_unchanged = if has_fall(pending) {
     is_as_expected and cover <= 0 and not has_large_gap(pending, noise)
@@ -317,7 +317,7 @@ pub fn lasting_changes(gauge: Gauge, last: Check, pending: [Change], level: Leve
       }
       :refill => {
         left = Change { ..change, liters: left_of_rise(gauge, change, net(kept), level) }
-        if left.liters <= noise { continue }
+        if left.liters <= noise + doubtful_burn(gauge, change.before, level) { continue }
 
         // If no more of a rise is left than would undo the fall before it, the rest was a lean.
         if index > 0 and changes.can_undo(left, pending[index - 1], noise) {
@@ -345,8 +345,8 @@ pub fn lasting_changes(gauge: Gauge, last: Check, pending: [Change], level: Leve
 fn left_of_rise(gauge: Gauge, rise: Change, later: Liters, level: Level) -> Liters {
   claim result <= rise.liters
 
-  burn = gauge.rates.burn(rise.before.odometer, level.odometer)
-  min(level.liters + burn.usual - later - rise.before.liters, rise.liters)
+  burned = likely_burn(gauge, rise.before, level)
+  min(level.liters + burned - later - rise.before.liters, rise.liters)
 }
 
 // Gives what the changes don't explain to the first of these that can take it: a gap, the engine, a
