@@ -92,6 +92,18 @@ fn Drive.refill(edit self, liters: Liters = 200, tilt: Liters = 0) {
   @park(10, tilt)
 }
 
+// A stop on ground that the office knows to be level, such as a weighbridge.
+fn Drive.park_on_level_ground(edit self, minutes: Int) {
+  @has_marks = true
+  @park(minutes)
+  @has_marks = false
+}
+
+// A climb that's steep at first, and flattens out toward the top.
+fn Drive.ease_uphill(edit self, minutes: Int, per_km: Liters, tilt: Liters) {
+  for left in reverse 0..minutes { @crawl(1, per_km, (tilt * left).div(minutes, :half_up)) }
+}
+
 fn Drive.go_silent(edit self, change: Liters = 0) {
   @time += 20m
   @fuel += change
@@ -568,4 +580,13 @@ test "however hard the engine works after a stop, a refill there is reported and
   per_km = Liters.units(40 + rng.below(71))
   drive.crawl(30 + rng.below(270), per_km, tilt: draw(edit rng, 30, 60) * -rng.below(2))
   drive.ends_with(if is_refill { [(:refill, liters)] } else { [] })
+}
+
+test "a lean that was over on marked level ground doesn't come back after a climb" {
+  var drive = Drive()
+  drive.lean(45)
+  drive.crawl(10)
+  drive.park_on_level_ground(7)
+  drive.ease_uphill(150, per_km: 1, tilt: -45)
+  drive.ends_with([])
 }
