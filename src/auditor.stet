@@ -68,6 +68,7 @@ pub fn Auditor.add_level(edit self, gauge: Gauge, settled: Level) -> Verdict? {
   }
 
   level = Level { ..settled, track: tracking.follow(gauge, @spotter.previous, settled) }
+  @forgive_on_leaving(gauge, level)
   if @spotter.spot(gauge, level, @cleaned) is some(change) { @add_pending(gauge, change) }
 
   var verdict = @watch(gauge, level)
@@ -101,12 +102,26 @@ fn Auditor.add_pending(edit self, gauge: Gauge, change: Change) {
       and @watched.last() is some(latest)
       and (latest.ground is :level or @watched_distance() >= longest_fast_slope)
       and not @verdict_at(gauge, latest).has_drop() {
-    @pending = reconcile.lasting_changes(gauge, @check, @pending, latest)
-    @recovered = 0
+    @keep_lasting(gauge, latest)
   }
 
   changes.add_pending(edit @pending, change, gauge.noise())
   @watched.clear()
+}
+
+// A fall that was back by the end of a stop on marked level ground stays forgiven, whatever the
+// road shows later. Any sooner, the start of a refill could pass for its recovery.
+fn Auditor.forgive_on_leaving(edit self, gauge: Gauge, next: Level) {
+  last = @spotter.previous
+  has_left = next.ground is not :level or not changes.is_same_stop(last, next)
+  if last.is_standing and last.ground is :level and has_left and changes.has_fall(@pending) {
+    @keep_lasting(gauge, last)
+  }
+}
+
+fn Auditor.keep_lasting(edit self, gauge: Gauge, level: Level) {
+  @pending = reconcile.lasting_changes(gauge, @check, @pending, level)
+  @recovered = 0
 }
 
 fn Auditor.watch(edit self, gauge: Gauge, level: Level) -> Verdict? {
