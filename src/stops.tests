@@ -624,3 +624,14 @@ test "one marked level that shows a lean to be over settles it, whatever comes n
   drive.cruise(180)
   expect drive.events.all(event => event.change.kind() is :unobserved)
 }
+
+test "the start of a refill at a marked pump isn't a siphoning coming back" {
+  var drive = Drive()
+  drive.siphon()
+  drive.crawl(20)
+  drive.has_marks = true
+  drive.park(5)
+  drive.pump(150, 40)
+  drive.park(5)
+  drive.ends_with([(:drop, -60), (:refill, 150)])
+}
