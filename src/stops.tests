@@ -635,3 +635,15 @@ test "the start of a refill at a marked pump isn't a siphoning coming back" {
   drive.park(5)
   drive.ends_with([(:drop, -60), (:refill, 150)])
 }
+
+test "a large refill never forgives a siphoning, whatever its pace and its marks" {
+  var rng = random.new(u32(each(0..200))), drive = Drive()
+  (taken, added) = (draw(edit rng, 30, 80), draw(edit rng, 130, 190))
+  drive.siphon(taken)
+  drive.crawl(10 + rng.below(100))
+  drive.has_marks = each(true, false)
+  drive.park(4 + rng.below(10))
+  drive.pump(added, 1 + rng.below(60))
+  drive.park(4 + rng.below(10))
+  drive.ends_with([(:drop, -taken), (:refill, added)])
+}
