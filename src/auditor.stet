@@ -95,12 +95,13 @@ pub fn Auditor.waiting(self, gauge: Gauge) -> List<Change> {
   changes.summary(@pending, gauge.noise())
 }
 
-// A new change starts the watch again, but falls that were back for longer than a slope could
-// explain stay forgiven.
+// A new change starts the watch again, but falls that were back on a road that's marked level, or
+// for longer than a slope could explain, stay forgiven.
 fn Auditor.add_pending(edit self, gauge: Gauge, change: Change) {
   if changes.has_fall(@pending)
       and @watched.last() is some(latest)
-      and (latest.ground is :level or @watched_distance() >= longest_fast_slope)
+      and ((latest.ground is :level and not latest.is_standing)
+        or @watched_distance() >= longest_fast_slope)
       and not @verdict_at(gauge, latest).has_drop() {
     @keep_lasting(gauge, latest)
   }
