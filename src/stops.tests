@@ -647,3 +647,10 @@ test "a large refill never forgives a siphoning, whatever its pace and its marks
   drive.park(4 + rng.below(10))
   drive.ends_with([(:drop, -taken), (:refill, added)])
 }
+
+test "a siphoning isn't hidden by what a thrifty engine saved before it" {
+  var drive = Drive()
+  drive.crawl(900, per_km: 0.31)
+  drive.siphon(40)
+  drive.ends_with([(:drop, -40)])
+}
