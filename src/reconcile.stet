@@ -113,6 +113,7 @@ spec fn made_up(pending: [Change], noise: Liters) -> Liters {
 pub fn reconcile(gauge: Gauge, last: Check, pending: [Change], level: Level) -> Closing {
   spec engine = gauge.rates.burn(last.level.odometer, level.odometer)
   spec gone = last.fuel - level.liters
+  spec beyond_seen_burn = last.expected_at(gauge, level) - level.liters
 
   // **No blame.** If the fuel is where the books expect it, there's no drop, except as far as other
   // fuel came in to make up for one.
@@ -148,7 +149,7 @@ pub fn reconcile(gauge: Gauge, last: Check, pending: [Change], level: Level) -> 
   // **Losses at a stop.** A lone fall that the levels since then can't account for is a drop there.
   claim if pending is [fall]
       and is_plainly_gone(gauge, last, fall, level)
-      and gone - engine.usual > gauge.noise() {
+      and (gone - engine.usual > gauge.noise() or beyond_seen_burn > gauge.noise()) {
     has_drop_at(result.changes, fall)
   }
 

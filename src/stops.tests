@@ -654,3 +654,11 @@ test "a siphoning isn't hidden by what a thrifty engine saved before it" {
   drive.siphon(40)
   drive.ends_with([(:drop, -40)])
 }
+
+test "a siphoning is reported, whatever the engine burned on the way to it" {
+  var rng = random.new(u32(each(0..300))), drive = Drive()
+  liters = draw(edit rng, 30, 60)
+  drive.crawl(300 + rng.below(700), per_km: Liters.units(30 + rng.below(21)))
+  drive.siphon(liters)
+  drive.ends_with([(:drop, -liters)])
+}
