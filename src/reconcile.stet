@@ -117,13 +117,14 @@ pub fn reconcile(gauge: Gauge, last: Check, pending: [Change], level: Level) -> 
 
   // **No blame.** If the fuel is where the books expect it, there's no drop, except as far as other
   // fuel came in to make up for one.
-  spec do_books_agree = -gauge.noise() <= gone - engine.usual <= gauge.noise()
+  spec fits_usual_burn = -gauge.noise() <= gone - engine.usual <= gauge.noise()
+  spec do_books_agree = fits_usual_burn and beyond_seen_burn <= gauge.noise()
   spec came_in = made_up(pending, gauge.noise())
   claim if do_books_agree and came_in <= 0 { has_no_drop(result.changes) }
   claim if do_books_agree and came_in > 0 { exact_loss(result.changes) <= came_in + gauge.noise() }
 
   // **Sloshing.** With nothing pending, a level that's within the noise of the books is no event.
-  claim if pending.is_empty() and last.is_on_level_ground and do_books_agree {
+  claim if pending.is_empty() and last.is_on_level_ground and fits_usual_burn {
     result.changes.is_empty()
   }
 
@@ -185,7 +186,7 @@ pub fn reconcile(gauge: Gauge, last: Check, pending: [Change], level: Level) -> 
   // If the fuel is about where the engine alone would have left it, and the pending changes fit no
   // better, then whatever came and went was slopes.
   misfit = (shortfall + net(pending)).abs()
-  is_as_expected = (last.fuel - burn.usual - level.liters).abs() <= noise
+  is_as_expected = (last.fuel - burn.usual - level.liters).abs() <= noise and shortfall <= noise
   cover = cover_for_falls(pending, noise)
   is_unchanged = if has_fall(pending) {
     is_as_expected and cover <= 0 and not has_large_gap(pending, noise)
