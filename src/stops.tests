@@ -662,3 +662,11 @@ test "a siphoning is reported, whatever the engine burned on the way to it" {
   drive.siphon(liters)
   drive.ends_with([(:drop, -liters)])
 }
+
+test "a lean that swings down, up and down again is no drop" {
+  var drive = Drive()
+  drive.lean(24)
+  drive.park(15, tilt: 35)
+  drive.park(30, tilt: -43)
+  drive.ends_with([])
+}
