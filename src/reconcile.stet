@@ -123,6 +123,16 @@ pub fn reconcile(gauge: Gauge, last: Check, pending: [Change], level: Level) -> 
   claim if do_books_agree and came_in <= 0 { has_no_drop(result.changes) }
   claim if do_books_agree and came_in > 0 { exact_loss(result.changes) <= came_in + gauge.noise() }
 
+  // **Leans.** Rises that a lean could explain make up for no fall, if all of them are at one stop.
+  spec could_be_leans = every change in pending {
+    change.liters <= gauge.slope_error()
+      and every other in pending { changes.is_same_stop(change.before, other.after) }
+  }
+
+  claim if do_books_agree and beyond_seen_burn >= -gauge.noise() and could_be_leans {
+    has_no_drop(result.changes)
+  }
+
   // **Sloshing.** With nothing pending, a level that's within the noise of the books is no event.
   claim if pending.is_empty() and last.is_on_level_ground and fits_usual_burn {
     result.changes.is_empty()

@@ -545,6 +545,7 @@ test "a lean that swings the other way before it ends is no drop" {
 }
 
 test "however a truck leans at a stop, there's no drop if the fuel is all there on level ground" {
+  set_time_limit(120s)
   seed = each(0..500)
   var rng = random.new(u32(seed)), drive = Drive(), truth = List<(Kind, Liters)>()
   if rng.below(2) == 0 {
@@ -554,11 +555,12 @@ test "however a truck leans at a stop, there's no drop if the fuel is all there 
 
   drive.cruise(15)
   drive.park(20)
-  for _ in 0..2 {
+  leans = each(2..=5)
+  for _ in 0..leans {
     drive.park(10 + rng.below(30), tilt: draw(edit rng, -60, 60))
   }
 
-  if seed != 174 { return drive.ends_with(truth) }
+  if (seed, leans) != (174, 2) { return drive.ends_with(truth) }
 
   // This one is still wrong. It first rises by just the noise, which is too little to be spotted.
   drive.cruise(180)
