@@ -53,6 +53,13 @@ pub fn is_same_stop(from: Level, to: Level) -> Bool {
     and not has_gap(from, to)
 }
 
+// Whether both changes were seen within the same stop.
+pub fn share_a_stop(one: Change, other: Change) -> Bool {
+  is_same_stop(one.before, one.after)
+    and is_same_stop(other.before, other.after)
+    and is_same_stop(one.before, other.before)
+}
+
 pub type Spotter {
   pub readonly previous: Level,
   // The latest level at which the fuel was still. A siphon may have begun during `previous`.

@@ -109,6 +109,24 @@ spec fn made_up(pending: [Change], noise: Liters) -> Liters {
   in_gaps + if fell_in_gap { refilled(pending) } else { refilled(pending[..last_fall]) }
 }
 
+// Whether these were all seen at one stop, and have rises, but none larger than a slope can give.
+spec fn could_be_leans(gauge: Gauge, all: [Change]) -> Bool {
+  all.any(change => change.kind() is :refill) and every change in all {
+    change.liters <= gauge.slope_error()
+      and not change.is_adjustment
+      and every other in all { changes.share_a_stop(change, other) }
+  }
+}
+
+// Whether each of `kept` begins where one of `seen` did, and is a gap only if that was.
+pub spec fn begin_as(kept: [Change], seen: [Change]) -> Bool {
+  every change in kept {
+    any first in seen {
+      first.before == change.before and if change.kind() is :unobserved { first == change }
+    }
+  }
+}
+
 // `pending` has the changes that were spotted since `last`.
 pub fn reconcile(gauge: Gauge, last: Check, pending: [Change], level: Level) -> Closing {
   spec engine = gauge.rates.burn(last.level.odometer, level.odometer)
@@ -124,12 +142,9 @@ pub fn reconcile(gauge: Gauge, last: Check, pending: [Change], level: Level) -> 
   claim if do_books_agree and came_in > 0 { exact_loss(result.changes) <= came_in + gauge.noise() }
 
   // **Leans.** Rises that a lean could explain make up for no fall, if all of them are at one stop.
-  spec could_be_leans = every change in pending {
-    change.liters <= gauge.slope_error()
-      and every other in pending { changes.is_same_stop(change.before, other.after) }
-  }
-
-  claim if do_books_agree and beyond_seen_burn >= -gauge.noise() and could_be_leans {
+  claim if do_books_agree
+      and beyond_seen_burn >= -gauge.noise()
+      and could_be_leans(gauge, pending) {
     has_no_drop(result.changes)
   }
 
@@ -207,10 +222,10 @@ pub fn reconcile(gauge: Gauge, last: Check, pending: [Change], level: Level) -> 
 
   kept = if is_unchanged {
     only_gaps(pending)
-  } else if is_as_expected {
-    limit_drops(lasting_changes(gauge, last, pending, level), max(cover, 0) + noise, noise)
   } else {
-    lasting_changes(gauge, last, pending, level)
+    lasting =
+      without_swings(gauge, lasting_changes(gauge, last, pending, level), pending, shortfall)
+    if is_as_expected { limit_drops(lasting, max(cover, 0) + noise, noise) } else { lasting }
   }
 
   prove gaps_in(kept) == gaps_in(pending)
@@ -294,6 +309,7 @@ fn limit_drops(all: [Change], limit: Liters, noise: Liters) -> List<Change> {
 // Keeps the changes that still show at `level`, and cuts a drop down by what has come back.
 pub fn lasting_changes(gauge: Gauge, last: Check, pending: [Change], level: Level) -> List<Change> {
   claim if pending.is_empty() { result.is_empty() }
+  claim begin_as(result, pending)
   claim gaps_in(result) == gaps_in(pending) and refilled(result) <= refilled(pending)
   claim every change in result { change.kind() is not :adjustment }
   claim every change in result {
@@ -306,6 +322,7 @@ pub fn lasting_changes(gauge: Gauge, last: Check, pending: [Change], level: Leve
   noise = gauge.noise()
   var kept = List<Change>()
   for index, change in reverse pending {
+    invariant begin_as(kept, pending)
     invariant refilled(kept) <= refilled(pending[index..])
     invariant gaps_in(kept) == gaps_in(pending[index..])
     invariant if is_lost {
@@ -351,6 +368,47 @@ pub fn lasting_changes(gauge: Gauge, last: Check, pending: [Change], level: Leve
   }
 
   kept
+}
+
+// Leans that swing both ways can each make the other seem to last. So they're all left out if the
+// rest of `lasting` explains the books' `shortfall`.
+fn without_swings(
+  gauge: Gauge,
+  lasting: [Change],
+  pending: [Change],
+  shortfall: Liters,
+) -> List<Change> {
+  claim result.size <= lasting.size and every change in result { lasting.has(change) }
+  claim gaps_in(result) == gaps_in(lasting) and refilled(result) <= refilled(lasting)
+  claim if every change in pending { change.kind() is :drop } {
+    every change in lasting {
+      if change.kind() is :drop { result.has(change) }
+    }
+  }
+
+  claim if could_be_leans(gauge, pending)
+      and begin_as(lasting, pending)
+      and -gauge.noise() <= shortfall <= gauge.noise()
+      and has_fall(pending) {
+    result.is_empty()
+  }
+
+  rest = lasting.filter(change => {
+    change.kind() is :unobserved or not begins_a_swing(gauge, change.before, pending)
+  })
+
+  if (shortfall + net(rest)).abs() <= gauge.noise() { rest } else { copy lasting }
+}
+
+fn begins_a_swing(gauge: Gauge, level: Level, pending: [Change]) -> Bool {
+  pending.any(one => one.before == level and pending.any(other => is_swing(gauge, one, other)))
+}
+
+// Whether these are a fall and a rise at one stop, and a lean could explain the rise.
+fn is_swing(gauge: Gauge, one: Change, other: Change) -> Bool {
+  changes.share_a_stop(one, other)
+    and one.kind() != other.kind()
+    and max(one.liters, other.liters) <= gauge.slope_error()
 }
 
 // How much of a rise still shows at `level`, given the `later` liters that followed.
