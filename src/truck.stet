@@ -53,6 +53,15 @@ pub fn Truck.link(edit self, first: Name, second: Name) {
     }
   }
 
+  // Only the groups of those two tanks change, and they join no third.
+  spec named = (old @tanks).filter(tank => tank.name == first or tank.name == second)
+  claim every i in 0..@tanks.size {
+    if @tanks[i].group != (old @tanks)[i].group {
+      named.any(tank => tank.group == (old @tanks)[i].group)
+        and named.any(tank => tank.group == @tanks[i].group)
+    }
+  }
+
   groups = [@group_of(first), @group_of(second)]
   if groups[0] == groups[1] { return }
   @check_not_started()

@@ -89,24 +89,58 @@ test "no report depends on how the fuel is split between linked tanks" (splits: 
   expect found.flat_map(each => each.events).map(event => event.change.liters) == [-60]
 }
 
+test "however the tanks are linked, each is in exactly one supply" {
+  names: List<Text> = ["a", "b", "c", "d"]
+  var truck = truck_with(["a", "b", "c", "d"])
+  for _ in 0..3 { truck.link(names[each(0..4)], names[each(0..4)]) }
+
+  _ = truck.add_reading(parked_at(0, [1, 2, 3, 4]))
+  expect truck.supplies.flat_map(each_supply => each_supply.tanks).sorted() == [0, 1, 2, 3]
+}
+
 // The stretches needn't make sense, since a tracker can send anything.
-test "a truck takes every reading that's in order and within its table" {
-  var rng = random.new(u32(each(0..300))), truck = truck_with(["main"])
+fn drawn_readings(seed: u32, stretches: Int, marks: [Mark]) -> List<Reading> {
+  var rng = random.new(seed), readings = List<Reading>()
   var second = 0, height = 500
   speeds: List<Speed> = [0, 0, 0, 2, 30, 70]
-  for _ in 0..30 {
+  for _ in 0..stretches {
     speed = speeds[rng.below(speeds.size)]
     engine = Engine.all[rng.below(Engine.all.size)]
-    mark = Mark.all[rng.below(Mark.all.size)]
+    mark = marks[rng.below(marks.size)]
     interval = [20, 60, 60, 300, 601][rng.below(5)]
     flow = (rng.below(21) - 10) * rng.below(2)
     height += (rng.below(401) - 200) * rng.below(2)
     for _ in 0..rng.below(40) {
       second += interval
       height = (height + flow).clamp(0, 1000)
-      reading = Reading { ..parked_at(second, [Height(height)]), speed, engine, mark }
-      _ = truck.add_reading(reading)
-      expect truck.latest == reading
+      readings.push(Reading { ..parked_at(second, [Height(height)]), speed, engine, mark })
     }
   }
+
+  readings
+}
+
+test "a truck takes every reading that's in order and within its table" {
+  var truck = truck_with(["main"])
+  for reading in drawn_readings(u32(each(0..300)), 30, Mark.all) {
+    _ = truck.add_reading(reading)
+    expect truck.latest == reading
+  }
+}
+
+test "every gap between two levels is reported once or still pending, even if a closing is forced" {
+  marks: List<Mark> = each([:level, :slope, :unmarked], [:slope])
+  var truck = truck_with(["main"]), found = Findings {}
+  for reading in drawn_readings(u32(each(0..20)), 300, marks) {
+    findings = truck.add_reading(reading)
+    found.levels.append(findings.levels)
+    found.events.append(findings.events)
+  }
+
+  unbroken_runs = found.levels.chunks_by(level => level.settled.odometer.gaps)
+  resumptions = unbroken_runs.map(run => run[0].settled.to)
+  all = found.events.map(event => event.change) + truck.supplies[0].pending()
+  expect found.events.size > 0
+  expect all.filter(change => change.kind() is :unobserved).map(change => change.after.to)
+    == resumptions[1..]
 }
