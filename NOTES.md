@@ -9,9 +9,15 @@
 - **Rules 1 and 8 pull against each other on a few drives, which look alike.** README.md gives those
   that go to the driver, and those that don't. The worst is a lean that ends in a gap in which fuel
   goes, which is reported as a drop. Forgiving it would also forgive a siphoning that's followed by a
-  gap. Marking the ground settles most other such cases. Is that balance right?
-- **Is a small refill after a siphoning a recovery?** For now it is, if it's no larger than the fall,
-  since the end of a lean looks the same. The office would need the receipt to tell them apart.
+  gap. Marks don't settle that. Is that balance right?
+- **Should a fall be ignored if the mark turns from `level` to `slope` with it?** For now it isn't.
+  That would clear such leans before a gap, but would hide some siphonings from a jacked-up truck.
+- **Is a refill after a siphoning a recovery?** For now it is, at any size, if it's no larger than the
+  fall, since the end of a lean or of a sensor's dropout looks the same. So 250 liters that go and are
+  replaced before level ground give no event. The alternative is to report both above some size.
+- **Should a fall that no stop showed be a drop more readily?** For now 80 liters that go in a stop's
+  first minutes can turn an earlier refill of 150 into 70, or count as burned on a slow road. Calling
+  them a drop would also blame a lean at the pump, or a climb that flattens out.
 - **How is consumption told from loss?** There's no flow meter. For now the office gives each truck's
   usual burn, and a fall on the road that the engine could have burned is consumption.
 - **Are the thresholds below right for these trucks?** They were tried only on simulated trips.
@@ -42,15 +48,18 @@
 - A new pending change starts the wait for level ground again. A fall that had been back for 50 km of
   open road by then, or on marked level ground, stays forgiven. So does one that had seemed to be back
   for three levels, and still was as the new change began.
+- A fall that's back at the end of a stop marked `level` stays forgiven, even after only one level.
 - The driver gets the benefit of the doubt. A rise that's no larger than the drop before it is a
   recovery, if nothing else brought that back. So is a larger one, if no more than that is left of it
   on level ground. A rise and then a fall that cancel out within one stop are both left out, and so is
   a fall that only ends the slope that the truck stopped on.
+- If a stop has both falls and rises of up to a fifth of the capacity, they're all left out whenever
+  the books add up without them.
 - A fall is forgiven if no more than the noise is missing, or twice the noise once it has seemed to be
   back for three levels, with no step down on the open road since. It keeps its whole size if no more
   than the noise came back, or up to twice that after a climb.
-- If the fuel is where the books expect it, the drops are cut down to what came in to make up for
-  them, plus the noise. The latest are cut first.
+- If the fuel fits the usual burn, and isn't short of the burn that was seen, the drops are cut down
+  to what came in to make up for them, plus the noise. The latest are cut first.
 - What the spotted changes don't explain goes to a gap if there was one, then to the engine, then to
   the size of a refill, and only then to a new event.
 - Every gap gives an unobserved event, even of 0 liters. Gaps with no level between them give one.

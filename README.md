@@ -72,34 +72,44 @@ reported as smaller than it was, in these cases:
 - **A hard climb.** A level that sinks no faster than the engine can burn, which is three times its
   usual rate below 50 km/h, counts as burned. If it then rises again, that's fuel coming back. The
   engine also gets its whole allowance wherever no level settles for a long way. On a rough road,
-  sloshing can look like such a climb, and hide a loss of up to about 40 liters in a 600-liter tank.
+  sloshing can look like such a climb, and hide a loss of up to about 60 liters in a 600-liter tank.
+- **What looks like a lean fading.** A long coast or a thrifty engine after the stop can hide as much
+  as it saves. A gentle climb that slowly flattens out can hide a loss too.
+- **A refill that cancels it,** however large both are. That's a refill which comes next and is no
+  larger than the fall, or an equal one just before it at the same stop.
+- **A quick siphoning.** A fall is only seen at a stop if a level settles there on both sides of it.
+  That takes 4 readings and 3 minutes, and starts again at any speed over 2 km/h. Otherwise its liters
+  can go to a slow road's allowance, to a gap, or come off a refill.
 - **A gap.** A rise across a gap is fuel coming back, even if it was a refill. So is a rise that's
   still there when a gap begins, and the end of a slope that began in one. The same goes for a slope
   that touches a refill which is small, or wasn't seen within one stop.
 - **A small siphoning on a slope.** If the stop shows too little, leaving it looks like fuel coming
   back. That can hide up to about 45 liters, which go to consumption, or to a gap if there's one.
 
-**The doubt can also go against the driver,** mostly where the ground isn't marked. So read a drop's
+**The doubt can also go against the driver,** even where the ground is marked. So read a drop's
 evidence before you blame anyone. These can give a drop or a refill that never happened:
 - **A lean whose end is hidden.** If it ends in a gap in which fuel goes, or runs into a climb and
   then a gap, the readings are those of a siphoning.
 - **Slopes with no level road between them,** or fast slopes over half of the wait for level ground.
+- **A truck's very first stop,** if it begins on a slope that ends there.
 - **A lean before a small siphoning on a slope,** which can put the drop at the wrong stop.
 - **A lean that raises the level near a gap or a refill,** which can be called a refill, or add to one.
 
-Here's how often that happened in one-off runs of simulated trips, with a 600-liter tank:
+Here's how often that happened in one-off runs of simulated trips, with a 600-liter tank and a lean
+or a siphoning of 30 to 80 liters:
 
-| Trips | Wrong |
-|-|-|
-| 30,000 honest drives with a lean, no sloshing, and level road between slopes | No drop. 4 had another wrong event |
-| The same with a siphoning of 30 to 80 liters | 40 missed it, 1 blamed the wrong stop, and 11 had a wrong size |
-| 16,000 honest trips with heavy sloshing, half of them marked | No drop |
-| 16,000 such trips with no marks, where half of the slopes, leans and gaps run into the next | **4% had a false drop** |
-| 6,000 of those with a siphoning | 11% had no drop at its stop |
+| Trips | Of each | Leans with a false drop | Siphonings with no drop |
+|-|-|-|-|
+| No marks, and level road between slopes | 30,000 | None | 0.2% |
+| The same with heavy sloshing | 10,000 | 0.2% | **6.6%** |
+| No marks, and half of the slopes, leans and gaps run into the next | 10,000 | **3.6%** | 1.4% |
+| The same with marks | 10,000 | **3.2%** | 0.8% |
+| The same with marks and heavy sloshing | 10,000 | **3.6%** | 1.2% |
 
 ## What's proved
 These are about settled levels. They use the server's own estimate of the engine's burn, of what
-the levels allow for it, and of the sensors' noise. Those estimates are only tested.
+the levels allow for it, and of the sensors' noise. Those estimates are only tested, and so is that
+no reading makes the server panic.
 
 **The books**
 - They always balance exactly, for a truck's life and for any period.
@@ -121,7 +131,10 @@ the levels allow for it, and of the sensors' noise. Those estimates are only tes
 - If the fuel is where the books expect it, there's no drop unless other fuel came in, and then the
   drops are at most that plus the noise. What came in is the refills before the last fall, plus the
   net change across the gaps that showed more than the noise. If the fuel fell in one of those, later
-  refills count too.
+  refills count too. The books expect the usual burn, within the noise, and this is only proved if
+  they're no more than the noise short of the burn that was seen.
+- If the fuel fits both of those burns, and all that's pending was seen at one stop, there's no drop
+  unless the level rose there by over a fifth of the capacity.
 
 **Losses**
 - If one fall is all that's pending, and it began at a level that the books expected, it's a drop at
@@ -143,8 +156,9 @@ the levels allow for it, and of the sensors' noise. Those estimates are only tes
 **Tanks and sloshing**
 - Every height within a table, and no other, gives liters. They're on the line between the two points
   around it, to the nearest hundredth, and each tank is read by its own table.
-- `LINK` puts two tanks in one group and undoes no link. A supply has just the tanks of one group,
-  and all that follows sees only their total. That every group gets a supply is only tested.
+- `LINK` joins the groups of two tanks, joins no others, and undoes no link. A supply has just the
+  tanks of one group, and all that follows sees only their total. That every group gets a supply is
+  only tested.
 - A window of readings settles to an amount within its middle half, however wild the rest are. When
   standing, it settles exactly if that half is within the noise. Choosing the windows, allowing for
   the burn in them, and how well the waves on a rough road cancel out are only tested.
