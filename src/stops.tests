@@ -24,12 +24,12 @@ type Drive {
 const siphoning_minutes = 10
 
 // Every drive begins on open road.
-fn Drive.new() -> Drive {
+fn Drive.new(has_marks: Bool = false) -> Drive {
   var new_truck = Truck(Rates { idle_per_hour: 2.5, per_100_km: 40 })
   points: List<Point> = [Point { height: 0, liters: 0 }, Point { height: 60_000, liters: 600 }]
   new_truck.add_tank("main", Calibration.from_points(points) else panic("it's valid"))
 
-  var drive = Drive { truck: new_truck }
+  var drive = Drive { truck: new_truck, has_marks }
   drive.cruise(180)
   drive
 }
@@ -104,8 +104,8 @@ fn Drive.ease_uphill(edit self, minutes: Int, per_km: Liters, tilt: Liters) {
   for left in reverse 0..minutes { @crawl(1, per_km, (tilt * left).div(minutes, :half_up)) }
 }
 
-fn Drive.go_silent(edit self, change: Liters = 0) {
-  @time += 20m
+fn Drive.go_silent(edit self, change: Liters = 0, minutes: Int = 20) {
+  @time += 1m * minutes
   @fuel += change
 }
 
@@ -671,4 +671,28 @@ test "a lean that swings down, up and down again is no drop" {
   drive.park(15, tilt: 35)
   drive.park(30, tilt: -43)
   drive.ends_with([])
+}
+
+test "a lean that ends in a gap is no drop, if the truck could have burned what went" {
+  var drive = Drive(has_marks: each(false, true))
+  drive.lean()
+  drive.go(each(0, 20), 25, 0.4, tilt: -60)
+  drive.go_silent(-40, minutes: 100)
+  drive.ends_with([(:unobserved, -40)])
+}
+
+test "a siphoning just before a gap loses what the truck could have burned there, and didn't" {
+  var drive = Drive()
+  (taken, change): (Liters, Liters) = each((100, 0), (60, -40))
+  drive.siphon(taken)
+  drive.go_silent(change, minutes: 100)
+  drive.ends_with([(:drop, -60), (:unobserved, -40)])
+}
+
+test "a long gap takes nothing off a siphoning that open road or marked level ground has shown" {
+  var drive = Drive(has_marks: each(false, true))
+  drive.siphon()
+  if not drive.has_marks { drive.cruise(30) }
+  drive.go_silent(minutes: 240)
+  drive.ends_with([(:drop, -60), (:unobserved, 0)])
 }
