@@ -696,3 +696,102 @@ test "a long gap takes nothing off a siphoning that open road or marked level gr
   drive.go_silent(minutes: 240)
   drive.ends_with([(:drop, -60), (:unobserved, 0)])
 }
+
+// Returns an honest drive whose lean is followed by gaps, and the events that it should give.
+fn drive_into_gaps(seed: u32) -> (Drive, List<(Kind, Liters)>) {
+  var rng = random.new(seed), drive = Drive(), truth = List<(Kind, Liters)>()
+  if rng.below(2) == 0 {
+    liters = draw(edit rng, 30, 90)
+    drive.refill(liters)
+    drive.cruise(15)
+    truth.push((:refill, liters))
+  }
+
+  if rng.below(2) == 0 {
+    drive.lean(draw(edit rng, 30, 80))
+    drive.go(15, if rng.below(2) == 0 { 30 } else { 60 }, 0.4, tilt: 0)
+  }
+
+  // The lean ends at its stop, on the road before the gap, in the gap, on the road after it, or at
+  // a stop after it.
+  (tilt, ending) = (-draw(edit rng, 30, 80), rng.below(5))
+  drive.lean(-tilt)
+  if ending == 0 { drive.park(15) }
+  drive.crawl(15 * rng.below(3), tilt: if ending <= 1 { 0 } else { tilt })
+  for index in 0..1 + rng.below(3) {
+    minutes = 15 + rng.below(150)
+    burned = draw(edit rng, 0, minutes * 2 / 5)
+    drive.go_silent(-burned, minutes)
+    truth.push((:unobserved, -burned))
+    if index == 0 and ending == 3 { drive.crawl(15, tilt: tilt) }
+    if index == 0 and ending == 4 {
+      drive.park(15, tilt)
+      drive.park(15)
+    }
+
+    drive.go(15, if rng.below(2) == 0 { 30 } else { 60 }, 0.4, tilt: 0)
+  }
+
+  (drive, truth)
+}
+
+test "wherever a lean ends around a gap, it's no drop if the truck could have burned the rest" {
+  set_time_limit(120s)
+  (drawn, truth) = drive_into_gaps(u32(each(0..1000)))
+  var drive = copy drawn
+  drive.ends_with(truth)
+}
+
+// An event that's expected, and for a drop, whether a gap can still take something off it.
+data Expected { kind: Kind, liters: Liters, is_in_doubt: Bool = false }
+
+// Returns a drive with siphonings and gaps, and the events that it should give. Every amount is a
+// multiple of 30 liters, so that the noise decides nothing.
+fn siphon_around_gaps(seed: u32) -> (Drive, List<Expected>) {
+  var rng = random.new(seed), drive = Drive(), truth = List<Expected>()
+  for _ in 0..8 {
+    if drive.fuel < 200 { break }
+    liters = draw(edit rng, 1, 3) * 30
+    match rng.below(7) {
+      0 | 1 => {
+        drive.siphon(liters)
+        drive.crawl(10)
+        truth.push(Expected { kind: :drop, liters: -liters, is_in_doubt: true })
+      }
+      2 | 3 | 4 => {
+        // At 60 km/h, the truck would burn 30 liters in 75 minutes.
+        spans = 1 + rng.below(2)
+        var change = 30 - liters
+        var back = max(Liters.units(3_000 * spans) + change, 0)
+        drive.go_silent(change, minutes: 75 * spans - 1)
+        drive.crawl(10)
+        for index in reverse 0..truth.size {
+          if not truth[index].is_in_doubt { continue }
+          part = min(back, -truth[index].liters)
+          truth[index].liters += part
+          back -= part
+          change -= part
+        }
+
+        truth.push(Expected { kind: :unobserved, liters: change })
+      }
+      else => {
+        if rng.below(2) == 0 { drive.cruise(15) } else { drive.park_on_level_ground(5) }
+        drive.crawl(10)
+        for edit earlier in truth { earlier.is_in_doubt = false }
+      }
+    }
+  }
+
+  (drive, truth.filter(event => event.kind is :unobserved or event.liters < 0))
+}
+
+test "a gap's liters come off the falls that are still in doubt, once, and off no others" {
+  set_time_limit(120s)
+  (drawn, truth) = siphon_around_gaps(u32(each(0..1000)))
+  var drive = copy drawn
+  drive.cruise(180)
+  found = drive.events.map(event => event.change)
+  expect found.map(change => change.kind()) == truth.map(event => event.kind)
+  for index, change in found { expect (change.liters - truth[index].liters).abs() <= 12 }
+}
