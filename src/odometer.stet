@@ -8,6 +8,9 @@ const max_silence = 10m
 // In km/h. A truck that's slower than this may be climbing.
 const cruising_speed = 50
 
+// In km/h. Where a gap could hide the end of a lean, the truck is taken to have driven this fast.
+const speed_in_gap = 60
+
 pub const millimeters_per_km = 1_000_000
 
 // What the engine usually burns.
@@ -21,16 +24,20 @@ pub data Odometer {
   moving_readings: Int = 0,
   standing_readings: Int = 0,
   gaps: Int = 0,
+  silent_seconds: Int = 0,  // the length of all the gaps
 }
 
 pub fn Odometer.advance(edit self, previous: Reading, next: Reading) {
   // Every long silence is counted as a gap, and nothing else is.
   claim @gaps == old @gaps + if next.time - previous.time > 10m { 1 } else { 0 }
+  claim @silent_seconds
+    == old @silent_seconds + (@gaps - old @gaps) * (next.time - previous.time).seconds()
 
   if next.is_moving() { @moving_readings += 1 } else { @standing_readings += 1 }
   elapsed = next.time - previous.time
   if elapsed > max_silence {
     @gaps += 1
+    @silent_seconds += elapsed.seconds()
     return
   }
 
@@ -72,6 +79,11 @@ pub fn Rates.burn(self, from: Odometer, to: Odometer) -> Burn {
     usual,
     most: usual + (idle + fast).div(4, :up) + slow * 2,
   }
+}
+
+// The usual burn of a truck that drives through a gap of this length.
+pub fn Rates.burn_in_gap(self, seconds: Int) -> Liters {
+  share(@per_100_km, speed_in_gap * seconds, 100 * 3600)
 }
 
 fn share(rate: Rate, done: Int, per: Int) -> Liters {

@@ -30,3 +30,6 @@ test "nothing is taken to be burned in a gap" {
 }
 
 expect is_cruising(5_000_000, 6m) and not is_cruising(4_999_999, 6m)
+
+expect rates.burn_in_gap(after(20m, 0, :off).silent_seconds) == 48
+expect after(10m, 0, :off).silent_seconds == 0

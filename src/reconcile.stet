@@ -3,7 +3,9 @@
 import ./changes { Change, gaps_in, has_fall, net, total }
 import ./gauge { Gauge }
 import ./odometer { Burn }
-import ./recovery { is_back_to, is_plainly_gone, is_recovery, refilled, refilled_after }
+import ./recovery {
+  burned_unseen, is_back_to, is_plainly_gone, is_recovery, refilled, refilled_after,
+}
 import ./settling { Level }
 import ./tracking { doubtful_burn, likely_burn }
 import ./units { Liters }
@@ -43,13 +45,15 @@ spec fn has_drop_at(all: [Change], fall: Change) -> Bool {
   }
 }
 
-// Whether the fuel is back where it was before the fall at `at`. Only later refills are set aside.
+// Whether the fuel is back where it was before the fall at `at`, less the burn in any gaps that can
+// hide that. Only later refills are set aside.
 pub spec fn has_recovered(gauge: Gauge, pending: [Change], at: Int, level: Level) -> Bool {
   0 <= at < pending.size
     and is_back_to(
       gauge,
       pending[at].before,
-      refilled_after(pending[at], pending[at + 1..], gauge.noise()),
+      refilled_after(pending[at], pending[at + 1..], gauge.noise())
+        - burned_unseen(gauge, pending[at], pending[at + 1..]),
       level,
     )
 }

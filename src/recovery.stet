@@ -1,5 +1,6 @@
 // Works out how much of a fall that was seen within one stop is still missing at a later level.
 import ./changes { Change, gaps_in, is_same_stop, net }
+import ./gaps { assumed_burn, can_hide_recovery }
 import ./gauge { Gauge }
 import ./reconcile { Check }
 import ./settling { Level }
@@ -22,6 +23,11 @@ pub spec fn refilled_after(fall: Change, later: [Change], noise: Liters) -> Lite
   } else {
     refilled(later)
   }
+}
+
+// What the truck is taken to have burned in those of the `later` gaps that can hide a recovery.
+pub spec fn burned_unseen(gauge: Gauge, fall: Change, later: [Change]) -> Liters {
+  later.sum(change => if can_hide_recovery(change, fall) { assumed_burn(gauge, change) } else { 0 })
 }
 
 // Whether `level`, less what was `added`, is back to where the fuel was at a stop and on the way

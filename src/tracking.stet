@@ -8,20 +8,26 @@ import ./units { Liters }
 // What the levels up to one of them have shown. The first two are running totals, as in an
 // odometer, and stand still wherever the levels show nothing about the engine.
 pub data Track {
-  extra: Liters = 0,     // what the engine was seen to burn beyond its usual rate
-  spared: Liters = 0,    // what it might have burned, and was seen not to
-  lag: Liters = 0,       // how far the level is below the fuel that's being followed
-  doubtful: Liters = 0,  // what was spared while the level crept up above that
-  arrival: Liters = 0,   // how far the level rose as the truck pulled in to this stop
+  extra: Liters = 0,       // what the engine was seen to burn beyond its usual rate
+  spared: Liters = 0,      // what it might have burned, and was seen not to
+  lag: Liters = 0,         // how far the level is below the fuel that's being followed
+  doubtful: Liters = 0,    // what was spared while the level crept up above that
+  arrival: Liters = 0,     // how far the level rose as the truck pulled in to this stop
+  marked_levels: Int = 0,  // how many of the earlier levels were marked as level
+  open_road: Int? = none,  // the millimeters of those on open road, or none in an old record
 }
 
 type Step = up | down
 
 // Returns the track of `level`, which came next after `previous`.
 pub fn follow(gauge: Gauge, previous: Level, level: Level) -> Track {
-  if is_same_stop(previous, level) { return previous.track }
+  var track = previous.track
+  if previous.ground is :level { track.marked_levels += 1 }
+  track.open_road = (track.open_road else 0)
+    + if previous.ground is :open_road { previous.millimeters } else { 0 }
+  if is_same_stop(previous, level) { return track }
 
-  var track = Track { ..previous.track, lag: 0, doubtful: 0, arrival: 0 }
+  track = Track { ..track, lag: 0, doubtful: 0, arrival: 0 }
   if has_gap(previous, level) { return track }
 
   burn = gauge.rates.burn(previous.odometer, level.odometer)
@@ -66,6 +72,13 @@ pub fn follow(gauge: Gauge, previous: Level, level: Level) -> Track {
 // A step up can be a little under the noise, so that the end of the smallest lean is one.
 fn step(lag: Liters, noise: Liters) -> Step? {
   if lag > noise { :down } else if -lag * 4 > noise * 3 { :up } else { none }
+}
+
+// The millimeters of open road in the levels from `from` up to `to`. If `from` was saved before
+// those were counted, any fast road has to do.
+pub fn open_road_between(from: Level, to: Level) -> Int {
+  if from.track.open_road is some(start) and to.track.open_road is some(end) { return end - start }
+  to.odometer.fast_millimeters - from.odometer.fast_millimeters
 }
 
 // The best guess at what the engine burned between two levels.
