@@ -33,7 +33,9 @@
 6. A reading that was acknowledged is never lost or counted twice, and a report is never rewritten.
 7. Nobody reads or writes a fleet's data without a token.
 8. Fuel that's seen to go at a stop, and never comes back, is reported as a drop at that stop. Its
-   liters don't go to consumption, to a gap or to a refill.
+   liters don't go to consumption, to a gap or to a refill. Where this clashes with rule 1, rule 1 wins.
+9. A fall that's all made up on level ground, once the burn in its early gaps is allowed for, is never
+   reported as a loss.
 
 ## Other rules
 - The noise is 2% of the linked tanks' capacity, and at least 5 liters. A smaller change is carried
@@ -55,6 +57,14 @@
   a fall that only ends the slope that the truck stopped on.
 - If a stop has both falls and rises of up to a fifth of the capacity, they're all left out whenever
   the books add up without them.
+- A fall's *early gaps* are those that begin after it, before the truck has since had 10 km of open
+  road or a settled level marked `level`. The kilometers add up over any stops and gaps, and are those
+  of settled levels, as in the wait of 100 km. The level that ends the fall counts as one since.
+- The truck is taken to have driven through an early gap at 60 km/h, at its usual rate. As far as the
+  fuel fell by less than that, or rose, the difference came back. It comes off the drop, and that gap's
+  event takes it up. A gap's liters count once, and go to the latest fall first.
+- A rise that comes next after a fall's early gaps is its recovery, if it makes up all that they leave.
+  The swings of a stop are left out if their early gaps can explain what the books are short of.
 - A fall is forgiven if no more than the noise is missing, or twice the noise once it has seemed to be
   back for three levels, with no step down on the open road since. It keeps its whole size if no more
   than the noise came back, or up to twice that after a climb.

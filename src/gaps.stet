@@ -27,3 +27,13 @@ pub fn assumed_burn(gauge: Gauge, gap: Change) -> Liters {
     if silence > 0 { silence } else { (gap.after.from - gap.before.to).seconds() }
   )
 }
+
+// How much of `fall` can have come back in `change`: as far as the fuel fell by less than the
+// assumed burn, or rose.
+pub fn hidden_recovery(gauge: Gauge, fall: Change, change: Change) -> Liters {
+  if can_hide_recovery(change, fall) {
+    max(assumed_burn(gauge, change) + change.liters, 0)
+  } else {
+    0
+  }
+}

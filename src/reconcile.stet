@@ -1,6 +1,7 @@
 // Accounts for the difference between the books and a level on level ground. Wherever it can't be
 // sure, the driver gets the benefit of the doubt.
 import ./changes { Change, gaps_in, has_fall, net, total }
+import ./gaps
 import ./gauge { Gauge }
 import ./odometer { Burn }
 import ./recovery {
@@ -346,6 +347,8 @@ pub fn lasting_changes(gauge: Gauge, last: Check, pending: [Change], level: Leve
     match change.kind() {
       :drop => {
         lasting = recovery.lasting_drop(gauge, last, pending[..index], change, edit kept, level)
+        size = -(lasting?.liters else 0)
+        recovery.move_to_gaps(gauge, last, pending[..index], change, size, edit kept, level)
         if lasting is some(drop) { kept.insert(0, drop) }
       }
       :refill => {
@@ -397,11 +400,23 @@ fn without_swings(
     result.is_empty()
   }
 
-  rest = lasting.filter(change => {
-    change.kind() is :unobserved or not begins_a_swing(gauge, change.before, pending)
-  })
+  rest = lasting.filter(change => not is_in_swing(gauge, change, pending))
+  fits = (shortfall + net(rest)).abs() <= gauge.noise()
+  if fits or could_swings_end_in_gaps(gauge, pending, shortfall) { rest } else { copy lasting }
+}
 
-  if (shortfall + net(rest)).abs() <= gauge.noise() { rest } else { copy lasting }
+// Whether the only falls are swings, and what the gaps after them can hide explains `shortfall`.
+fn could_swings_end_in_gaps(gauge: Gauge, pending: [Change], shortfall: Liters) -> Bool {
+  fall = pending.last_where(change => change.kind() is :drop) else return false
+  hidden = pending.sum(change => gaps.hidden_recovery(gauge, fall, change))
+  others = pending.filter(change => not is_in_swing(gauge, change, pending))
+  hidden > 0
+    and not has_fall(others)
+    and -gauge.noise() <= shortfall + net(others) <= hidden + gauge.noise()
+}
+
+fn is_in_swing(gauge: Gauge, change: Change, pending: [Change]) -> Bool {
+  change.kind() is not :unobserved and begins_a_swing(gauge, change.before, pending)
 }
 
 fn begins_a_swing(gauge: Gauge, level: Level, pending: [Change]) -> Bool {

@@ -1,6 +1,6 @@
 // Works out how much of a fall that was seen within one stop is still missing at a later level.
 import ./changes { Change, gaps_in, is_same_stop, net }
-import ./gaps { assumed_burn, can_hide_recovery }
+import ./gaps { assumed_burn, can_hide_recovery, hidden_recovery }
 import ./gauge { Gauge }
 import ./reconcile { Check }
 import ./settling { Level }
@@ -90,8 +90,55 @@ pub fn lasting_drop(
     missing = try missing_liters(gauge, last, earlier, fall, later, level)
   }
 
+  driven = later.map(change => {
+    Change { ..change, liters: change.liters - hidden_recovery(gauge, fall, change) }
+  })
+
+  missing = try missing_liters(gauge, last, earlier, fall, driven, level)
+
+  // A lean can outlast those gaps, and end in a rise that comes next after them.
+  if later.find_where(change => not can_hide_recovery(change, fall)) is some(next)
+      and changes.can_undo(later[next], rest, gauge.noise())
+      and missing_liters(gauge, last, earlier, fall, driven[..next] + driven[next + 1..], level)
+        is none {
+    _ = later.remove(next)
+    return none
+  }
+
   size = size_of_drop(gauge, fall, missing, level)
   if size > gauge.noise() { Change { ..fall, liters: -size } } else { none }
+}
+
+// Has the `later` gaps take up what came back in them, if a `drop` of this size is all that's left
+// of `fall`. Those liters are then spent, and can't come off an earlier fall too.
+pub fn move_to_gaps(
+  gauge: Gauge,
+  last: Check,
+  earlier: [Change],
+  fall: Change,
+  drop: Liters,
+  edit later: List<Change>,
+  level: Level,
+) {
+  first = later.find_where(change => can_hide_recovery(change, fall)) else return
+
+  // Nothing came back in a gap if the fall was over by then, on the road or in a rise.
+  as_seen = Change { ..fall, has_come_back: false }
+  between = later[..first].filter(change => not changes.can_undo(change, fall, gauge.noise()))
+  until_gap =
+    missing_liters(gauge, last, earlier, as_seen, between, later[first].before) else return
+
+  // Nor does a gap take what came back after it.
+  start = fall.before.liters - tilt_at(gauge, last, earlier, fall.before).likely
+  unexplained = start + net(later) - likely_burn(gauge, fall.before, level) - level.liters
+
+  var left = min(-fall.liters, min(until_gap, unexplained)) - drop
+  for edit change in later {
+    if left <= 0 { break }
+    part = min(left, hidden_recovery(gauge, fall, change))
+    change.liters -= part
+    left -= part
+  }
 }
 
 // A rougher judgment, for when level ground hasn't come. It leaves out each fall that was back by

@@ -239,7 +239,16 @@ fn drawn_drive(seed: u32, is_siphoned: Bool) -> (Drive, List<(Kind, Liters)>) {
 }
 
 // The seeds below 3,000 whose siphoning is missed or made smaller, and how much of it is reported.
-const known_misses: List<(u32, Liters)> = [(2743, 0), (2751, -60.48), (2895, -23.93)]
+// The first three are small ones just before a gap, which takes off so much that the rest is
+// forgiven.
+const known_misses: List<(u32, Liters)> = [
+  (1031, 0),
+  (1416, 0),
+  (2601, 0),
+  (2743, 0),
+  (2751, -60.48),
+  (2895, -23.93),
+]
 
 test "wherever the truck drives, a siphoning is a drop at its stop and a lean is nothing" {
   set_time_limit(120s)
@@ -265,7 +274,7 @@ test "these drawn drives once blamed a lean or a slope" {
 }
 
 // README.md gives these two as limits that go against the driver.
-test "a lean that ends in a gap, in which as much fuel goes, can't be told from a siphoning" {
+test "a lean that ends in a gap, in which too much fuel goes, can't be told from a siphoning" {
   var drive = Drive()
   drive.lean()
   drive.go_silent(-60)
@@ -697,8 +706,10 @@ test "a long gap takes nothing off a siphoning that open road or marked level gr
   drive.ends_with([(:drop, -60), (:unobserved, 0)])
 }
 
+type LeanEnd = at_its_stop | before_gap | in_gap | on_later_road | at_later_stop
+
 // Returns an honest drive whose lean is followed by gaps, and the events that it should give.
-fn drive_into_gaps(seed: u32) -> (Drive, List<(Kind, Liters)>) {
+fn drive_into_gaps(seed: u32, ending: LeanEnd) -> (Drive, List<(Kind, Liters)>) {
   var rng = random.new(seed), drive = Drive(), truth = List<(Kind, Liters)>()
   if rng.below(2) == 0 {
     liters = draw(edit rng, 30, 90)
@@ -712,19 +723,17 @@ fn drive_into_gaps(seed: u32) -> (Drive, List<(Kind, Liters)>) {
     drive.go(15, if rng.below(2) == 0 { 30 } else { 60 }, 0.4, tilt: 0)
   }
 
-  // The lean ends at its stop, on the road before the gap, in the gap, on the road after it, or at
-  // a stop after it.
-  (tilt, ending) = (-draw(edit rng, 30, 80), rng.below(5))
+  tilt = -draw(edit rng, 30, 80)
   drive.lean(-tilt)
-  if ending == 0 { drive.park(15) }
-  drive.crawl(15 * rng.below(3), tilt: if ending <= 1 { 0 } else { tilt })
+  if ending is :at_its_stop { drive.park(15) }
+  drive.crawl(15 * rng.below(3), tilt: if ending is :at_its_stop | :before_gap { 0 } else { tilt })
   for index in 0..1 + rng.below(3) {
     minutes = 15 + rng.below(150)
     burned = draw(edit rng, 0, minutes * 2 / 5)
     drive.go_silent(-burned, minutes)
     truth.push((:unobserved, -burned))
-    if index == 0 and ending == 3 { drive.crawl(15, tilt: tilt) }
-    if index == 0 and ending == 4 {
+    if index == 0 and ending is :on_later_road { drive.crawl(15, tilt: tilt) }
+    if index == 0 and ending is :at_later_stop {
       drive.park(15, tilt)
       drive.park(15)
     }
@@ -737,13 +746,71 @@ fn drive_into_gaps(seed: u32) -> (Drive, List<(Kind, Liters)>) {
 
 test "wherever a lean ends around a gap, it's no drop if the truck could have burned the rest" {
   set_time_limit(120s)
-  (drawn, truth) = drive_into_gaps(u32(each(0..1000)))
+  ending = each(LeanEnd.all)
+  (drawn, truth) = drive_into_gaps(u32(each(0..400)), ending)
   var drive = copy drawn
-  drive.ends_with(truth)
+  if ending is not :at_later_stop { return drive.ends_with(truth) }
+
+  // If the gaps alone can explain the fall, the rise at the later stop reads like a refill.
+  drive.cruise(180)
+  expect drive.events.all(event => event.change.kind() is :unobserved | :refill)
 }
 
-// An event that's expected, and for a drop, whether a gap can still take something off it.
-data Expected { kind: Kind, liters: Liters, is_in_doubt: Bool = false }
+test "a rise that comes next after a gap is the end of a lean, unless the gap has explained that" {
+  var drive = Drive()
+  is_still_leaning = each(true, false)
+  drive.lean()
+  drive.go_silent(-40, minutes: 100)
+  drive.park(15, tilt: if is_still_leaning { -60 } else { 0 })
+  if is_still_leaning { drive.park(15) } else { drive.refill(60) }
+  drive.ends_with(
+    if is_still_leaning { [(:unobserved, -40)] } else { [(:unobserved, -40), (:refill, 60)] }
+  )
+}
+
+test "however a truck swings at a stop, a lean that lowers the level and ends in a gap is no drop" {
+  var rng = random.new(u32(each(0..500))), drive = Drive()
+  drive.park(20)
+  for _ in 0..1 + rng.below(3) {
+    drive.park(10 + rng.below(30), tilt: draw(edit rng, -60, 60))
+  }
+
+  drive.park(20, tilt: draw(edit rng, -60, 0))
+  minutes = 15 + rng.below(150)
+  drive.go_silent(-draw(edit rng, 0, minutes * 2 / 5), minutes)
+  drive.cruise(180)
+  expect drive.events.all(event => event.change.kind() is not :drop)
+}
+
+test "a fast road that's marked as a slope doesn't show a fall to be real" {
+  var drive = Drive(has_marks: true)
+  drive.lean()
+  drive.cruise(30, tilt: -60)
+  drive.go_silent(-40, minutes: 100)
+  drive.ends_with([(:unobserved, -40)])
+}
+
+test "gaps count by their silence alone, and add up even with no level between them" {
+  var drive = Drive()
+  drive.siphon(100)
+  for _ in 0..2 {
+    for _ in 0..20 {
+      drive.park(2)
+      drive.crawl(1)
+    }
+
+    drive.go_silent(minutes: 50)
+  }
+
+  drive.ends_with([(:drop, -60), (:unobserved, -40)])
+}
+
+data Expected {
+  kind: Kind,
+  liters: Liters,
+  is_in_doubt: Bool = false,  // for a drop, whether a gap can still take something off it
+  km: Int = 0,                // the open road since then
+}
 
 // Returns a drive with siphonings and gaps, and the events that it should give. Every amount is a
 // multiple of 30 liters, so that the noise decides nothing.
@@ -752,10 +819,13 @@ fn siphon_around_gaps(seed: u32) -> (Drive, List<Expected>) {
   for _ in 0..8 {
     if drive.fuel < 200 { break }
     liters = draw(edit rng, 1, 3) * 30
-    match rng.below(7) {
+    match rng.below(8) {
       0 | 1 => {
-        drive.siphon(liters)
+        drive.park(20)
+        drive.pump(-liters, 1)
+        drive.park(20)
         drive.crawl(10)
+        drive.park(5)
         truth.push(Expected { kind: :drop, liters: -liters, is_in_doubt: true })
       }
       2 | 3 | 4 => {
@@ -764,7 +834,7 @@ fn siphon_around_gaps(seed: u32) -> (Drive, List<Expected>) {
         var change = 30 - liters
         var back = max(Liters.units(3_000 * spans) + change, 0)
         drive.go_silent(change, minutes: 75 * spans - 1)
-        drive.crawl(10)
+        drive.park(5)
         for index in reverse 0..truth.size {
           if not truth[index].is_in_doubt { continue }
           part = min(back, -truth[index].liters)
@@ -776,9 +846,13 @@ fn siphon_around_gaps(seed: u32) -> (Drive, List<Expected>) {
         truth.push(Expected { kind: :unobserved, liters: change })
       }
       else => {
-        if rng.below(2) == 0 { drive.cruise(15) } else { drive.park_on_level_ground(5) }
-        drive.crawl(10)
-        for edit earlier in truth { earlier.is_in_doubt = false }
+        km = [5, 5, 15, 0][rng.below(4)]
+        if km > 0 { drive.cruise(km * 6 / 5) } else { drive.park_on_level_ground(5) }
+        drive.park(5)
+        for edit earlier in truth {
+          earlier.km += km
+          if km == 0 or earlier.km >= 10 { earlier.is_in_doubt = false }
+        }
       }
     }
   }

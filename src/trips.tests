@@ -213,7 +213,7 @@ test "sloshing on a slow road doesn't hide a siphoning, even with a gap after it
   trip.park(30)
   ended = trip.time
   trip.go(Stretch { minutes: 120, speed: 30 })
-  trip.go_silent(0.0)
+  trip.go_silent(-21.0)  // If any less went in this hour, the rest would be fuel coming back.
   trip.cruise(200)
 
   drops = trip.events.filter(event => event.change.kind() is :drop)
