@@ -237,3 +237,15 @@ test "a siphoning from a truck that idles in a level yard is reported, and every
     expect send("again", "EVENTS KBX1").starts_with("OK 1\nevent id=1 tanks=main kind=drop ")
   })
 }
+
+test "a drop is reported while the GPS drifts, and its readings show the speeds that were sent" {
+  with_server(() => {
+    add_truck()
+    readings =
+      List.filled_by(theft.size, i => in_yard(i, theft[i]).replace(" 0 off ", " {i % 3 * 4} off "))
+    expect send("office", readings.join("\n")).ends_with(theft_event)
+    for request in ["READINGS KBX1", "EVIDENCE KBX1 1"] {
+      expect send("office", request).contains("time=2027-01-05T06:04:00Z speed=4 engine=off ")
+    }
+  })
+}

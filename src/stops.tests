@@ -15,6 +15,7 @@ type Drive {
   fuel: Liters = 500,
   has_marks: Bool = false,  // whether the tracker says, for now, when the ground is level
   is_idling: Bool = false,  // whether the engine runs at a stop
+  drift: Speed = 0,         // the speed that every third reading gives with the engine off
   time: Moment = Moment.epoch(),
   events: List<Event> = [],
   siphonings: List<Moment> = [],  // the start of each
@@ -39,10 +40,11 @@ fn Drive.read(edit self, speed: Speed, tilt: Liters) {
   @time += 1m
   if speed == 0 and @is_idling { @fuel -= 0.04 }
   height = Height.of((@fuel + tilt).units) else panic("the fuel fits in the tank")
+  is_off = speed == 0 and not @is_idling
   reading = Reading {
     time: @time,
-    speed,
-    engine: if speed == 0 and not @is_idling { :off } else { :on },
+    speed: if is_off and @time.seconds() % 180 == 60 { @drift } else { speed },
+    engine: if is_off { :off } else { :on },
     heights: [height],
     mark: if not @has_marks { :unmarked } else if tilt == 0 { :level } else { :slope },
   }
@@ -868,4 +870,22 @@ test "a gap's liters come off the falls that are still in doubt, once, and off n
   found = drive.events.map(event => event.change)
   expect found.map(change => change.kind()) == truth.map(event => event.kind)
   for index, change in found { expect (change.liters - truth[index].liters).abs() <= 12 }
+}
+
+test "a siphoning is measured while the GPS drifts" {
+  var drive = Drive { ..Drive(), drift: each(4, 10) }
+  drive.siphon()
+  drive.crawl()
+  drive.ends_with([(:drop, -60)])
+  expect drive.truck.supplies[0].auditor is some(auditor)
+    and (auditor.books.consumption - 166).abs() <= 12
+}
+
+test "a level settles in a marked yard while the GPS drifts" {
+  var drive = Drive { ..Drive(has_marks: true), drift: 4 }
+  drive.siphon()
+  expect drive.events is [event]
+    and event.change.kind() is :drop
+    and (event.change.liters + 60).abs() <= 12
+  expect drive.truck.supplies[0].auditor?.latest_level().liters == 368
 }
