@@ -96,7 +96,21 @@ pub fn Truck.liters_in_tanks(self, reading: Reading) -> List<Volume> {
   amounts
 }
 
+spec fn is_counted_as(sent: Reading, counted: Reading) -> Bool {
+  counted == Reading {
+    ..sent,
+    speed: if sent.engine is :off and sent.speed <= 10 { 0 } else { sent.speed },
+  }
+}
+
 pub fn Truck.add_reading(edit self, reading: Reading) -> Findings {
+  // **GPS drift.** With the engine off, all that follows sees a speed of up to 10 km/h as 0. It
+  // sees any other reading as it was sent.
+  claim before Supply.add_amounts(_, seen, _, _, _) { is_counted_as(reading, seen) }
+  claim before Odometer.advance(_, from, to) {
+    old @latest is some(sent) and is_counted_as(sent, from) and is_counted_as(reading, to)
+  }
+
   amounts = @liters_in_tanks(reading)
   if @latest is some(previous) {
     if reading.time <= previous.time { fail Rejection.late }

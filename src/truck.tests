@@ -144,3 +144,31 @@ test "every gap between two levels is reported once or still pending, even if a 
   expect all.filter(change => change.kind() is :unobserved).map(change => change.after.to)
     == resumptions[1..]
 }
+
+test "with the engine off, no report depends on speeds of up to 10 km/h" {
+  seed = u32(each(0..200))
+  var rng = random.new(seed), steady = truck_with(["main"]), drifting = truck_with(["main"])
+  for reading in drawn_readings(seed, 30, Mark.all) {
+    is_parked = reading.engine is :off and reading.speed <= 10
+    (still, drift): (Speed, Speed) = if is_parked {
+      (0, Speed(rng.below(11)))
+    } else {
+      (reading.speed, reading.speed)
+    }
+
+    expect drifting.add_reading(Reading { ..reading, speed: drift })
+      == steady.add_reading(Reading { ..reading, speed: still })
+  }
+}
+
+test "a slow truck is moving if its engine is on, and so is one that's towed at over 10 km/h" {
+  (speed, engine): (Speed, Engine) = each((3, :on), (10, :on), (11, :off))
+  var truck = truck_with(["main"]), levels = List<supply.LevelReport>()
+  for minute in 0..6 {
+    levels.append(
+      truck.add_reading(Reading { ..parked_at(minute * 60, [500]), speed, engine }).levels
+    )
+  }
+
+  expect levels is [level] and not level.settled.is_standing
+}
