@@ -36,12 +36,14 @@
    liters don't go to consumption, to a gap or to a refill. Where this clashes with rule 1, rule 1 wins.
 9. A fall that's all made up on level ground, once the burn in its early gaps is allowed for, is never
    reported as a loss.
+10. A truck with its engine off gets the same levels and events, whatever speeds up to 10 km/h it sends.
 
 ## Other rules
 - The noise is 2% of the linked tanks' capacity, and at least 5 liters. A smaller change is carried
   forward until it adds up. A drop that wasn't seen within one stop has to be twice the noise.
 - The engine may burn a quarter more than usual, and three times as much below 50 km/h. It burns
   nothing while it's off, or in a gap, where its burn is part of the unobserved change.
+- With the engine off, up to 10 km/h counts as 0, though READINGS and EVIDENCE show what was sent.
 - Up to 2 km/h is standing. A standing level skips the stop's first minute, and takes 2 minutes and
   3 readings. A moving one takes 5 minutes and 5 readings, and up to an hour on a rough road.
 - A level that agrees with the books closes them at once, on marked level ground or open road, unless

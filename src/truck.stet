@@ -114,7 +114,7 @@ pub fn Truck.add_reading(edit self, reading: Reading) -> Findings {
   amounts = @liters_in_tanks(reading)
   if @latest is some(previous) {
     if reading.time <= previous.time { fail Rejection.late }
-    @odometer.advance(previous, reading)
+    @odometer.advance(previous.without_drift(), reading.without_drift())
   } else {
     @supplies = @new_supplies()
   }
@@ -122,7 +122,7 @@ pub fn Truck.add_reading(edit self, reading: Reading) -> Findings {
   @latest = reading
   var findings = Findings {}
   for edit each_supply in @supplies {
-    each_supply.add_amounts(reading, @odometer, amounts, edit findings)
+    each_supply.add_amounts(reading.without_drift(), @odometer, amounts, edit findings)
   }
 
   findings
