@@ -24,14 +24,14 @@ type Drive {
 
 const siphoning_minutes = 10
 
-// Every drive begins on open road.
-fn Drive.new(has_marks: Bool = false) -> Drive {
+// A drive begins on open road, unless it's given no minutes of that.
+fn Drive.new(has_marks: Bool = false, road_minutes: Int = 180) -> Drive {
   var new_truck = Truck(Rates { idle_per_hour: 2.5, per_100_km: 40 })
   points: List<Point> = [Point { height: 0, liters: 0 }, Point { height: 60_000, liters: 600 }]
   new_truck.add_tank("main", Calibration.from_points(points) else panic("it's valid"))
 
   var drive = Drive { truck: new_truck, has_marks }
-  drive.cruise(180)
+  drive.cruise(road_minutes)
   drive
 }
 
@@ -888,4 +888,17 @@ test "a level settles in a marked yard while the GPS drifts" {
     and event.change.kind() is :drop
     and (event.change.liters + 60).abs() <= 12
   expect drive.truck.supplies[0].auditor?.latest_level().liters == 368
+}
+
+test "the end of a marked slope at a truck's first stop is an adjustment" {
+  var drive = Drive(has_marks: true, road_minutes: 0)
+  drive.park(30, tilt: 40)
+  drive.park(30)
+  drive.ends_with([(:adjustment, -40)])
+}
+
+test "a siphoning at a truck's first stop is a drop, on unmarked or level ground" {
+  var drive = Drive(has_marks: each(false, true), road_minutes: 0)
+  drive.siphon()
+  drive.ends_with([(:drop, -60)])
 }
