@@ -902,3 +902,24 @@ test "a siphoning at a truck's first stop is a drop, on unmarked or level ground
   drive.siphon()
   drive.ends_with([(:drop, -60)])
 }
+
+test "a fall from a slope to level ground is a drop after a stop, a marked level or 100 km" {
+  var drive = Drive(road_minutes: 0)
+  match each(0..3) {
+    0 => {
+      drive.park(10)
+      drive.crawl(10)
+    }
+    1 => {
+      drive.park(10)
+      drive.park_on_level_ground(5)
+    }
+    else => drive.cruise(180)
+  }
+
+  drive.has_marks = true
+  drive.park(30, tilt: 1)
+  drive.pump(-60, 1)
+  drive.park(30)
+  expect changes.total(drive.events.map(event => event.change), :drop) == -61
+}

@@ -238,3 +238,42 @@ test "these honest trips once gave a drop, from a lean and then a slope at the p
   trip.cruise(200)
   expect trip.total(:drop) == 0
 }
+
+// Takes 50 liters from a parked truck, and leaves it still on either side of that.
+fn Trip.siphon(edit self, tilt: F64) {
+  @park(5, tilt)
+  @pump(-50.0, 1 + @rng.below(5), tilt)
+  @park(8 + @rng.below(10), tilt)
+}
+
+test "at a first stop, the end of a marked slope is an adjustment, and only a siphoning is a drop" {
+  var trip = Trip(u32(each(0..200)), has_marks: true), truth = List<(Kind, F64)>()
+  tilt = trip.between(30.0, 60.0)
+  if trip.rng.below(4) == 0 { trip.go(Stretch { minutes: 20, speed: 30, tilt }) }
+  trip.park(5 + trip.rng.below(20), tilt)
+  if each(false, true) {
+    trip.siphon(tilt)
+    truth.push((:drop, -50.0))
+  }
+
+  // The slope ends at once, or over a few minutes.
+  minutes = 1 + trip.rng.below(2) * trip.rng.below(6)
+  for left in reverse 1..minutes { trip.park(1, tilt * F64(left) / F64(minutes)) }
+
+  truth.push((:adjustment, -tilt))
+  trip.park(5 + trip.rng.below(10))
+  if each(false, true) {
+    trip.siphon(0.0)
+    truth.push((:drop, -50.0))
+  }
+
+  if each(false, true) {
+    trip.go_silent(-30.0)
+    truth.push((:unobserved, -30.0))
+  }
+
+  trip.cruise(120)
+  found = trip.events.map(event => event.change)
+  expect found.map(change => change.kind()) == truth.map(event => event.0)
+  for index, change in found { expect is_near(change.liters, truth[index].1, 12.0) }
+}
