@@ -57,6 +57,10 @@
   recovery, if nothing else brought that back. So is a larger one, if no more than that is left of it
   on level ground. A rise and then a fall that cancel out within one stop are both left out, and so is
   a fall that only ends the slope that the truck stopped on.
+- At a truck's first stop, before any level marked `level`, a fall from readings marked `slope` to
+  readings marked `level` is an adjustment. That's all that the level fell without a pause, up to the
+  first level that's marked `level`. What went before a pause, or after that level, is still a fall.
+  The first stop is the first at which a level settles, and lasts until a reading shows the truck moving.
 - If a stop has both falls and rises of up to a fifth of the capacity, they're all left out whenever
   the books add up without them.
 - A fall's *early gaps* are those that begin after it, before the truck has since had 10 km of open

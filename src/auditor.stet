@@ -67,9 +67,11 @@ pub fn Auditor.add_level(edit self, gauge: Gauge, settled: Level) -> Verdict? {
       and (verdict.level.ground is :level | :open_road or @books.drops == old @books.drops)
   }
 
-  level = Level { ..settled, track: tracking.follow(gauge, @spotter.previous, settled) }
+  previous = @spotter.previous
+  level = Level { ..settled, track: tracking.follow(gauge, previous, settled) }
   @forgive_on_leaving(gauge, level)
   if @spotter.spot(gauge, level, @cleaned) is some(change) { @add_pending(gauge, change) }
+  @adjust_for_first_slope(gauge, previous, level)
 
   var verdict = @watch(gauge, level)
   if verdict is some(confirmed) {
@@ -117,6 +119,18 @@ fn Auditor.forgive_on_leaving(edit self, gauge: Gauge, next: Level) {
   has_left = next.ground is not :level or not changes.is_same_stop(last, next)
   if last.is_standing and last.ground is :level and has_left and changes.has_fall(@pending) {
     @keep_lasting(gauge, last)
+  }
+}
+
+// Books that began on a slope can't show its tilt, so its end would look like a drop. That can show
+// in `previous` already, since one reading on a slope is enough to mark a level as being there.
+fn Auditor.adjust_for_first_slope(edit self, gauge: Gauge, previous: Level, level: Level) {
+  if @check.is_on_level_ground or not changes.ends_first_slope(previous, level) { return }
+  fall = @pending.last() else return
+  start = @spotter.flow_start else fall.before
+  if fall.kind() is :drop and fall.after.to >= previous.to and start.ground is :slope {
+    _ = @pending.pop()
+    @pending.append(changes.split_at_slope_end(gauge, fall, start, level))
   }
 }
 

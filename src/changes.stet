@@ -68,6 +68,8 @@ pub type Spotter {
   resting: Level,
   // The change within this stop that ended at `previous`, or 0. It may not be over yet.
   flow: Liters = 0,
+  // Where the latest unbroken rise or fall within this stop began.
+  pub readonly flow_start: Level? = none,
 }
 
 pub Spotter is Bytes
@@ -112,6 +114,10 @@ fn Spotter.spot_at_rest(edit self, gauge: Gauge, level: Level) -> Change? {
     step
   } else {
     change_at_rest(gauge, @calm, level) else change_at_rest(gauge, @resting, level)
+  }
+
+  if change is some(seen) and seen.liters.units.sign() != @flow.units.sign() {
+    @flow_start = seen.before
   }
 
   @previous = level
@@ -165,6 +171,27 @@ pub fn add_pending(edit pending: List<Change>, change: Change, noise: Liters) {
   } else {
     pending.push(change)
   }
+}
+
+// Whether `level` is a truck's first that's marked as level, at its first stop and after a slope.
+pub fn ends_first_slope(slope: Level, level: Level) -> Bool {
+  slope.ground is :slope
+    and level.ground is :level
+    and is_same_stop(slope, level)
+    and level.track.marked_levels == 0
+    and not level.track.has_left_a_stop
+}
+
+// Splits a fall that ran on to `level`. Its last unbroken part, which began at `start`, is an
+// adjustment. Anything that went before a pause is still a fall.
+pub fn split_at_slope_end(gauge: Gauge, fall: Change, start: Level, level: Level) -> List<Change> {
+  liters = difference(gauge, start, fall.after).liters
+  earlier = Change { ..fall, after: start, liters: fall.liters - liters }
+  if earlier.liters >= -gauge.noise() {
+    return [Change { ..fall, after: level, is_adjustment: true }]
+  }
+
+  [earlier, Change { before: start, after: level, liters, is_adjustment: true }]
 }
 
 // The pending changes as they look so far, with a rise that undoes a fall taken to be its recovery.

@@ -345,7 +345,8 @@ pub fn lasting_changes(gauge: Gauge, last: Check, pending: [Change], level: Leve
     }
 
     match change.kind() {
-      :drop => {
+      :adjustment if last.is_on_level_ground => {}  // One is only pending until the first check.
+      :drop | :adjustment => {
         lasting = recovery.lasting_drop(gauge, last, pending[..index], change, edit kept, level)
         size = -(lasting?.liters else 0)
         recovery.move_to_gaps(gauge, last, pending[..index], change, size, edit kept, level)
@@ -370,7 +371,6 @@ pub fn lasting_changes(gauge: Gauge, last: Check, pending: [Change], level: Leve
         }
       }
       :unobserved => kept.insert(0, change)
-      :adjustment => {}  // Only a closing makes one, so none is ever pending.
     }
   }
 
@@ -515,6 +515,16 @@ fn account_for_the_rest(
     if -noise <= fall <= burn.most + noise * 2 {
       return Closing { consumption: fall.clamp(0, burn.most), changes: all }
     }
+  }
+
+  // The end of a first slope is one adjustment, even if the stop measured it a little off.
+  if rest.abs() <= noise
+      and all.find_where(
+        change => change.kind() is :adjustment
+          and changes.ends_first_slope(change.before, change.after)
+      ) is some(slope) {
+    all[slope].liters += rest
+    return Closing { consumption: burn.usual, changes: all }
   }
 
   // Books that began on a slope were wrong from the start, and nobody refuels a moving truck.

@@ -892,8 +892,9 @@ test "a level settles in a marked yard while the GPS drifts" {
 
 test "the end of a marked slope at a truck's first stop is an adjustment" {
   var drive = Drive(has_marks: true, road_minutes: 0)
+  drive.crawl(each(0, 20), tilt: 40)
   drive.park(30, tilt: 40)
-  drive.park(30)
+  drive.park(each(5, 30))
   drive.ends_with([(:adjustment, -40)])
 }
 

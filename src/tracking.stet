@@ -8,13 +8,14 @@ import ./units { Liters }
 // What the levels up to one of them have shown. The first two are running totals, as in an
 // odometer, and stand still wherever the levels show nothing about the engine.
 pub data Track {
-  extra: Liters = 0,       // what the engine was seen to burn beyond its usual rate
-  spared: Liters = 0,      // what it might have burned, and was seen not to
-  lag: Liters = 0,         // how far the level is below the fuel that's being followed
-  doubtful: Liters = 0,    // what was spared while the level crept up above that
-  arrival: Liters = 0,     // how far the level rose as the truck pulled in to this stop
-  marked_levels: Int = 0,  // how many of the earlier levels were marked as level
-  open_road: Int? = none,  // the millimeters of those on open road, or none in an old record
+  extra: Liters = 0,              // what the engine was seen to burn beyond its usual rate
+  spared: Liters = 0,             // what it might have burned, and was seen not to
+  lag: Liters = 0,                // how far the level is below the fuel that's being followed
+  doubtful: Liters = 0,           // what was spared while the level crept up above that
+  arrival: Liters = 0,            // how far the level rose as the truck pulled in to this stop
+  marked_levels: Int = 0,         // how many of the earlier levels were marked as level
+  open_road: Int? = none,         // the millimeters of those on open road, or none in an old record
+  has_left_a_stop: Bool = false,  // whether the truck has moved since its first standing level
 }
 
 type Step = up | down
@@ -26,6 +27,10 @@ pub fn follow(gauge: Gauge, previous: Level, level: Level) -> Track {
   track.open_road = (track.open_road else 0)
     + if previous.ground is :open_road { previous.millimeters } else { 0 }
   if is_same_stop(previous, level) { return track }
+
+  if previous.is_standing and previous.odometer.moving_readings != level.odometer.moving_readings {
+    track.has_left_a_stop = true
+  }
 
   track = Track { ..track, lag: 0, doubtful: 0, arrival: 0 }
   if has_gap(previous, level) { return track }

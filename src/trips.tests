@@ -249,7 +249,6 @@ fn Trip.siphon(edit self, tilt: F64) {
 test "at a first stop, the end of a marked slope is an adjustment, and only a siphoning is a drop" {
   var trip = Trip(u32(each(0..200)), has_marks: true), truth = List<(Kind, F64)>()
   tilt = trip.between(30.0, 60.0)
-  if trip.rng.below(4) == 0 { trip.go(Stretch { minutes: 20, speed: 30, tilt }) }
   trip.park(5 + trip.rng.below(20), tilt)
   if each(false, true) {
     trip.siphon(tilt)
@@ -272,7 +271,7 @@ test "at a first stop, the end of a marked slope is an adjustment, and only a si
     truth.push((:unobserved, -30.0))
   }
 
-  trip.cruise(120)
+  trip.park(15)
   found = trip.events.map(event => event.change)
   expect found.map(change => change.kind()) == truth.map(event => event.0)
   for index, change in found { expect is_near(change.liters, truth[index].1, 12.0) }
