@@ -1,7 +1,7 @@
 // Accounts for the difference between the books and a level on level ground. Wherever it can't be
 // sure, the driver gets the benefit of the doubt.
 import ./changes { Change, gaps_in, has_fall, net, total }
-import ./gaps
+import ./gaps { is_same_gap, keeps_gaps }
 import ./gauge { Gauge }
 import ./odometer { Burn }
 import ./recovery {
@@ -73,6 +73,16 @@ pub spec fn is_still_missing(gauge: Gauge, pending: [Change], drop: Change, leve
   }
 }
 
+// Whether `change` is all or part of a pending adjustment, in books that weren't on level ground.
+pub spec fn is_adjusted(last: Check, pending: [Change], change: Change) -> Bool {
+  not last.is_on_level_ground and any seen in pending {
+    seen.kind() is :adjustment
+      and seen.before == change.before
+      and seen.after == change.after
+      and seen.liters <= change.liters
+  }
+}
+
 // Whether the books are short by more than the engine and the sensors can explain, with level
 // ground at the last check and no gap since.
 pub spec fn is_short(gauge: Gauge, last: Check, level: Level) -> Bool {
@@ -95,6 +105,17 @@ pub spec fn has_same_gaps(posted: [Change], seen: [Change]) -> Bool {
     and now[..last] == then[..last]
     and now[last].before == then[last].before
     and now[last].after == then[last].after
+}
+
+// The same, except that any gap may have taken up what came back in it.
+pub spec fn has_allowed_for_gaps(gauge: Gauge, posted: [Change], seen: [Change]) -> Bool {
+  (now, then) = (gaps_in(posted), gaps_in(seen))
+  last = then.size - 1
+  now.size == then.size
+    and then.size > 0
+    and now[last].before == then[last].before
+    and now[last].after == then[last].after
+    and every i in 0..last { is_same_gap(gauge, seen, now[i], then[i]) }
 }
 
 // The fuel that came in and could make up for a fall: the refills before the last one, and the net
@@ -123,11 +144,15 @@ spec fn could_be_leans(gauge: Gauge, all: [Change]) -> Bool {
   }
 }
 
-// Whether each of `kept` begins where one of `seen` did, and is a gap only if that was.
+// Whether each of `kept` is a gap only if one of `seen` was, or else begins where one of them did.
 pub spec fn begin_as(kept: [Change], seen: [Change]) -> Bool {
   every change in kept {
     any first in seen {
-      first.before == change.before and if change.kind() is :unobserved { first == change }
+      if change.kind() is :unobserved {
+        first.kind() is :unobserved
+      } else {
+        first.before == change.before
+      }
     }
   }
 }
@@ -192,15 +217,16 @@ pub fn reconcile(gauge: Gauge, last: Check, pending: [Change], level: Level) -> 
     result.changes is [change] and change.kind() is :drop and change.liters == engine.usual - gone
   }
 
-  // **Gaps.** Each is an event with the liters that were seen across it, and the last also takes
-  // all that's unexplained. None of that goes to the engine, a refill, a drop or the next closing.
+  // **Gaps.** Each is an event with the liters that were seen across it, less any that came back in
+  // it, and the last also takes all that's unexplained. None of that goes to the engine, a refill,
+  // a drop or the next closing.
   claim if gaps_in(pending).size > 0 {
-    has_same_gaps(result.changes, pending)
+    has_allowed_for_gaps(gauge, result.changes, pending)
       and result.consumption == engine.usual
       and gone + exact_net(result.changes) == engine.usual
       and refilled(result.changes) <= refilled(pending)
       and every change in result.changes {
-        change.kind() is not :adjustment
+        (change.kind() is not :adjustment or is_adjusted(last, pending, change))
           and if change.kind() is :drop { is_still_missing(gauge, pending, change, level) }
       }
   }
@@ -233,8 +259,12 @@ pub fn reconcile(gauge: Gauge, last: Check, pending: [Change], level: Level) -> 
     if is_as_expected { limit_drops(lasting, max(cover, 0) + noise, noise) } else { lasting }
   }
 
-  prove gaps_in(kept) == gaps_in(pending)
+  prove keeps_gaps(gauge, pending, kept, pending)
   prove refilled(kept) <= refilled(pending)
+  prove every change in kept {
+    change.kind() is not :adjustment or is_adjusted(last, pending, change)
+  }
+
   account_for_the_rest(last, kept, level, burn, noise)
 }
 
@@ -315,8 +345,11 @@ fn limit_drops(all: [Change], limit: Liters, noise: Liters) -> List<Change> {
 pub fn lasting_changes(gauge: Gauge, last: Check, pending: [Change], level: Level) -> List<Change> {
   claim if pending.is_empty() { result.is_empty() }
   claim begin_as(result, pending)
-  claim gaps_in(result) == gaps_in(pending) and refilled(result) <= refilled(pending)
-  claim every change in result { change.kind() is not :adjustment }
+  claim keeps_gaps(gauge, pending, result, pending) and refilled(result) <= refilled(pending)
+  claim every change in result {
+    change.kind() is not :adjustment or is_adjusted(last, pending, change)
+  }
+
   claim every change in result {
     if change.kind() is :drop { is_still_missing(gauge, pending, change, level) }
   }
@@ -329,7 +362,7 @@ pub fn lasting_changes(gauge: Gauge, last: Check, pending: [Change], level: Leve
   for index, change in reverse pending {
     invariant begin_as(kept, pending)
     invariant refilled(kept) <= refilled(pending[index..])
-    invariant gaps_in(kept) == gaps_in(pending[index..])
+    invariant keeps_gaps(gauge, pending, kept, pending[index..])
     invariant if is_lost {
       if index == 0 { has_drop_at(kept, pending[0]) } else { kept.is_empty() }
     }
@@ -347,34 +380,57 @@ pub fn lasting_changes(gauge: Gauge, last: Check, pending: [Change], level: Leve
     match change.kind() {
       :adjustment if last.is_on_level_ground => {}  // One is only pending until the first check.
       :drop | :adjustment => {
+        proof recovery.burns_the_same(gauge, pending, change, kept, pending[index + 1..])
         lasting = recovery.lasting_drop(gauge, last, pending[..index], change, edit kept, level)
         size = -(lasting?.liters else 0)
         recovery.move_to_gaps(gauge, last, pending[..index], change, size, edit kept, level)
         if lasting is some(drop) { kept.insert(0, drop) }
       }
-      :refill => {
-        left = Change { ..change, liters: left_of_rise(gauge, change, net(kept), level) }
-        if left.liters <= noise + doubtful_burn(gauge, change.before, level) { continue }
-
-        // If no more of a rise is left than would undo the fall before it, the rest was a lean.
-        if index > 0 and changes.can_undo(left, pending[index - 1], noise) {
-          kept.insert(0, left)
-          continue
-        }
-
-        // Rises at one stop are one refill, unless the first may be the end of a lean.
-        may_be_recovery = pending[..index].any(fall => changes.can_undo(change, fall, noise))
-        if not may_be_recovery and kept.first() is some(next) and changes.continues(next, change) {
-          kept[0] = changes.join(change, next)
-        } else {
-          kept.insert(0, change)
-        }
-      }
+      :refill => keep_rise(gauge, pending[..index], change, edit kept, level)
       :unobserved => kept.insert(0, change)
     }
   }
 
   kept
+}
+
+// Puts what's left of `rise` at `level` in front of the `later` changes that still show.
+fn keep_rise(
+  gauge: Gauge,
+  earlier: [Change],
+  rise: Change,
+  edit later: List<Change>,
+  level: Level,
+) {
+  proved require rise.kind() is :refill
+  claim gaps_in(later) == gaps_in(old later)
+  claim refilled(later) <= rise.liters + refilled(old later)
+  claim every change in later {
+    (old later).has(change) or (change.kind() is :refill and change.before == rise.before)
+  }
+
+  // A recovery doesn't turn into a refill.
+  claim if earlier.last() is some(fall) and is_recovery(rise, fall, gauge.noise()) {
+    refilled_after(fall, later, gauge.noise()) <= refilled(old later)
+  }
+
+  noise = gauge.noise()
+  left = Change { ..rise, liters: left_of_rise(gauge, rise, net(later), level) }
+  if left.liters <= noise + doubtful_burn(gauge, rise.before, level) { return }
+
+  // If no more of a rise is left than would undo the fall before it, the rest was a lean.
+  if earlier.last() is some(fall) and changes.can_undo(left, fall, noise) {
+    later.insert(0, left)
+    return
+  }
+
+  // Rises at one stop are one refill, unless the first may be the end of a lean.
+  may_be_recovery = earlier.any(fall => changes.can_undo(rise, fall, noise))
+  if not may_be_recovery and later.first() is some(next) and changes.continues(next, rise) {
+    later[0] = changes.join(rise, next)
+  } else {
+    later.insert(0, rise)
+  }
 }
 
 // Leans that swing both ways can each make the other seem to last. So they're all left out if the
@@ -469,7 +525,7 @@ fn account_for_the_rest(
     if change.kind() is :drop { result.changes.has(change) }
   }
 
-  claim if has_no_adjustment and gone <= burn.most + noise * 2 {
+  claim if not last.is_on_level_ground or (has_no_adjustment and gone <= burn.most + noise * 2) {
     exact_loss(result.changes) == exact_loss(known)
   }
 

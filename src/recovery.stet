@@ -1,6 +1,6 @@
 // Works out how much of a fall that was seen within one stop is still missing at a later level.
 import ./changes { Change, gaps_in, is_same_stop, net }
-import ./gaps { assumed_burn, can_hide_recovery, hidden_recovery }
+import ./gaps { assumed_burn, can_hide_recovery, hidden_recovery, keeps_gaps }
 import ./gauge { Gauge }
 import ./reconcile { Check }
 import ./settling { Level }
@@ -27,7 +27,22 @@ pub spec fn refilled_after(fall: Change, later: [Change], noise: Liters) -> Lite
 
 // What the truck is taken to have burned in those of the `later` gaps that can hide a recovery.
 pub spec fn burned_unseen(gauge: Gauge, fall: Change, later: [Change]) -> Liters {
-  later.sum(change => if can_hide_recovery(change, fall) { assumed_burn(gauge, change) } else { 0 })
+  gaps_in(later).sum(gap => if can_hide_recovery(gap, fall) { assumed_burn(gauge, gap) } else { 0 })
+}
+
+pub proof fn burns_the_same(
+  gauge: Gauge,
+  falls: [Change],
+  fall: Change,
+  kept: [Change],
+  seen: [Change],
+) {
+  require keeps_gaps(gauge, falls, kept, seen)
+  claim burned_unseen(gauge, fall, kept) == burned_unseen(gauge, fall, seen)
+}
+
+spec fn fallen_in_gaps(all: [Change]) -> Liters {
+  all.sum(change => if change.kind() is :unobserved { min(change.liters, 0) } else { 0 })
 }
 
 // Whether `level`, less what was `added`, is back to where the fuel was at a stop and on the way
@@ -68,7 +83,12 @@ pub fn lasting_drop(
       and drop.after == fall.after
       and fall.liters <= drop.liters < -gauge.noise()
       and drop.is_adjustment == fall.is_adjustment
-      and not is_back_to(gauge, fall.before, refilled_after(fall, old later, gauge.noise()), level)
+      and not is_back_to(
+        gauge,
+        fall.before,
+        refilled_after(fall, old later, gauge.noise()) - burned_unseen(gauge, fall, old later),
+        level,
+      )
   }
 
   spec is_lost =
@@ -83,17 +103,13 @@ pub fn lasting_drop(
     invariant gaps_in(later) == gaps_in(old later)
     invariant (later == old later and rest == fall)
       or refilled(later) <= refilled_after(fall, old later, gauge.noise())
-    invariant not is_back_to(gauge, fall.before, refilled(later), level)
     invariant if is_lost { later.is_empty() and missing > gauge.noise() }
 
     rest.liters += later.remove(0).liters
     missing = try missing_liters(gauge, last, earlier, fall, later, level)
   }
 
-  driven = later.map(change => {
-    Change { ..change, liters: change.liters - hidden_recovery(gauge, fall, change) }
-  })
-
+  driven = as_driven(gauge, fall, later)
   missing = try missing_liters(gauge, last, earlier, fall, driven, level)
 
   // A lean can outlast those gaps, and end in a rise that comes next after them.
@@ -109,6 +125,18 @@ pub fn lasting_drop(
   if size > gauge.noise() { Change { ..fall, liters: -size } } else { none }
 }
 
+// The `later` changes, as they'd be if all that a gap can hide of `fall` had come back and been
+// burned.
+fn as_driven(gauge: Gauge, fall: Change, later: [Change]) -> List<Change> {
+  claim result.size == later.size and refilled(result) == refilled(later)
+  claim fallen_in_gaps(result) <= -burned_unseen(gauge, fall, later)
+
+  later.map(change => Change {
+    ..change,
+    liters: change.liters - hidden_recovery(gauge, fall, change),
+  })
+}
+
 // Has the `later` gaps take up what came back in them, if a `drop` of this size is all that's left
 // of `fall`. Those liters are then spent, and can't come off an earlier fall too.
 pub fn move_to_gaps(
@@ -120,6 +148,10 @@ pub fn move_to_gaps(
   edit later: List<Change>,
   level: Level,
 ) {
+  claim refilled(later) == refilled(old later) and later.size == (old later).size
+  claim keeps_gaps(gauge, [fall], later, old later)
+  claim every change in later { change.kind() is :unobserved or (old later).has(change) }
+
   first = later.find_where(change => can_hide_recovery(change, fall)) else return
 
   // Nothing came back in a gap if the fall was over by then, on the road or in a rise.
@@ -139,6 +171,8 @@ pub fn move_to_gaps(
     change.liters -= part
     left -= part
   }
+
+  proof gaps.keeps_gaps_in_place(gauge, [fall], later, old later)
 }
 
 // A rougher judgment, for when level ground hasn't come. It leaves out each fall that was back by
@@ -169,7 +203,10 @@ fn missing_liters(
   later: [Change],
   level: Level,
 ) -> Liters? {
-  claim if is_back_to(gauge, fall.before, refilled(later), level) { result is none }
+  claim if is_back_to(gauge, fall.before, refilled(later) + fallen_in_gaps(later), level) {
+    result is none
+  }
+
   claim if earlier.is_empty() and later.is_empty() and is_plainly_gone(gauge, last, fall, level) {
     result is some(liters) and liters > gauge.noise()
   }
@@ -181,7 +218,7 @@ fn missing_liters(
   // no change is certain enough to undo that, since a lean can add to the largest refill.
   var added: Liters = 0, least: Liters? = none
   for index, change in later {
-    invariant added <= refilled(later[..index])
+    invariant added <= refilled(later[..index]) + fallen_in_gaps(later[..index])
     invariant if index == 0 { added == 0 and least is none }
 
     if fall.has_come_back or not is_certain(gauge, change) {
