@@ -1,28 +1,12 @@
 # Notes
 
 ## Open questions
-- **How does the server know that the ground is level?** SPEC.md gives it heights, speed and engine
-  state, and none of those shows a slope. For now the office may mark a reading `level` or `slope`.
-  Without marks, 100 km at cruising speed is taken to include level ground, and a drop waits for that.
-  So rule 1 is only as good as the marks, or that assumption. A truck that stays parked on unmarked
-  ground has its fall listed as pending, and not as a drop.
-- **Rules 1 and 8 pull against each other on a few drives, which look alike.** README.md gives those
-  that go to the driver, and those that don't. The worst is a lean that ends in a gap in which fuel
-  goes, which is reported as a drop. Forgiving it would also forgive a siphoning that's followed by a
-  gap. Marks don't settle that. Is that balance right?
-- **Should a fall be ignored if the mark turns from `level` to `slope` with it?** For now it isn't.
-  That would clear such leans before a gap, but would hide some siphonings from a jacked-up truck.
-- **Is a refill after a siphoning a recovery?** For now it is, at any size, if it's no larger than the
-  fall, since the end of a lean or of a sensor's dropout looks the same. So 250 liters that go and are
-  replaced before level ground give no event. The alternative is to report both above some size.
-- **Should a fall that no stop showed be a drop more readily?** For now 80 liters that go in a stop's
-  first minutes can turn an earlier refill of 150 into 70, or count as burned on a slow road. Calling
-  them a drop would also blame a lean at the pump, or a climb that flattens out.
-- **How is consumption told from loss?** There's no flow meter. For now the office gives each truck's
-  usual burn, and a fall on the road that the engine could have burned is consumption.
-- **Are the thresholds below right for these trucks?** They were tried only on simulated trips.
-- **May old readings be removed, and can a tank be calibrated again?** For now nothing is removed,
-  and a truck whose tanks change is added under a new name.
+- **Is a stop still the "first stop" after 100 km of open road?** For now it isn't, as the books have
+  then been checked on level ground and show the stop's slope. The end of that slope gives no event, and
+  rule 8 makes a real loss there a drop. After any shorter road, the fall is an adjustment.
+- **Is a small refill just after an early gap a recovery?** For now it is, if it's no larger than the
+  fall and makes up all that the gap leaves of it. A lean that outlasts the gap reads the same, and
+  rule 9 forbids a drop for that. So 60 liters siphoned, a gap and a refill of 60 give no drop or refill.
 
 ## Rules that must always hold
 1. A drop that recovers once the truck is on level ground is never reported as a loss.
@@ -35,10 +19,15 @@
 8. Fuel that's seen to go at a stop, and never comes back, is reported as a drop at that stop. Its
    liters don't go to consumption, to a gap or to a refill. Where this clashes with rule 1, rule 1 wins.
 9. A fall that's all made up on level ground, once the burn in its early gaps is allowed for, is never
-   reported as a loss.
+   reported as a loss. Early gaps are defined below.
 10. A truck with its engine off gets the same levels and events, whatever speeds up to 10 km/h it sends.
 
 ## Other rules
+- Marks are optional, and without them 100 km of open road is taken to include level ground. A truck
+  that stays parked on unmarked ground has its fall listed as pending, and not as a drop.
+- Burn comes from the office's rates. A fall on the road that the engine could have burned is
+  consumption, and a fall that no stop showed is no readier to be a drop.
+- A fall isn't ignored just because the mark turns from `level` to `slope`.
 - The noise is 2% of the linked tanks' capacity, and at least 5 liters. A smaller change is carried
   forward until it adds up. A drop that wasn't seen within one stop has to be twice the noise.
 - The engine may burn a quarter more than usual, and three times as much below 50 km/h. It burns
@@ -54,13 +43,14 @@
   for three levels, and still was as the new change began.
 - A fall that's back at the end of a stop marked `level` stays forgiven, even after only one level.
 - The driver gets the benefit of the doubt. A rise that's no larger than the drop before it is a
-  recovery, if nothing else brought that back. So is a larger one, if no more than that is left of it
+  recovery at any size, if nothing else brought that back. So is a larger one, if no more than that is left of it
   on level ground. A rise and then a fall that cancel out within one stop are both left out, and so is
   a fall that only ends the slope that the truck stopped on.
 - At a truck's first stop, before any level marked `level`, a fall from readings marked `slope` to
   readings marked `level` is an adjustment. That's all that the level fell without a pause, up to the
   first level that's marked `level`. What went before a pause, or after that level, is still a fall.
-  The first stop is the first at which a level settles, and lasts until a reading shows the truck moving.
+  The first stop is the first at which a level settles, if that's before the books are checked on level
+  ground. It lasts until a reading shows the truck moving.
 - If a stop has both falls and rises of up to a fifth of the capacity, they're all left out whenever
   the books add up without them.
 - A fall's *early gaps* are those that begin after it, before the truck has since had 10 km of open
@@ -87,7 +77,8 @@
   forward to the first. It leaves out what's pending.
 - A reading is refused if it's older than the truck's latest, more than an hour ahead of the server's
   clock, or has a height outside its tank's table. An exact repeat is accepted and does nothing.
-- Tanks and links can't change after a truck's first reading.
+- Nothing is removed. Tanks and links can't change after a truck's first reading, so a truck whose
+  tanks change is added under a new name.
 - Names have up to 32 letters, digits, `-` and `_`. There can be 10,000 trucks of 8 tanks, and a line
   can have 8,192 bytes. Heights are whole numbers up to 65,535, and speeds up to 250. Liters have two
   decimal places, up to 100,000 in a tank and 500 in a rate.

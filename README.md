@@ -45,6 +45,9 @@ seconds.
 | `EVIDENCE truck id [time]` | An event, the readings across it, and those of the level that it was checked against |
 | `BALANCE truck [from to]` | `start + refills - consumption - unexplained = end`, where `unexplained` is `drops + unobserved + adjustments` |
 
+With the engine off, a speed of up to 10 km/h is GPS drift and counts as 0. `READINGS` and `EVIDENCE`
+still show what was sent.
+
 A long list ends with `more from=X`. To go on, repeat the request with X as its optional argument.
 
 A `level` has the `settled` liters, which are free of sloshing, and the `cleaned` liters, which also
@@ -54,7 +57,8 @@ its kind is one of these:
 - `drop`: a doubtful drop, which is still missing on level ground. Only this is a loss.
 - `unobserved`: whatever changed across a gap of over 10 minutes in the readings.
 - `adjustment`: a difference that can't be shown to be fuel going in or out, as when the first level
-  was on a slope.
+  was on a slope. So is a fall from readings marked `slope` to readings marked `level`, at a truck's
+  first stop and before any level marked `level`.
 
 **An event waits for level ground,** and until then only shows in `STATUS`. That takes three settled
 levels from readings that are marked `level`, which is about 10 minutes in a yard. Without marks it
@@ -66,6 +70,11 @@ thresholds.
 ground. The rest is a drop at that stop. What the engine might have burned isn't fuel coming back,
 and nor is a rise that goes away again in a step while the readings continue.
 
+**A lean can end in a gap.** A gap is *early* if it begins after a fall at a stop, before the truck has
+since had 10 km of settled levels on open road, or one marked `level`. The truck is taken to have
+driven through it at 60 km/h, at its usual rate. As far as the fuel fell by less than that, or rose, it
+came back. That comes off the drop, and goes to the gap's `unobserved` event.
+
 Where the readings can't tell, the rule is that **a rise is fuel coming back, unless it's seen to go
 away faster than the engine can burn.** That favors the driver, so a real loss can be missed, or
 reported as smaller than it was, in these cases:
@@ -75,12 +84,17 @@ reported as smaller than it was, in these cases:
   sloshing can look like such a climb, and hide a loss of up to about 60 liters in a 600-liter tank.
 - **What looks like a lean fading.** A long coast or a thrifty engine after the stop can hide as much
   as it saves. A gentle climb that slowly flattens out can hide a loss too.
-- **A refill that cancels it,** however large both are. That's a refill which comes next and is no
-  larger than the fall, or an equal one just before it at the same stop.
+- **A refill that cancels it,** however large both are. That's a refill which comes next, or next
+  after early gaps, and is no larger than the fall, or an equal one just before it at the same stop.
 - **A quick siphoning.** A fall is only seen at a stop if a level settles there on both sides of it.
-  That takes 4 readings and 3 minutes, and starts again at any speed over 2 km/h. Otherwise its liters
-  can go to a slow road's allowance, to a gap, or come off a refill.
-- **A gap.** A rise across a gap is fuel coming back, even if it was a refill. So is a rise that's
+  That takes 4 readings and 3 minutes, and starts again at any speed over 2 km/h, or over 10 km/h with
+  the engine off. Otherwise its liters can go to a slow road's allowance, to a gap, or come off a refill.
+- **An early gap.** A siphoning just before a long gap can become partly or wholly unobserved. At 40
+  liters per 100 km, each hour of a gap in which no fuel goes takes 24 liters off it. A refill at the
+  same stop, of up to a fifth of the capacity, can then be left out with it.
+- **A siphoning as the first slope ends.** If no still level comes between the two, it's part of the
+  adjustment. Any part after the first level that's marked `level` is still a drop.
+- **Any gap.** A rise across a gap is fuel coming back, even if it was a refill. So is a rise that's
   still there when a gap begins, and the end of a slope that began in one. The same goes for a slope
   that touches a refill which is small, or wasn't seen within one stop.
 - **A small siphoning on a slope.** If the stop shows too little, leaving it looks like fuel coming
@@ -88,28 +102,32 @@ reported as smaller than it was, in these cases:
 
 **The doubt can also go against the driver,** even where the ground is marked. So read a drop's
 evidence before you blame anyone. These can give a drop or a refill that never happened:
-- **A lean whose end is hidden.** If it ends in a gap in which fuel goes, or runs into a climb and
-  then a gap, the readings are those of a siphoning.
+- **A lean whose end is hidden.** The readings are those of a siphoning if it ends in an early gap in
+  which more goes than 60 km/h would burn, or in any other gap in which fuel goes. They can be too if
+  it runs into a climb and then a gap.
+- **A lean that outlasts an early gap,** and ends at a stop. That can be called a refill.
 - **Slopes with no level road between them,** or fast slopes over half of the wait for level ground.
-- **A truck's very first stop,** if it begins on a slope that ends there.
+- **A truck's very first stop,** if it begins on a slope that ends there, unless the marks go from
+  `slope` to `level` with it.
 - **A lean before a small siphoning on a slope,** which can put the drop at the wrong stop.
 - **A lean that raises the level near a gap or a refill,** which can be called a refill, or add to one.
 
 Here's how often that happened in one-off runs of simulated trips, with a 600-liter tank and a lean
-or a siphoning of 30 to 80 liters:
+or a siphoning of 30 to 80 liters. Up to 60 liters go in a gap, whatever its length. Each first figure
+is for gaps of 20 minutes, and each second for gaps of 35 minutes to 3 hours.
 
 | Trips | Of each | Leans with a false drop | Siphonings with no drop |
 |-|-|-|-|
-| No marks, and level road between slopes | 30,000 | None | 0.2% |
-| The same with heavy sloshing | 10,000 | 0.2% | **6.6%** |
-| No marks, and half of the slopes, leans and gaps run into the next | 10,000 | **3.6%** | 1.4% |
-| The same with marks | 10,000 | **3.2%** | 0.8% |
-| The same with marks and heavy sloshing | 10,000 | **3.6%** | 1.2% |
+| No marks, and level road between slopes | 30,000 | None, none | 0.2%, **2.9%** |
+| The same with heavy sloshing | 10,000 | 1.9%, 0.5% | **10.4%**, **14.3%** |
+| No marks, and half of the slopes, leans and gaps run into the next | 10,000 | **3.9%**, 1.7% | 1.8%, **5.1%** |
+| The same with marks | 10,000 | **3.5%**, 1.3% | 1.0%, 2.3% |
+| The same with marks and heavy sloshing | 10,000 | **5.4%**, 2.7% | **3.4%**, **5.2%** |
 
 ## What's proved
 These are about settled levels. They use the server's own estimate of the engine's burn, of what
-the levels allow for it, and of the sensors' noise. Those estimates are only tested, and so is that
-no reading makes the server panic.
+the levels allow for it, and of the sensors' noise. Those estimates are only tested. So are which gaps
+are early, the burn that's assumed in them, and that no reading makes the server panic.
 
 **The books**
 - They always balance exactly, for a truck's life and for any period.
@@ -122,10 +140,11 @@ no reading makes the server panic.
 
 **Recovery and blame,** at the level that the books are closed on
 - A fall at a stop is no drop if the fuel is back where it was before. That's within the noise, and
-  less the engine's usual burn or any more that the levels allow. Refills before the fall make no
-  difference. Those after it are set aside, except for a rise that comes next and is no larger than
-  the fall plus the noise. If the level fell as the truck pulled in, it has to be back where it was on
-  the way in.
+  less the engine's usual burn or any more that the levels allow, and less the burn that's assumed in
+  its early gaps. Refills before the fall make no difference. Those after it are set aside, except for
+  a rise that comes next and is no larger than the fall plus the noise. If the level fell as the truck
+  pulled in, it has to be back where it was on the way in. That a rise after an early gap can be a
+  recovery, and how much such a gap takes off a drop that remains, are only tested.
 - A drop is never more than the fall that was seen. The only other kind needs level ground at the
   last check, no gap since, and books that are short by twice the noise more than the engine can burn.
 - If the fuel is where the books expect it, there's no drop unless other fuel came in, and then the
@@ -140,7 +159,8 @@ no reading makes the server panic.
 - If one fall is all that's pending, and it began at a level that the books expected, it's a drop at
   its own stop whenever the books are still short, and the fuel is still down by twice the noise more
   than the levels allow for the engine. Its exact size, and reporting a fall with gaps, refills or
-  other falls around it, are only tested.
+  other falls around it, are only tested. The end of a first slope is pending as an adjustment and not
+  as a fall, and telling them apart is only tested too.
 - If the last check was on level ground, and there's no gap or other change since, a fall of more
   than the engine can burn plus twice the noise is a drop at that level.
 
@@ -149,9 +169,10 @@ no reading makes the server panic.
   when the count differs between its two levels.
 - All that the level moved across a gap is spotted as one change, and added to those pending.
 - At a closing on level ground, each pending gap is an event with those liters, and the last also
-  takes all that's unexplained. The engine is then charged just its usual burn, and neither a drop nor the
-  refills in all are larger than what was spotted. That a gap stays pending until then is only tested, and so is what
-  a forced closing does with it.
+  takes all that's unexplained. Only an early gap can have fewer, down to a fall of the burn that's
+  assumed in it. The engine is then charged just its usual burn, and neither a drop nor the refills in
+  all are larger than what was spotted. That a gap stays pending until then is only tested. So is that
+  an early one takes up what came back, and what a forced closing does with a gap.
 
 **Tanks and sloshing**
 - Every height within a table, and no other, gives liters. They're on the line between the two points
@@ -165,6 +186,9 @@ no reading makes the server panic.
 - Within a stop where no fuel is flowing, a level within the noise of the last still one, and of the
   first since the fuel changed, is no change. With nothing pending and level ground at the last check,
   a level within the noise of the books is no event.
+
+**GPS drift.** With the engine off, the odometer and every supply are given a speed of up to 10 km/h
+as 0, and they're given any other speed as it was sent. That the reports are then the same is tested.
 
 **Tokens.** No request is run until its connection has given a token that was found to be valid.
 
