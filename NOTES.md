@@ -3,7 +3,7 @@
 ## Open questions
 - **Is a stop still the "first stop" after 100 km of open road?** For now it isn't, as the books have
   then been checked on level ground and show the stop's slope. The end of that slope gives no event, and
-  rule 8 makes a real loss there a drop. After any shorter road, the fall is an adjustment.
+  rule 8 makes a real loss there a drop. After any shorter road, what lasts of the fall is an adjustment.
 - **Is a small refill just after an early gap a recovery?** For now it is, if it's no larger than the
   fall and makes up all that the gap leaves of it. A lean that outlasts the gap reads the same, and
   rule 9 forbids a drop for that. So 60 liters siphoned, a gap and a refill of 60 give no drop or refill.
