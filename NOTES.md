@@ -1,12 +1,10 @@
 # Notes
 
 ## Open questions
-- **Is a stop still the "first stop" after 100 km of open road?** For now it isn't, as the books have
-  then been checked on level ground and show the stop's slope. The end of that slope gives no event, and
-  rule 8 makes a real loss there a drop. After any shorter road, what lasts of the fall is an adjustment.
-- **Is a small refill just after an early gap a recovery?** For now it is, if it's no larger than the
-  fall and makes up all that the gap leaves of it. A lean that outlasts the gap reads the same, and
-  rule 9 forbids a drop for that. So 60 liters siphoned, a gap and a refill of 60 give no drop or refill.
+- **Can a purchase be `waiting` once the books are closed 2 hours past it?** For now it can, in one
+  case. A slow rise at a long stop is dated from the start of that stop, so it can be pending in the
+  purchase's reach though the books were closed later. The ticket's verdicts would then give `short`,
+  which rule 13 forbids. So that purchase is `waiting` until the rise is posted or left out.
 
 ## Rules that must always hold
 1. A drop that recovers once the truck is on level ground is never reported as a loss.
@@ -21,6 +19,12 @@
 9. A fall that's all made up on level ground, once the burn in its early gaps is allowed for, is never
    reported as a loss. Early gaps are defined below.
 10. A truck with its engine off gets the same levels and events, whatever speeds up to 10 km/h it sends.
+11. Every refill, and every receipt that isn't void, counts in exactly one purchase, whatever order
+    receipts arrive in. Paid minus seen equals the five verdicts' liters exactly, and periods that meet
+    add up.
+12. A receipt never changes a level, an event or a balance.
+13. A purchase is never `short` while its refill waits for level ground, or with a gap in its reach.
+14. A receipt that was acknowledged is never lost or changed, except that it can be voided, for good.
 
 ## Other rules
 - Marks are optional, and without them 100 km of open road is taken to include level ground. A truck
@@ -50,7 +54,8 @@
   readings marked `level` is an adjustment. That's all that the level fell without a pause, up to the
   first level that's marked `level`. What went before a pause, or after that level, is still a fall.
   The first stop is the first at which a level settles, if that's before the books are checked on level
-  ground. It lasts until a reading shows the truck moving.
+  ground. It lasts until a reading shows the truck moving. So a stop after 100 km of open road isn't
+  the first: the end of its slope gives no event, and a real loss there is a drop.
 - If a stop has both falls and rises of up to a fifth of the capacity, they're all left out whenever
   the books add up without them.
 - A fall's *early gaps* are those that begin after it, before the truck has since had 10 km of open
@@ -59,7 +64,8 @@
 - The truck is taken to have driven through an early gap at 60 km/h, at its usual rate. As far as the
   fuel fell by less than that, or rose, the difference came back. It comes off the drop, and that gap's
   event takes it up. A gap's liters count once, and go to the latest fall first.
-- A rise that comes next after a fall's early gaps is its recovery, if it makes up all that they leave.
+- A rise that comes next after a fall's early gaps is its recovery, if it's no larger than the fall
+  and makes up all that they leave. So 60 liters siphoned, a gap and a refill of 60 give no drop or refill.
   The swings of a stop are left out if their early gaps can explain what the books are short of.
 - A fall is forgiven if no more than the noise is missing, or twice the noise once it has seemed to be
   back for three levels, with no step down on the open road since. It keeps its whole size if no more
@@ -77,6 +83,13 @@
   forward to the first. It leaves out what's pending.
 - A reading is refused if it's older than the truck's latest, more than an hour ahead of the server's
   clock, or has a height outside its tank's table. An exact repeat is accepted and does nothing.
+- A receipt's number is a name, and numbers are compared and sorted byte by byte, so `A10` comes before
+  `A2`, and `a1` isn't `A1`. A truck can have 100,000 receipts, counting the void ones.
+- A receipt is refused for the first of these that fits: `future`, a `missing` truck, `conflict`, `full`.
+- For a verdict, a tank's books opened at the `from` of its whole BALANCE, and are closed up to its
+  `to`. A truck with no tanks, or with a tank that has no level yet, has only `waiting` purchases.
+- A reading in a purchase's reach is standing as it is for a level: up to 2 km/h, or up to 10 with the
+  engine off.
 - Nothing is removed. Tanks and links can't change after a truck's first reading, so a truck whose
   tanks change is added under a new name.
 - Names have up to 32 letters, digits, `-` and `_`. There can be 10,000 trucks of 8 tanks, and a line
