@@ -14,6 +14,8 @@ pub fn run(edit state: State, command: Command, now: Moment) -> List<Text> {
       return news.levels.map(report => lines.level(report))
         + news.events.map(row => lines.event(row))
     }
+    :add_receipt(truck, receipt) => state.add_receipt(truck, receipt, now)
+    :void_receipt(truck, number) => state.void_receipt(truck, number)
   }
 
   []

@@ -2,6 +2,7 @@
 import time
 import ./changes { Change }
 import ./reading { Reading }
+import ./receipts { Receipt }
 import ./state { NumberedEvent }
 import ./supply { LevelReport, Statement }
 import ./truck { Truck }
@@ -83,6 +84,16 @@ pub fn balance(opening: Statement, closing: Statement) -> Text {
     "adjustments={books.adjustments}",
   ]
   "balance {fields.join(" ")}"
+}
+
+pub fn receipt(row: Receipt) -> Text {
+  fields: List<Text> = [
+    "number={row.number}",
+    "time={timestamp(row.time)}",
+    "liters={row.liters}",
+    "void={if row.is_void { "yes" } else { "no" }}",
+  ]
+  "receipt {fields.join(" ")}"
 }
 
 // Ends a page that isn't the last. The client repeats its request with this as the last argument.

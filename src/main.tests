@@ -249,3 +249,36 @@ test "a drop is reported while the GPS drifts, and its readings show the speeds 
     }
   })
 }
+
+test "of two trucks that claim one receipt number at once, only one gets it" {
+  with_server(() => {
+    add_truck()
+    expect send("office", "TRUCK KBX2 2 30") == "OK 0"
+    sign_in("depot")
+    replies = simulate(
+      only: [],
+      () => tasks.all(
+        () => send("office", "RECEIPT KBX1 A1 2027-01-05T06:00:00Z 200"),
+        () => send("depot", "RECEIPT KBX2 A1 2027-01-05T06:00:00Z 200"),
+      ),
+    )
+    expect [replies.0, replies.1].sorted()
+      == ["ERR conflict that was already sent with different values", "OK 0"]
+    expect send("office", "RECEIPTS KBX1\nRECEIPTS KBX2").count("number=A1") == 1
+  })
+}
+
+test "whatever fails, an acknowledged receipt or void is kept, and a retry doesn't undo either" {
+  with_server(() => {
+    add_truck()
+    receipt = "RECEIPT KBX1 A1 2027-01-05T06:00:00Z 200"
+    listed = "OK 1\nreceipt number=A1 time=2027-01-05T06:00:00Z liters=200.00 void="
+    reply = simulate(() => send("office", "{receipt}\nVOID KBX1 A1"))
+
+    sign_in("again")
+    if reply.starts_with("OK") { expect send("again", "RECEIPTS KBX1").starts_with(listed) }
+    if reply == "OK 0\nOK 0" { expect send("again", "RECEIPTS KBX1") == "{listed}yes" }
+    expect send("again", "{receipt}\nVOID KBX1 A1\n{receipt}") == "OK 0\nOK 0\nOK 0"
+    expect send("again", "RECEIPTS KBX1") == "{listed}yes"
+  })
+}

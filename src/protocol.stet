@@ -3,6 +3,7 @@ import time
 import ./calibration { Calibration, Point }
 import ./odometer { Rates }
 import ./reading { Engine, Mark, Reading }
+import ./receipts { Paid, Receipt }
 import ./rejection { Rejection }
 import ./units { Height, Liters, Name, Rate, Speed, Volume }
 
@@ -14,6 +15,8 @@ pub type Command =
   | add_tank(truck: Name, tank: Name, calibration: Calibration)
   | link(truck: Name, first: Name, second: Name)
   | add_reading(truck: Name, reading: Reading)
+  | add_receipt(truck: Name, receipt: Receipt)
+  | void_receipt(truck: Name, number: Name)
 
 pub data Period { from: Moment, to: Moment } where from <= to
 
@@ -25,6 +28,7 @@ pub type Query =
   | evidence(truck: Name, event: Int, from: Moment)
   | status(truck: Name)
   | balance(truck: Name, period: Period?)
+  | receipts(truck: Name, from: Moment, number: Name?)
 
 // Returns the token in a connection's first line.
 pub fn parse_auth(line: [u8]) -> Str? { (try line.utf8()).trim().strip_prefix("AUTH ") }
@@ -33,9 +37,10 @@ pub fn parse(line: [u8]) -> Request {
   text = line.utf8() else fail Rejection.unknown
   words = text.words().list()
   match words {
-    ["TRUCK" | "TANK" | "LINK" | "READ", ..] => :command(command(words))
+    ["TRUCK" | "TANK" | "LINK" | "READ" | "RECEIPT" | "VOID", ..] => :command(command(words))
     ["READINGS" | "LEVELS" | "EVENTS" | "EVIDENCE" | "STATUS" | "BALANCE", ..] =>
       :query(query(words))
+    ["RECEIPTS", ..] => :query(query(words))
     else => fail Rejection.unknown
   }
 }
@@ -53,6 +58,12 @@ fn command(words: [Str]) -> Command {
       heights: heights.split(',').list().map(word => height(word)),
       mark: mark(words[6..]),
     })
+    ["RECEIPT", truck, number, at, paid] => :add_receipt(name(truck), Receipt {
+      number: name(number),
+      time: moment(at),
+      liters: Paid.of(liters(paid)) else fail Rejection.bad,
+    })
+    ["VOID", truck, number] => :void_receipt(name(truck), name(number))
     else => fail Rejection.args
   }
 }
@@ -67,6 +78,12 @@ fn query(words: [Str]) -> Query {
     ["STATUS", truck] => :status(name(truck))
     ["BALANCE", truck] => :balance(name(truck), none)
     ["BALANCE", truck, from, to] => :balance(name(truck), period(moment(from), moment(to)))
+    ["RECEIPTS", truck] => :receipts(name(truck), Moment.epoch(), none)
+    ["RECEIPTS", truck, from] => {
+      // A page can end among the receipts of one time, so the next is asked for as TIME,NUMBER.
+      (at, number) = from.cut(',')
+      :receipts(name(truck), moment(at), number.map(word => name(word)))
+    }
     else => fail Rejection.args
   }
 }

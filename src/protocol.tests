@@ -50,3 +50,17 @@ expect parse("BALANCE KBX1 2027-01-05T06:00:01Z 2027-01-05T06:00:00Z") fails Rej
 test "no line makes the parser panic" (line: List<u8>) {
   _ = parse(line) catch _ { return }
 }
+
+expect parse("RECEIPT KBX1 A1 1970-01-01T00:00:00Z 250")
+  == :command(:add_receipt("KBX1", Receipt { number: "A1", time: Moment.epoch(), liters: 250 }))
+
+expect parse(
+  "RECEIPT KBX1 A1 2027-01-05T06:00:00Z {each("0", "-1", "0.001", "100000.01", "full")}"
+) fails Rejection.bad
+
+expect parse("RECEIPT KBX1 A,1 2027-01-05T06:00:00Z 5") fails Rejection.bad
+expect parse("RECEIPTS KBX1 {each("A1", ",A1", "2027-01-05T06:00:00Z,")}") fails Rejection.bad
+
+expect parse(
+  each("RECEIPT KBX1 A1 5", "VOID KBX1", "VOID KBX1 A1 A2", "RECEIPTS", "RECEIPTS KBX1 1 2")
+) fails Rejection.args

@@ -36,6 +36,12 @@ pub fn run(state: State, query: Query) -> List<Text> {
     :status(name) => status(state.truck(name))
     :balance(name, period) =>
       state.truck(name).supplies.filter_map(each => balance(state, name, each.name, period))
+    :receipts(name, from, number) => {
+      _ = state.truck(name)
+      first = (name, from, number else "")
+      rows = state.receipts.all().under(name).from(first).limit(page_size + 1).values()
+      page(rows, row => [lines.receipt(row)], row => "{lines.timestamp(row.time)},{row.number}")
+    }
   }
 }
 

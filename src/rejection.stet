@@ -5,7 +5,7 @@ pub table Rejection | explanation: Str {
   args              | "the command has the wrong number of arguments"
   bad               | "an argument is malformed or out of range"
   points            | "a table needs two or more points, whose heights rise and whose liters never fall"
-  missing           | "there is no such truck, tank or event"
+  missing           | "there is no such truck, tank, event or receipt"
   conflict          | "that was already sent with different values"
   started           | "tanks and links can't change once a truck has readings"
   heights           | "a reading needs one height for each tank, within that tank's table"

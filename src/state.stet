@@ -3,12 +3,16 @@ import server/saved_state
 import server/store
 import ./odometer { Rates }
 import ./reading { Reading }
+import ./receipts { Receipt }
 import ./rejection { Rejection }
 import ./supply { Event, LevelReport, Statement }
 import ./truck { Truck }
 import ./units { Name }
 
 const max_trucks = 10_000
+
+// For each truck, counting the void ones. That's over 25 a day for ten years.
+const max_receipts = 100_000
 
 // Readings have to be in order, so one with a wild date would shut out all those after it.
 const max_time_ahead = 1h
@@ -21,6 +25,15 @@ pub data NumberedEvent { truck: Name, id: Int, event: Event }
 // What one reading added to the levels and the events.
 pub data News { levels: List<LevelReport> = [], events: List<NumberedEvent> = [] }
 
+// A receipt's truck, time and number.
+pub type ReceiptKey = (Name, Moment, Text)
+
+pub data ReceiptIndexes { number: store.Index<Name> }
+
+pub ReceiptIndexes is store.Indexes<ReceiptKey, Receipt> {
+  fn add_keys(edit self, _key: ReceiptKey, receipt: Receipt) { @number.add_unique(receipt.number) }
+}
+
 pub type State {
   trucks: store.Table<Name, Truck> = store.Table(max_rows: max_trucks),
   pub readonly readings: store.Table<(Name, Moment), Reading, store.OnDisk> = store.Table(),
@@ -29,6 +42,8 @@ pub type State {
   pub readonly events: store.Table<(Name, Int), NumberedEvent, store.OnDisk> = store.Table(),
   // These are found by truck, supply and time.
   pub readonly statements: store.Table<(Name, Text, Moment), Statement, store.OnDisk> =
+    store.Table(),
+  pub readonly receipts: store.Table<ReceiptKey, Receipt, store.OnDisk, ReceiptIndexes> =
     store.Table(),
 }
 
@@ -56,8 +71,17 @@ pub State is saved_state.Stored {
       total: each => each.posted_liters().units,
     )
     tx.guard_rule("a truck's events add up to the changes in its books", events_match)
+
+    receipts_are_fixed = after.receipts.all_changes(before.receipts, (_, was, now) => {
+      earlier = was else return true
+      now == Receipt { ..earlier, is_void: true }
+    })
+
+    tx.guard_rule("a receipt is never removed, and only changes to void", receipts_are_fixed)
   }
 }
+
+pub fn State.new() -> State { State {} }
 
 // Adding the same truck again does nothing, so that a client can retry.
 pub fn State.add_truck(edit self, name: Name, rates: Rates) {
@@ -104,4 +128,24 @@ pub fn State.add_reading(edit self, name: Name, reading: Reading, now: Moment) -
   }
 
   news
+}
+
+// Adding the same receipt again does nothing, even if it has since been voided.
+pub fn State.add_receipt(edit self, name: Name, receipt: Receipt, now: Moment) {
+  if receipt.time > now + max_time_ahead { fail Rejection.future }
+  if not @trucks.has(name) { fail Rejection.missing }
+  key: ReceiptKey = (name, receipt.time, receipt.number)
+  if @receipts.find(it => it.number, receipt.number) is some((known_key, known)) {
+    if known_key != key or known.liters != receipt.liters { fail Rejection.conflict }
+    return
+  }
+
+  if @receipts.count_under(name) >= max_receipts { fail Rejection.full }
+  @receipts.insert(key, receipt)
+}
+
+pub fn State.void_receipt(edit self, name: Name, number: Name) {
+  (key, known) = @receipts.find(it => it.number, number) else fail Rejection.missing
+  if key.0 != name { fail Rejection.missing }
+  @receipts.put(key, Receipt { ..known, is_void: true })
 }

@@ -12,7 +12,10 @@ fn in_yard(minute: Int, height: Height) -> Reading {
   }
 }
 
-// Returns whether the rules allow this edit, starting from a truck that has had one drop.
+fn paid(number: Name) -> Receipt { Receipt { number, time: Moment.epoch(), liters: 100 } }
+
+// Returns whether the rules allow this edit, starting from a truck that has had one drop, and has a
+// receipt A1 and a void one A2.
 fn is_allowed(make_edit: fn(edit State) fails Rejection) -> Bool {
   var before = State {}
   points: List<Point> = [Point { height: 0, liters: 0 }, Point { height: 400, liters: 400 }]
@@ -26,6 +29,10 @@ fn is_allowed(make_edit: fn(edit State) fails Rejection) -> Bool {
       Moment.epoch(),
     )
   }
+
+  before.add_receipt("KBX1", paid("A1"), Moment.epoch())
+  before.add_receipt("KBX1", paid("A2"), Moment.epoch())
+  before.void_receipt("KBX1", "A2")
 
   var after = copy before, tx = saved_state.fake_tx("", Moment.epoch())
   make_edit(edit after)
@@ -46,6 +53,18 @@ test "readings and reports can only be added" {
   expect not is_allowed(state => {
     _ = state.events.update(("KBX1", 1), row => { row.event.supply = "other" })
   })
+}
+
+test "a receipt can only be added, or voided for good" {
+  expect is_allowed(state => state.add_receipt("KBX1", paid("A3"), Moment.epoch()))
+  expect is_allowed(state => state.void_receipt("KBX1", "A1"))
+  expect not is_allowed(state => state.receipts.remove(("KBX1", Moment.epoch(), "A1")))
+  expect not is_allowed(state => state.receipts.put(("KBX1", Moment.epoch(), "A2"), paid("A2")))
+  expect not is_allowed(state => state.receipts.put(("KBX1", Moment.epoch(), "A1"), Receipt {
+    ..paid("A1"),
+    liters: 99,
+    is_void: true,
+  }))
 }
 
 test "an event can't be added without the books" {

@@ -15,7 +15,7 @@ pub type Speed = Int where 0 <= it <= 250
 // Liters per hour, or per 100 km.
 pub type Rate = Liters where 0 <= it <= 500
 
-// The name of a truck or a tank.
+// The name of a truck or a tank, or a receipt's number.
 pub type Name = Text where is_name(it)
 
 const name_bytes = ascii_set_where(c => c is 'a'..='z' | 'A'..='Z' | '0'..='9' | '-' | '_')

@@ -1,0 +1,46 @@
+// An office that sends its requests straight to a State, with no connection or disk.
+import time
+import ./commands
+import ./protocol
+import ./queries
+import ./state { State }
+
+pub type Office { state: State = State() }
+
+// It has the truck T, with one tank of 600 liters in which a height is a hundredth of a liter.
+pub fn Office.new() -> Office {
+  var office = Office {}
+  office.tell("TRUCK T 2.5 40")
+  office.tell("TANK T main 0:0 60000:600")
+  office
+}
+
+// Returns the lines of the reply. The server's clock says that it's 2027-01-01.
+pub fn Office.ask(edit self, request: Str) -> List<Text> {
+  now = time.parse("2027-01-01T00:00:00Z") else panic("it's valid")
+  match protocol.parse(request) {
+    :query(query) => queries.run(@state, query)
+    :command(command) => commands.run(edit @state, command, now)
+  }
+}
+
+// Sends a request whose reply is `OK 0`.
+pub fn Office.tell(edit self, request: Str) { expect @ask(request).is_empty() }
+
+pub fn Office.all_pages(edit self, request: Str) -> List<Text> {
+  var found = @ask(request)
+  while found.last()?.strip_prefix("more from=") is some(cursor) {
+    found = found[..found.size - 1] + @ask("{request} {cursor}")
+  }
+
+  found
+}
+
+// A time on 2026-09-21, from its hours and minutes.
+pub fn at(clock: Str) -> Text { "2026-09-21T{clock}:00Z" }
+
+// The value that a line of a reply has for `name`.
+pub fn field(line: Str, name: Str) -> Text {
+  values = line.words().filter_map(word => word.strip_prefix("{name}="))
+  values.first() else panic("the line has that field")
+}
