@@ -1,0 +1,69 @@
+// Groups a truck's receipts and refills into purchases, by how close they are in time.
+import ./receipts { Receipt }
+import ./spans { Span }
+import ./units { Liters, Name }
+
+// A receipt and a refill, or two of either, are in one purchase if they're no further apart.
+pub const max_apart = 30m
+
+pub data Refill { id: Int, span: Span, liters: Liters }
+
+pub type Item = receipt(Receipt) | refill(Refill)
+
+fn Item.span(self) -> Span {
+  match self {
+    :receipt(receipt) => Span { from: receipt.time, to: receipt.time }
+    :refill(refill) => refill.span
+  }
+}
+
+fn Item.paid(self) -> Liters {
+  if self is :receipt(receipt) { receipt.liters } else { 0 }
+}
+
+fn Item.seen(self) -> Liters {
+  if self is :refill(refill) { refill.liters } else { 0 }
+}
+
+pub data Purchase { span: Span, items: List<Item> }
+
+pub fn Purchase.paid(self) -> Liters { @items.sum(item => item.paid()) }
+
+pub fn Purchase.seen(self) -> Liters { @items.sum(item => item.seen()) }
+
+pub fn Purchase.missing(self) -> Liters { @paid() - @seen() }
+
+pub fn Purchase.reach(self) -> Span {
+  Span { from: @span.from - max_apart, to: @span.to + max_apart }
+}
+
+// By time, and then by number.
+pub fn Purchase.receipt_numbers(self) -> List<Name> {
+  @items
+    .filter_map(item => if item is :receipt(receipt) { receipt } else { none })
+    .sorted_by(receipt => (receipt.time, receipt.number[..]))
+    .map(receipt => receipt.number)
+}
+
+pub fn Purchase.refill_ids(self) -> List<Int> {
+  @items.filter_map(item => if item is :refill(refill) { refill.id } else { none }).sorted()
+}
+
+// Returns the purchases, oldest first. The receipts and the refills can be in any order.
+pub fn group(receipts: [Receipt], refills: [Refill]) -> List<Purchase> {
+  items = receipts.filter(receipt => not receipt.is_void).map(receipt => Item.receipt(receipt))
+    + refills.map(refill => Item.refill(refill))
+
+  var found = List<Purchase>()
+  for item in items.sorted_by(item => item.span().from) {
+    span = item.span()
+    if edit found.last() is some(latest) and span.from - latest.span.to <= max_apart {
+      latest.span.to = max(latest.span.to, span.to)
+      latest.items.push(item)
+    } else {
+      found.push(Purchase { span, items: [item] })
+    }
+  }
+
+  found
+}
