@@ -97,6 +97,11 @@ pub fn Auditor.waiting(self, gauge: Gauge) -> List<Change> {
   changes.summary(@pending, gauge.noise())
 }
 
+// The rises that may yet be refills, including any that `waiting` takes to be a recovery.
+pub fn Auditor.pending_rises(self) -> List<Change> {
+  @pending.filter(change => change.kind() is :refill)
+}
+
 // A new change starts the watch again, but falls that were back on a road that's marked level, or
 // for longer than a slope could explain, stay forgiven.
 fn Auditor.add_pending(edit self, gauge: Gauge, change: Change) {

@@ -1,11 +1,13 @@
 // The lines of a reply. Each is a word that says what it is, and then its fields as NAME=VALUE.
 import time
 import ./changes { Change }
+import ./purchases { Purchase }
 import ./reading { Reading }
 import ./receipts { Receipt }
 import ./state { NumberedEvent }
 import ./supply { LevelReport, Statement }
 import ./truck { Truck }
+import ./verdicts { Verdict }
 
 pub fn timestamp(moment: Moment) -> Text { time.Timestamp.of(moment).text() }
 
@@ -94,6 +96,20 @@ pub fn receipt(row: Receipt) -> Text {
     "void={if row.is_void { "yes" } else { "no" }}",
   ]
   "receipt {fields.join(" ")}"
+}
+
+pub fn purchase(row: Purchase, verdict: Verdict) -> Text {
+  fields: List<Text> = [
+    "from={timestamp(row.span.from)}",
+    "to={timestamp(row.span.to)}",
+    "receipts={row.receipt_numbers().map(number => "{number}").join(",")}",
+    "refills={row.refill_ids().map(id => "{id}").join(",")}",
+    "paid={row.paid()}",
+    "seen={row.seen()}",
+    "missing={row.missing()}",
+    "verdict={verdict.name}",
+  ]
+  "purchase {fields.join(" ")}"
 }
 
 // Ends a page that isn't the last. The client repeats its request with this as the last argument.

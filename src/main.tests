@@ -250,6 +250,34 @@ test "a drop is reported while the GPS drifts, and its readings show the speeds 
   })
 }
 
+test "a purchase is the same if one receipt comes before any reading, and one after a restart" {
+  with_server(() => {
+    expect send("office", "TRUCK T 2.5 40\nTANK T main 0:0 60000:600") == "OK 0\nOK 0"
+    expect send("office", "RECEIPT T B2 2026-09-21T03:40:00Z 80") == "OK 0"
+
+    // Open road, a fill of 200, and open road.
+    readings = List.filled_by(390, i => {
+      minute = i + 1
+      driven = min(minute, 180) + max(minute - 210, 0)
+      height = 40_000 - 40 * driven + 2_000 * (minute - 190).clamp(0, 10)
+      clock = "{(minute / 60).zero_pad(2)}:{(minute % 60).zero_pad(2)}"
+      "READ T 2026-09-21T{clock}:00Z {if 180 < minute <= 210 { "0 off" } else { "60 on" }} {height}"
+    })
+
+    // `send` returns at the first pause, so a longer batch wouldn't all be acknowledged.
+    for batch in readings.chunks(30) { expect send("office", batch.join("\n")).count("OK") == 30 }
+
+    power_loss()
+    start([])
+    sign_in("after")
+    expect send("after", "RECEIPT T B1 2026-09-21T03:20:00Z 120") == "OK 0"
+    expect send("after", "PURCHASES T") == """
+      OK 1
+      purchase from=2026-09-21T03:08:00Z to=2026-09-21T03:40:00Z receipts=B1,B2 refills=1 paid=200.00 seen=200.00 missing=0.00 verdict=matched
+      """
+  })
+}
+
 test "of two trucks that claim one receipt number at once, only one gets it" {
   with_server(() => {
     add_truck()

@@ -1,11 +1,20 @@
 // An office that sends its requests straight to a State, with no connection or disk.
 import time
 import ./commands
+import ./lines
 import ./protocol
 import ./queries
 import ./state { State }
+import ./units { Liters }
 
-pub type Office { state: State = State() }
+pub type Office {
+  state: State = State(),
+  // of T's last reading
+  pub readonly time: Moment = time.parse(at("00:00")) else panic("it's valid"),
+  pub fuel: List<Liters> = [400],  // in each of T's tanks
+  pub drift: Int = 0,              // the speed of every third parked reading
+  pub mark: Text = "",
+}
 
 // It has the truck T, with one tank of 600 liters in which a height is a hundredth of a liter.
 pub fn Office.new() -> Office {
@@ -34,6 +43,36 @@ pub fn Office.all_pages(edit self, request: Str) -> List<Text> {
   }
 
   found
+}
+
+// Sends a reading a minute from T, as `liters` go evenly into its first tanks.
+pub fn Office.read(edit self, minutes: Int, speed: Int, liters: [Liters]) {
+  for _ in 0..minutes {
+    @time += 1m
+    for tank, amount in liters { @fuel[tank] += amount.div(minutes, :half_up) }
+
+    drift = if @time.seconds() % 180 == 0 { @drift } else { 0 }
+    motion = if speed > 0 { "{speed} on" } else { "{drift} off" }
+    heights = @fuel.map(amount => "{amount.units}").join(",")
+    _ = @ask("READ T {lines.timestamp(@time)} {motion} {heights} {@mark}")
+  }
+}
+
+pub fn Office.drive(edit self, minutes: Int = 180, speed: Int = 60) {
+  @read(minutes, speed, [(Liters(-0.4) * speed * minutes).div(60, :half_up)])
+}
+
+pub fn Office.park(edit self, minutes: Int) { @read(minutes, 0, []) }
+
+pub fn Office.fill(edit self, liters: [Liters]) {
+  @park(10)
+  @read(10, 0, liters)
+  @park(10)
+}
+
+pub fn Office.go_silent(edit self, minutes: Int, change: Liters) {
+  @time += 1m * minutes
+  @fuel[0] += change
 }
 
 // A time on 2026-09-21, from its hours and minutes.

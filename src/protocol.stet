@@ -29,6 +29,7 @@ pub type Query =
   | status(truck: Name)
   | balance(truck: Name, period: Period?)
   | receipts(truck: Name, from: Moment, number: Name?)
+  | purchases(truck: Name, from: Moment)
 
 // Returns the token in a connection's first line.
 pub fn parse_auth(line: [u8]) -> Str? { (try line.utf8()).trim().strip_prefix("AUTH ") }
@@ -40,7 +41,7 @@ pub fn parse(line: [u8]) -> Request {
     ["TRUCK" | "TANK" | "LINK" | "READ" | "RECEIPT" | "VOID", ..] => :command(command(words))
     ["READINGS" | "LEVELS" | "EVENTS" | "EVIDENCE" | "STATUS" | "BALANCE", ..] =>
       :query(query(words))
-    ["RECEIPTS", ..] => :query(query(words))
+    ["RECEIPTS" | "PURCHASES", ..] => :query(query(words))
     else => fail Rejection.unknown
   }
 }
@@ -84,6 +85,7 @@ fn query(words: [Str]) -> Query {
       (at, number) = from.cut(',')
       :receipts(name(truck), moment(at), number.map(word => name(word)))
     }
+    ["PURCHASES", truck, ..] => :purchases(name(truck), start_time(words[2..]))
     else => fail Rejection.args
   }
 }

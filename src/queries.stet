@@ -1,5 +1,6 @@
 // The requests that only read.
 import ./lines
+import ./matching
 import ./protocol { Period, Query }
 import ./reading { Reading }
 import ./rejection { Rejection }
@@ -42,6 +43,11 @@ pub fn run(state: State, query: Query) -> List<Text> {
       rows = state.receipts.all().under(name).from(first).limit(page_size + 1).values()
       page(rows, row => [lines.receipt(row)], row => "{lines.timestamp(row.time)},{row.number}")
     }
+    :purchases(name, from) => page(
+      matching.purchases_from(state, name, from, page_size + 1),
+      row => [lines.purchase(row.purchase, row.verdict)],
+      row => lines.timestamp(row.purchase.span.from),
+    )
   }
 }
 
@@ -85,7 +91,7 @@ fn balance(state: State, name: Name, tanks: Text, period: Period?) -> Text? {
       and last_statement(state, name, tanks, span.from) is some(found) {
     found
   } else {
-    state.statements.all().under((name, tanks)).limit(1).values()[0]
+    state.first_statement(name, tanks) else panic("books that were closed had been opened")
   }
 
   lines.balance(opening, closing)

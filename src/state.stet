@@ -101,6 +101,11 @@ pub fn State.truck_to_edit(edit self, name: Name) -> edit Truck fails Rejection 
   found
 }
 
+// A supply's books as they were opened.
+pub fn State.first_statement(self, name: Name, tanks: Text) -> Statement? {
+  @statements.all().under((name, tanks)).limit(1).values().first()
+}
+
 // Adding the same reading again does nothing, so that a client can retry.
 pub fn State.add_reading(edit self, name: Name, reading: Reading, now: Moment) -> News {
   if reading.time > now + max_time_ahead { fail Rejection.future }

@@ -51,6 +51,8 @@ pub fn Supply.pending(self) -> List<Change> {
   if @auditor is some(current) { current.waiting(@gauge) } else { [] }
 }
 
+pub fn Supply.pending_rises(self) -> List<Change> { @auditor?.pending_rises() else [] }
+
 // `amounts` has what the reading shows in each of the truck's tanks. Nothing after this sees more
 // than their total.
 pub fn Supply.add_amounts(

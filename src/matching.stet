@@ -1,0 +1,67 @@
+// Works out a truck's purchases and their verdicts from what's stored. They're never saved, so they
+// always follow what's known now.
+import ./purchases { Purchase, Refill }
+import ./spans { Span, SpanSet }
+import ./state { NumberedEvent, State }
+import ./truck { Truck }
+import ./units { Liters, Name }
+import ./verdicts { Audit, Verdict }
+
+pub data Judged { purchase: Purchase, verdict: Verdict }
+
+// Returns the purchases that begin at or after `from`, oldest first, and at most `limit` of them.
+pub fn purchases_from(state: State, name: Name, from: Moment, limit: Size) -> List<Judged> {
+  known = state.truck(name)
+
+  // Whatever ends before this can't join those purchases, or touch their reach.
+  earliest = from - purchases.max_apart
+  receipts = state.receipts.all().under(name).from((name, earliest)).values()
+  var refills = List<Refill>(), doubts = List<Span>()
+  for row in state.events.all().under(name) {
+    NumberedEvent { id, event, .. } = row.value()
+    span = spans.of_change(event.change)
+    if span.to < earliest { continue }
+    match event.change.kind() {
+      :refill => refills.push(Refill { id, span, liters: event.change.liters })
+      :unobserved | :adjustment => doubts.push(span)
+      :drop => {}
+    }
+  }
+
+  audit = Audit {
+    capacity: known.tanks.sum(tank => Liters(tank.calibration.capacity())),
+    books: books(state, name, known) else [],
+    doubts: SpanSet(doubts),
+    pending_rises: known.supplies
+      .flat_map(each => each.pending_rises())
+      .map(rise => spans.of_change(rise)),
+  }
+
+  wanted = purchases.group(receipts, refills).filter(each => each.span.from >= from)
+  wanted.first_items(limit).map(purchase => Judged {
+    purchase,
+    verdict: verdicts.judge(purchase, audit, reach => has_one_pace(state, name, reach)),
+  })
+}
+
+// When each supply's books were opened and last closed. Returns none if some haven't opened.
+fn books(state: State, name: Name, known: Truck) -> List<Span>? {
+  var all = List<Span>()
+  for each in known.supplies {
+    opening = try state.first_statement(name, each.name)
+    all.push(Span { from: opening.time, to: try each.auditor?.check.level.to })
+  }
+
+  all
+}
+
+fn has_one_pace(state: State, name: Name, reach: Span) -> Bool {
+  var shared: verdicts.Pace? = none
+  for row in state.readings.all().from((name, reach.from)).through((name, reach.to)) {
+    pace = row.read(reading => verdicts.pace(reading)) else return false
+    if pace != (shared else pace) { return false }
+    shared = pace
+  }
+
+  true
+}

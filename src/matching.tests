@@ -1,0 +1,202 @@
+// Purchases from end to end, as the office sees them.
+import ./lines
+import ./office { Office, at, field }
+import ./rejection { Rejection }
+
+const filled = "purchase from=2026-09-21T03:08:00Z to=2026-09-21T03:22:00Z"
+
+// Open road, a fill of 200, and then `minutes` at 60 km/h.
+fn after_fill(minutes: Int = 180) -> Office {
+  var desk = Office()
+  desk.drive()
+  desk.fill([200])
+  desk.drive(minutes)
+  desk
+}
+
+fn after_stop(minutes: Int, drift: Int = 0) -> Office {
+  var desk = Office()
+  desk.drift = drift
+  desk.drive()
+  desk.park(minutes)
+  desk.drive()
+  desk
+}
+
+// Each purchase's missing liters and its verdict.
+fn outcomes(edit desk: Office, from: Str = "") -> Text {
+  listed = desk.ask("PURCHASES T {from}")
+  listed.map(line => "{field(line, "missing")} {field(line, "verdict")}").join(", ")
+}
+
+test "a receipt for more than reached the tank is short, and changes no other report" {
+  var desk = after_fill()
+  expect desk.ask("PURCHASES T")
+    == ["{filled} receipts= refills=1 paid=0.00 seen=200.00 missing=-200.00 verdict=extra"]
+
+  requests = ["EVENTS T", "BALANCE T", "LEVELS T", "STATUS T"]
+  before = requests.map(request => desk.ask(request))
+  desk.tell("RECEIPT T A1 {at("03:20")} 250")
+  expect desk.ask("PURCHASES T")
+    == ["{filled} receipts=A1 refills=1 paid=250.00 seen=200.00 missing=50.00 verdict=short"]
+  expect requests.map(request => desk.ask(request)) == before
+}
+
+test "a receipt is matched up to 5% of the capacity" {
+  var desk = after_fill()
+  (liters, expected) = each(("230", "30.00 matched"), ("230.01", "30.01 short"))
+  desk.tell("RECEIPT T A1 {at("03:20")} {liters}")
+  expect outcomes(edit desk) == expected
+}
+
+test "two receipts for one fill make one purchase" {
+  var desk = after_fill()
+  desk.tell("RECEIPT T B1 {at("03:20")} 120")
+  desk.tell("RECEIPT T B2 {at("03:40")} 80")
+  expect desk.ask("PURCHASES T") == [
+    "purchase from=2026-09-21T03:08:00Z to=2026-09-21T03:40:00Z receipts=B1,B2 refills=1 paid=200.00 seen=200.00 missing=0.00 verdict=matched",
+  ]
+}
+
+test "a receipt joins a refill up to 30 minutes away, wherever the list begins" {
+  var desk = after_fill()
+  (second, all, later) =
+    each(("00", "0.00 matched", ""), ("01", "-200.00 extra, 200.00 short", "200.00 short"))
+  desk.tell("RECEIPT T B1 2026-09-21T03:52:{second}Z 200")
+  expect outcomes(edit desk) == all and outcomes(edit desk, at("03:08")) == all
+  for from in ["2026-09-21T03:08:01Z", at("03:52")] { expect outcomes(edit desk, from) == later }
+}
+
+test "fuel that's siphoned and bought back gives no event, but is short" {
+  var desk = Office()
+  desk.drive()
+  desk.park(30)
+  desk.read(10, 0, [-250])
+  desk.park(30)
+  desk.drive(60)
+  desk.fill([250])
+  desk.drive()
+  desk.tell("RECEIPT T A1 {at("05:30")} 250")
+  expect desk.ask("EVENTS T").is_empty()
+  expect desk.ask("PURCHASES T") is [line]
+    and line.ends_with(" refills= paid=250.00 seen=0.00 missing=250.00 verdict=short")
+}
+
+test "a receipt in a gap, or from before the books opened, is unclear" {
+  var desk = Office()
+  desk.drive()
+  desk.go_silent(100, 110)
+  desk.drive()
+  desk.tell("RECEIPT T A1 {at("03:50")} 150")
+  desk.tell("RECEIPT T A2 2026-09-20T00:01:00Z 150")
+  expect outcomes(edit desk) == "150.00 unclear, 150.00 unclear"
+  expect outcomes(edit desk, at("03:50")) == "150.00 unclear"
+  expect desk.ask("EVENTS T").map(line => field(line, "kind")) == ["unobserved"]
+}
+
+test "a receipt near an adjustment is unclear, and one near a drop is short" {
+  var desk = Office()
+  desk.drive()
+  desk.read(1, 60, [80])
+  desk.drive()
+  desk.fill([-80])
+  desk.drive()
+  expect desk.ask("EVENTS T").map(line => field(line, "kind")) == ["adjustment", "drop"]
+  desk.tell("RECEIPT T A1 {at("03:01")} 150")
+  desk.tell("RECEIPT T A2 {at("06:15")} 150")
+  expect outcomes(edit desk) == "150.00 unclear, 150.00 short"
+}
+
+test "a small receipt with no fill is short on the road, or in a long stop" {
+  var desk = after_stop(70, drift: each(0, 4))
+  desk.tell("RECEIPT T A1 {at("01:30")} 80")
+  desk.tell("RECEIPT T A2 {at("03:35")} 80")
+  expect outcomes(edit desk) == "80.00 short, 80.00 short"
+}
+
+test "at a quick stop it's unclear, up to a fifth of the capacity" {
+  var desk = after_stop(10)
+  (liters, expected) = each(("120", "120.00 unclear"), ("120.01", "120.01 short"))
+  desk.tell("RECEIPT T A1 {at("03:05")} {liters}")
+  expect outcomes(edit desk) == expected
+}
+
+test "a reading at either end of the reach counts for its pace" {
+  var desk = after_stop(70)
+  (clock, verdict) =
+    each(("03:30", "unclear"), ("03:31", "short"), ("03:40", "short"), ("03:41", "unclear"))
+  desk.tell("RECEIPT T A1 {at(clock)} 80")
+  expect outcomes(edit desk) == "80.00 {verdict}"
+}
+
+test "a purchase waits for the books" {
+  var desk = after_fill(60)
+  desk.tell("RECEIPT T A1 {at("03:20")} 250")
+  expect desk.ask("PURCHASES T") is [line]
+    and line.ends_with(" seen=0.00 missing=250.00 verdict=waiting")
+
+  desk.drive()
+  expect desk.ask("PURCHASES T")
+    == ["{filled} receipts=A1 refills=1 paid=250.00 seen=200.00 missing=50.00 verdict=short"]
+}
+
+test "it waits if the truck has no tanks, no readings or no level" {
+  var desk = Office()
+  desk.drive(each(0..3) + 1)
+  desk.tell("TRUCK U 2.5 40")
+  if each(false, true) { desk.tell("TANK U main 0:0 60000:600") }
+  for name in ["T", "U"] {
+    desk.tell("RECEIPT {name} {name}1 2026-01-01T00:00:00Z 5")
+    expect desk.ask("PURCHASES {name}") is [line] and line.ends_with("verdict=waiting")
+  }
+
+  expect desk.ask("PURCHASES V") fails Rejection.missing
+}
+
+test "it isn't short while a slow refill waits, though the books were closed hours later" {
+  var desk = Office()
+  desk.drive()
+  desk.mark = "level"
+  desk.park(240)
+  desk.tell("RECEIPT T A1 {at("03:20")} 200")
+  expect outcomes(edit desk) == "200.00 short"
+
+  desk.read(20, 0, [16])
+  expect desk.ask("STATUS T") is [_, rise] and field(rise, "from") < at("03:20")
+  expect desk.ask("BALANCE T") is [books] and field(books, "to") > at("05:20")
+  expect outcomes(edit desk) == "200.00 waiting"
+}
+
+test "a void receipt doesn't count" {
+  var desk = after_fill()
+  desk.tell("RECEIPT T C1 {at("03:20")} 2000")
+  desk.tell("VOID T C1")
+  desk.tell("RECEIPT T C2 {at("03:20")} 200")
+  expect desk.ask("PURCHASES T")
+    == ["{filled} receipts=C2 refills=1 paid=200.00 seen=200.00 missing=0.00 verdict=matched"]
+}
+
+test "the refills and the capacity are those of all the tanks" {
+  var desk = Office()
+  desk.tell("TANK T spare 0:0 20000:200")
+  desk.fuel.push(50)
+  desk.drive()
+  desk.fill([200, 100])
+  desk.drive()
+  (liters, rest) = each(("340.00", "40.00 verdict=matched"), ("340.01", "40.01 verdict=short"))
+  desk.tell("RECEIPT T A1 {at("03:20")} {liters}")
+  expect desk.ask("PURCHASES T") is [line]
+    and line.ends_with(" refills=1,2 paid={liters} seen=300.00 missing={rest}")
+}
+
+test "no purchase is skipped, split or repeated between pages" {
+  var desk = Office()
+  for i in 0..2_100 {
+    desk.tell("RECEIPT T A{i} {lines.timestamp(Moment.from_seconds(i * 3_601))} 5")
+    desk.tell("RECEIPT T B{i} {lines.timestamp(Moment.from_seconds(i * 3_601 + 1_800))} 5")
+  }
+
+  expect desk.ask("PURCHASES T").size == 1_001
+  expect desk.all_pages("PURCHASES T").map(line => field(line, "receipts"))
+    == List.filled_by(2_100, i => "A{i},B{i}")
+}
