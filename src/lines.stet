@@ -4,6 +4,7 @@ import ./changes { Change }
 import ./purchases { Purchase }
 import ./reading { Reading }
 import ./receipts { Receipt }
+import ./spending { Spending }
 import ./state { NumberedEvent }
 import ./supply { LevelReport, Statement }
 import ./truck { Truck }
@@ -110,6 +111,19 @@ pub fn purchase(row: Purchase, verdict: Verdict) -> Text {
     "verdict={verdict.name}",
   ]
   "purchase {fields.join(" ")}"
+}
+
+pub fn spending(totals: Spending) -> Text {
+  fields: List<Text> = [
+    "paid={totals.paid}",
+    "seen={totals.seen}",
+    "waiting={totals.waiting}",
+    "matched={totals.matched}",
+    "unclear={totals.unclear}",
+    "short={totals.short}",
+    "extra={totals.extra}",
+  ]
+  "spending {fields.join(" ")}"
 }
 
 // Ends a page that isn't the last. The client repeats its request with this as the last argument.

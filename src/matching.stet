@@ -1,16 +1,21 @@
 // Works out a truck's purchases and their verdicts from what's stored. They're never saved, so they
 // always follow what's known now.
-import ./purchases { Purchase, Refill }
+import ./purchases { Refill }
 import ./spans { Span, SpanSet }
 import ./state { NumberedEvent, State }
 import ./truck { Truck }
 import ./units { Liters, Name }
-import ./verdicts { Audit, Verdict }
+import ./verdicts { Audit, Judged }
 
-pub data Judged { purchase: Purchase, verdict: Verdict }
-
-// Returns the purchases that begin at or after `from`, oldest first, and at most `limit` of them.
-pub fn purchases_from(state: State, name: Name, from: Moment, limit: Size) -> List<Judged> {
+// Returns the purchases that begin at or after `from`, and before any `to`. They're oldest first,
+// and there are no more than any `limit`.
+pub fn purchases_in(
+  state: State,
+  name: Name,
+  from: Moment,
+  to: Moment? = none,
+  limit: Size? = none,
+) -> List<Judged> {
   known = state.truck(name)
 
   // Whatever ends before this can't join those purchases, or touch their reach.
@@ -37,8 +42,8 @@ pub fn purchases_from(state: State, name: Name, from: Moment, limit: Size) -> Li
       .map(rise => spans.of_change(rise)),
   }
 
-  wanted = purchases.group(receipts, refills).filter(each => each.span.from >= from)
-  wanted.first_items(limit).map(purchase => Judged {
+  wanted = purchases.group(receipts, refills).filter(each => each.begins_in(from, to))
+  wanted.first_items(limit else wanted.size).map(purchase => Judged {
     purchase,
     verdict: verdicts.judge(purchase, audit, reach => has_one_pace(state, name, reach)),
   })

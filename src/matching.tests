@@ -199,4 +199,5 @@ test "no purchase is skipped, split or repeated between pages" {
   expect desk.ask("PURCHASES T").size == 1_001
   expect desk.all_pages("PURCHASES T").map(line => field(line, "receipts"))
     == List.filled_by(2_100, i => "A{i},B{i}")
+  expect field(desk.ask("SPENDING T")[0], "paid") == "21000.00"
 }

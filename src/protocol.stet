@@ -30,6 +30,7 @@ pub type Query =
   | balance(truck: Name, period: Period?)
   | receipts(truck: Name, from: Moment, number: Name?)
   | purchases(truck: Name, from: Moment)
+  | spending(truck: Name, period: Period?)
 
 // Returns the token in a connection's first line.
 pub fn parse_auth(line: [u8]) -> Str? { (try line.utf8()).trim().strip_prefix("AUTH ") }
@@ -41,7 +42,7 @@ pub fn parse(line: [u8]) -> Request {
     ["TRUCK" | "TANK" | "LINK" | "READ" | "RECEIPT" | "VOID", ..] => :command(command(words))
     ["READINGS" | "LEVELS" | "EVENTS" | "EVIDENCE" | "STATUS" | "BALANCE", ..] =>
       :query(query(words))
-    ["RECEIPTS" | "PURCHASES", ..] => :query(query(words))
+    ["RECEIPTS" | "PURCHASES" | "SPENDING", ..] => :query(query(words))
     else => fail Rejection.unknown
   }
 }
@@ -86,6 +87,8 @@ fn query(words: [Str]) -> Query {
       :receipts(name(truck), moment(at), number.map(word => name(word)))
     }
     ["PURCHASES", truck, ..] => :purchases(name(truck), start_time(words[2..]))
+    ["SPENDING", truck] => :spending(name(truck), none)
+    ["SPENDING", truck, from, to] => :spending(name(truck), period(moment(from), moment(to)))
     else => fail Rejection.args
   }
 }

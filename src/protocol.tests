@@ -64,3 +64,6 @@ expect parse("RECEIPTS KBX1 {each("A1", ",A1", "2027-01-05T06:00:00Z,")}") fails
 expect parse(
   each("RECEIPT KBX1 A1 5", "VOID KBX1", "VOID KBX1 A1 A2", "RECEIPTS", "RECEIPTS KBX1 1 2")
 ) fails Rejection.args
+
+expect parse("SPENDING KBX1 2027-01-05T06:00:00Z") fails Rejection.args
+expect parse("SPENDING KBX1 2027-01-05T06:00:01Z 2027-01-05T06:00:00Z") fails Rejection.bad

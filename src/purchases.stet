@@ -37,6 +37,11 @@ pub fn Purchase.reach(self) -> Span {
   Span { from: @span.from - max_apart, to: @span.to + max_apart }
 }
 
+// A period includes its start and not its end, so a purchase is in just one of two that meet.
+pub fn Purchase.begins_in(self, from: Moment, to: Moment?) -> Bool {
+  @span.from >= from and not (to is some(end) and @span.from >= end)
+}
+
 // By time, and then by number.
 pub fn Purchase.receipt_numbers(self) -> List<Name> {
   @items

@@ -4,6 +4,7 @@ import ./matching
 import ./protocol { Period, Query }
 import ./reading { Reading }
 import ./rejection { Rejection }
+import ./spending
 import ./state { State }
 import ./supply { Event, LevelReport, Statement }
 import ./truck { Truck }
@@ -44,10 +45,14 @@ pub fn run(state: State, query: Query) -> List<Text> {
       page(rows, row => [lines.receipt(row)], row => "{lines.timestamp(row.time)},{row.number}")
     }
     :purchases(name, from) => page(
-      matching.purchases_from(state, name, from, page_size + 1),
+      matching.purchases_in(state, name, from, limit: page_size + 1),
       row => [lines.purchase(row.purchase, row.verdict)],
       row => lines.timestamp(row.purchase.span.from),
     )
+    :spending(name, period) => {
+      found = matching.purchases_in(state, name, period?.from else Moment.epoch(), period?.to)
+      [lines.spending(spending.total(found))]
+    }
   }
 }
 

@@ -14,6 +14,8 @@ const fast_speed = 50
 
 pub type Verdict = waiting | matched | unclear | short | extra
 
+pub data Judged { purchase: Purchase, verdict: Verdict }
+
 // What a truck's books can say about its purchases.
 pub data Audit {
   capacity: Liters,   // of all the tanks
