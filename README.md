@@ -2,7 +2,7 @@
 
 A TCP server that turns a truck's jumpy tank readings into steady fuel levels, refills and doubtful
 drops, allowing for hills and linked tanks. It keeps every reading, so that each report comes with
-its evidence.
+its evidence. It also checks pump receipts against what reached the tanks.
 
 ## Running it
 Build it with `stet build`, and give it one or more `name:token` pairs, separated by commas:
@@ -44,11 +44,16 @@ seconds.
 | `LEVELS truck [time]`, `READINGS truck [time]`, `EVENTS truck [id]` | The history, from that point on |
 | `EVIDENCE truck id [time]` | An event, the readings across it, and those of the level that it was checked against |
 | `BALANCE truck [from to]` | `start + refills - consumption - unexplained = end`, where `unexplained` is `drops + unobserved + adjustments` |
+| `RECEIPT truck number time liters` | Records a pump receipt, before its readings or long after. The number is a name, and is unique across the fleet |
+| `VOID truck number` | Cancels a receipt for good. It stays listed, and its number stays taken |
+| `RECEIPTS truck [time]`, `PURCHASES truck [time]` | The receipts, or the purchases that begin, from that time on |
+| `SPENDING truck [from to]` | `paid - seen = waiting + matched + unclear + short + extra`, for the purchases that begin at or after `from` and before `to` |
 
 With the engine off, a speed of up to 10 km/h is GPS drift and counts as 0. `READINGS` and `EVIDENCE`
 still show what was sent.
 
 A long list ends with `more from=X`. To go on, repeat the request with X as its optional argument.
+For `RECEIPTS`, X is a time, a comma and a number.
 
 A `level` has the `settled` liters, which are free of sloshing, and the `cleaned` liters, which also
 leave out slopes. Linked tanks are reported as one. An event's `liters` are negative for a fall, and
@@ -123,6 +128,45 @@ is for gaps of 20 minutes, and each second for gaps of 35 minutes to 3 hours.
 | No marks, and half of the slopes, leans and gaps run into the next | 10,000 | **3.9%**, 1.7% | 1.8%, **5.1%** |
 | The same with marks | 10,000 | **3.5%**, 1.3% | 1.0%, 2.3% |
 | The same with marks and heavy sloshing | 10,000 | **5.4%**, 2.7% | **3.4%**, **5.2%** |
+
+## Receipts and purchases
+Receipts and refills that are at most 30 minutes apart, directly or through others, make one
+*purchase*. Void receipts don't count. Purchases follow what's known when you ask, so later readings,
+receipts and voids can change them. A receipt never changes a level, an event or a balance.
+
+    purchase from=2026-09-21T03:08:00Z to=2026-09-21T03:22:00Z receipts=A1 refills=1 paid=250.00 seen=200.00 missing=50.00 verdict=short
+
+`refills` has event ids, `seen` is their liters, and `missing` is paid minus seen. A purchase's *reach*
+is its span and 30 minutes on each side, and *capacity* is that of all the truck's tanks. The verdict
+is the first that fits:
+1. `waiting`: some tank's books aren't yet closed up to 2 hours after it ends. One that would be
+   `short` also waits while a rise in its reach waits for level ground.
+2. `matched`: missing, either way, is at most 5% of capacity, or at most 10 liters.
+3. `unclear`: its reach touches an unobserved event or an adjustment, or begins before some tank's
+   books opened. A quick top-up can go unseen, so one with no refill and at most a fifth of capacity
+   paid is unclear too, unless the readings in its reach are all standing, or all at 50 km/h or more.
+4. `short`: more was paid than seen.
+5. `extra`: more was seen than paid.
+
+**`short` isn't a drop, and doesn't say who took the fuel,** or that anyone did. The pump may have
+given less than it charged for, fuel may have gone into a can, or been siphoned and bought back, or the
+receipt may have the wrong time, truck or liters. An honest purchase can get it too:
+- A slope at the pump, or a quick stop there, can make a refill look smaller than it was.
+- A fill that no level showed can go to a gap that's up to a few hours away, outside its reach. So
+  look for an `unobserved` event of about the missing size.
+- A refill that cancels an earlier fall gives no event, as above.
+
+Here's how often that happened in a one-off run of 10,000 simulated trips for each figure, with a
+600-liter tank, sloshing, hills and gaps. Each receipt was exact, and the truck stood for up to 10
+minutes on each side of the fill. Each first figure is for a level pump beside the open road. Each
+second is for one on a slope that shows up to 50 liters, with slow road around it.
+
+| Honest purchases | `short` | `extra` | `unclear` |
+|-|-|-|-|
+| No marks, 30 to 120 liters | 0.3%, 0.3% | 0.8%, 0.8% | 14%, 19% |
+| No marks, 120 to 300 liters | **1.9%**, **3.2%** | 1.0%, 1.3% | 3.7%, 2.9% |
+| With marks, 30 to 120 liters | 0.01%, 0.01% | None, 0.01% | 2.7%, 4.0% |
+| With marks, 120 to 300 liters | 0.05%, 0.08% | 0.02%, 0.02% | 3.4%, 2.4% |
 
 ## What's proved
 These are about settled levels. They use the server's own estimate of the engine's burn, of what

@@ -4,11 +4,15 @@ import random
 import ./books { Books }
 import ./calibration { Calibration, Point }
 import ./changes { Kind }
+import ./matching
 import ./odometer { Rates }
 import ./reading { Engine, Mark, Reading }
+import ./receipts { Paid, Receipt }
+import ./state { State }
 import ./supply { Event }
 import ./truck { Truck }
-import ./units { Height, Liters, Speed }
+import ./units { Height, Liters, Name, Speed }
+import ./verdicts { Verdict }
 
 const interval = 20s
 
@@ -22,6 +26,8 @@ type Trip {
   time: Moment = Moment.epoch(),
   events: List<Event> = [],
   silences: List<Moment> = [],  // the middle of each gap
+  readings: List<Reading> = [],
+  fills: List<(Moment, F64)> = [],  // when each ended, and the liters that went in
 }
 
 // `tilt` is the liters that a slope adds to what the sensors show. `flow` is liters a minute in.
@@ -78,6 +84,7 @@ fn Trip.go(edit self, stretch: Stretch) {
     heights: List<Height> = [height(shown / 2.0 + crossflow), height(shown / 2.0 - crossflow)]
     reading = Reading { time: @time, speed: stretch.speed, engine: stretch.engine, heights, mark }
     @events.append(@truck.add_reading(reading).events)
+    @readings.push(reading)
   }
 }
 
@@ -92,6 +99,7 @@ fn Trip.park(edit self, minutes: Int, tilt: F64 = 0.0) {
 
 fn Trip.pump(edit self, liters: F64, minutes: Int, tilt: F64 = 0.0) {
   @go(Stretch { minutes, engine: :off, tilt, flow: liters / F64(minutes) })
+  if liters > 0.0 { @fills.push((@time, liters)) }
 }
 
 fn Trip.go_silent(edit self, change: F64) {
@@ -275,4 +283,75 @@ test "at a first stop, the end of a marked slope is an adjustment, and only a si
   found = trip.events.map(event => event.change)
   expect found.map(change => change.kind()) == truth.map(event => event.0)
   for index, change in found { expect is_near(change.liters, truth[index].1, 12.0) }
+}
+
+// Gives the server the trip's readings and a true receipt for each fill, and returns the verdict on
+// the purchase that has the fill at `time`.
+fn Trip.verdict_on_fill(self, time: Moment) -> Verdict {
+  var server = State()
+  server.add_truck("T", @truck.rates)
+  for tank in @truck.tanks {
+    server.truck_to_edit("T").add_tank(tank.name, tank.calibration)
+  }
+
+  server.truck_to_edit("T").link("left", "right")
+  for reading in @readings { _ = server.add_reading("T", reading, @time) }
+
+  for index, fill in @fills {
+    number = Name.of("R{index}") else panic("it's a name")
+    liters = Liters.read(fill.1.to_fixed(2)) else panic("it's an amount")
+    server.add_receipt("T", Receipt { number, time: fill.0, liters: Paid(liters) }, @time)
+  }
+
+  begun = matching.purchases_in(server, "T", Moment.epoch(), to: time + 1s)
+  begun[begun.size - 1].verdict
+}
+
+table Fill | least: F64 | most: F64 {
+  small    | 30.0       | 120.0
+  large    | 120.0      | 300.0
+}
+
+// The truck stands for up to 10 minutes on each side of the fill. A rough approach has up to 20
+// minutes of slow road on each side, and a pump whose slope shows up to 50 liters either way.
+fn honest_verdict(seed: u32, has_marks: Bool, fill: Fill, is_rough: Bool) -> Verdict {
+  var trip = Trip(seed, has_marks)
+  trip.cruise(150)
+  for _ in 0..2 { trip.wander() }
+
+  liters = trip.between(fill.least, fill.most)
+  while trip.fuel + liters > 500.0 { trip.cruise(10) }
+
+  tilt = if is_rough { trip.between(-50.0, 50.0) } else { 0.0 }
+  if is_rough { trip.go(Stretch { minutes: trip.rng.below(21), speed: 30 }) }
+  trip.park(trip.rng.below(11), tilt)
+  trip.pump(liters, 2 + trip.rng.below(7), tilt)
+  paid_at = trip.time
+  trip.park(trip.rng.below(11), tilt)
+  if is_rough { trip.go(Stretch { minutes: trip.rng.below(21), speed: 30 }) }
+  for _ in 0..2 { trip.wander() }
+
+  trip.cruise(300)
+  trip.verdict_on_fill(paid_at)
+}
+
+// How many of the first `trips` honest purchases get each verdict. README.md has this for 10,000.
+fn honest_verdicts(trips: Size, has_marks: Bool, fill: Fill, is_rough: Bool) -> Text {
+  found = List.filled_by(trips, seed => honest_verdict(u32(seed), has_marks, fill, is_rough))
+  Verdict.all.map(verdict => "{verdict.name}={found.count(each => each == verdict)}").join(" ")
+}
+
+test "few honest purchases are short" {
+  set_time_limit(120s)
+  (has_marks, fill, is_rough, expected) = each(
+    (false, Fill.small, false, "waiting=0 matched=91 unclear=9 short=0 extra=0"),
+    (false, Fill.small, true, "waiting=0 matched=73 unclear=24 short=1 extra=2"),
+    (false, Fill.large, false, "waiting=0 matched=95 unclear=3 short=2 extra=0"),
+    (false, Fill.large, true, "waiting=0 matched=92 unclear=2 short=3 extra=3"),
+    (true, Fill.small, false, "waiting=0 matched=99 unclear=1 short=0 extra=0"),
+    (true, Fill.small, true, "waiting=0 matched=97 unclear=3 short=0 extra=0"),
+    (true, Fill.large, false, "waiting=0 matched=97 unclear=3 short=0 extra=0"),
+    (true, Fill.large, true, "waiting=0 matched=99 unclear=1 short=0 extra=0"),
+  )
+  expect honest_verdicts(100, has_marks, fill, is_rough) == expected
 }
