@@ -1,6 +1,6 @@
 #!/usr/bin/env python3
-"""Runs the built server over real sockets: several trucks at once, a kill, long listings and the
-largest truck. The test runner sets PROGRAM and PORT."""
+"""Runs the built server over real sockets: several trucks at once, a kill, long listings, the
+largest truck and the most receipts. The test runner sets PROGRAM and PORT."""
 import os
 import socket
 import subprocess
@@ -10,6 +10,7 @@ from concurrent.futures import ThreadPoolExecutor
 PORT = int(os.environ["PORT"])
 TOKEN = os.urandom(16).hex()
 START = 1_767_225_600  # 2026-01-01
+MAX_RECEIPTS = 100_000
 
 
 def start_server():
@@ -27,10 +28,13 @@ class Client:
         self.stream = socket.create_connection(("127.0.0.1", PORT), timeout=60).makefile("rw")
         self.ask(f"AUTH {TOKEN}")
 
-    def ask(self, request):
+    def status(self, request):
         self.stream.write(request + "\n")
         self.stream.flush()
-        status = self.stream.readline()
+        return self.stream.readline()
+
+    def ask(self, request):
+        status = self.status(request)
         assert status.startswith("OK "), f"{request[:80]} gave {status}"
         return [self.stream.readline().rstrip() for _ in range(int(status[3:]))]
 
@@ -68,6 +72,35 @@ def drive_largest_truck():
         assert client.ask(f"READ largest {stamp(second)} 250 on {heights}") == []
 
 
+def check_most_receipts():
+    """Half of them are at one time, and each of the rest is a purchase of its own."""
+    numbers = [f"{i:032}" for i in range(MAX_RECEIPTS)]
+    half = MAX_RECEIPTS // 2
+    requests = [
+        f"RECEIPT buyer {number} {stamp((max(i, half - 1) - MAX_RECEIPTS) * 1801)} 100000"
+        for i, number in enumerate(numbers)
+    ]
+
+    def send_share(first):
+        sender = Client()
+        for request in requests[first::20]:
+            sender.ask(request)
+
+    client = Client()
+    client.ask("TRUCK buyer 2.5 35")
+    with ThreadPoolExecutor(20) as pool:
+        list(pool.map(send_share, range(20)))
+    client.ask(requests[0])
+    client.ask(f"VOID buyer {numbers[0]}")
+    assert client.status(f"RECEIPT buyer another {stamp(0)} 1").startswith("ERR full")
+
+    listed = [line.split()[1] for line in client.all_pages("RECEIPTS buyer")]
+    assert listed == [f"number={number}" for number in numbers]
+    bought = [line.split()[3] for line in client.all_pages("PURCHASES buyer")]
+    assert bought == [f"receipts={each}" for each in [",".join(numbers[1:half])] + numbers[half:]]
+    assert client.ask("SPENDING buyer")[0].startswith("spending paid=9999900000.00 seen=0.00 waiting=9999900000.00 ")
+
+
 server = start_server()
 try:
     trucks = [f"truck{i}" for i in range(8)]
@@ -96,6 +129,10 @@ try:
     began = time.time()
     drive_largest_truck()
     print(f"the largest truck took {time.time() - began:.1f} s")
+
+    began = time.time()
+    check_most_receipts()
+    print(f"the most receipts took {time.time() - began:.1f} s")
 
     server.terminate()
     assert server.wait(10) == 0, "the server didn't stop cleanly"
