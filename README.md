@@ -169,7 +169,7 @@ second is for one on a slope that shows up to 50 liters, with slow road around i
 | With marks, 120 to 300 liters | 0.05%, 0.08% | 0.02%, 0.02% | 3.4%, 2.4% |
 
 ## What's proved
-These are about settled levels. They use the server's own estimate of the engine's burn, of what
+Most of these are about settled levels. They use the server's own estimate of the engine's burn, of what
 the levels allow for it, and of the sensors' noise. Those estimates are only tested. So are which gaps
 are early, the burn that's assumed in them, and that no reading makes the server panic.
 
@@ -234,10 +234,23 @@ are early, the burn that's assumed in them, and that no reading makes the server
 **GPS drift.** With the engine off, the odometer and every supply are given a speed of up to 10 km/h
 as 0, and they're given any other speed as it was sent. That the reports are then the same is tested.
 
+**Receipts and purchases**
+- Adding or voiding a receipt changes nothing that's stored except the receipts.
+- Of the refills and receipts that are read for a request, each refill and each receipt that isn't void
+  is put in exactly one purchase, whatever their order. A purchase spans all that's in it, and is over
+  30 minutes from the next. That it joins nothing further apart is only tested, against a slow model.
+- Paid minus seen equals the five verdicts' liters exactly. That periods which meet add up is only
+  tested, and so is reading the right receipts and events for a period.
+- A purchase is only `short` if the books opened by the start of its reach and are closed 2 hours past
+  its end, and its reach touches none of the unobserved events, adjustments and pending rises that were
+  found. Finding those and the books' times is only tested, and so is that every gap is among them.
+- A `matched` purchase is within 10 liters or 5% of capacity, and a `short` or an `extra` one is beyond
+  both, in its own direction. That a purchase gets the first verdict that fits is only tested.
+
 **Tokens.** No request is run until its connection has given a token that was found to be valid.
 
-Checked on every write: readings and reports are never changed or removed, and a truck's events add
-up to the changes in its books.
+Checked on every write: readings and reports are never changed or removed, a truck's events add up to
+the changes in its books, and a receipt is never removed and only changes to void.
 
 The rest is only tested. That includes spotting falls and refills, which of them stay pending, judging
 which ground is level and which level to close on, the text of replies, and surviving crashes.

@@ -54,13 +54,38 @@ pub fn Purchase.refill_ids(self) -> List<Int> {
   @items.filter_map(item => if item is :refill(refill) { refill.id } else { none }).sorted()
 }
 
+spec fn items_in(all: [Purchase]) -> [Item] { all.flat_map(purchase => purchase.items) }
+
+spec fn is_spanned(purchase: Purchase) -> Bool {
+  every item in purchase.items {
+    purchase.span.from <= item.span().from and item.span().to <= purchase.span.to
+  }
+}
+
 // Returns the purchases, oldest first. The receipts and the refills can be in any order.
 pub fn group(receipts: [Receipt], refills: [Refill]) -> List<Purchase> {
+  // **Counted once.** Each refill, and each receipt that isn't void, is in just one purchase.
+  spec counted = receipts.filter(each => not each.is_void).map(each => Item.receipt(each))
+    + refills.map(each => Item.refill(each))
+  claim is_permutation(items_in(result), counted)
+
+  // A purchase spans all that's in it, and is over 30 minutes from the next.
+  claim every purchase in result { is_spanned(purchase) }
+  claim every i in 1..result.size { result[i].span.from - result[i - 1].span.to > 30m }
+
   items = receipts.filter(receipt => not receipt.is_void).map(receipt => Item.receipt(receipt))
     + refills.map(refill => Item.refill(refill))
 
   var found = List<Purchase>()
-  for item in items.sorted_by(item => item.span().from) {
+  sorted = items.sorted_by(item => item.span().from)
+  for index, item in sorted {
+    invariant items_in(found) == sorted[..index]
+    invariant every purchase in found { is_spanned(purchase) }
+    invariant every i in 1..found.size { found[i].span.from - found[i - 1].span.to > 30m }
+    invariant if found.size > 0 {
+      index > 0 and found[found.size - 1].span.from <= sorted[index - 1].span().from
+    }
+
     span = item.span()
     if edit found.last() is some(latest) and span.from - latest.span.to <= max_apart {
       latest.span.to = max(latest.span.to, span.to)

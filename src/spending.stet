@@ -14,6 +14,10 @@ pub data Spending {
 }
 
 pub fn total(all: [Judged]) -> Spending {
+  // **The totals.**
+  claim result.paid - result.seen
+    == result.waiting + result.matched + result.unclear + result.short + result.extra
+
   Spending {
     paid: all.sum(each => each.purchase.paid()),
     seen: all.sum(each => each.purchase.seen()),

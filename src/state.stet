@@ -137,6 +137,9 @@ pub fn State.add_reading(edit self, name: Name, reading: Reading, now: Moment) -
 
 // Adding the same receipt again does nothing, even if it has since been voided.
 pub fn State.add_receipt(edit self, name: Name, receipt: Receipt, now: Moment) {
+  // **Receipts** change nothing else.
+  claim identical(self, State { ..old self, receipts: @receipts })
+
   if receipt.time > now + max_time_ahead { fail Rejection.future }
   if not @trucks.has(name) { fail Rejection.missing }
   key: ReceiptKey = (name, receipt.time, receipt.number)
@@ -150,6 +153,8 @@ pub fn State.add_receipt(edit self, name: Name, receipt: Receipt, now: Moment) {
 }
 
 pub fn State.void_receipt(edit self, name: Name, number: Name) {
+  claim identical(self, State { ..old self, receipts: @receipts })
+
   (key, known) = @receipts.find(it => it.number, number) else fail Rejection.missing
   if key.0 != name { fail Rejection.missing }
   @receipts.put(key, Receipt { ..known, is_void: true })

@@ -32,8 +32,33 @@ pub fn pace(reading: Reading) -> Pace? {
   if reading.speed >= fast_speed { :fast } else { none }
 }
 
+spec fn is_far(span: Span, purchase: Purchase) -> Bool {
+  purchase.span.from - span.to > 30m or span.from - purchase.span.to > 30m
+}
+
 // `has_one_pace` says whether all the readings in a span do. It's only asked if that matters.
 pub fn judge(purchase: Purchase, audit: Audit, has_one_pace: fn(Span) -> Bool) -> Verdict {
+  // **No hasty blame.** A short purchase has closed books, and nothing in its reach that could hide
+  // a refill.
+  claim if result is :short {
+    audit.books.size > 0
+      and (every books in audit.books {
+        purchase.span.from - books.from >= 30m and books.to - purchase.span.to >= 2h
+      })
+      and (every doubt: Span {
+        if audit.doubts.covers(doubt) { is_far(doubt, purchase) }
+      })
+      and (every rise in audit.pending_rises { is_far(rise, purchase) })
+  }
+
+  // It's never for a small amount.
+  spec unseen = purchase.paid() - purchase.seen()
+  claim if result is :short { unseen > 10 and unseen * 20 > audit.capacity }
+  claim if result is :extra { -unseen > 10 and -unseen * 20 > audit.capacity }
+  claim if result is :matched {
+    -10 <= unseen <= 10 or -audit.capacity <= unseen * 20 <= audit.capacity
+  }
+
   is_closed = audit.books.all(books => books.to - purchase.span.to >= time_to_close)
   if audit.books.is_empty() or not is_closed { return :waiting }
 
@@ -41,9 +66,8 @@ pub fn judge(purchase: Purchase, audit: Audit, has_one_pace: fn(Span) -> Bool) -
   if missing.abs() * 20 <= audit.capacity or missing.abs() <= min_tolerance { return :matched }
 
   reach = purchase.reach()
-  if audit.doubts.touches(reach) or audit.books.any(books => reach.from < books.from) {
-    return :unclear
-  }
+  opened_late = audit.books.any(books => purchase.span.from - books.from < purchases.max_apart)
+  if audit.doubts.touches(reach) or opened_late { return :unclear }
 
   could_be_top_up = purchase.refill_ids().is_empty() and purchase.paid() * 5 <= audit.capacity
   if could_be_top_up and not has_one_pace(reach) { return :unclear }
