@@ -1,10 +1,10 @@
 # Notes
 
 ## Open questions
-- **Can a purchase be `waiting` once the books are closed 2 hours past it?** For now it can, in one
-  case. A slow rise at a long stop is dated from the start of that stop, so it can be pending in the
-  purchase's reach though the books were closed later. The ticket's verdicts would then give `short`,
-  which rule 13 forbids. So that purchase is `waiting` until the rise is posted or left out.
+- **What should a purchase get after a day, if the events so far say `short` and rule 13 forbids it?**
+  While the books are open, a gap or a refill in its reach may be no event yet. For now it's `unclear`
+  for a gap, as it will be once that's posted. For a rise it stays `waiting`, since that may yet match
+  it, and on unmarked ground that can still take weeks.
 
 ## Rules that must always hold
 1. A drop that recovers once the truck is on level ground is never reported as a loss.
@@ -25,6 +25,9 @@
 12. A receipt never changes a level, an event or a balance.
 13. A purchase is never `short` while its refill waits for level ground, or with a gap in its reach.
 14. A receipt that was acknowledged is never lost or changed, except that it can be voided, for good.
+15. A purchase whose books are closed 2 hours past it gets the same verdict, whether or not a day has
+    passed.
+16. The passing of a day closes no books, and changes no level, event or balance.
 
 ## Other rules
 - Marks are optional, and without them 100 km of open road is taken to include level ground. A truck
@@ -88,6 +91,15 @@
 - A receipt is refused for the first of these that fits: `future`, a `missing` truck, `conflict`, `full`.
 - For a verdict, a tank's books opened at the `from` of its whole BALANCE, and are closed up to its
   `to`. A truck with no tanks, or with a tank that has no level yet, has only `waiting` purchases.
+- A purchase waits until the books are closed 2 hours past its end, or the truck's latest reading is
+  24 hours past it. The server's clock plays no part.
+- One that would be `short` is `waiting` while a rise in its reach is pending, even if the books are
+  closed or a day has passed. Rises at one stop count as one, from the first to the last.
+- One that would be `short` before its books are closed is `unclear` if its reach touches a gap that's
+  no event yet, or the time since some tank's latest level began. Like its event, a gap runs from the
+  level before it through the level after it.
+- Failing that, it's `waiting` if closing the books at the latest level would find a rise of over the
+  noise across its reach, unless the readings in its reach are all standing, or all at 50 km/h or more.
 - A reading in a purchase's reach is standing as it is for a level: up to 2 km/h, or up to 10 with the
   engine off.
 - Nothing is removed. Tanks and links can't change after a truck's first reading, so a truck whose
