@@ -278,6 +278,28 @@ test "a purchase is the same if one receipt comes before any reading, and one af
   })
 }
 
+test "a verdict that a day of readings gave is the same after a restart" {
+  with_server(() => {
+    add_truck()
+    expect send("office", "RECEIPT KBX1 A1 2026-09-21T05:00:00Z 250") == "OK 0"
+
+    // Parked on unmarked ground, with a reading every 10 minutes until 05:00 on the next day.
+    readings = List.filled_by(29 * 6 + 1, i => {
+      clock = "{(i / 6 % 24).zero_pad(2)}:{i % 6}0"
+      "READ KBX1 2026-09-{21 + i / (24 * 6)}T{clock}:00Z 0 off 300"
+    })
+
+    for batch in readings.chunks(25) { expect send("office", batch.join("\n")).count("OK") == 25 }
+
+    before = send("office", "PURCHASES KBX1\nSPENDING KBX1")
+    expect before.contains(" verdict=short\n") and before.contains(" short=250.00 ")
+    power_loss()
+    start([])
+    sign_in("after")
+    expect send("after", "PURCHASES KBX1\nSPENDING KBX1") == before
+  })
+}
+
 test "of two trucks that claim one receipt number at once, only one gets it" {
   with_server(() => {
     add_truck()

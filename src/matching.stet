@@ -37,9 +37,11 @@ pub fn purchases_in(
     capacity: known.tanks.sum(tank => Liters(tank.calibration.capacity())),
     books: books(state, name, known) else [],
     doubts: SpanSet(doubts),
+    latest_reading: known.latest?.time,
     pending_rises: known.supplies
       .flat_map(each => each.pending_rises())
       .map(rise => spans.of_change(rise)),
+    pending_gaps: pending_gaps(known),
   }
 
   wanted = purchases.group(receipts, refills).filter(each => each.begins_in(from, to))
@@ -55,6 +57,22 @@ fn books(state: State, name: Name, known: Truck) -> List<Span>? {
   for each in known.supplies {
     opening = try state.first_statement(name, each.name)
     all.push(Span { from: opening.time, to: try each.auditor?.check.level.to })
+  }
+
+  all
+}
+
+// A gap isn't pending until a level settles after it, so all since the latest level counts too.
+fn pending_gaps(known: Truck) -> List<Span> {
+  latest = known.latest else return []
+  var all = List<Span>()
+  for each in known.supplies {
+    auditor = each.auditor else continue
+    for change in each.pending() {
+      if change.kind() is :unobserved { all.push(spans.of_change(change)) }
+    }
+
+    all.push(Span { from: auditor.latest_level().from, to: latest.time })
   }
 
   all

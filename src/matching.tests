@@ -2,6 +2,7 @@
 import ./lines
 import ./office { Office, at, field }
 import ./rejection { Rejection }
+import ./units { Liters }
 
 const filled = "purchase from=2026-09-21T03:08:00Z to=2026-09-21T03:22:00Z"
 
@@ -200,4 +201,145 @@ test "no purchase is skipped, split or repeated between pages" {
   expect desk.all_pages("PURCHASES T").map(line => field(line, "receipts"))
     == List.filled_by(2_100, i => "A{i},B{i}")
   expect field(desk.ask("SPENDING T")[0], "paid") == "21000.00"
+}
+
+// Open road, and then a stop that isn't over.
+fn just_parked(minutes: Int) -> Office {
+  var desk = Office()
+  desk.drive()
+  desk.park(minutes)
+  desk
+}
+
+// Open road, and then parked until `clock` on the next day.
+fn in_workshop(clock: Str) -> Office {
+  var desk = just_parked(0)
+  desk.park_until(clock)
+  desk
+}
+
+test "a parked truck's purchase is short after exactly a day, which closes no books" {
+  var desk = in_workshop("04:59")
+  desk.tell("RECEIPT T A1 {at("05:00")} 250")
+  expect outcomes(edit desk) == "250.00 waiting"
+  expect field(desk.ask("SPENDING T")[0], "waiting") == "250.00"
+  balance = desk.ask("BALANCE T")
+
+  desk.park(1)
+  short = "purchase from=2026-09-21T05:00:00Z to=2026-09-21T05:00:00Z receipts=A1 refills= paid=250.00 seen=0.00 missing=250.00 verdict=short"
+  expect desk.ask("PURCHASES T") == [short]
+  expect desk.ask("SPENDING T") == [
+    "spending paid=250.00 seen=0.00 waiting=0.00 matched=0.00 unclear=0.00 short=250.00 extra=0.00",
+  ]
+  expect desk.ask("EVENTS T").is_empty()
+  expect desk.ask("BALANCE T") == balance and field(balance[0], "to") == at("03:00")
+
+  desk.drive()
+  expect desk.ask("PURCHASES T") == [short]
+}
+
+test "after a day, a receipt with no fill is matched up to 5% of the capacity" {
+  var desk = in_workshop("05:00")
+  (liters, expected) = each(("30", "30.00 matched"), ("30.01", "30.01 short"))
+  desk.tell("RECEIPT T A1 {at("05:00")} {liters}")
+  expect outcomes(edit desk) == expected
+}
+
+test "each purchase's day counts from its own end" {
+  var desk = in_workshop("05:29")
+  for i, clock in ["05:00", "05:30", "12:00"] { desk.tell("RECEIPT T A{i} {at(clock)} 100") }
+
+  expect outcomes(edit desk) == "200.00 waiting, 100.00 waiting"
+  desk.park(1)
+  expect outcomes(edit desk) == "200.00 short, 100.00 waiting"
+}
+
+test "a refill that was posted gets its verdict after a day" {
+  var desk = after_fill(0)
+  desk.drive(100, speed: 90)
+  desk.park_until("03:21")
+  (paid, verdict) = each((200, "matched"), (250, "short"), (0, "extra"))
+  if paid > 0 { desk.tell("RECEIPT T A1 {at("03:20")} {paid}") }
+  expect field(desk.ask("BALANCE T")[0], "to") == at("05:06")
+  expect desk.ask("PURCHASES T") is [line]
+    and line.ends_with(
+      " refills=1 paid={paid}.00 seen=200.00 missing={paid - 200}.00 verdict=waiting"
+    )
+
+  desk.park(1)
+  expect outcomes(edit desk) == "{paid - 200}.00 {verdict}"
+}
+
+test "after a day, a small receipt is unclear if its reach has both driving and standing" {
+  var desk = in_workshop("05:00")
+  (clock, verdict) = each(("03:10", "unclear"), ("03:40", "short"))
+  desk.tell("RECEIPT T A1 {at(clock)} 120")
+  expect outcomes(edit desk) == "120.00 {verdict}"
+}
+
+test "a truck that has never moved gets verdicts after a day" {
+  var desk = Office()
+  desk.park_until("05:00")
+  desk.tell("RECEIPT T A1 {at("00:20")} 250")
+  desk.tell("RECEIPT T A2 {at("02:00")} 250")
+  expect outcomes(edit desk) == "250.00 unclear, 250.00 short"
+}
+
+test "a day of readings isn't enough if a tank has no level" {
+  var desk = Office()
+  desk.tell("TANK T spare 0:0 20000:200")
+  desk.fuel.push(50)
+  for _ in 0..900 {
+    desk.read(1, 0, [0, 100])
+    desk.read(1, 0, [0, -100])
+  }
+
+  desk.tell("RECEIPT T A1 {at("02:00")} {each(5, 250)}")
+  expect desk.ask("STATUS T").map(line => field(line, "tanks")) == ["main"]
+  expect outcomes(edit desk).ends_with(" waiting")
+}
+
+test "a gap that's no event yet makes the purchases near it unclear, as it does once it's posted" {
+  var desk = just_parked(240)
+  desk.go_silent(30 * 60, each(0, 250))
+
+  // After one reading, no level has settled since the gap.
+  desk.park(each(1, 10))
+  for i, clock in ["05:00", "06:40", "12:00"] { desk.tell("RECEIPT T A{i} {at(clock)} 250") }
+
+  expect desk.ask("EVENTS T").is_empty()
+  expect outcomes(edit desk) == "250.00 short, 250.00 unclear, 250.00 unclear"
+  desk.drive()
+  expect outcomes(edit desk) == "250.00 short, 250.00 unclear, 250.00 unclear"
+}
+
+test "a gap doesn't hold back a purchase that comes well after it" {
+  var desk = just_parked(30)
+  desk.go_silent(20, 0)
+  desk.park_until("05:00")
+  desk.tell("RECEIPT T A1 {at("03:40")} 250")
+  desk.tell("RECEIPT T A2 {at("05:00")} 250")
+  expect outcomes(edit desk) == "250.00 unclear, 250.00 short"
+}
+
+test "a fill isn't short if no level has settled in the day since" {
+  var desk = just_parked(60)
+  desk.read(1, 0, [200])
+  for _ in 0..750 {
+    desk.read(1, 0, [40])
+    desk.read(1, 0, [-40])
+  }
+
+  desk.tell("RECEIPT T A1 {at("04:05")} 200")
+  expect desk.ask("STATUS T").size == 1 and outcomes(edit desk) == "200.00 unclear"
+}
+
+test "after a day, a purchase still waits for a pending rise, and not for a pending fall" {
+  var desk = just_parked(60)
+  (liters, verdict) = each((Liters(200), "waiting"), (Liters(-100), "short"))
+  desk.fill([liters])
+  desk.park_until("09:00")
+  desk.tell("RECEIPT T A1 {at("04:20")} 200")
+  desk.tell("RECEIPT T A2 {at("08:00")} 200")
+  expect outcomes(edit desk) == "200.00 {verdict}, 200.00 short"
 }

@@ -64,6 +64,12 @@ pub fn Office.drive(edit self, minutes: Int = 180, speed: Int = 60) {
 
 pub fn Office.park(edit self, minutes: Int) { @read(minutes, 0, []) }
 
+// Parks until the reading at these hours and minutes on 2026-09-22.
+pub fn Office.park_until(edit self, clock: Str) {
+  end = time.parse(at(clock)) else panic("it's valid")
+  @park((end + 24h - @time).seconds() / 60)
+}
+
 pub fn Office.fill(edit self, liters: [Liters]) {
   @park(10)
   @read(10, 0, liters)

@@ -7,6 +7,9 @@ import ./units { Liters }
 // The books have to be closed this far past a purchase, since a refill can be posted late.
 const time_to_close = 2h
 
+// A parked truck's books may not close for weeks, so this much of its readings is enough too.
+const longest_wait = 24h
+
 const min_tolerance: Liters = 10
 
 // In km/h. Nobody tops up between two readings that are this fast.
@@ -21,7 +24,9 @@ pub data Audit {
   capacity: Liters,   // of all the tanks
   books: List<Span>,  // each supply's, from opening to last closing, or empty if one has none
   doubts: SpanSet,    // the unobserved events and the adjustments
+  latest_reading: Moment?,
   pending_rises: List<Span>,
+  pending_gaps: List<Span>,  // those that are no event yet, or that no level has shown yet
 }
 
 pub type Pace = standing | fast
@@ -38,13 +43,15 @@ spec fn is_far(span: Span, purchase: Purchase) -> Bool {
 
 // `has_one_pace` says whether all the readings in a span do. It's only asked if that matters.
 pub fn judge(purchase: Purchase, audit: Audit, has_one_pace: fn(Span) -> Bool) -> Verdict {
-  // **No hasty blame.** A short purchase has closed books, and nothing in its reach that could hide
-  // a refill.
+  // **No hasty blame.** A short purchase has closed books or is a day old, and has nothing in its
+  // reach that could hide a refill.
+  spec has_closed_books = every books in audit.books { books.to - purchase.span.to >= 2h }
+  spec has_had_a_day = audit.latest_reading is some(time) and time - purchase.span.to >= 24h
   claim if result is :short {
     audit.books.size > 0
-      and (every books in audit.books {
-        purchase.span.from - books.from >= 30m and books.to - purchase.span.to >= 2h
-      })
+      and (every books in audit.books { purchase.span.from - books.from >= 30m })
+      and (has_closed_books
+        or (has_had_a_day and every gap in audit.pending_gaps { is_far(gap, purchase) }))
       and (every doubt: Span {
         if audit.doubts.covers(doubt) { is_far(doubt, purchase) }
       })
@@ -60,7 +67,8 @@ pub fn judge(purchase: Purchase, audit: Audit, has_one_pace: fn(Span) -> Bool) -
   }
 
   is_closed = audit.books.all(books => books.to - purchase.span.to >= time_to_close)
-  if audit.books.is_empty() or not is_closed { return :waiting }
+  is_overdue = audit.latest_reading is some(time) and time - purchase.span.to >= longest_wait
+  if audit.books.is_empty() or not (is_closed or is_overdue) { return :waiting }
 
   missing = purchase.missing()
   if missing.abs() * 20 <= audit.capacity or missing.abs() <= min_tolerance { return :matched }
@@ -72,6 +80,9 @@ pub fn judge(purchase: Purchase, audit: Audit, has_one_pace: fn(Span) -> Bool) -
   could_be_top_up = purchase.refill_ids().is_empty() and purchase.paid() * 5 <= audit.capacity
   if could_be_top_up and not has_one_pace(reach) { return :unclear }
   if missing < 0 { return :extra }
+
+  // The events so far say that it's short, but open books haven't posted all that happened.
+  if not is_closed and audit.pending_gaps.any(gap => gap.touches(reach)) { return :unclear }
 
   // A slow rise is dated from the start of its stop, which can be before the books were closed.
   if audit.pending_rises.any(rise => rise.touches(reach)) { :waiting } else { :short }

@@ -19,7 +19,19 @@ fn bought(paid: Paid, seen: Liters) -> Purchase {
 
 // Books that cover just enough to judge a purchase at noon.
 fn clear(capacity: Liters = 600) -> Audit {
-  Audit { capacity, books: [span(-30m, 2h)], doubts: SpanSet([]), pending_rises: [] }
+  Audit {
+    capacity,
+    books: [span(-30m, 2h)],
+    doubts: SpanSet([]),
+    latest_reading: noon + 2h,
+    pending_rises: [],
+    pending_gaps: [],
+  }
+}
+
+// Books that were last closed before noon, and just enough readings to judge without them.
+fn overdue() -> Audit {
+  Audit { ..clear(), books: [span(-5h, -1h)], latest_reading: noon + 24h }
 }
 
 fn verdict(paid: Paid, seen: Liters, audit: Audit = clear()) -> Verdict {
@@ -31,6 +43,12 @@ test "a purchase waits until every supply's books are closed 2 hours past it" {
   expect verdict(200, 200, Audit { ..clear(), books: [] }) == :waiting
   expect verdict(200, 200, Audit { ..clear(), books: [span(-1h, 3h), span(-1h, 2h - 1s)] })
     == :waiting
+}
+
+test "or until the latest reading is 24 hours past it, if every supply has books" {
+  expect verdict(200, 200, overdue()) == :matched
+  expect verdict(200, 200, Audit { ..overdue(), latest_reading: noon + 24h - 1s }) == :waiting
+  expect verdict(200, 200, Audit { ..overdue(), books: [] }) == :waiting
 }
 
 test "it's matched within 5% of the capacity or 10 liters, either way" {
@@ -66,6 +84,15 @@ test "a pending rise in its reach holds back a short, and no other verdict" {
   expect verdict(300, 200, audit) == :waiting
   expect verdict(200, 200, audit) == :matched and verdict(100, 200, audit) == :extra
   expect verdict(300, 200, Audit { ..clear(), pending_rises: [span(30m + 1s, 5h)] }) == :short
+}
+
+test "after a day, a pending gap in its reach makes a short unclear, and no other verdict" {
+  audit = Audit { ..overdue(), pending_gaps: [each(span(-5h, -30m), span(30m, 5h))] }
+  expect verdict(300, 200, audit) == :unclear
+  expect verdict(200, 200, audit) == :matched and verdict(100, 200, audit) == :extra
+
+  outside: List<Span> = [span(-5h, -30m - 1s), span(30m + 1s, 5h)]
+  expect verdict(300, 200, Audit { ..overdue(), pending_gaps: outside }) == :short
 }
 
 fn pace_at(speed: Speed, engine: Engine) -> Pace? {
