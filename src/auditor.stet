@@ -97,9 +97,17 @@ pub fn Auditor.waiting(self, gauge: Gauge) -> List<Change> {
   changes.summary(@pending, gauge.noise())
 }
 
-// The rises that may yet be refills, including any that `waiting` takes to be a recovery.
-pub fn Auditor.pending_rises(self) -> List<Change> {
-  @pending.filter(change => change.kind() is :refill)
+// The rises that may yet be refills. They're given both as they were spotted, since `waiting` takes
+// some to be a recovery, and as it joins them, since those at one stop will make one event.
+pub fn Auditor.pending_rises(self, gauge: Gauge) -> List<Change> {
+  (@pending + @waiting(gauge)).filter(change => change.kind() is :refill)
+}
+
+// The rises that would be posted if the latest level were on level ground. A quick top-up is never
+// pending, so it only shows here.
+pub fn Auditor.likely_rises(self, gauge: Gauge) -> List<Change> {
+  posted = @verdict_at(gauge, @latest_level()).closing.changes
+  posted.filter(change => change.kind() is not :unobserved and change.liters > gauge.noise())
 }
 
 // A new change starts the watch again, but falls that were back on a road that's marked level, or

@@ -41,6 +41,9 @@ pub fn purchases_in(
     pending_rises: known.supplies
       .flat_map(each => each.pending_rises())
       .map(rise => spans.of_change(rise)),
+    likely_rises: known.supplies
+      .flat_map(each => each.likely_rises())
+      .map(rise => spans.of_change(rise)),
     pending_gaps: pending_gaps(known),
   }
 

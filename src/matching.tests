@@ -343,3 +343,57 @@ test "after a day, a purchase still waits for a pending rise, and not for a pend
   desk.tell("RECEIPT T A2 {at("08:00")} 200")
   expect outcomes(edit desk) == "200.00 {verdict}, 200.00 short"
 }
+
+test "a purchase between two rises at one stop waits, since they'll be one refill" {
+  var desk = just_parked(60)
+  desk.fill([100])
+  desk.park(240)
+  desk.fill([100])
+  desk.park_until("07:00")
+  desk.tell("RECEIPT T A1 {at("06:30")} 200")
+  expect outcomes(edit desk) == "200.00 waiting"
+  desk.drive()
+  expect outcomes(edit desk) == "0.00 matched"
+}
+
+// A stop that's too quick to settle a level, and is followed by slow road and a day parked.
+fn Office.top_up_and_park(edit self, liters: Liters) {
+  @read(2, 0, [liters])
+  @drive(10, speed: 30)
+  @park_until("07:00")
+}
+
+test "a purchase waits for a quick top-up that only level ground will find" {
+  var desk = just_parked(0)
+  (liters, later) = each((Liters(110), "20.00 matched"), (Liters(80), "50.00 short"))
+  desk.top_up_and_park(liters)
+  desk.tell("RECEIPT T A1 {at("03:02")} 130")
+  expect desk.ask("STATUS T").size == 1 and outcomes(edit desk) == "130.00 waiting"
+
+  // The refill runs up to the level that it's checked against, and the books close 2 hours later.
+  desk.drive(300)
+  expect outcomes(edit desk) == later
+}
+
+test "it waits for that too if the books have never been checked on level ground" {
+  var desk = Office()
+  desk.park(170)
+  desk.drive(10, speed: 30)
+  desk.top_up_and_park(110)
+  desk.tell("RECEIPT T A1 {at("03:02")} 130")
+  expect outcomes(edit desk) == "130.00 waiting"
+}
+
+test "a quick stop doesn't hold it back if the level rose by no more than the noise" {
+  var desk = just_parked(0)
+  desk.top_up_and_park(each(-50, 0, 10))
+  desk.tell("RECEIPT T A1 {at("03:02")} 130")
+  expect outcomes(edit desk) == "130.00 short"
+}
+
+test "a slope in the workshop doesn't hold back a purchase whose reach is all standing" {
+  var desk = just_parked(0)
+  desk.top_up_and_park(50)
+  desk.tell("RECEIPT T A1 {at("05:00")} 250")
+  expect outcomes(edit desk) == "250.00 short"
+}

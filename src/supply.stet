@@ -51,7 +51,9 @@ pub fn Supply.pending(self) -> List<Change> {
   if @auditor is some(current) { current.waiting(@gauge) } else { [] }
 }
 
-pub fn Supply.pending_rises(self) -> List<Change> { @auditor?.pending_rises() else [] }
+pub fn Supply.pending_rises(self) -> List<Change> { @auditor?.pending_rises(@gauge) else [] }
+
+pub fn Supply.likely_rises(self) -> List<Change> { @auditor?.likely_rises(@gauge) else [] }
 
 // `amounts` has what the reading shows in each of the truck's tanks. Nothing after this sees more
 // than their total.

@@ -26,6 +26,7 @@ pub data Audit {
   doubts: SpanSet,    // the unobserved events and the adjustments
   latest_reading: Moment?,
   pending_rises: List<Span>,
+  likely_rises: List<Span>,  // those that closing the books now would post
   pending_gaps: List<Span>,  // those that are no event yet, or that no level has shown yet
 }
 
@@ -85,5 +86,9 @@ pub fn judge(purchase: Purchase, audit: Audit, has_one_pace: fn(Span) -> Bool) -
   if not is_closed and audit.pending_gaps.any(gap => gap.touches(reach)) { return :unclear }
 
   // A slow rise is dated from the start of its stop, which can be before the books were closed.
-  if audit.pending_rises.any(rise => rise.touches(reach)) { :waiting } else { :short }
+  if audit.pending_rises.any(rise => rise.touches(reach)) { return :waiting }
+
+  // A rise that no stop showed is dated from the last closing, and may be this purchase's top-up.
+  may_be_topped_up = not is_closed and audit.likely_rises.any(rise => rise.touches(reach))
+  if may_be_topped_up and not has_one_pace(reach) { :waiting } else { :short }
 }

@@ -25,6 +25,7 @@ fn clear(capacity: Liters = 600) -> Audit {
     doubts: SpanSet([]),
     latest_reading: noon + 2h,
     pending_rises: [],
+    likely_rises: [],
     pending_gaps: [],
   }
 }
@@ -93,6 +94,20 @@ test "after a day, a pending gap in its reach makes a short unclear, and no othe
 
   outside: List<Span> = [span(-5h, -30m - 1s), span(30m + 1s, 5h)]
   expect verdict(300, 200, Audit { ..overdue(), pending_gaps: outside }) == :short
+}
+
+test "after a day, a likely rise holds back a short whose reach could hide a top-up" {
+  audit = Audit { ..overdue(), likely_rises: [span(30m, 24h)] }
+  expect verdict(300, 200, audit) == :waiting
+  expect verdict(200, 200, audit) == :matched and verdict(100, 200, audit) == :extra
+  expect judge(bought(300, 200), audit, reach => reach == span(-30m, 30m)) == :short
+  expect verdict(300, 200, Audit { ..overdue(), likely_rises: [span(30m + 1s, 24h)] }) == :short
+}
+
+test "with closed books, neither a day nor what it brings makes a difference" {
+  all: List<Span> = [span(-5h, 24h)]
+  audit = Audit { ..clear(), latest_reading: noon + 24h, likely_rises: all, pending_gaps: all }
+  expect verdict(300, 200, audit) == :short
 }
 
 fn pace_at(speed: Speed, engine: Engine) -> Pace? {
