@@ -94,7 +94,8 @@
 - A purchase waits until the books are closed 2 hours past its end, or the truck's latest reading is
   24 hours past it. The server's clock plays no part.
 - One that would be `short` is `waiting` while a rise in its reach is pending, even if the books are
-  closed or a day has passed. Rises at one stop count as one, from the first to the last.
+  closed or a day has passed. Rises at one stop that would make one refill count from the first to
+  the last.
 - One that would be `short` before its books are closed is `unclear` if its reach touches a gap that's
   no event yet, or the time since some tank's latest level began. Like its event, a gap runs from the
   level before it through the level after it.

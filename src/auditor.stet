@@ -97,10 +97,12 @@ pub fn Auditor.waiting(self, gauge: Gauge) -> List<Change> {
   changes.summary(@pending, gauge.noise())
 }
 
-// The rises that may yet be refills. They're given both as they were spotted, since `waiting` takes
-// some to be a recovery, and as it joins them, since those at one stop will make one event.
+// The rises that may yet be refills, including any that `waiting` takes to be a recovery. Those at
+// one stop can make one event, so they're also given as `waiting` or a closing would join them.
 pub fn Auditor.pending_rises(self, gauge: Gauge) -> List<Change> {
-  (@pending + @waiting(gauge)).filter(change => change.kind() is :refill)
+  spotted = (@pending + @waiting(gauge)).filter(change => change.kind() is :refill)
+  joined = @likely_rises(gauge).filter(rise => spotted.any(first => first.before == rise.before))
+  spotted + joined
 }
 
 // The rises that would be posted if the latest level were on level ground. A quick top-up is never

@@ -356,6 +356,22 @@ test "a purchase between two rises at one stop waits, since they'll be one refil
   expect outcomes(edit desk) == "0.00 matched"
 }
 
+test "it waits too if they only join once a fall between them is found to end a slope" {
+  var desk = just_parked(0)
+  desk.read(1, 0, [100])
+  desk.park(60)
+  desk.fill([50])
+  desk.park(240)
+  desk.fill([-25])
+  desk.fill([35])
+  desk.park_until("07:00")
+  desk.tell("RECEIPT T A1 {at("06:30")} 200")
+  expect desk.ask("STATUS T").map(line => line.contains(" kind=fall ")).has(true)
+  expect outcomes(edit desk) == "200.00 waiting"
+  desk.drive()
+  expect desk.ask("PURCHASES T") is [line] and line.contains(" receipts=A1 refills=1 ")
+}
+
 // A stop that's too quick to settle a level, and is followed by slow road and a day parked.
 fn Office.top_up_and_park(edit self, liters: Liters) {
   @read(2, 0, [liters])
