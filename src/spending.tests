@@ -44,7 +44,13 @@ fn listed_in(all: [Text], name: Str) -> List<Text> {
 }
 
 // A drawn trip with receipts at any of its times, sent before or after their readings.
-data Drawn { desk: Office, rng: random.Rng, gaps: List<(Moment, Moment)> = [], receipts: Int = 0 }
+data Drawn {
+  desk: Office,
+  rng: random.Rng,
+  gaps: List<(Moment, Moment)> = [],
+  fills: List<(Moment, Moment)> = [],  // with the levels on each side
+  receipts: Int = 0,
+}
 
 fn Drawn.go_on(edit self) {
   match @rng.below(7) {
@@ -62,7 +68,9 @@ fn Drawn.go_on(edit self) {
   }
 
   if @desk.fuel[0] < 300 {
+    began = @desk.time
     @desk.read(1 + @rng.below(200), 0, [Liters(1) * (100 + @rng.below(180))])
+    @fills.push((began - 5m, @desk.time + 5m))
   }
 
   @receipts += 1
@@ -116,4 +124,119 @@ fn moment(line: Str, name: Str) -> Moment {
 
 fn is_near(purchase: Str, from: Moment, to: Moment) -> Bool {
   from - moment(purchase, "to") <= 30m and moment(purchase, "from") - to <= 30m
+}
+
+// The verdict in the ticket's own words, from the other replies and the events so far.
+fn plain_verdict(edit desk: Office, purchase: Str) -> Verdict {
+  books = desk.ask("BALANCE T").first() else return :waiting
+  if not is_closed(books, purchase) and desk.time < moment(purchase, "to") + 24h { return :waiting }
+
+  missing = liters(purchase, "missing")
+  if -30 <= missing <= 30 { return :matched }
+
+  has_doubt = desk.ask("EVENTS T").any(event => {
+    field(event, "kind") is "unobserved" | "adjustment"
+      and is_near(purchase, moment(event, "from"), moment(event, "to"))
+  })
+
+  if has_doubt or moment(purchase, "from") - 30m < moment(books, "from") { return :unclear }
+  is_small = field(purchase, "refills").is_empty() and liters(purchase, "paid") <= 120
+  if is_small and not is_steady(edit desk, purchase) { return :unclear }
+  if missing > 0 { :short } else { :extra }
+}
+
+fn is_closed(books: Str, purchase: Str) -> Bool {
+  moment(books, "to") >= moment(purchase, "to") + 2h
+}
+
+// Whether the readings in a purchase's reach are all parked, or all on the open road.
+fn is_steady(edit desk: Office, purchase: Str) -> Bool {
+  speeds = desk.all_pages("READINGS T")
+    .filter(line => is_near(purchase, moment(line, "time"), moment(line, "time")))
+    .map(line => field(line, "speed"))
+  speeds.all(speed => speed == "0") or speeds.all(speed => speed == "60")
+}
+
+// Ends the trip on unmarked ground that closes no books, with a receipt for each thing that
+// happens.
+fn Drawn.go_to_workshop(edit self) {
+  @desk.mark = ""
+  for i in 0..6 {
+    match @rng.below(6) {
+      0 => {
+        @fills.push((@desk.time + 5m, @desk.time + 25m))
+        @desk.fill([(580 - @desk.fuel[0]).div(2, :down)])
+      }
+      1 => {
+        @desk.drive(5, speed: 30)
+        @desk.read(2, 0, [min(580 - @desk.fuel[0], Liters(1) * @rng.below(120))])
+        @desk.drive(10, speed: 30)
+      }
+      2 => {
+        @gaps.push((@desk.time, @desk.time + 21m))
+        @desk.go_silent(20, 0)
+        @desk.park(1)
+      }
+      3 => @desk.fill([Liters(-1) * @rng.below(30)])
+      else => @desk.park(40)
+    }
+
+    @desk.tell("RECEIPT T W{i} {lines.timestamp(@desk.time - 10m)} {1 + @rng.below(300)}")
+    @desk.park(@rng.below(120))
+  }
+
+  @desk.park(20 * 60 + @rng.below(5 * 60))
+}
+
+test "after a drawn day in a workshop, verdicts are the ticket's, except for a hasty short" {
+  set_time_limit(120s)
+  var trip = Drawn { desk: Office(), rng: random.new(u32(each(0..150))) }
+  for _ in 0..4 { trip.go_on() }
+
+  trip.go_to_workshop()
+  status = trip.desk.ask("STATUS T")
+
+  // What the same truck's refills turn out to be, once it's on level ground.
+  var later = copy trip.desk
+  later.mark = "level"
+  later.park(15)
+  found = later.ask("EVENTS T {trip.desk.ask("EVENTS T").size + 1}")
+
+  for line in trip.desk.ask("PURCHASES T") {
+    verdict = Verdict.from_name(field(line, "verdict")) else panic("it's a verdict")
+    plain = plain_verdict(edit trip.desk, line)
+    if plain is not :short {
+      expect verdict == plain
+      continue
+    }
+
+    has_gap = status.any(change => is_kind_near(change, "unobserved", line))
+    has_rise = status.any(change => is_kind_near(change, "rise", line))
+
+    // In books that were never checked on level ground, a top-up is an adjustment.
+    has_refill = found.any(event => {
+      is_kind_near(event, "refill", line)
+        or (is_kind_near(event, "adjustment", line) and liters(event, "liters") > 12)
+    })
+
+    if has_gap {
+      expect verdict == :unclear
+    } else if has_rise or (has_refill and not is_steady(edit trip.desk, line)) {
+      expect verdict == :waiting
+    } else if has_refill or trip.fills.any(((from, to)) => is_near(line, from, to)) {
+      // STATUS doesn't show a rise that seems to be a recovery, which may or may not be joined.
+      expect verdict is :short | :waiting
+    } else {
+      expect verdict == :short
+    }
+
+    if verdict is :short {
+      for (from, to) in trip.gaps { expect not is_near(line, from, to) }
+    }
+  }
+}
+
+fn is_kind_near(change: Str, kind: Str, purchase: Str) -> Bool {
+  change.contains(" kind={kind} ")
+    and is_near(purchase, moment(change, "from"), moment(change, "to"))
 }
