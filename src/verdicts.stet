@@ -67,6 +67,17 @@ pub fn judge(purchase: Purchase, audit: Audit, has_one_pace: fn(Span) -> Bool) -
     -10 <= unseen <= 10 or -audit.capacity <= unseen * 20 <= audit.capacity
   }
 
+  // **A day is enough.** Nothing is judged sooner without closed books, and only a rise that could
+  // be the missing fuel makes a purchase wait longer.
+  spec is_due = audit.books.size > 0 and (has_closed_books or has_had_a_day)
+  claim if not is_due { result is :waiting }
+  claim if is_due and result is :waiting {
+    unseen > 10
+      and unseen * 20 > audit.capacity
+      and ((any rise in audit.pending_rises { not is_far(rise, purchase) })
+        or (any rise in audit.likely_rises { not is_far(rise, purchase) }))
+  }
+
   is_closed = audit.books.all(books => books.to - purchase.span.to >= time_to_close)
   is_overdue = audit.latest_reading is some(time) and time - purchase.span.to >= longest_wait
   if audit.books.is_empty() or not (is_closed or is_overdue) { return :waiting }
@@ -91,4 +102,21 @@ pub fn judge(purchase: Purchase, audit: Audit, has_one_pace: fn(Span) -> Bool) -
   // A rise that no stop showed is dated from the last closing, and may be this purchase's top-up.
   may_be_topped_up = not is_closed and audit.likely_rises.any(rise => rise.touches(reach))
   if may_be_topped_up and not has_one_pace(reach) { :waiting } else { :short }
+}
+
+// **Closed books decide.** Once they're closed 2 hours past a purchase, its verdict doesn't depend
+// on the latest reading, or on what's only looked at after a day.
+pub proof fn closed_books_decide(purchase: Purchase, audit: Audit, has_one_pace: Bool) {
+  require every books in audit.books { books.to - purchase.span.to >= 2h }
+
+  spec without_day = Audit { ..audit, latest_reading: none, likely_rises: [], pending_gaps: [] }
+  claim judge(purchase, audit, _ => has_one_pace) == judge(purchase, without_day, _ => has_one_pace)
+}
+
+// **No blame for a top-up.** With open books, a purchase whose reach could hide one isn't short
+// while a likely rise touches that reach.
+pub proof fn top_up_is_not_short(purchase: Purchase, audit: Audit) {
+  require any books in audit.books { books.to - purchase.span.to < 2h }
+  require any rise in audit.likely_rises { not is_far(rise, purchase) }
+  claim judge(purchase, audit, _ => false) is not :short
 }
