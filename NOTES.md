@@ -101,6 +101,8 @@
   level before it through the level after it.
 - Failing that, it's `waiting` if closing the books at the latest level would find a rise of over the
   noise across its reach, unless the readings in its reach are all standing, or all at 50 km/h or more.
+  Liters that would be added to a gap or a refill, or leave the engine less than three quarters of its
+  usual burn, count as a rise since the last closing.
 - A reading in a purchase's reach is standing as it is for a level: up to 2 km/h, or up to 10 with the
   engine off.
 - Nothing is removed. Tanks and links can't change after a truck's first reading, so a truck whose

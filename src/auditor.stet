@@ -101,15 +101,31 @@ pub fn Auditor.waiting(self, gauge: Gauge) -> List<Change> {
 // one stop can make one event, so they're also given as `waiting` or a closing would join them.
 pub fn Auditor.pending_rises(self, gauge: Gauge) -> List<Change> {
   spotted = (@pending + @waiting(gauge)).filter(change => change.kind() is :refill)
-  joined = @likely_rises(gauge).filter(rise => spotted.any(first => first.before == rise.before))
+  joined = @likely_rises(gauge).filter(rise => {
+    spotted.any(first => first.before == rise.before)
+      and spotted.any(last => last.after == rise.after)
+  })
+
   spotted + joined
 }
 
-// The rises that would be posted if the latest level were on level ground. A quick top-up is never
+// The rises that would be found if the latest level were on level ground. A quick top-up is never
 // pending, so it only shows here.
 pub fn Auditor.likely_rises(self, gauge: Gauge) -> List<Change> {
-  posted = @verdict_at(gauge, @latest_level()).closing.changes
-  posted.filter(change => change.kind() is not :unobserved and change.liters > gauge.noise())
+  latest = @latest_level()
+  closing = @verdict_at(gauge, latest).closing
+
+  // A gap, a refill or the engine can take it up, but may yet be posted at a level before it.
+  least = gauge.rates.burn(@check.level.odometer, latest.odometer).least
+  liters = inflow(closing.changes) - inflow(@pending) + max(least - closing.consumption, 0)
+  taken_up = Change { before: @check.level, after: latest, liters }
+
+  rises = closing.changes.filter(change => change.kind() is not :unobserved) + [taken_up]
+  rises.filter(change => change.liters > gauge.noise())
+}
+
+fn inflow(all: [Change]) -> Liters {
+  changes.total(all, :refill) + changes.total(all, :unobserved)
 }
 
 // A new change starts the watch again, but falls that were back on a road that's marked level, or

@@ -391,6 +391,24 @@ test "a purchase waits for a quick top-up that only level ground will find" {
   expect outcomes(edit desk) == later
 }
 
+test "it waits for that too if an earlier change or the engine could take up the liters" {
+  var desk = just_parked(10)
+  match each(0..3) {
+    0 => desk.go_silent(20, 0)
+    1 => desk.fill([50])
+    else => desk.drive(400, speed: 30)
+  }
+
+  desk.drive(90)
+  paid_at = lines.timestamp(desk.time + 2m)
+  desk.top_up_and_park(110)
+  desk.park(6 * 60)
+  desk.tell("RECEIPT T A1 {paid_at} 130")
+  expect outcomes(edit desk) == "130.00 waiting"
+  desk.drive(300)
+  expect outcomes(edit desk).ends_with("20.00 matched")
+}
+
 test "it waits for that too if the books have never been checked on level ground" {
   var desk = Office()
   desk.park(170)
@@ -409,6 +427,13 @@ test "a quick stop doesn't hold it back if the level rose by no more than the no
 
 test "a slope in the workshop doesn't hold back a purchase whose reach is all standing" {
   var desk = just_parked(0)
+
+  // A quick fill is pending, and begins at the level that the books were closed on.
+  if each(false, true) {
+    desk.read(2, 0, [150])
+    desk.drive(10, speed: 30)
+  }
+
   desk.top_up_and_park(50)
   desk.tell("RECEIPT T A1 {at("05:00")} 250")
   expect outcomes(edit desk) == "250.00 short"

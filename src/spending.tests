@@ -49,6 +49,7 @@ data Drawn {
   rng: random.Rng,
   gaps: List<(Moment, Moment)> = [],
   fills: List<(Moment, Moment)> = [],  // with the levels on each side
+  top_ups: List<(Moment, Liters)> = [],
   receipts: Int = 0,
 }
 
@@ -169,7 +170,9 @@ fn Drawn.go_to_workshop(edit self) {
       }
       1 => {
         @desk.drive(5, speed: 30)
-        @desk.read(2, 0, [min(580 - @desk.fuel[0], Liters(1) * @rng.below(120))])
+        amount = min(580 - @desk.fuel[0], Liters(1) * @rng.below(120))
+        @desk.read(2, 0, [amount])
+        @top_ups.push((@desk.time, amount))
         @desk.drive(10, speed: 30)
       }
       2 => {
@@ -219,12 +222,19 @@ test "after a drawn day in a workshop, verdicts are the ticket's, except for a h
         or (is_kind_near(event, "adjustment", line) and liters(event, "liters") > 12)
     })
 
+    could_hide = not is_steady(edit trip.desk, line)
+
+    // A top-up that makes up for a fall is its recovery, and never a refill.
+    has_top_up = trip.top_ups.any(((end, amount)) => amount > 60 and is_near(line, end, end))
+      and not status.any(change => change.contains(" kind=fall "))
     if has_gap {
       expect verdict == :unclear
-    } else if has_rise or (has_refill and not is_steady(edit trip.desk, line)) {
+    } else if has_rise or (has_refill and could_hide) or has_top_up {
       expect verdict == :waiting
-    } else if has_refill or trip.fills.any(((from, to)) => is_near(line, from, to)) {
-      // STATUS doesn't show a rise that seems to be a recovery, which may or may not be joined.
+    } else if has_refill
+        or trip.fills.any(((from, to)) => is_near(line, from, to))
+        or (could_hide and not trip.top_ups.is_empty()) {
+      // No reply shows a rise that seems to be a recovery, or a top-up that goes to another event.
       expect verdict is :short | :waiting
     } else {
       expect verdict == :short

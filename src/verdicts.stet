@@ -26,7 +26,7 @@ pub data Audit {
   doubts: SpanSet,    // the unobserved events and the adjustments
   latest_reading: Moment?,
   pending_rises: List<Span>,
-  likely_rises: List<Span>,  // those that closing the books now would post
+  likely_rises: List<Span>,  // those that closing the books now would find
   pending_gaps: List<Span>,  // those that are no event yet, or that no level has shown yet
 }
 
