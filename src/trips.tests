@@ -314,7 +314,7 @@ table Fill | least: F64 | most: F64 {
 
 // The truck stands for up to 10 minutes on each side of the fill. A rough approach has up to 20
 // minutes of slow road on each side, and a pump whose slope shows up to 50 liters either way.
-fn honest_verdict(seed: u32, has_marks: Bool, fill: Fill, is_rough: Bool) -> Verdict {
+fn trip_with_fill(seed: u32, has_marks: Bool, fill: Fill, is_rough: Bool) -> (Trip, Moment) {
   var trip = Trip(seed, has_marks)
   trip.cruise(150)
   for _ in 0..2 { trip.wander() }
@@ -329,6 +329,12 @@ fn honest_verdict(seed: u32, has_marks: Bool, fill: Fill, is_rough: Bool) -> Ver
   paid_at = trip.time
   trip.park(trip.rng.below(11), tilt)
   if is_rough { trip.go(Stretch { minutes: trip.rng.below(21), speed: 30 }) }
+  (trip, paid_at)
+}
+
+fn honest_verdict(seed: u32, has_marks: Bool, fill: Fill, is_rough: Bool) -> Verdict {
+  (begun, paid_at) = trip_with_fill(seed, has_marks, fill, is_rough)
+  var trip = begun
   for _ in 0..2 { trip.wander() }
 
   trip.cruise(300)
@@ -354,4 +360,22 @@ test "few honest purchases are short" {
     (true, Fill.large, true, "waiting=0 matched=99 unclear=1 short=0 extra=0"),
   )
   expect honest_verdicts(100, has_marks, fill, is_rough) == expected
+}
+
+// The truck goes from the pump to a day on unmarked ground, whose slope shows up to 50 liters.
+fn verdict_after_a_day(seed: u32, fill: Fill) -> Verdict {
+  (begun, paid_at) = trip_with_fill(seed, false, fill, is_rough: true)
+  var trip = begun
+  trip.go(Stretch { minutes: 5, speed: 30 })
+  trip.park(25 * 60, trip.between(-50.0, 50.0))
+  trip.verdict_on_fill(paid_at)
+}
+
+// README.md has this for 1,000 seeds. Of those, 106 and 709 were once short, with a gap pending.
+test "an honest purchase isn't short after a day parked, though its refill isn't posted" {
+  set_time_limit(120s)
+  (fill, expected) = each((Fill.small, Verdict.unclear), (Fill.large, Verdict.waiting))
+  for seed in List.filled_by(60, i => i) + [106, 709] {
+    expect verdict_after_a_day(u32(seed), fill) == expected
+  }
 }

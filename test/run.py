@@ -100,6 +100,13 @@ def check_most_receipts():
     assert bought == [f"receipts={each}" for each in [",".join(numbers[1:half])] + numbers[half:]]
     assert client.ask("SPENDING buyer")[0].startswith("spending paid=9999900000.00 seen=0.00 waiting=9999900000.00 ")
 
+    # Its books open before them all and never close. A day of readings is enough for all but the last.
+    client.ask("TANK buyer main 0:0 6000:600")
+    for minute in range(4):
+        client.ask(f"READ buyer {stamp(-MAX_RECEIPTS * 1801 + 60 * minute)} 0 off 4000")
+    client.ask(f"READ buyer {stamp(24 * 3600 - 1802)} 0 off 4000")
+    assert " waiting=100000.00 matched=0.00 unclear=9999800000.00 short=0.00 " in client.ask("SPENDING buyer")[0]
+
 
 server = start_server()
 try:
