@@ -139,14 +139,27 @@ receipts and voids can change them. A receipt never changes a level, an event or
 `refills` has event ids, `seen` is their liters, and `missing` is paid minus seen. A purchase's *reach*
 is its span and 30 minutes on each side, and *capacity* is that of all the truck's tanks. The verdict
 is the first that fits:
-1. `waiting`: some tank's books aren't yet closed up to 2 hours after it ends. One that would be
-   `short` also waits while a rise in its reach waits for level ground.
+1. `waiting`: some tank's books aren't yet closed up to 2 hours after it ends, and the truck's latest
+   reading is less than 24 hours after it ends. A truck with no tanks, or with a tank that has no level
+   yet, has only `waiting` purchases.
 2. `matched`: missing, either way, is at most 5% of capacity, or at most 10 liters.
 3. `unclear`: its reach touches an unobserved event or an adjustment, or begins before some tank's
    books opened. A quick top-up can go unseen, so one with no refill and at most a fifth of capacity
    paid is unclear too, unless the readings in its reach are all standing, or all at 50 km/h or more.
 4. `short`: more was paid than seen.
 5. `extra`: more was seen than paid.
+
+**A day is long enough.** On unmarked ground a parked truck's books never close, so from exactly 24
+hours on, a purchase is judged from the events so far. The day is counted by the truck's readings, and
+not by the server's clock. It closes no books, and changes no level, event or balance.
+
+**No purchase is `short` while its refill waits for level ground, or with a gap in its reach.** Neither
+is an event yet, so one that would be `short` gets another verdict in these cases:
+- `unclear`, if its books are open and its reach touches a gap that's no event yet, or the time since
+  some tank's latest level began.
+- `waiting`, while a rise in its reach is pending, however long that takes.
+- `waiting`, if its books are open, its reach could hide a quick top-up, and the latest level shows a
+  rise since the last closing that no stop did. A slope where the truck is parked can look like that.
 
 **`short` isn't a drop, and doesn't say who took the fuel,** or that anyone did. The pump may have
 given less than it charged for, fuel may have gone into a can, or been siphoned and bought back, or the
@@ -167,6 +180,10 @@ second is for one on a slope that shows up to 50 liters, with slow road around i
 | No marks, 120 to 300 liters | **1.9%**, **3.2%** | 1.0%, 1.3% | 3.7%, 2.9% |
 | With marks, 30 to 120 liters | 0.01%, 0.01% | None, 0.01% | 2.7%, 4.0% |
 | With marks, 120 to 300 liters | 0.05%, 0.08% | 0.02%, 0.02% | 3.4%, 2.4% |
+
+Those trips ended on open road. In 2,000 more with no marks, the truck went from the pump to a day
+parked on a slope, and none was then `short`. The fills of up to 120 liters were `unclear`, and the
+larger ones were still `waiting`.
 
 ## What's proved
 Most of these are about settled levels. They use the server's own estimate of the engine's burn, of what
@@ -241,9 +258,14 @@ as 0, and they're given any other speed as it was sent. That the reports are the
   30 minutes from the next. That it joins nothing further apart is only tested, against a slow model.
 - Paid minus seen equals the five verdicts' liters exactly. That periods which meet add up is only
   tested, and so is reading the right receipts and events for a period.
-- A purchase is only `short` if the books opened by the start of its reach and are closed 2 hours past
-  its end, and its reach touches none of the unobserved events, adjustments and pending rises that were
-  found. Finding those and the books' times is only tested, and so is that every gap is among them.
+- A purchase is `waiting` until its books are closed 2 hours past its end, or have opened and the latest
+  reading is 24 hours past it. After that it only waits if too little was seen, and its reach touches a
+  rise that was found. Once the books are closed that far, the day makes no difference to its verdict.
+- A purchase is only `short` if the books opened by the start of its reach, and its reach touches none
+  of the unobserved events, adjustments and pending rises that were found. With open books, it also
+  touches none of the pending gaps that were found, nor a likely top-up if its readings could hide one.
+  Finding all those, the books' times and the latest reading is only tested, and so is that every gap
+  and every waiting refill is among them.
 - A `matched` purchase is within 10 liters or 5% of capacity, and a `short` or an `extra` one is beyond
   both, in its own direction. That a purchase gets the first verdict that fits is only tested.
 
