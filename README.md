@@ -186,54 +186,67 @@ parked on a slope, and none was then `short`. The fills of up to 120 liters were
 larger ones were still `waiting`.
 
 ## What's proved
-Most of these are about settled levels. They use the server's own estimate of the engine's burn, of what
-the levels allow for it, and of the sensors' noise. Those estimates are only tested. So are which gaps
-are early, the burn that's assumed in them, and that no reading makes the server panic.
+The server keeps *books* of each tank's fuel, with linked tanks as one. A change that it spots is
+*pending* until the books are *closed* at a level, which posts the events. The *noise* is 2% of the
+capacity, and at least 5 liters.
+
+Most of these rules are about settled levels and spotted changes, and not about the real fuel. They
+rest on these, which are only tested:
+- Spotting falls and refills, measuring them, and which of them stay pending. **Nothing proves that a
+  refill is reported,** or that its size is right.
+- Judging which ground is level, when to close the books, and at which level.
+- The estimates of the noise and of the engine's burn: what's usual, what the levels showed, and the
+  most that they allow.
+- Deciding which gaps are early, and the burn that's assumed in them.
 
 **The books**
 - They always balance exactly, for a truck's life and for any period.
-- What's posted is always the answer that the claims below are about, for the changes then pending
-  and a level on marked level ground or open road. The one exception is a closing that's forced for
-  want of level ground, which has no drop. The drop events add up to the drops in the books.
+- The drop events add up to the drops in the books.
 - No drop is posted while the latest level is on a slope or on unknown ground.
+- The books are only closed in two ways. A closing that's forced for want of level ground has no drop.
+  Any other is on *level ground*, which is marked so or is open road, and follows all the rules below.
 - Each closing on level ground leaves the books within twice the noise of its level, and never
-  charges the engine more than it can burn.
+  charges the engine more than it can burn. It can charge less than was burned, and so miss a refill.
 
-**Recovery and blame,** at the level that the books are closed on
-- A fall at a stop is no drop if the fuel is back where it was before. That's within the noise, and
-  less the engine's usual burn or any more that the levels allow, and less the burn that's assumed in
-  its early gaps. Refills before the fall make no difference. Those after it are set aside, except for
-  a rise that comes next and is no larger than the fall plus the noise. If the level fell as the truck
-  pulled in, it has to be back where it was on the way in. That a rise after an early gap can be a
-  recovery, and how much such a gap takes off a drop that remains, are only tested.
-- A drop is never more than the fall that was seen. The only other kind needs level ground at the
-  last check, no gap since, and books that are short by twice the noise more than the engine can burn.
-- If the fuel is where the books expect it, there's no drop unless other fuel came in, and then the
-  drops are at most that plus the noise. What came in is the refills before the last fall, plus the
-  net change across the gaps that showed more than the noise. If the fuel fell in one of those, later
-  refills count too. The books expect the usual burn, within the noise, and this is only proved if
-  they're no more than the noise short of the burn that was seen.
+**Recovery and blame,** at a closing on level ground
+- A fall at a stop is no drop if the fuel is back where it was before, within the noise. That allows
+  for the engine's burn, and the burn that's assumed in early gaps. If the level also fell as the
+  truck pulled in, it has to be back where it was on the way in.
+- Refills before the fall make no difference to that. Later ones don't count as fuel that's back, except
+  for a rise that comes next and is no larger than the fall plus the noise. **So a fall can still be a
+  drop if it comes back just before a larger refill,** and the two are spotted as one rise. That a rise
+  after an early gap can be a recovery, and how much such a gap takes off a drop, are only tested.
+- A drop at a stop is never more than the fall that was seen. Any other drop needs level ground at the
+  last closing, no gap since, and books that are short by twice the noise more than the engine can burn.
+- Say that the fuel is where the usual burn would leave it, and no lower than the burn that was seen
+  would, both within the noise. Then there's no drop unless other fuel came in, and the drops are at
+  most what came in plus the noise. What came in is the refills before the last fall, plus the net change
+  across the gaps that showed more than the noise. Later refills only count if the fuel fell in such a
+  gap. **So a refill that equals several earlier thefts can hide them all.**
 - If the fuel fits both of those burns, and all that's pending was seen at one stop, there's no drop
   unless the level rose there by over a fifth of the capacity.
 
-**Losses**
-- If one fall is all that's pending, and it began at a level that the books expected, it's a drop at
-  its own stop whenever the books are still short, and the fuel is still down by twice the noise more
-  than the levels allow for the engine. Its exact size, and reporting a fall with gaps, refills or
-  other falls around it, are only tested. The end of a first slope is pending as an adjustment and not
-  as a fall, and telling them apart is only tested too.
-- If the last check was on level ground, and there's no gap or other change since, a fall of more
-  than the engine can burn plus twice the noise is a drop at that level.
+**Losses,** at a closing on level ground
+- A fall that's the only pending change is a drop at its own stop, if all of these hold:
+  - It's larger than the noise, and began no more than the noise above what the books expected.
+  - The books are still short by more than the noise.
+  - The fuel is still down by twice the noise more than the most that the levels allow for the engine.
+    That allowance grows with long idling, and wherever no level settles.
+- With nothing pending, a fall of more than the engine can burn plus twice the noise is a drop. That
+  needs level ground at the last closing, and no gap since.
+- No other loss is proved to be reported. A fall with gaps, refills or other falls around it is only
+  tested. So are the exact size of a drop at a stop, and telling a fall from the end of a first slope.
 
 **Gaps**
 - Every silence of over 10 minutes is counted as a gap, and a change is labeled unobserved exactly
   when the count differs between its two levels.
-- All that the level moved across a gap is spotted as one change, and added to those pending.
+- All that the level moved across a gap, apart from the burn that was seen, is spotted as one change.
+  That it's then pending until the next closing is only tested.
 - At a closing on level ground, each pending gap is an event with those liters, and the last also
-  takes all that's unexplained. Only an early gap can have fewer, down to a fall of the burn that's
-  assumed in it. The engine is then charged just its usual burn, and neither a drop nor the refills in
-  all are larger than what was spotted. That a gap stays pending until then is only tested. So is that
-  an early one takes up what came back, and what a forced closing does with a gap.
+  takes all that's unexplained. The engine is charged just its usual burn, and neither a drop nor the
+  total of the refills is larger than what was spotted.
+- Otherwise only an early gap's liters can change, and only down to a fall of the burn that's assumed in
+  it. That it takes up just what came back is only tested, and so is what a forced closing does with a gap.
 
 **Tanks and sloshing**
 - Every height within a table, and no other, gives liters. They're on the line between the two points
@@ -244,9 +257,10 @@ are early, the burn that's assumed in them, and that no reading makes the server
 - A window of readings settles to an amount within its middle half, however wild the rest are. When
   standing, it settles exactly if that half is within the noise. Choosing the windows, allowing for
   the burn in them, and how well the waves on a rough road cancel out are only tested.
-- Within a stop where no fuel is flowing, a level within the noise of the last still one, and of the
-  first since the fuel changed, is no change. With nothing pending and level ground at the last check,
-  a level within the noise of the books is no event.
+- Within a stop where no fuel is flowing, a level is no change if it's within the noise of two others:
+  the last still level, and the first since the truck stopped or its fuel changed.
+- With nothing pending and level ground at the last closing, a level that's within the noise of what
+  the usual burn would leave is no event.
 
 **GPS drift.** With the engine off, the odometer and every supply are given a speed of up to 10 km/h
 as 0, and they're given any other speed as it was sent. That the reports are then the same is tested.
@@ -259,21 +273,25 @@ as 0, and they're given any other speed as it was sent. That the reports are the
 - Paid minus seen equals the five verdicts' liters exactly. That periods which meet add up is only
   tested, and so is reading the right receipts and events for a period.
 - A purchase is `waiting` until its books are closed 2 hours past its end, or have opened and the latest
-  reading is 24 hours past it. After that it only waits if too little was seen, and its reach touches a
-  rise that was found. Once the books are closed that far, the day makes no difference to its verdict.
-- A purchase is only `short` if the books opened by the start of its reach, and its reach touches none
-  of the unobserved events, adjustments and pending rises that were found. With open books, it also
-  touches none of the pending gaps that were found, nor a likely top-up if its readings could hide one.
-  Finding all those, the books' times and the latest reading is only tested, and so is that every gap
-  and every waiting refill is among them.
+  reading is 24 hours past it. Once they're closed that far, the day makes no difference to its verdict.
+- After that it only waits if too little was seen, and its reach touches a rise that's pending, or one
+  that closing the books now would find. That wait has no limit.
+- A purchase is only `short` if the books opened by the start of its reach, and its reach touches no
+  unobserved event, adjustment or pending rise.
+- If its books aren't closed 2 hours past it, a `short` one's reach also touches no pending gap. If the
+  readings there could hide a top-up, it touches no rise that closing the books now would find.
 - A `matched` purchase is within 10 liters or 5% of capacity, and a `short` or an `extra` one is beyond
-  both, in its own direction. That a purchase gets the first verdict that fits is only tested.
+  both, in its own direction.
+- Those rules limit each verdict, but **don't prove that a false receipt is ever `short`.** That a
+  purchase gets the first verdict that fits is only tested. So is all that a verdict is worked out from:
+  the liters paid and seen, the capacity, the times of the books and the latest reading, whether the
+  readings could hide a top-up, and finding every gap, adjustment and rise.
 
 **Tokens.** No request is run until its connection has given a token that was found to be valid.
 
 Checked on every write: readings and reports are never changed or removed, a truck's events add up to
 the changes in its books, and a receipt is never removed and only changes to void.
 
-The rest is only tested. That includes spotting falls and refills, which of them stay pending, judging
-which ground is level and which level to close on, the text of replies, and surviving crashes.
-Simulated trips over hills, with a known amount of fuel, test it end to end.
+The rest is only tested. That includes the text of replies, surviving crashes, and that no reading makes
+the server panic. Simulated trips over hills, with a known amount of fuel, test it end to end.
+REVIEWS.md lists the cases that are known to go wrong.
