@@ -90,3 +90,73 @@ README.md or NOTES.md names each of these. I saw each happen, and each could hur
   truck is parked. Once it drives, the fills make one refill that's two days long, and only 50 of the
   250 is missing.
 - If a parked truck's tracker reports every 30 minutes, the workshop receipt is `unclear`, not `short`.
+
+## 2027-01-07, second review, at dcbe744
+
+Four more bugs, numbered on from those above, which are still open. Two come from a hill after a fill.
+
+**What I tried,** on the built server, where the first review hadn't looked:
+- 4,000 drawn trips with readings from 10 seconds to 5 minutes apart, sloshing, marks, town traffic,
+  and light and heavy loads. None gave an error, a false drop or a false refill.
+- 6,000 with one hill, steep or gradual, alone or after a fill or a siphoning. Bugs 5 and 6 are from those.
+- Slow leaks, slow fills, towing and a sensor that drops out, and the `cleaned` levels and EVIDENCE.
+- 107 trips split at random over two linked tanks, beside an unlinked one. Each gave the events that
+  it gave with one tank, and its balances for periods that meet added up.
+- Data from the servers of 168136b and 64fe204, each with 86 trucks in mid-trip. No level, event or
+  balance changed, and the trips went on without an error. One that began on 168136b ended with no
+  drop, where today's server alone gives one of 30. I didn't find out why.
+- A store that can't be written. It gave `ERR down`, and all went in when sent again after a restart.
+
+**The inputs below** are set up as in the first review, so each begins with 180 minutes of road and
+ends with 300. A *hill* of +40 shows 40 liters too many in each of its readings, and moves no fuel.
+
+### Bugs
+**5. After a fill of up to a fifth of the tank, the end of a slope at a stop is reported as a drop.**
+- Input: parked 10, a fill of 80 over 10, parked 10, road 40. Then 30 minutes at 30 km/h on a hill of
+  +40, parked 10 still on that hill, a lean of -40 over 2 that ends it, parked 10.
+- Right: a refill of 80 and no drop. No fuel is missing, and all 300 km after the stop show just the
+  start, plus the fill, less the usual burn. There's no drop without the fill, or with one of 130.
+  Rule 1 and NOTES.md leave out "a fall that only ends the slope that the truck stopped on". README.md
+  only warns of that at a truck's first stop.
+- Got: `drop liters=-40.00` from 04:48 to 04:56, also with a fill of 40 or 120. Marks don't help: with
+  the hill marked `slope`, and then 20 minutes parked and marked `level`, the drop stays, the refill is
+  120.20, and the honest purchase is `extra`. With a hill of +60 and no marks, the drop is 60 and the
+  refill 140.
+
+**6. One short hill wipes out a fill that was plainly seen, and the honest purchase is `short`.**
+- Input: parked 30, a fill of 60 over 10, parked 40, road 60. Then road 12 on a hill of -60, road 30,
+  parked 10.
+- Right: a refill at the pump and `matched`, which is what it gives without the hill. The fill shows
+  for 40 minutes parked and 60 km, and again after the hill. README.md says that a change waits for
+  100 km, and allows for fast slopes over less than half of that. This one is 12 km, an hour away from
+  the pump, and isn't among its reasons for an honest `short`.
+- Got: the receipt has `seen=0.00 verdict=short`. A `refill liters=60.00` is reported from 05:27 to
+  06:48, where no fuel went in, and is a second purchase that's `extra`. Without the last stop, that's
+  an adjustment. With only 10 minutes parked on each side of the fill, the receipt is `unclear`, and a
+  hill of 6 minutes and -54, -60 or -66 is enough. A fill of 125 and a hill of -120 are then `short`.
+
+**7. The evidence for a leak on the road doesn't show it.**
+- Input: road 180, during which 60 liters leak out evenly, from 03:00 to 06:00.
+- Right: a drop whose times and readings cover the liters that it reports. That's rule 5, and SPEC.md's
+  "supporting readings". README.md says to read the evidence before blaming anyone.
+- Got: `drop liters=-24.97` from 04:37 to 04:48, with `before=254.03 after=249.63`. EVIDENCE has just
+  those 12 readings. They fall by 8.07 liters in all, and 4.40 of that is the usual burn. So it says
+  that 25 liters went in 11 minutes in which under 4 did.
+
+**8. The cleaned level follows a slope in full after a slow road, even one that's marked.**
+- Input: 240 minutes at 40 km/h, 30 more on a hill of -60 that's marked `slope`, and 30 more with no hill.
+- Right: `cleaned` sinks with the burn, by about 1.60 a level. README.md says that the cleaned liters
+  "leave out slopes", and SPEC.md asks for steady levels that allow for hills.
+- Got: `cleaned` is the same as `settled` throughout. It's 264.00 at 07:00, and 202.40 at 07:06 on a
+  line that says `ground=slope`. It's 196.00 at 07:30, and back up to 254.40 at 07:36, with no refill.
+
+### Gaps for the owner to decide
+These follow from thresholds that README.md or NOTES.md gives. README.md's list of false drops has
+neither of the first two.
+- **A fall that comes back in a level yard is still a drop, if it lasts a quarter of an hour.** With
+  every reading marked `level`, a sensor that reads 0 for 15 minutes while parked gives a drop of
+  328.00, a refill of 328.00 and an `extra` purchase. A lean of -50 that comes back after 15 minutes
+  does the same with 50. The wait for level ground is over by then, but SPEC.md's first rule says never.
+- **A heavy load is called a loss.** 240 minutes of road at 1.6 times the usual burn give a drop of
+  25.20, and a truck's rates can't be changed to suit its load.
+- **Most of a leak on the road is consumption.** Of the 60 liters in bug 7, 35 are never reported.
