@@ -1,10 +1,7 @@
 # Notes
 
 ## Open questions
-- **What should a purchase get after a day, if the events so far say `short` and rule 13 forbids it?**
-  While the books are open, a gap or a refill in its reach may be no event yet. For now it's `unclear`
-  for a gap, as it will be once that's posted. For a rise it stays `waiting`, since that may yet match
-  it, and on unmarked ground that can still take weeks.
+None.
 
 ## Rules that must always hold
 1. A drop that recovers once the truck is on level ground is never reported as a loss.

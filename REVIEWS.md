@@ -84,7 +84,7 @@ README.md or NOTES.md names each of these. I saw each happen, and each could hur
 - **Fuel that's bought back.** A siphoning of 150, road 40 and a fill of 150 give no event, though the
   purchase is `short`.
 
-*A day isn't always enough for a verdict,* which is the open question in NOTES.md:
+*A day isn't always enough for a verdict,* which the owner has since accepted:
 - A receipt for 400 with a fill of 200 is still `waiting` after a week parked on unmarked ground.
 - A false receipt for 250, a day from each of two fills of 100 at one stop, stays `waiting` while the
   truck is parked. Once it drives, the fills make one refill that's two days long, and only 50 of the
