@@ -1,5 +1,6 @@
 // An office that sends its requests straight to a State, with no connection or disk.
 import time
+import ./changes { Kind }
 import ./commands
 import ./lines
 import ./protocol
@@ -14,6 +15,7 @@ pub type Office {
   pub fuel: List<Liters> = [400],  // in each of T's tanks
   pub drift: Int = 0,              // the speed of every third parked reading
   pub mark: Text = "",
+  tilt: Liters = 0,                // what the first tank shows too much
 }
 
 // It has the truck T, with one tank of 600 liters in which a height is a hundredth of a liter.
@@ -47,18 +49,26 @@ pub fn Office.all_pages(edit self, request: Str) -> List<Text> {
 
 // Sends a reading a minute from T, as `liters` go evenly into its first tanks.
 pub fn Office.read(edit self, minutes: Int, speed: Int, liters: [Liters]) {
-  for _ in 0..minutes {
+  for minute in 0..minutes {
     @time += 1m
-    for tank, amount in liters { @fuel[tank] += amount.div(minutes, :half_up) }
+    for tank, amount in liters { @fuel[tank] += share(amount, minute, minutes) }
 
     drift = if @time.seconds() % 180 == 0 { @drift } else { 0 }
     motion = if speed > 0 { "{speed} on" } else { "{drift} off" }
-    heights = @fuel.map(amount => "{amount.units}").join(",")
+    shown = [@fuel[0] + @tilt] + @fuel[1..]
+    heights = shown.map(amount => "{amount.units}").join(",")
     _ = @ask("READ T {lines.timestamp(@time)} {motion} {heights} {@mark}")
   }
 }
 
-pub fn Office.drive(edit self, minutes: Int = 180, speed: Int = 60) {
+// What one minute gets of an amount that's spread over all of them.
+fn share(amount: Liters, minute: Int, minutes: Int) -> Liters {
+  (amount * (minute + 1)).div(minutes, :half_up) - (amount * minute).div(minutes, :half_up)
+}
+
+// Ends any lean. A `hill` lasts through a stop that comes next.
+pub fn Office.drive(edit self, minutes: Int = 180, speed: Int = 60, hill: Liters = 0) {
+  @tilt = hill
   @read(minutes, speed, [(Liters(-0.4) * speed * minutes).div(60, :half_up)])
 }
 
@@ -76,9 +86,34 @@ pub fn Office.fill(edit self, liters: [Liters]) {
   @park(10)
 }
 
+// Moves the level of a parked truck, and not its fuel.
+pub fn Office.lean(edit self, liters: Liters, minutes: Int) {
+  for minute in 0..minutes {
+    @tilt += share(liters, minute, minutes)
+    @park(1)
+  }
+}
+
+// A fill with an exact receipt, which is timed at its last minute.
+pub fn Office.buy(edit self, liters: Liters, minutes: Int) {
+  @read(minutes, 0, [liters])
+  @tell("RECEIPT T R{@time.seconds()} {lines.timestamp(@time)} {liters}")
+}
+
 pub fn Office.go_silent(edit self, minutes: Int, change: Liters) {
   @time += 1m * minutes
   @fuel[0] += change
+}
+
+// Ends the trip on open road. Expects just these events, each within 5 liters, and no purchase that
+// isn't matched.
+pub fn Office.ends_with(edit self, expected: [(Kind, Liters)]) {
+  @drive(300)
+  found = @ask("EVENTS T")
+  expect found.map(line => field(line, "kind")) == expected.map(each => Text(each.0.name))
+  for index, line in found { expect (liters_in(line, "liters") - expected[index].1).abs() <= 5 }
+
+  for line in @ask("PURCHASES T") { expect field(line, "verdict") == "matched" }
 }
 
 // A time on 2026-09-21, from its hours and minutes.
@@ -88,4 +123,8 @@ pub fn at(clock: Str) -> Text { "2026-09-21T{clock}:00Z" }
 pub fn field(line: Str, name: Str) -> Text {
   values = line.words().filter_map(word => word.strip_prefix("{name}="))
   values.first() else panic("the line has that field")
+}
+
+pub fn liters_in(line: Str, name: Str) -> Liters {
+  Liters.read(field(line, name)) else panic("it's an amount")
 }
