@@ -1,5 +1,8 @@
 // Fills with leans, hills and slow roads around them, as the office sees them.
+import random
+import ./changes { Kind }
 import ./office { Office }
+import ./units { Liters }
 
 // Open road, and then the first 10 minutes of a stop.
 fn stopped(mark: Str = "") -> Office {
@@ -35,4 +38,45 @@ test "a siphoning in its place is still a drop" {
   desk.park(10)
   desk.fill_at_next_pump(minutes_away: 5)
   desk.ends_with([(:drop, -50), (:refill, 200)])
+}
+
+fn draw(edit rng: random.Rng, low: Int, high: Int) -> Liters {
+  Liters.units((low + rng.below(high - low + 1)) * 100)
+}
+
+type Way = same_stop | next_pump | stop_and_go
+
+// Sends this many readings on the way to a pump, which all show the true fuel.
+fn Office.approach(edit self, edit rng: random.Rng, way: Way, readings: Int) {
+  @tilt = 0
+  moving = 1 + rng.below(readings)
+  for index in 0..readings {
+    is_moving = match way {
+      :same_stop => false
+      :next_pump => index < moving
+      :stop_and_go => rng.below(2) == 0
+    }
+
+    if is_moving { @drive(1, speed: 20) } else { @park(1) }
+  }
+}
+
+test "however a truck gets from a fall to a fill, only fuel that didn't come back is a drop" {
+  set_time_limit(120s)
+  var rng = random.new(u32(each(0..150))), desk = stopped(), truth = List<(Kind, Liters)>()
+  (taken, leaned) = (draw(edit rng, 30, 60) * each(0, 1), draw(edit rng, 30, 80) * rng.below(2))
+  if taken > 0 { truth.push((:drop, -taken)) }
+  desk.read(1, 0, [-taken])
+  desk.lean(if taken > 0 { -leaned } else { -draw(edit rng, 30, 100) }, minutes: 2)
+  desk.park(10 + rng.below(3))
+  way = each(Way.all)
+  desk.approach(edit rng, way, readings: 5 + rng.below(6))
+
+  // A fill that's no larger than the fall can cancel a siphoning, as README.md says. A slow or a
+  // small one is only measured in full if a level settles at the pump after it.
+  added = draw(edit rng, if taken > 0 { 160 } else { 80 }, 250)
+  is_slow = way is :same_stop and rng.below(2) == 0
+  desk.buy(added, minutes: 1 + rng.below(if is_slow { 60 } else { 10 }))
+  desk.park(if is_slow or added < 130 { 10 } else { rng.below(11) })
+  desk.ends_with(truth + [(:refill, added)], margin: if is_slow { 12 } else { 5 })
 }

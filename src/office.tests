@@ -15,7 +15,7 @@ pub type Office {
   pub fuel: List<Liters> = [400],  // in each of T's tanks
   pub drift: Int = 0,              // the speed of every third parked reading
   pub mark: Text = "",
-  tilt: Liters = 0,                // what the first tank shows too much
+  pub tilt: Liters = 0,  // what the first tank shows too much
 }
 
 // It has the truck T, with one tank of 600 liters in which a height is a hundredth of a liter.
@@ -105,13 +105,14 @@ pub fn Office.go_silent(edit self, minutes: Int, change: Liters) {
   @fuel[0] += change
 }
 
-// Ends the trip on open road. Expects just these events, each within 5 liters, and no purchase that
-// isn't matched.
-pub fn Office.ends_with(edit self, expected: [(Kind, Liters)]) {
+// Ends the trip on open road. Expects just these events, and no purchase that isn't matched.
+pub fn Office.ends_with(edit self, expected: [(Kind, Liters)], margin: Liters = 5) {
   @drive(300)
   found = @ask("EVENTS T")
   expect found.map(line => field(line, "kind")) == expected.map(each => Text(each.0.name))
-  for index, line in found { expect (liters_in(line, "liters") - expected[index].1).abs() <= 5 }
+  for index, line in found {
+    expect (liters_in(line, "liters") - expected[index].1).abs() <= margin
+  }
 
   for line in @ask("PURCHASES T") { expect field(line, "verdict") == "matched" }
 }
