@@ -4,7 +4,8 @@
 None.
 
 ## Rules that must always hold
-1. A drop that recovers once the truck is on level ground is never reported as a loss.
+1. A drop that recovers once the truck is on level ground is never reported as a loss, whatever fills
+   come before or after it.
 2. Starting fuel plus refills, minus consumption and unexplained changes, equals ending fuel exactly.
 3. A change during a gap in the readings is labeled unobserved, and is never a refill or a drop.
 4. Sloshing, and fuel that moves between linked tanks, are never a refill or a drop.
@@ -50,6 +51,9 @@ None.
   recovery at any size, if nothing else brought that back. So is a larger one, if no more than that is left of it
   on level ground. A rise and then a fall that cancel out within one stop are both left out, and so is
   a fall that only ends the slope that the truck stopped on.
+- A fill after a fall is measured from the last five readings, over at least 4 minutes, that held steady
+  in the hour before the fill's level. They have to be above the fall by more than the noise, and more
+  if they slosh. Any lower reading at the pump counts in their place.
 - At a truck's first stop, before any level marked `level`, a fall from readings marked `slope` to
   readings marked `level` is an adjustment. That's all that the level fell without a pause, up to the
   first level that's marked `level`. What went before a pause, or after that level, is still a fall.

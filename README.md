@@ -75,6 +75,10 @@ thresholds.
 ground. The rest is a drop at that stop. What the engine might have burned isn't fuel coming back,
 and nor is a rise that goes away again in a step while the readings continue.
 
+**A lean can end just before a fill.** If the level then holds steady for at least five readings and 4
+minutes, moving or standing, what came back is no drop and no part of the refill. With fewer readings
+it can't be told from the start of the fill, so it's taken not to have come back.
+
 **A lean can end in a gap.** A gap is *early* if it begins after a fall at a stop, before the truck has
 since had 10 km of settled levels on open road, or one marked `level`. The truck is taken to have
 driven through it at 60 km/h, at its usual rate. As far as the fuel fell by less than that, or rose, it
@@ -102,6 +106,8 @@ reported as smaller than it was, in these cases:
 - **Any gap.** A rise across a gap is fuel coming back, even if it was a refill. So is a rise that's
   still there when a gap begins, and the end of a slope that began in one. The same goes for a slope
   that touches a refill which is small, or wasn't seen within one stop.
+- **A descent to the pump.** If a slope shows too much for the last five readings before a fill, and
+  is gone by the first level after it, it looks like a lean ending. That can come off a siphoning.
 - **A small siphoning on a slope.** If the stop shows too little, leaving it looks like fuel coming
   back. That can hide up to about 45 liters, which go to consumption, or to a gap if there's one.
 
@@ -110,6 +116,8 @@ evidence before you blame anyone. These can give a drop or a refill that never h
 - **A lean whose end is hidden.** The readings are those of a siphoning if it ends in an early gap in
   which more goes than 60 km/h would burn, or in any other gap in which fuel goes. They can be too if
   it runs into a climb and then a gap.
+- **A lean that ends under five readings or 4 minutes before a fill,** or runs into a climb to the pump.
+  That's a drop, and makes the refill larger by as much. A lean of little more than the sloshing can too.
 - **A lean that outlasts an early gap,** and ends at a stop. That can be called a refill.
 - **Slopes with no level road between them,** or fast slopes over half of the wait for level ground.
 - **A truck's very first stop,** if it begins on a slope that ends there, unless the marks go from
@@ -214,8 +222,9 @@ rest on these, which are only tested:
   truck pulled in, it has to be back where it was on the way in.
 - Refills before the fall make no difference to that. Later ones don't count as fuel that's back, except
   for a rise that comes next and is no larger than the fall plus the noise. **So a fall can still be a
-  drop if it comes back just before a larger refill,** and the two are spotted as one rise. That a rise
-  after an early gap can be a recovery, and how much such a gap takes off a drop, are only tested.
+  drop if it comes back just before a larger refill,** and the two are spotted as one rise. Telling them
+  apart by the readings between them is only tested. So is that a rise after an early gap can be a
+  recovery, and how much such a gap takes off a drop.
 - A drop at a stop is never more than the fall that was seen. Any other drop needs level ground at the
   last closing, no gap since, and books that are short by twice the noise more than the engine can burn.
 - Say that the fuel is where the usual burn would leave it, and no lower than the burn that was seen

@@ -24,15 +24,6 @@ height is a hundredth of a liter. It starts with 400 liters, and sends a reading
 - A fill has an exact receipt, timed at its last minute.
 
 ### Bugs
-**1. A lean just before a fill is reported as a drop.**
-- Input: parked 10 minutes, a lean of -50 over 2, parked 10, 5 minutes at 20 km/h to the pump,
-  parked 2, a fill of 200 over 10, parked 10.
-- Right: no drop, a refill of 200, and `matched`. The level is back in all seven readings between the
-  lean and the fill. SPEC.md and rule 1 forbid this drop, and README.md's list of false drops doesn't
-  have it. With 4 minutes parked before the fill, the answer is right.
-- Got: `drop liters=-50.00` from 03:08 to 03:16, `refill liters=250.00`, and `verdict=extra`. It's the
-  same with the lean and the first minute of leaving marked `slope`, and all the rest marked `level`.
-
 **2. A lean at another stop hides a siphoning, and makes an honest purchase `short`.**
 - Input: parked 10, a siphoning of 60 over 5, parked 10, road 40. Then parked 10, a lean of +60 over 2,
   parked 10, 1 minute at 20 km/h, road 40. Then parked 10, a fill of 200 over 10, parked 1.

@@ -4,7 +4,9 @@ import bytes { Bytes }
 import ./books { Books }
 import ./changes { Change, Spotter }
 import ./gauge { Gauge }
-import ./odometer
+import ./lulls { Trail }
+import ./odometer { Odometer }
+import ./reading { Reading }
 import ./reconcile { Check, Closing, exact_loss }
 import ./recovery
 import ./settling { Level }
@@ -39,6 +41,7 @@ pub type Auditor {
   spotter: Spotter,
   watched: List<Level> = [],  // the levels that have shown what's pending, on likely level ground
   recovered: Liters = 0,  // how much of the pending falls seems to be back, for the cleaned level
+  trail: Trail = Trail.new(),  // while a fall is pending, the readings that may be part of a rise
 }
   claim @books.end == @check.fuel
   claim every level in @watched { level.ground is :level | :open_road }
@@ -52,6 +55,19 @@ pub fn Auditor.new(first: Level) -> Auditor {
     cleaned: first.liters,
     spotter: Spotter(first),
   }
+}
+
+// Takes each reading before any level that it completes. `liters` is what it shows.
+pub fn Auditor.add_reading(
+  edit self,
+  gauge: Gauge,
+  reading: Reading,
+  totals: Odometer,
+  liters: Liters,
+) {
+  claim @books == old @books
+
+  if changes.has_fall(@pending) { @trail.add(gauge, reading, totals, liters) }
 }
 
 // Returns what was posted to the books, if anything was.
@@ -70,7 +86,14 @@ pub fn Auditor.add_level(edit self, gauge: Gauge, settled: Level) -> Verdict? {
   previous = @spotter.previous
   level = Level { ..settled, track: tracking.follow(gauge, previous, settled) }
   @forgive_on_leaving(gauge, level)
-  if @spotter.spot(gauge, level, @cleaned) is some(change) { @add_pending(gauge, change) }
+  spotted = @spotter.spot(gauge, level, @cleaned)
+  if spotted is some(change) { @add_pending(gauge, change) }
+  if spotted?.kind() is some(:refill) {
+    @take_out_recovery(gauge)
+  } else {
+    @trail.note_no_rise(level)
+  }
+
   @adjust_for_first_slope(gauge, previous, level)
 
   var verdict = @watch(gauge, level)
@@ -141,6 +164,15 @@ fn Auditor.add_pending(edit self, gauge: Gauge, change: Change) {
 
   changes.add_pending(edit @pending, change, gauge.noise())
   @watched.clear()
+}
+
+// A fall that was back just before a fill is no part of the rise that was spotted.
+fn Auditor.take_out_recovery(edit self, gauge: Gauge) {
+  fall = @pending.last_where(change => change.kind() is :drop) else return
+  last = @pending.size - 1
+  back = @trail.recovery_in(gauge, fall, @pending[last])
+  @pending[last].liters -= back
+  @recovered += back
 }
 
 // A fall that was back by the end of a stop on marked level ground stays forgiven, whatever the

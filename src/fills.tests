@@ -1,7 +1,7 @@
 // Fills with leans, hills and slow roads around them, as the office sees them.
 import random
 import ./changes { Kind }
-import ./office { Office }
+import ./office { Office, at, field }
 import ./units { Liters }
 
 // Open road, and then the first 10 minutes of a stop.
@@ -79,4 +79,39 @@ test "however a truck gets from a fall to a fill, only fuel that didn't come bac
   desk.buy(added, minutes: 1 + rng.below(if is_slow { 60 } else { 10 }))
   desk.park(if is_slow or added < 130 { 10 } else { rng.below(11) })
   desk.ends_with(truth + [(:refill, added)], margin: if is_slow { 12 } else { 5 })
+}
+
+// README.md gives this limit.
+test "a lean that's over for under five readings before a fill can't be told from a siphoning" {
+  var desk = stopped()
+  desk.lean(-50, minutes: 2)
+  desk.park(10)
+  desk.drive(3, speed: 20)
+  desk.buy(200, minutes: 10)
+  desk.drive(300)
+  expect desk.ask("EVENTS T").map(line => field(line, "kind")) == ["drop", "refill"]
+}
+
+test "a slow fill doesn't forgive a siphoning on its way past the old level, though it jitters" {
+  var rng = random.new(u32(each(0..50))), desk = stopped()
+  desk.read(2, 0, [-50])
+  desk.park(10)
+  for _ in 0..120 {
+    desk.tilt = Liters.units(rng.below(201) - 100)
+    desk.read(1, 0, [1.6])
+  }
+
+  desk.park(10)
+  desk.tell("RECEIPT T A1 {at("04:00")} 192")
+  desk.ends_with([(:drop, -50), (:refill, 192)], margin: 12)
+}
+
+test "nor does a descent that ends at the pump" {
+  var desk = stopped()
+  desk.read(2, 0, [-50])
+  desk.park(10)
+  desk.drive(5, speed: 20, hill: 50)
+  desk.tilt = 0
+  desk.fill_at_next_pump(minutes_away: 0)
+  desk.ends_with([(:drop, -50), (:refill, 200)])
 }

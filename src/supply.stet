@@ -86,6 +86,7 @@ fn Supply.add_reading(
   // The events that are reported add up to the drops in the books.
   claim dropped(findings.events) - dropped(old findings.events) == @drops() - (old self).drops()
 
+  if edit @auditor is some(open) { open.add_reading(@gauge, reading, totals, liters) }
   level = @settler.add(@gauge, reading, totals, liters) else return
   edit current = @auditor else {
     opened = Auditor(level)

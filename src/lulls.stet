@@ -1,0 +1,108 @@
+// A fall can be over just before a fill, with no time for a level to settle between them. The two
+// are then spotted as one rise. This looks in the readings for a lull that tells them apart.
+import bytes { Bytes }
+import ./changes { Change }
+import ./gauge { Gauge }
+import ./odometer { Odometer }
+import ./reading { Reading }
+import ./settling { Level }
+import ./units { Liters }
+
+// Anything shorter could be the fill itself, on its way past the old level.
+const readings_in_lull = 5
+const shortest_lull = 4m
+
+// A level can take an hour to settle. One that shows no rise can still have the start of a slow
+// fill.
+const longest_trail = 1h
+const trail_without_rise = 20m
+
+// `unburned` has all of the truck's usual burn added back, so that samples can be compared.
+data Sample { time: Moment, unburned: Liters, is_moving: Bool }
+
+// The latest readings, oldest first.
+pub type Trail { samples: List<Sample> = [] }
+
+pub Trail is Bytes
+
+pub fn Trail.new() -> Trail { Trail {} }
+
+pub fn Trail.add(edit self, gauge: Gauge, reading: Reading, totals: Odometer, liters: Liters) {
+  @forget_before(reading.time - longest_trail)
+  @samples.push(Sample {
+    time: reading.time,
+    unburned: liters + gauge.rates.burn(Odometer {}, totals).usual,
+    is_moving: reading.is_moving(),
+  })
+}
+
+pub fn Trail.note_no_rise(edit self, level: Level) { @forget_before(level.to - trail_without_rise) }
+
+fn Trail.forget_before(edit self, time: Moment) { @samples.retain(sample => sample.time >= time) }
+
+fn unburned(gauge: Gauge, level: Level) -> Liters {
+  level.liters + gauge.rates.burn(Odometer {}, level.odometer).usual
+}
+
+// How much of `rise` was seen to be `fall` coming back, before the rest of it went in.
+pub fn Trail.recovery_in(self, gauge: Gauge, fall: Change, rise: Change) -> Liters {
+  noise = gauge.noise()
+  (before_fall, after_rise) = (unburned(gauge, fall.before), unburned(gauge, rise.after))
+  if unburned(gauge, rise.before) >= before_fall - noise { return 0 }
+
+  // A lull has to be much flatter than the rise as a whole, or any part of a slow fill would do.
+  lulls_long = max((rise.after.to - rise.before.to).seconds() / shortest_lull.seconds(), 1)
+  max_creep = min(rise.liters.div(lulls_long, :down), noise).div(4, :down)
+
+  for end in reverse 0..@samples.size {
+    lull = lull_at_end(@samples[..end + 1], noise, max_creep) else continue
+
+    // A higher lull is a pause in the fill or comes after it, unless it's a slope on the way there.
+    is_on_the_way = @samples[end].is_moving and after_rise - lull.unburned > gauge.slope_error()
+    if lull.unburned > before_fall + noise and not is_on_the_way { continue }
+
+    // What had gone again at the pump wasn't fuel coming back.
+    standing = @samples[end..].filter(sample => not sample.is_moving)
+    lowest = standing.map(sample => sample.unburned).min() else lull.unburned
+    added = after_rise - if lowest < lull.unburned - noise { lowest } else { lull.unburned }
+    back = rise.liters - added
+    return if added > noise and back > noise + lull.doubt { back } else { 0 }
+  }
+
+  0
+}
+
+// `doubt` is how far sloshing may have put `unburned` off.
+data Lull { unburned: Liters, doubt: Liters }
+
+// Returns none unless the last few samples hold steady.
+fn lull_at_end(samples: [Sample], noise: Liters, max_creep: Liters) -> Lull? {
+  last = try samples.last()
+  start = try samples.find_last_where(sample => last.time - sample.time >= shortest_lull)
+  run = samples.last_items(max(samples.size - start, readings_in_lull))
+  if run.size < readings_in_lull { return none }
+
+  // Moving readings slosh, but fuel can only be going in during the others.
+  if drift(run) > noise * 2 or drift(run.filter(each => not each.is_moving)) > max_creep {
+    return none
+  }
+
+  sorted = run.sorted_by(sample => sample.unburned)
+  middle = sorted[sorted.size / 4..sorted.size - sorted.size / 4]
+  spread = middle[middle.size - 1].unburned - middle[0].unburned
+  Lull { unburned: mean(middle), doubt: spread.div(2, :up) }
+}
+
+// How far the later half of the samples is from the earlier half.
+fn drift(samples: [Sample]) -> Liters {
+  half = samples.size / 2
+  if half == 0 {
+    0
+  } else {
+    (mean(samples.last_items(half)) - mean(samples[..half])).abs()
+  }
+}
+
+fn mean(samples: [Sample]) -> Liters {
+  samples.sum(sample => sample.unburned).div(samples.size, :half_even)
+}
