@@ -115,3 +115,48 @@ test "nor does a descent that ends at the pump" {
   desk.fill_at_next_pump(minutes_away: 0)
   desk.ends_with([(:drop, -50), (:refill, 200)])
 }
+
+fn filled_and_on_road() -> Office {
+  var desk = stopped()
+  desk.buy(80, minutes: 10)
+  desk.park(10)
+  desk.drive(40)
+  desk
+}
+
+// Stops on a hill, whose slope then ends.
+fn Office.park_on_hill(edit self, hill: Liters) {
+  @drive(30, speed: 30, hill)
+  @park(10)
+  @lean(-hill, minutes: 2)
+}
+
+test "after a fill, the end of a slope at a stop is no drop, and adds nothing to the refill" {
+  var desk = filled_and_on_road()
+  (slope, level, minutes) = each(("", "", 10), ("slope", "level", 20))
+  desk.mark = slope
+  desk.park_on_hill(each(40, 60))
+  desk.mark = level
+  desk.park(minutes)
+  desk.mark = ""
+  desk.ends_with([(:refill, 80)])
+}
+
+test "it's the same after a quick fill" {
+  var desk = Office()
+  desk.drive()
+  desk.buy(130, minutes: 3)
+  desk.drive(30, speed: 30)
+  desk.park_on_hill(40)
+  desk.park(10)
+  desk.ends_with([(:refill, 130)])
+}
+
+test "after a fill, a siphoning with no hill is still a drop" {
+  var desk = filled_and_on_road()
+  desk.drive(30, speed: 30)
+  desk.park(10)
+  desk.read(2, 0, [-40])
+  desk.park(10)
+  desk.ends_with([(:refill, 80), (:drop, -40)])
+}
