@@ -160,3 +160,59 @@ test "after a fill, a siphoning with no hill is still a drop" {
   desk.park(10)
   desk.ends_with([(:refill, 80), (:drop, -40)])
 }
+
+// A fill of any size and pace, or something at a stop that's no loss, and then some road. Returns
+// the liters that went in.
+fn Office.visit(edit self, edit rng: random.Rng) -> Liters {
+  var added: Liters = 0
+  match rng.below(6) {
+    0 | 1 => {
+      added = draw(edit rng, 30, 130)
+      @park(10)
+      @buy(added, minutes: 1 + rng.below(10))
+      @park(10)
+    }
+    2 => {
+      added = draw(edit rng, 128, 138)
+      @buy(added, minutes: 1 + rng.below(3))
+    }
+    3 => {
+      @park_on_hill(draw(edit rng, 20, 80))
+      @park(10)
+    }
+    else => {
+      liters = draw(edit rng, 30, 60)
+      @park(10)
+      @lean(-liters, minutes: 1)
+      @park(10)
+      @lean(liters * rng.below(2), minutes: 1)
+      @park(10)
+    }
+  }
+
+  @drive(12 + rng.below(30), speed: 30 + 30 * rng.below(2))
+  added
+}
+
+test "whatever came before a stop, the end of its slope is nothing, and a siphoning is a drop" {
+  set_time_limit(120s)
+  var rng = random.new(u32(each(0..300))), desk = Office(), truth = List<(Kind, Liters)>()
+  desk.fuel = [320]
+  desk.drive()
+  for _ in 0..2 {
+    added = desk.visit(edit rng)
+    if added > 0 { truth.push((:refill, added)) }
+  }
+
+  liters = draw(edit rng, 20, 80)
+  if each(true, false) {
+    desk.park_on_hill(liters)
+  } else {
+    desk.park(10)
+    desk.read(2, 0, [-liters])
+    truth.push((:drop, -liters))
+  }
+
+  desk.park(10)
+  desk.ends_with(truth)
+}
