@@ -50,7 +50,7 @@ None.
 - The driver gets the benefit of the doubt. A rise that's no larger than the drop before it is a
   recovery at any size, if nothing else brought that back. So is a larger one, if no more than that is left of it
   on level ground. A rise and then a fall that cancel out within one stop are both left out, and so is
-  a fall that only ends the slope that the truck stopped on.
+  a fall that only ends the slope that the truck stopped on, whatever refills came before it.
 - A fill after a fall is measured from the last five readings, over at least 4 minutes, that held steady
   in the hour before the fill's level. They have to be above the fall by more than the noise, and more
   if they slosh. Any lower reading at the pump counts in their place.

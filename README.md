@@ -79,6 +79,10 @@ and nor is a rise that goes away again in a step while the readings continue.
 minutes, moving or standing, what came back is no drop and no part of the refill. With fewer readings
 it can't be told from the start of the fill, so it's taken not to have come back.
 
+**A fall that only ends the slope that the truck stopped on is no drop.** A stop that isn't marked
+`level` is taken to be on a slope as far as it shows more fuel than the books and every rise since can
+account for.
+
 **A lean can end in a gap.** A gap is *early* if it begins after a fall at a stop, before the truck has
 since had 10 km of settled levels on open road, or one marked `level`. The truck is taken to have
 driven through it at 60 km/h, at its usual rate. As far as the fuel fell by less than that, or rose, it
@@ -122,6 +126,9 @@ evidence before you blame anyone. These can give a drop or a refill that never h
 - **Slopes with no level road between them,** or fast slopes over half of the wait for level ground.
 - **A truck's very first stop,** if it begins on a slope that ends there, unless the marks go from
   `slope` to `level` with it.
+- **A slope that ends at a stop, if the books can't show it.** That's one which began with a quick fill,
+  before a level had settled, or which comes after an unchecked siphoning, a fall in a gap, or a lean
+  that raised the level.
 - **A lean before a small siphoning on a slope,** which can put the drop at the wrong stop.
 - **A lean that raises the level near a gap or a refill,** which can be called a refill, or add to one.
 

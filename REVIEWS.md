@@ -102,18 +102,6 @@ Four more bugs, numbered on from those above, which are still open. Two come fro
 ends with 300. A *hill* of +40 shows 40 liters too many in each of its readings, and moves no fuel.
 
 ### Bugs
-**5. After a fill of up to a fifth of the tank, the end of a slope at a stop is reported as a drop.**
-- Input: parked 10, a fill of 80 over 10, parked 10, road 40. Then 30 minutes at 30 km/h on a hill of
-  +40, parked 10 still on that hill, a lean of -40 over 2 that ends it, parked 10.
-- Right: a refill of 80 and no drop. No fuel is missing, and all 300 km after the stop show just the
-  start, plus the fill, less the usual burn. There's no drop without the fill, or with one of 130.
-  Rule 1 and NOTES.md leave out "a fall that only ends the slope that the truck stopped on". README.md
-  only warns of that at a truck's first stop.
-- Got: `drop liters=-40.00` from 04:48 to 04:56, also with a fill of 40 or 120. Marks don't help: with
-  the hill marked `slope`, and then 20 minutes parked and marked `level`, the drop stays, the refill is
-  120.20, and the honest purchase is `extra`. With a hill of +60 and no marks, the drop is 60 and the
-  refill 140.
-
 **6. One short hill wipes out a fill that was plainly seen, and the honest purchase is `short`.**
 - Input: parked 30, a fill of 60 over 10, parked 40, road 60. Then road 12 on a hill of -60, road 30,
   parked 10.

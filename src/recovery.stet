@@ -284,7 +284,32 @@ fn tilt_at(gauge: Gauge, last: Check, earlier: [Change], stop: Level) -> Tilt {
     max(likely, 0)
   }
 
+  // Whichever of the earlier changes were real, the tank can't hold more than came in.
+  beyond_inflow = by_books + falls_left(earlier, gauge.noise())
+  is_on_slope = last.is_on_level_ground
+    and stop.ground is not :level
+    and beyond_inflow > max(sure, gauge.noise())
+  if is_on_slope { return Tilt { likely, sure: beyond_inflow } }
+
   Tilt { likely, sure: if sure > gauge.noise() { sure } else { min(sure, 0) } }
+}
+
+// The net amount of the falls, in gaps too, less what came back next at the same stop.
+fn falls_left(all: [Change], noise: Liters) -> Liters {
+  var left: Liters = 0
+  for index, change in all {
+    back = if all.get(index + 1) is some(rise)
+        and changes.share_a_stop(change, rise)
+        and changes.can_undo(rise, change, noise) {
+      rise.liters
+    } else {
+      0
+    }
+
+    left += min(change.liters + back, 0)
+  }
+
+  left
 }
 
 // Whether a change's size can be relied on. A lean can look like a small refill, and a slope can
