@@ -35,6 +35,7 @@ None.
 - A fall isn't ignored just because the mark turns from `level` to `slope`.
 - The noise is 2% of the linked tanks' capacity, and at least 5 liters. A smaller change is carried
   forward until it adds up. A drop that wasn't seen within one stop has to be twice the noise.
+  It's dated from the last closing that carried forward no more than a quarter of the noise.
 - The engine may burn a quarter more than usual, and three times as much below 50 km/h. It burns
   nothing while it's off, or in a gap, where its burn is part of the unobserved change.
 - With the engine off, up to 10 km/h counts as 0, though READINGS and EVIDENCE show what was sent.

@@ -65,6 +65,10 @@ its kind is one of these:
   was on a slope. So is a fall from readings marked `slope` to readings marked `level`, at a truck's
   first stop and before any level marked `level`.
 
+A drop that no stop showed, such as a leak on the road, runs from the last level at which the books
+weren't short. So its times, its levels and its `EVIDENCE` cover its liters, to within the noise. More
+may have gone than it says, since the engine is given its whole allowance first.
+
 **An event waits for level ground,** and until then only shows in `STATUS`. That takes three settled
 levels from readings that are marked `level`, which is about 10 minutes in a yard. Without marks it
 takes 100 km at 50 km/h or more, or up to 150 km while over a third of its levels disagree with the

@@ -114,14 +114,6 @@ ends with 300. A *hill* of +40 shows 40 liters too many in each of its readings,
   an adjustment. With only 10 minutes parked on each side of the fill, the receipt is `unclear`, and a
   hill of 6 minutes and -54, -60 or -66 is enough. A fill of 125 and a hill of -120 are then `short`.
 
-**7. The evidence for a leak on the road doesn't show it.**
-- Input: road 180, during which 60 liters leak out evenly, from 03:00 to 06:00.
-- Right: a drop whose times and readings cover the liters that it reports. That's rule 5, and SPEC.md's
-  "supporting readings". README.md says to read the evidence before blaming anyone.
-- Got: `drop liters=-24.97` from 04:37 to 04:48, with `before=254.03 after=249.63`. EVIDENCE has just
-  those 12 readings. They fall by 8.07 liters in all, and 4.40 of that is the usual burn. So it says
-  that 25 liters went in 11 minutes in which under 4 did.
-
 **8. The cleaned level follows a slope in full after a slow road, even one that's marked.**
 - Input: 240 minutes at 40 km/h, 30 more on a hill of -60 that's marked `slope`, and 30 more with no hill.
 - Right: `cleaned` sinks with the burn, by about 1.60 a level. README.md says that the cleaned liters
@@ -138,4 +130,5 @@ neither of the first two.
   does the same with 50. The wait for level ground is over by then, but SPEC.md's first rule says never.
 - **A heavy load is called a loss.** 240 minutes of road at 1.6 times the usual burn give a drop of
   25.20, and a truck's rates can't be changed to suit its load.
-- **Most of a leak on the road is consumption.** Of the 60 liters in bug 7, 35 are never reported.
+- **Most of a leak on the road is consumption.** Of 60 liters that leak out over 180 minutes of road, 35
+  are never reported.

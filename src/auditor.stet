@@ -326,7 +326,7 @@ fn Auditor.close(edit self, gauge: Gauge, verdict: Verdict, is_on_level_ground: 
   claim @books.drops == old @books.drops + exact_loss(verdict.closing.changes)
 
   @books.post(verdict.closing)
-  @check = Check { level: verdict.level, fuel: @books.end, is_on_level_ground }
+  @check = @check.next(gauge, verdict.level, @books.end, is_on_level_ground)
   @pending.clear()
   @watched.clear()
   @recovered = 0

@@ -13,7 +13,33 @@ import ./units { Liters }
 
 // Where the books were last closed. `fuel` can differ from the level by a little. That's
 // carried forward and not written off, so that a slow leak adds up until it shows.
-pub data Check { level: Level, fuel: Liters, is_on_level_ground: Bool }
+pub data Check {
+  level: Level,
+  fuel: Liters,
+  is_on_level_ground: Bool,
+  carried_from: Level? = none,  // if a shortfall is being carried, the last check that had none
+}
+
+// The check that comes after this one, when the books are closed at `level` with this much `fuel`.
+pub fn Check.next(
+  self,
+  gauge: Gauge,
+  level: Level,
+  fuel: Liters,
+  is_on_level_ground: Bool,
+) -> Check {
+  // Less than this is the sensors' jitter, which a parked truck could carry for weeks.
+  is_short = (fuel - level.liters) * 4 > gauge.noise()
+  carried_from: Level? = if is_short { @shortfall_start() } else { none }
+  Check { level, fuel, is_on_level_ground, carried_from }
+}
+
+// Where fuel that's missing from the books can have begun to go. That's never before a gap.
+pub fn Check.shortfall_start(self) -> Level {
+  claim not changes.has_gap(result, @level)
+
+  if @carried_from is some(start) and not changes.has_gap(start, @level) { start } else { @level }
+}
 
 // What the books expect at `level` from the engine alone. That may come before the check, since the
 // books can be closed while a slow fall is still within the noise.
@@ -184,11 +210,13 @@ pub fn reconcile(gauge: Gauge, last: Check, pending: [Change], level: Level) -> 
   }
 
   // **Recovery.** A drop is a pending fall that hasn't recovered, or else it's a shortfall over the
-  // whole stretch since the last check.
+  // whole stretch since the books began to be short.
   claim every change in result.changes {
     if change.kind() is :drop {
       is_still_missing(gauge, pending, change, level)
-        or (change.before == last.level and change.after == level and is_short(gauge, last, level))
+        or (change.before == last.shortfall_start()
+          and change.after == level
+          and is_short(gauge, last, level))
     }
   }
 
@@ -515,7 +543,7 @@ fn account_for_the_rest(
   claim every change in result.changes {
     if change.kind() is :drop and not known.has(change) {
       can_blame
-        and change.before == last.level
+        and change.before == last.shortfall_start()
         and change.after == level
         and if has_no_adjustment { gone > burn.most + noise * 2 }
     }
@@ -586,6 +614,11 @@ fn account_for_the_rest(
   // Books that began on a slope were wrong from the start, and nobody refuels a moving truck.
   is_adjustment =
     not last.is_on_level_ground or (rest > 0 and not changes.has_stop(last.level, level))
-  all.push(Change { before: last.level, after: level, liters: rest, is_adjustment })
+  found = Change { before: last.level, after: level, liters: rest, is_adjustment }
+
+  // A drop takes in what was being carried, so it has to show that going too.
+  all.push(
+    if found.kind() is :drop { Change { ..found, before: last.shortfall_start() } } else { found }
+  )
   Closing { consumption: burn.usual, changes: all }
 }
