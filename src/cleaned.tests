@@ -1,4 +1,5 @@
 // How far slopes move the cleaned level, and whether it follows the engine.
+import random
 import ./lines
 import ./office { Office, field, liters_in }
 import ./units { Liters }
@@ -37,4 +38,48 @@ test "after a slow road, the cleaned level leaves out a hill, and follows a hard
   chart.desk.mark = ""
   chart.go(30, speed: 40)
   expect chart.worst_error() <= 20
+}
+
+data Hill { minutes: Int, speed: Int, liters: Liters, onset: Int, mark: Text }
+
+// The hill comes on over its `onset` minutes.
+fn Chart.cross(edit self, hill: Hill) {
+  @desk.mark = hill.mark
+  for minute in 1..=hill.minutes {
+    @go(1, hill.speed, (hill.liters * min(minute, hill.onset)).div(hill.onset, :half_up))
+  }
+
+  @desk.mark = ""
+}
+
+test "whatever road came before it, a slope moves the cleaned level no further than after open road" {
+  set_time_limit(120s)
+  var rng = random.new(u32(each(0..200)))
+  hill = Hill {
+    minutes: 6 * (2 + rng.below(14)),
+    speed: 15 * (1 + rng.below(3)),
+    liters: Liters.units((15 + rng.below(66)) * 100) * each(-1, 1),
+    onset: 1 + rng.below(2) * rng.below(10),
+    mark: if rng.below(2) == 0 { "" } else { "slope" },
+  }
+
+  var open = Chart { desk: Office() }, slow = Chart { desk: Office() }
+  open.go(180, speed: 60)
+  open.cross(hill)
+
+  // The slow road has any burn that the engine is allowed, and may have a stop or a hill of its
+  // own.
+  slow.desk.fuel = [580]
+  slow.go(180, speed: 60)
+  for _ in 0..1 + rng.below(3) {
+    if rng.below(3) == 0 { slow.cross(Hill { ..hill, minutes: 12 }) }
+    slow.go(rng.below(2) * rng.below(20), speed: 0)
+    slow.go(30 + rng.below(70), hill.speed, per_km: Liters.units(30 + rng.below(71)))
+  }
+
+  slow.cross(hill)
+
+  // The last level before the hill can be some 8 minutes old, and the engine burns up to 0.75 in
+  // each.
+  expect slow.worst_error() <= open.worst_error() + 6
 }
