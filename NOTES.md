@@ -79,6 +79,9 @@ None.
   to what came in to make up for them, plus the noise. The latest are cut first.
 - What the spotted changes don't explain goes to a gap if there was one, then to the engine, then to
   the size of a refill, and only then to a new event.
+- From one level to the next on a slow road, `cleaned` falls by no more than the engine can burn, apart
+  from what's spotted. It only moves faster, or rises, to get back to the fuel that the levels' burn
+  would leave, as it does when a slope ends.
 - Every gap gives an unobserved event, even of 0 liters. Gaps with no level between them give one.
 - A rise between two stops is pending only if it's over a fifth of the capacity, or if both are
   marked level. A smaller one is found on level ground. A rise with no stop at all is an adjustment.

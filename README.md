@@ -56,8 +56,13 @@ A long list ends with `more from=X`. To go on, repeat the request with X as its 
 For `RECEIPTS`, X is a time, a comma and a number.
 
 A `level` has the `settled` liters, which are free of sloshing, and the `cleaned` liters, which also
-leave out slopes. Linked tanks are reported as one. An event's `liters` are negative for a fall, and
-its kind is one of these:
+leave out slopes. On a slope, `cleaned` sinks no faster than the engine can burn, and doesn't rise,
+however slow the road before it was. So a half-hour climb at 40 km/h puts it about 16 liters low, and
+a long or very gradual one can take it all the way. After hours of heavy sloshing, with an engine
+that's far from its usual rate, a slope can move it further.
+
+Linked tanks are reported as one. An event's `liters` are negative for a fall, and its kind is one of
+these:
 - `refill`
 - `drop`: a doubtful drop, which is still missing on level ground. Only this is a loss.
 - `unobserved`: whatever changed across a gap of over 10 minutes in the readings.

@@ -114,13 +114,6 @@ ends with 300. A *hill* of +40 shows 40 liters too many in each of its readings,
   an adjustment. With only 10 minutes parked on each side of the fill, the receipt is `unclear`, and a
   hill of 6 minutes and -54, -60 or -66 is enough. A fill of 125 and a hill of -120 are then `short`.
 
-**8. The cleaned level follows a slope in full after a slow road, even one that's marked.**
-- Input: 240 minutes at 40 km/h, 30 more on a hill of -60 that's marked `slope`, and 30 more with no hill.
-- Right: `cleaned` sinks with the burn, by about 1.60 a level. README.md says that the cleaned liters
-  "leave out slopes", and SPEC.md asks for steady levels that allow for hills.
-- Got: `cleaned` is the same as `settled` throughout. It's 264.00 at 07:00, and 202.40 at 07:06 on a
-  line that says `ground=slope`. It's 196.00 at 07:30, and back up to 254.40 at 07:36, with no refill.
-
 ### Gaps for the owner to decide
 These follow from thresholds that README.md or NOTES.md gives. README.md's list of false drops has
 neither of the first two.

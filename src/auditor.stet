@@ -83,7 +83,7 @@ pub fn Auditor.add_level(edit self, gauge: Gauge, settled: Level) -> Verdict? {
       and (verdict.level.ground is :level | :open_road or @books.drops == old @books.drops)
   }
 
-  previous = @spotter.previous
+  (previous, was_unburned) = (@spotter.previous, @unburned())
   level = Level { ..settled, track: tracking.follow(gauge, previous, settled) }
   @forgive_on_leaving(gauge, level)
   spotted = @spotter.spot(gauge, level, @cleaned)
@@ -109,7 +109,12 @@ pub fn Auditor.add_level(edit self, gauge: Gauge, settled: Level) -> Verdict? {
     }
   }
 
-  @cleaned = @clean(gauge, level)
+  @cleaned = if verdict is none {
+    @clean_since(gauge, previous, was_unburned, level)
+  } else {
+    @clean(gauge, level)
+  }
+
   verdict
 }
 
@@ -332,9 +337,35 @@ fn Auditor.close(edit self, gauge: Gauge, verdict: Verdict, is_on_level_ground: 
   @recovered = 0
 }
 
+// What the tanks would hold if the engine had burned nothing since the last check.
+fn Auditor.unburned(self) -> Liters { @books.end + changes.net(@pending) + @recovered }
+
 // Returns the amount nearest to `level` that the engine and the pending changes can explain.
 fn Auditor.clean(self, gauge: Gauge, level: Level) -> Liters {
-  unburned = @books.end + changes.net(@pending) + @recovered
   most = gauge.rates.burn(@check.level.odometer, level.odometer).most
-  level.liters.clamp(unburned - most, unburned).clamp(0, gauge.capacity)
+  level.liters.clamp(@unburned() - most, @unburned()).clamp(0, gauge.capacity)
+}
+
+// The engine's allowance adds up along a slow road, until it could hold a slope. So there, the
+// cleaned level also moves no faster than the engine can burn.
+fn Auditor.clean_since(
+  self,
+  gauge: Gauge,
+  previous: Level,
+  was_unburned: Liters,
+  level: Level,
+) -> Liters {
+  nearest = @clean(gauge, level)
+  if previous.odometer.slow_millimeters == @check.level.odometer.slow_millimeters { return nearest }
+
+  // It goes straight back at the end of a slope, and a climb can have taken it well below that.
+  likely = @unburned() - tracking.likely_burn(gauge, @check.level, level)
+  if (nearest - likely).abs() * 4 <= gauge.noise() { return nearest }
+
+  // A slope that comes on in a step gets none of the allowance from before it.
+  burn = gauge.rates.burn(previous.odometer, level.odometer)
+  start = @cleaned + @unburned() - was_unburned
+  is_step = @cleaned == previous.liters and nearest < start - burn.most - gauge.noise()
+  lowest = start - if is_step { burn.usual } else { burn.most }
+  nearest.clamp(lowest, max(start, likely)).clamp(0, gauge.capacity)
 }
