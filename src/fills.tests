@@ -1,7 +1,7 @@
 // Fills with leans, hills and slow roads around them, as the office sees them.
 import random
 import ./changes { Kind }
-import ./office { Office, at, field }
+import ./office { Office, at, field, liters_in }
 import ./units { Liters }
 
 // Open road, and then the first 10 minutes of a stop.
@@ -215,4 +215,32 @@ test "whatever came before a stop, the end of its slope is nothing, and a siphon
 
   desk.park(10)
   desk.ends_with(truth)
+}
+
+// Open road, and then `minutes` at 40 km/h.
+fn after_slow_road(minutes: Int, per_km: Liters = 0.4) -> Office {
+  var desk = Office()
+  desk.drive()
+  desk.read(minutes, 40, [(-per_km * 40 * minutes).div(60, :half_up)])
+  desk
+}
+
+test "a quick fill after a slow road is a refill at its stop, and not less consumption" {
+  (minutes, liters, burned, first, last): (Int, Liters, Liters, Str, Str) =
+    each((180, 80, 237.6, "06:01", "06:03"), (420, 121, 301.6, "10:01", "10:03"))
+  var desk = after_slow_road(minutes)
+  desk.buy(liters, minutes: 3)
+  desk.ends_with([(:refill, liters)])
+  refill = desk.ask("EVENTS T")[0]
+  expect field(refill, "from") <= at(first) and at(last) <= field(refill, "to")
+  expect (liters_in(desk.ask("BALANCE T")[0], "consumption") - burned).abs() <= 5
+}
+
+test "a thrifty engine before a quick stop is no refill, and nor is a climb that ends at one" {
+  is_thrifty = each(true, false)
+  var desk = if is_thrifty { after_slow_road(420, per_km: 0.3) } else { after_slow_road(390) }
+  if not is_thrifty { desk.drive(30, speed: 40, hill: -60) }
+  desk.tilt = if is_thrifty { 0 } else { each(0, -60) }
+  desk.park(3)
+  desk.ends_with([])
 }
