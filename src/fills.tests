@@ -1,6 +1,7 @@
 // Fills with leans, hills and slow roads around them, as the office sees them.
 import random
 import ./changes { Kind }
+import ./lines
 import ./office { Office, at, field, liters_in }
 import ./units { Liters }
 
@@ -242,5 +243,87 @@ test "a thrifty engine before a quick stop is no refill, and nor is a climb that
   if not is_thrifty { desk.drive(30, speed: 40, hill: -60) }
   desk.tilt = if is_thrifty { 0 } else { each(0, -60) }
   desk.park(3)
+  desk.ends_with([])
+}
+
+// Up to 7 hours of slow road, at any burn that the engine is allowed.
+fn Office.crawl(edit self, edit rng: random.Rng, most_per_km: Int) {
+  (speed, per_km) = (15 * (1 + rng.below(3)), Liters.units(30 + rng.below(most_per_km - 29)))
+  minutes = 30 + rng.below(if per_km > 0.4 { 120 } else { 390 })
+  @read(minutes, speed, [(-per_km * speed * minutes).div(60, :half_up)])
+}
+
+type Around = nothing | hill_before | hill_after | lean_before | fill_before | top_up | siphoning
+
+test "however slow the road, a quick fill of a tenth of the capacity is a refill at its stop" {
+  set_time_limit(120s)
+  var rng = random.new(u32(each(0..80))), desk = Office(), truth = List<(Kind, Liters)>()
+  (around, other) = (each(Around.all), draw(edit rng, 60, 70))
+  desk.fuel = [480]
+  desk.drive()
+  if around is :lean_before | :fill_before { desk.park(10) }
+  if around is :lean_before { desk.lean(-other, minutes: 2) }
+  if around is :fill_before | :top_up {
+    desk.buy(other, minutes: 3)
+    truth.push((:refill, other))
+  }
+
+  if around is :lean_before | :fill_before { desk.park(10) }
+  if around is :hill_before {
+    desk.drive(20, speed: 30, hill: other * (2 * rng.below(2) - 1))
+  }
+
+  desk.drive(40, speed: 30)
+
+  // README.md says what a fill in one reading needs, since that can't be seen to go in.
+  minutes = 1 + rng.below(5)
+  is_seen = minutes > 1 or around is :siphoning
+  desk.crawl(edit rng, most_per_km: if is_seen and around is not :hill_after { 120 } else { 40 })
+
+  desk.park(if is_seen and minutes == 1 { 1 } else { 0 })
+  (began, added) = (desk.time + 1m, draw(edit rng, 60, 120))
+  desk.buy(added, minutes)
+  (ended, at_fill) = (desk.time, truth.size)
+  truth.push((:refill, added))
+  desk.park(rng.below(2) * rng.below(10))
+
+  desk.drive(12 + rng.below(60), speed: 30)
+  if around is :hill_after {
+    desk.drive(20, speed: 30, hill: other * (2 * rng.below(2) - 1))
+  }
+
+  if around is :siphoning {
+    desk.park(10)
+    desk.read(2, 0, [-other])
+    desk.park(10)
+    truth.push((:drop, -other))
+  }
+
+  desk.ends_with(truth, margin: 12)
+  refill = desk.ask("EVENTS T")[at_fill]
+  expect field(refill, "from") <= lines.timestamp(began)
+  expect lines.timestamp(ended) <= field(refill, "to")
+}
+
+test "on a slow road, no hill or lean at a quick stop is a refill, however thrifty the engine" {
+  set_time_limit(120s)
+  var rng = random.new(u32(each(0..300))), desk = Office()
+  desk.fuel = [520]
+  desk.drive()
+  for _ in 0..2 {
+    desk.crawl(edit rng, most_per_km: 50)
+    tilt = draw(edit rng, 30, 80) * (2 * rng.below(2) - 1)
+
+    // The slope comes on in a step or over half an hour, and ends at the stop or after it.
+    for step in 1..=10 * rng.below(2) { desk.drive(3, 30, (tilt * step).div(10, :half_up)) }
+
+    desk.drive(rng.below(2) * 30, speed: 30, hill: tilt)
+    desk.tilt = if rng.below(2) == 0 { tilt } else { 0 }
+    desk.park(1 + rng.below(3))
+    if desk.tilt == 0 and rng.below(2) == 0 { desk.lean(tilt, minutes: 2) }
+    desk.drive(rng.below(2) * 20, speed: 30, hill: tilt)
+    desk.drive(15, speed: 30)
+  }
+
   desk.ends_with([])
 }
