@@ -26,6 +26,10 @@ None.
 15. A purchase whose books are closed 2 hours past it gets the same verdict, whether or not a day has
     passed.
 16. The passing of a day closes no books, and changes no level, event or balance.
+17. A fill of a tenth of the capacity or more that's still there on level ground is a refill, however
+    slow the road before it, and its times take in its stop. README.md lists the exceptions.
+18. The times, levels and evidence of a drop cover the time over which its liters went, within the noise.
+19. A slope moves the cleaned level no further after a slow road than straight after open road.
 
 ## Other rules
 - Marks are optional, and without them 100 km of open road is taken to include level ground. A truck
@@ -77,14 +81,18 @@ None.
   than the noise came back, or up to twice that after a climb.
 - If the fuel fits the usual burn, and isn't short of the burn that was seen, the drops are cut down
   to what came in to make up for them, plus the noise. The latest are cut first.
-- What the spotted changes don't explain goes to a gap if there was one, then to the engine, then to
-  the size of a refill, and only then to a new event.
+- What the spotted changes don't explain goes to a gap if there was one, then to top-ups, then to the
+  engine, then to the size of a refill, and only then to a new event.
+- A *top-up* is a rise across a stop, of over a tenth of the capacity less the noise, that level ground
+  bears out. Its refill runs between the levels on each side of the stop, or spans all the stops that
+  it may have been at. A lone one that the engine couldn't have taken runs from the last closing.
 - From one level to the next on a slow road, `cleaned` falls by no more than the engine can burn, apart
   from what's spotted. It only moves faster, or rises, to get back to the fuel that the levels' burn
   would leave, as it does when a slope ends.
 - Every gap gives an unobserved event, even of 0 liters. Gaps with no level between them give one.
 - A rise between two stops is pending only if it's over a fifth of the capacity, or if both are
-  marked level. A smaller one is found on level ground. A rise with no stop at all is an adjustment.
+  marked level. A smaller one is found on level ground, though a top-up that was seen to go in, with
+  no slope beside it, becomes pending when a later change does. A rise with no stop at all is an adjustment.
 - After two tankfuls or 50 pending changes with no level ground, the books are closed anyway, and
   the pending falls become adjustments. Falls that came back are left out first, and don't count.
 - A balance runs between closings of the books: each end moves back to the last one, or the start

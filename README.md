@@ -153,6 +153,22 @@ is for gaps of 20 minutes, and each second for gaps of 35 minutes to 3 hours.
 | The same with marks | 10,000 | **3.5%**, 1.3% | 1.0%, 2.3% |
 | The same with marks and heavy sloshing | 10,000 | **5.4%**, 2.7% | **3.4%**, **5.2%** |
 
+**A fill of a tenth of the capacity or more is a refill,** however quick its stop and however slow the
+road, if it's still there on level ground. These fills can still give no event, or too small a one:
+- **A smaller fill,** unless a level settles at the pump on both sides of it. The engine gets its liters.
+  So does one of no more than the noise, which is all that a tenth is in a tank of up to 50 liters.
+- **One with a gap** before or after it, with no closing of the books between them. The gap takes it.
+- **One after a fall** that's still pending. It can count as that fall coming back.
+- **One that's all in by the stop's first reading,** after a hard climb, or before the books have been
+  checked on level ground. That reads like the end of a slope.
+- **One after a hard climb, with a slope at the pump or a climb after it,** for the same reason.
+- **One that's siphoned again,** at the same stop if no level had settled before the fill, or at a later
+  one if the fill wasn't seen to go in. Only what's left is found, and there's no drop.
+- **One in a truck that finds no level ground** for two tankfuls, unless it's over a fifth of the capacity.
+
+A slope that comes on slowly, and ends at a stop, can pass for such a fill. That takes one that ends
+while the truck stands, or an engine that burns under three quarters of its usual rate for hours.
+
 ## Receipts and purchases
 Receipts and refills that are at most 30 minutes apart, directly or through others, make one
 *purchase*. Void receipts don't count. Purchases follow what's known when you ask, so later readings,
@@ -285,7 +301,12 @@ rest on these, which are only tested:
 - Within a stop where no fuel is flowing, a level is no change if it's within the noise of two others:
   the last still level, and the first since the truck stopped or its fuel changed.
 - With nothing pending and level ground at the last closing, a level that's within the noise of what
-  the usual burn would leave is no event.
+  the usual burn would leave is no event, unless the readings were seen to rise during a quick stop.
+
+**Quick fills.** The search for fills that no stop measured adds only refills, and none if a gap is
+pending. It finds none unless the fuel is over the noise above what the levels' burn would leave. Unless
+the readings rose during a stop, it also has to be that far above what the thriftiest engine would
+leave. That it finds the real ones, and their size, are only tested.
 
 **GPS drift.** With the engine off, the odometer and every supply are given a speed of up to 10 km/h
 as 0, and they're given any other speed as it was sent. That the reports are then the same is tested.

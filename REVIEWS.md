@@ -56,9 +56,6 @@ height is a hundredth of a liter. It starts with 400 liters, and sends a reading
 README.md or NOTES.md names each of these. I saw each happen, and each could hurt someone.
 
 *An honest driver is blamed:*
-- **A quick fill after a long slow road is lost altogether.** After 420 minutes at 40 km/h, 121 liters
-  in a 3-minute stop give no event and `verdict=short`. Consumption is 180.60, where 301.60 was burned.
-  100 liters are lost too, and are `unclear`. NOTES.md says that such a rise is found on level ground.
 - **A quick fill can go to an earlier gap.** A gap of 20 minutes, road 50, and 121 liters in a 3-minute
   stop give an unobserved rise of 112.60 and `verdict=short`.
 - **A lean that ends in a gap.** A lean of -50 that ends in a 20-minute gap, in which 40 liters go,

@@ -10,6 +10,7 @@ import ./reading { Reading }
 import ./reconcile { Check, Closing, exact_loss }
 import ./recovery
 import ./settling { Level }
+import ./top_ups { TopUp }
 import ./tracking
 import ./units { Liters }
 
@@ -42,6 +43,7 @@ pub type Auditor {
   watched: List<Level> = [],  // the levels that have shown what's pending, on likely level ground
   recovered: Liters = 0,  // how much of the pending falls seems to be back, for the cleaned level
   trail: Trail = Trail.new(),  // while a fall is pending, the readings that may be part of a rise
+  top_ups: List<TopUp> = [],  // since the last check, and not pending
 }
   claim @books.end == @check.fuel
   claim every level in @watched { level.ground is :level | :open_road }
@@ -87,7 +89,12 @@ pub fn Auditor.add_level(edit self, gauge: Gauge, settled: Level) -> Verdict? {
   level = Level { ..settled, track: tracking.follow(gauge, previous, settled) }
   @forgive_on_leaving(gauge, level)
   spotted = @spotter.spot(gauge, level, @cleaned)
-  if spotted is some(change) { @add_pending(gauge, change) }
+  if spotted is some(change) {
+    @add_pending(gauge, change)
+  } else {
+    @follow_top_ups(gauge, previous, level)
+  }
+
   if spotted?.kind() is some(:refill) {
     @take_out_recovery(gauge)
   } else {
@@ -129,16 +136,17 @@ pub fn Auditor.waiting(self, gauge: Gauge) -> List<Change> {
 // one stop can make one event, so they're also given as `waiting` or a closing would join them.
 pub fn Auditor.pending_rises(self, gauge: Gauge) -> List<Change> {
   spotted = (@pending + @waiting(gauge)).filter(change => change.kind() is :refill)
+  firsts = spotted + @top_ups.map(each => each.rise)
   joined = @likely_rises(gauge).filter(rise => {
-    spotted.any(first => first.before == rise.before)
+    firsts.any(first => first.before == rise.before)
       and spotted.any(last => last.after == rise.after)
   })
 
   spotted + joined
 }
 
-// The rises that would be found if the latest level were on level ground. A quick top-up is never
-// pending, so it only shows here.
+// The rises that would be found if the latest level were on level ground. A quick top-up is seldom
+// pending, so it may only show here.
 pub fn Auditor.likely_rises(self, gauge: Gauge) -> List<Change> {
   latest = @latest_level()
   closing = @verdict_at(gauge, latest).closing
@@ -167,8 +175,23 @@ fn Auditor.add_pending(edit self, gauge: Gauge, change: Change) {
     @keep_lasting(gauge, latest)
   }
 
+  // A top-up has to be pending too, or this change could be put down to it.
+  sure = @top_ups.filter(each => each.is_sure(gauge, @pending, change))
+  @top_ups.retain(each => not sure.has(each))
+  @pending.append(sure.map(each => each.rise))
+
   changes.add_pending(edit @pending, change, gauge.noise())
   @watched.clear()
+}
+
+fn Auditor.follow_top_ups(edit self, gauge: Gauge, previous: Level, level: Level) {
+  for edit earlier in @top_ups { earlier.follow(gauge, @pending, level) }
+
+  found = top_ups.spot(gauge, previous, level, @cleaned) else return
+  @top_ups.push(found)
+  if @top_ups.size > max_pending and @top_ups.find_min_by(each => each.rise.liters) is some(least) {
+    _ = @top_ups.remove(least)
+  }
 }
 
 // A fall that was back just before a fill is no part of the rise that was spotted.
@@ -269,11 +292,11 @@ fn Auditor.note_recovery(edit self, gauge: Gauge, latest: Verdict) {
 
 spec fn Auditor.is_reconciled(self, gauge: Gauge, verdict: Verdict) -> Bool {
   verdict.level.ground is :level | :open_road
-    and verdict.closing == reconcile.reconcile(gauge, @check, @pending, verdict.level)
+    and verdict.closing == reconcile.reconcile(gauge, @check, @pending, verdict.level, @top_ups)
 }
 
 fn Auditor.verdict_at(self, gauge: Gauge, level: Level) -> Verdict {
-  Verdict { level, closing: reconcile.reconcile(gauge, @check, @pending, level) }
+  Verdict { level, closing: reconcile.reconcile(gauge, @check, @pending, level, @top_ups) }
 }
 
 fn Verdict.has_drop(self) -> Bool { @closing.lost() > 0 }
@@ -295,7 +318,7 @@ fn Auditor.is_routine(self, gauge: Gauge, verdict: Verdict) -> Bool {
 // beyond what was seen at a stop is never more than the smallest that they show.
 fn Auditor.choose(self, gauge: Gauge, levels: [Level]) -> Verdict {
   claim levels.has(result.level)
-  claim result.closing == reconcile.reconcile(gauge, @check, @pending, result.level)
+  claim result.closing == reconcile.reconcile(gauge, @check, @pending, result.level, @top_ups)
 
   by_height = levels.sorted_by(level => {
     level.liters + gauge.rates.burn(@check.level.odometer, level.odometer).usual
@@ -333,6 +356,7 @@ fn Auditor.close(edit self, gauge: Gauge, verdict: Verdict, is_on_level_ground: 
   @books.post(verdict.closing)
   @check = @check.next(gauge, verdict.level, @books.end, is_on_level_ground)
   @pending.clear()
+  @top_ups.retain(each => each.rise.after.to > verdict.level.to)
   @watched.clear()
   @recovered = 0
 }

@@ -127,7 +127,7 @@ fn Spotter.spot_at_rest(edit self, gauge: Gauge, level: Level) -> Change? {
   change
 }
 
-fn difference(gauge: Gauge, before: Level, after: Level) -> Change {
+pub fn difference(gauge: Gauge, before: Level, after: Level) -> Change {
   burn = gauge.rates.burn(before.odometer, after.odometer)
   Change { before, after, liters: after.liters - before.liters + burn.usual }
 }

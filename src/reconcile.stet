@@ -8,6 +8,7 @@ import ./recovery {
   burned_unseen, is_back_to, is_plainly_gone, is_recovery, refilled, refilled_after,
 }
 import ./settling { Level }
+import ./top_ups { TopUp }
 import ./tracking { doubtful_burn, likely_burn }
 import ./units { Liters }
 
@@ -183,8 +184,14 @@ pub spec fn begin_as(kept: [Change], seen: [Change]) -> Bool {
   }
 }
 
-// `pending` has the changes that were spotted since `last`.
-pub fn reconcile(gauge: Gauge, last: Check, pending: [Change], level: Level) -> Closing {
+// `pending` has the changes that were spotted since `last`, and `quick` the rises that weren't.
+pub fn reconcile(
+  gauge: Gauge,
+  last: Check,
+  pending: [Change],
+  level: Level,
+  quick: [TopUp] = [],
+) -> Closing {
   spec engine = gauge.rates.burn(last.level.odometer, level.odometer)
   spec gone = last.fuel - level.liters
   spec beyond_seen_burn = last.expected_at(gauge, level) - level.liters
@@ -205,7 +212,11 @@ pub fn reconcile(gauge: Gauge, last: Check, pending: [Change], level: Level) -> 
   }
 
   // **Sloshing.** With nothing pending, a level that's within the noise of the books is no event.
-  claim if pending.is_empty() and last.is_on_level_ground and fits_usual_burn {
+  // A hard climb can burn as much as a top-up adds, so that's unless one was seen to go in.
+  claim if pending.is_empty()
+      and last.is_on_level_ground
+      and fits_usual_burn
+      and every each in quick { not each.has_surge(gauge) } {
     result.changes.is_empty()
   }
 
@@ -293,7 +304,11 @@ pub fn reconcile(gauge: Gauge, last: Check, pending: [Change], level: Level) -> 
     change.kind() is not :adjustment or is_adjusted(last, pending, change)
   }
 
-  account_for_the_rest(last, kept, level, burn, noise)
+  known = top_ups.added_to(kept, top_ups.lasting(gauge, last, kept, quick, level))
+  prove if gaps_in(pending).size > 0 { known == kept }
+  prove if pending.is_empty() and gone > engine.most { known.is_empty() }
+  prove if pending is [fall] and has_drop_at(kept, fall) { has_drop_at(known, fall) }
+  account_for_the_rest(last, known, level, burn, noise)
 }
 
 // Closes the books on ground that may not be level, so a fall is only an adjustment.

@@ -33,7 +33,11 @@ pub data Level {
   is_standing: Bool,
   ground: Ground,
   track: Track = Track {},  // filled in by the auditor
+  surge: Surge? = none,     // the largest since the level before
 }
+
+// A rise from one reading to a later one at the same stop, which may be too quick for any level.
+pub data Surge { liters: Liters, peak: Liters }
 
 // Readings that haven't made a level yet. Each amount has the fuel that was burned since `from`
 // added back, so that they can be compared.
@@ -45,7 +49,13 @@ data Window {
   amounts: List<Liters> = [],
 }
 
-pub type Settler { window: Window? = none, calm_from: Moment? = none, gaps: Int = 0 }
+pub type Settler {
+  window: Window? = none,
+  calm_from: Moment? = none,
+  gaps: Int = 0,
+  lowest: Liters? = none,  // of the readings at this stop since the last level
+  surge: Surge? = none,
+}
 
 pub Settler is Bytes
 
@@ -65,7 +75,9 @@ pub fn Settler.add(
 
   if motion is :moving {
     @calm_from = none
+    @lowest = none
   } else {
+    @note_surge(liters)
     calm_from = @calm_from else (reading.time + time_to_calm)
     @calm_from = calm_from
     if reading.time < calm_from { return none }
@@ -81,6 +93,7 @@ pub fn Settler.add(
   if window.amounts.size >= motion.min_readings and elapsed >= motion.shortest {
     if window.steady_amount(gauge.noise()) is some(amount) {
       millimeters = totals.millimeters_since(window.start)
+      if motion is :standing { @lowest = liters }
       return Level {
         from: window.from,
         to: reading.time,
@@ -89,6 +102,7 @@ pub fn Settler.add(
         millimeters,
         is_standing: motion is :standing,
         ground: ground(window.mark, odometer.is_cruising(millimeters, elapsed)),
+        surge: @surge.take(),
       }
     }
 
@@ -97,6 +111,14 @@ pub fn Settler.add(
 
   @window = window
   none
+}
+
+fn Settler.note_surge(edit self, liters: Liters) {
+  lowest = min(@lowest else liters, liters)
+  @lowest = lowest
+  if liters - lowest > (@surge?.liters else 0) {
+    @surge = Surge { liters: liters - lowest, peak: liters }
+  }
 }
 
 // Returns the mean of the middle half of the amounts, or none if they're too spread out to trust.

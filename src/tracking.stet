@@ -13,6 +13,7 @@ pub data Track {
   lag: Liters = 0,                // how far the level is below the fuel that's being followed
   doubtful: Liters = 0,           // what was spared while the level crept up above that
   arrival: Liters = 0,            // how far the level rose as the truck pulled in to this stop
+  stepped: Liters = 0,            // the net amount by which the level has moved in steps
   marked_levels: Int = 0,         // how many of the earlier levels were marked as level
   open_road: Int? = none,         // the millimeters of those on open road, or none in an old record
   has_left_a_stop: Bool = false,  // whether the truck has moved since its first standing level
@@ -26,6 +27,8 @@ pub fn follow(gauge: Gauge, previous: Level, level: Level) -> Track {
   if previous.ground is :level { track.marked_levels += 1 }
   track.open_road = (track.open_road else 0)
     + if previous.ground is :open_road { previous.millimeters } else { 0 }
+  moved = changes.difference(gauge, previous, level).liters
+  if is_same_stop(previous, level) or moved.abs() > gauge.noise() * 2 { track.stepped += moved }
   if is_same_stop(previous, level) { return track }
 
   if previous.is_standing and previous.odometer.moving_readings != level.odometer.moving_readings {
