@@ -327,3 +327,12 @@ test "on a slow road, no hill or lean at a quick stop is a refill, however thrif
 
   desk.ends_with([])
 }
+
+test "a hill that begins as the truck leaves a quick fill is no drop, and adds nothing to the refill" {
+  var desk = after_slow_road(each(0, 180))
+  liters: Liters = each(80, 130, 200)
+  desk.buy(liters, minutes: each(2..=4))
+  desk.park_on_hill(each(30, 60))
+  desk.park(10)
+  desk.ends_with([(:refill, liters)])
+}
