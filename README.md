@@ -121,6 +121,8 @@ reported as smaller than it was, in these cases:
   that touches a refill which is small, or wasn't seen within one stop.
 - **A descent to the pump.** If a slope shows too much for the last five readings before a fill, and
   is gone by the first level after it, it looks like a lean ending. That can come off a siphoning.
+- **A quick fill that seems too small.** What it misses can come off a later siphoning, before the books
+  are closed. That takes a slope at the pump, or a fill that's too small or quick to be seen going in.
 - **A small siphoning on a slope.** If the stop shows too little, leaving it looks like fuel coming
   back. That can hide up to about 45 liters, which go to consumption, or to a gap if there's one.
 
@@ -135,9 +137,9 @@ evidence before you blame anyone. These can give a drop or a refill that never h
 - **Slopes with no level road between them,** or fast slopes over half of the wait for level ground.
 - **A truck's very first stop,** if it begins on a slope that ends there, unless the marks go from
   `slope` to `level` with it.
-- **A slope that ends at a stop, if the books can't show it.** That's one which began with a quick fill,
-  before a level had settled, or which comes after an unchecked siphoning, a fall in a gap, or a lean
-  that raised the level.
+- **A slope that ends at a stop, if the books can't show it.** That's one which began at the pump during
+  a quick fill, or which comes after an unchecked siphoning, a fall in a gap, or a lean that raised the
+  level.
 - **A lean before a small siphoning on a slope,** which can put the drop at the wrong stop.
 - **A lean that raises the level near a gap or a refill,** which can be called a refill, or add to one.
 
@@ -164,6 +166,7 @@ road, if it's still there on level ground. These fills can still give no event, 
 - **One after a hard climb, with a slope at the pump or a climb after it,** for the same reason.
 - **One that's siphoned again,** at the same stop if no level had settled before the fill, or at a later
   one if the fill wasn't seen to go in. Only what's left is found, and there's no drop.
+- **A slow one that's under way before a level settles at the pump,** or after the last. That part is missed.
 - **One in a truck that finds no level ground** for two tankfuls, unless it's over a fifth of the capacity.
 
 A slope that comes on slowly, and ends at a stop, can pass for such a fill. That takes one that ends

@@ -28,6 +28,18 @@ pub fn Change.kind(self) -> Kind {
   if @is_adjustment { :adjustment } else if @liters < 0 { :drop } else { :refill }
 }
 
+// For a quick fill, how far the level rose after the truck had left the pump. That may be a slope.
+pub fn Change.rise_after_pump(self, noise: Liters) -> Liters {
+  claim result >= 0
+
+  surge = @after.surge else return 0
+  if @kind() is not :refill or @after.ground is :level or surge.liters <= noise * 2 { return 0 }
+
+  // The pump may be on a slope too, so all that was seen to go in there counts.
+  beyond = min(@after.liters - surge.peak, @liters - surge.liters)
+  if beyond > noise { beyond } else { 0 }
+}
+
 // The net amount of the changes of one kind.
 pub fn total(changes: [Change], kind: Kind) -> Liters {
   changes.sum(change => if change.kind() == kind { change.liters } else { 0 })

@@ -336,3 +336,15 @@ test "a hill that begins as the truck leaves a quick fill is no drop, and adds n
   desk.park(10)
   desk.ends_with([(:refill, liters)])
 }
+
+test "leaving a pump that's on a slope doesn't hide a later siphoning" {
+  var desk = after_slow_road(each(0, 180))
+  desk.tilt = -40
+  desk.park(1)
+  desk.buy(130, minutes: 2)
+  desk.drive(30, speed: 30)
+  desk.park(10)
+  desk.read(2, 0, [-40])
+  desk.park(10)
+  desk.ends_with([(:refill, 130), (:drop, -40)])
+}

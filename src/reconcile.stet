@@ -467,12 +467,15 @@ fn keep_rise(
     return
   }
 
+  // What wasn't there at the pump, and isn't there now, was a slope.
+  lasting = Change { ..rise, liters: max(left.liters, rise.liters - rise.rise_after_pump(noise)) }
+
   // Rises at one stop are one refill, unless the first may be the end of a lean.
   may_be_recovery = earlier.any(fall => changes.can_undo(rise, fall, noise))
   if not may_be_recovery and later.first() is some(next) and changes.continues(next, rise) {
-    later[0] = changes.join(rise, next)
+    later[0] = changes.join(lasting, next)
   } else {
-    later.insert(0, rise)
+    later.insert(0, lasting)
   }
 }
 
