@@ -85,7 +85,7 @@ pub fn Auditor.add_level(edit self, gauge: Gauge, settled: Level) -> Verdict? {
       and (verdict.level.ground is :level | :open_road or @books.drops == old @books.drops)
   }
 
-  (previous, was_unburned) = (@spotter.previous, @unburned())
+  previous = @spotter.previous
   level = Level { ..settled, track: tracking.follow(gauge, previous, settled) }
   @forgive_on_leaving(gauge, level)
   spotted = @spotter.spot(gauge, level, @cleaned)
@@ -117,7 +117,7 @@ pub fn Auditor.add_level(edit self, gauge: Gauge, settled: Level) -> Verdict? {
   }
 
   @cleaned = if verdict is none {
-    @clean_since(gauge, previous, was_unburned, level)
+    @clean_since(gauge, previous, spotted?.liters else 0, level)
   } else {
     @clean(gauge, level)
   }
@@ -371,12 +371,12 @@ fn Auditor.clean(self, gauge: Gauge, level: Level) -> Liters {
 }
 
 // The engine's allowance adds up along a slow road, until it could hold a slope. So there, the
-// cleaned level also moves no faster than the engine can burn.
+// cleaned level also moves no faster than the engine can burn, apart from what was `spotted`.
 fn Auditor.clean_since(
   self,
   gauge: Gauge,
   previous: Level,
-  was_unburned: Liters,
+  spotted: Liters,
   level: Level,
 ) -> Liters {
   nearest = @clean(gauge, level)
@@ -388,7 +388,7 @@ fn Auditor.clean_since(
 
   // A slope that comes on in a step gets none of the allowance from before it.
   burn = gauge.rates.burn(previous.odometer, level.odometer)
-  start = @cleaned + @unburned() - was_unburned
+  start = @cleaned + spotted
   is_step = @cleaned == previous.liters and nearest < start - burn.most - gauge.noise()
   lowest = start - if is_step { burn.usual } else { burn.most }
   nearest.clamp(lowest, max(start, likely)).clamp(0, gauge.capacity)

@@ -17,10 +17,10 @@ fn Chart.go(edit self, minutes: Int, speed: Int, hill: Liters = 0, per_km: Liter
 }
 
 // Ends the trip on open road, and returns the furthest that a cleaned level was from the truth.
-fn Chart.worst_error(edit self) -> Liters {
+fn Chart.worst_error(edit self, from: Str = "") -> Liters {
   @go(300, speed: 60)
   expect @desk.ask("EVENTS T").is_empty()
-  errors = @desk.all_pages("LEVELS T").map(line => {
+  errors = @desk.ask("LEVELS T {from}").map(line => {
     fuel = @truth.get(field(line, "time")) else panic("a level ends at a reading")
     (liters_in(line, "cleaned") - fuel).abs()
   })
@@ -82,4 +82,14 @@ test "whatever road came before it, a slope moves the cleaned level no further t
   // The last level before the hill can be some 8 minutes old, and the engine burns up to 0.75 in
   // each.
   expect slow.worst_error() <= open.worst_error() + 6
+}
+
+test "when open road shows that a lean ended hours before, the cleaned level doesn't jump" {
+  var chart = Chart { desk: Office() }
+  chart.go(180, speed: 60)
+  chart.go(10, speed: 0)
+  chart.go(10, speed: 0, hill: -50)
+  chart.go(400, speed: 40, per_km: each(0.2, 0.4))
+  began = lines.timestamp(chart.desk.time)
+  expect chart.worst_error(from: began) <= 12
 }
