@@ -28,16 +28,16 @@ pub fn Change.kind(self) -> Kind {
   if @is_adjustment { :adjustment } else if @liters < 0 { :drop } else { :refill }
 }
 
-// For a quick fill, how far the level rose after the truck had left the pump. That may be a slope.
-pub fn Change.rise_after_pump(self, noise: Liters) -> Liters {
-  claim result >= 0
-
-  surge = @after.surge else return 0
-  if @kind() is not :refill or @after.ground is :level or surge.liters <= noise * 2 { return 0 }
+// Its liters, going by the readings at the pump if it's a quick fill. Its levels can be on slopes.
+pub fn Change.liters_at_pump(self, noise: Liters) -> Liters {
+  surge = @after.surge else return @liters
+  if @kind() is not :refill or @after.ground is :level or surge.liters <= noise * 2 {
+    return @liters
+  }
 
   // The pump may be on a slope too, so all that was seen to go in there counts.
-  beyond = min(@after.liters - surge.peak, @liters - surge.liters)
-  if beyond > noise { beyond } else { 0 }
+  seen = max(@liters - max(@after.liters - surge.peak, 0), surge.liters)
+  if (seen - @liters).abs() > noise { seen } else { @liters }
 }
 
 // The net amount of the changes of one kind.

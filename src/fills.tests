@@ -338,13 +338,15 @@ test "a hill that begins as the truck leaves a quick fill is no drop, and adds n
 }
 
 test "leaving a pump that's on a slope doesn't hide a later siphoning" {
-  var desk = after_slow_road(each(0, 180))
+  (slow_road, liters, minutes): (Int, Liters, Int) = each((0, 130, 0), (180, 130, 0), (0, 200, 10))
+  var desk = after_slow_road(slow_road)
   desk.tilt = -40
   desk.park(1)
-  desk.buy(130, minutes: 2)
+  desk.buy(liters, minutes: 2)
+  desk.park(minutes)
   desk.drive(30, speed: 30)
   desk.park(10)
   desk.read(2, 0, [-40])
   desk.park(10)
-  desk.ends_with([(:refill, 130), (:drop, -40)])
+  desk.ends_with([(:refill, liters), (:drop, -40)])
 }

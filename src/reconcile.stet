@@ -468,7 +468,7 @@ fn keep_rise(
   }
 
   // What wasn't there at the pump, and isn't there now, was a slope.
-  lasting = Change { ..rise, liters: max(left.liters, rise.liters - rise.rise_after_pump(noise)) }
+  lasting = Change { ..rise, liters: rise.liters_at_pump(noise).clamp(left.liters, rise.liters) }
 
   // Rises at one stop are one refill, unless the first may be the end of a lean.
   may_be_recovery = earlier.any(fall => changes.can_undo(rise, fall, noise))

@@ -287,7 +287,7 @@ fn tilt_at(gauge: Gauge, last: Check, earlier: [Change], stop: Level) -> Tilt {
   // Whichever of the earlier changes were real, the tank can't hold more than came in.
   beyond_inflow = by_books
     + falls_left(earlier, gauge.noise())
-    + earlier.sum(change => change.rise_after_pump(gauge.noise()))
+    + earlier.sum(change => change.liters - change.liters_at_pump(gauge.noise()))
   is_on_slope = last.is_on_level_ground
     and stop.ground is not :level
     and beyond_inflow > max(sure, gauge.noise())
