@@ -92,7 +92,7 @@ None.
 - Every gap gives an unobserved event, even of 0 liters. Gaps with no level between them give one.
 - A rise between two stops is pending only if it's over a fifth of the capacity, or if both are
   marked level. A smaller one is found on level ground, though a top-up that was seen to go in, with
-  no slope beside it, becomes pending when a later change does. A rise with no stop at all is an adjustment.
+  no slope beside it, becomes pending when a later fall does. A rise with no stop at all is an adjustment.
 - After two tankfuls or 50 pending changes with no level ground, the books are closed anyway, and
   the pending falls become adjustments. Falls that came back are left out first, and don't count.
 - A balance runs between closings of the books: each end moves back to the last one, or the start

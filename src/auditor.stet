@@ -175,10 +175,12 @@ fn Auditor.add_pending(edit self, gauge: Gauge, change: Change) {
     @keep_lasting(gauge, latest)
   }
 
-  // A top-up has to be pending too, or this change could be put down to it.
-  sure = @top_ups.filter(each => each.is_sure(gauge, @pending, change))
-  @top_ups.retain(each => not sure.has(each))
-  @pending.append(sure.map(each => each.rise))
+  // A top-up has to be pending too, or a fall could be put down to it.
+  if change.kind() is :drop {
+    sure = @top_ups.filter(each => each.is_sure(gauge, @pending, change))
+    @top_ups.retain(each => not sure.has(each))
+    @pending = top_ups.added_to(@pending, sure.map(each => each.as_pending()))
+  }
 
   changes.add_pending(edit @pending, change, gauge.noise())
   @watched.clear()

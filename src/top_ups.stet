@@ -54,15 +54,19 @@ pub fn TopUp.follow(edit self, gauge: Gauge, pending: [Change], level: Level) {
   if @left_at(gauge, @rise.before.liters, pending, level) * 2 < @rise.liters { @has_stayed = false }
 }
 
-// Whether it can be pending ahead of `next`. No slope or lean may have added to its size.
-pub fn TopUp.is_sure(self, gauge: Gauge, pending: [Change], next: Change) -> Bool {
+// Whether it can be pending ahead of `fall`. No slope or lean may have added to its size.
+pub fn TopUp.is_sure(self, gauge: Gauge, pending: [Change], fall: Change) -> Bool {
   Change { before, after, .. } = @rise
   @is_plain(gauge)
-    and pending.all(change => change.after.to < after.to)
     and before.liters >= @cleaned - gauge.noise()
     and after.liters <= (after.surge?.peak else 0) + gauge.noise()
     and not (before.is_standing and changes.has_fall(pending))
-    and not is_same_stop(after, next.before)
+    and not is_same_stop(after, fall.before)
+}
+
+// A slope at the pump can make its levels show less than was seen to go in.
+pub fn TopUp.as_pending(self) -> Change {
+  Change { ..@rise, liters: max(@rise.liters, @rise.after.surge?.liters else 0) }
 }
 
 // The fuel at a level that the known changes don't explain, by four ideas of what the engine

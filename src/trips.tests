@@ -350,10 +350,10 @@ fn honest_verdicts(trips: Size, has_marks: Bool, fill: Fill, is_rough: Bool) -> 
 test "few honest purchases are short" {
   set_time_limit(120s)
   (has_marks, fill, is_rough, expected) = each(
-    (false, Fill.small, false, "waiting=0 matched=93 unclear=7 short=0 extra=0"),
-    (false, Fill.small, true, "waiting=0 matched=76 unclear=21 short=1 extra=2"),
+    (false, Fill.small, false, "waiting=0 matched=91 unclear=9 short=0 extra=0"),
+    (false, Fill.small, true, "waiting=0 matched=73 unclear=24 short=1 extra=2"),
     (false, Fill.large, false, "waiting=0 matched=95 unclear=3 short=2 extra=0"),
-    (false, Fill.large, true, "waiting=0 matched=93 unclear=2 short=2 extra=3"),
+    (false, Fill.large, true, "waiting=0 matched=92 unclear=2 short=3 extra=3"),
     (true, Fill.small, false, "waiting=0 matched=99 unclear=1 short=0 extra=0"),
     (true, Fill.small, true, "waiting=0 matched=97 unclear=3 short=0 extra=0"),
     (true, Fill.large, false, "waiting=0 matched=97 unclear=3 short=0 extra=0"),
