@@ -87,8 +87,9 @@ pub fn Auditor.add_level(edit self, gauge: Gauge, settled: Level) -> Verdict? {
 
   previous = @spotter.previous
   level = Level { ..settled, track: tracking.follow(gauge, previous, settled) }
+  base = @base_for_fills(gauge)
   @forgive_on_leaving(gauge, level)
-  spotted = @spotter.spot(gauge, level, @cleaned)
+  spotted = @spotter.spot(gauge, level, base)
   if spotted is some(change) {
     @add_pending(gauge, change)
   } else {
@@ -366,6 +367,13 @@ fn Auditor.close(edit self, gauge: Gauge, verdict: Verdict, is_on_level_ground: 
 // What the tanks would hold if the engine had burned nothing since the last check.
 fn Auditor.unburned(self) -> Liters { @books.end + changes.net(@pending) + @recovered }
 
+// On a rough road, the cleaned level can lag a little above the fuel, which would shrink a fill
+// that's measured from it. So it's only used in place of the nearest amount on a plain climb.
+fn Auditor.base_for_fills(self, gauge: Gauge) -> Liters {
+  nearest = @clean(gauge, @latest_level())
+  if @cleaned - nearest > gauge.noise() * 2 { @cleaned } else { nearest }
+}
+
 // Returns the amount nearest to `level` that the engine and the pending changes can explain.
 fn Auditor.clean(self, gauge: Gauge, level: Level) -> Liters {
   most = gauge.rates.burn(@check.level.odometer, level.odometer).most
@@ -392,6 +400,14 @@ fn Auditor.clean_since(
   burn = gauge.rates.burn(previous.odometer, level.odometer)
   start = @cleaned + spotted
   is_step = @cleaned == previous.liters and nearest < start - burn.most - gauge.noise()
-  lowest = start - if is_step { burn.usual } else { burn.most }
+  var lowest = start - if is_step { burn.usual } else { burn.most }
+
+  // A small rise may have been a lean, which ends as the truck leaves its stop.
+  for rise in @pending {
+    if 0 < rise.liters <= gauge.slope_error() and changes.is_same_stop(rise.before, previous) {
+      lowest -= rise.liters
+    }
+  }
+
   nearest.clamp(lowest, max(start, likely)).clamp(0, gauge.capacity)
 }

@@ -93,3 +93,15 @@ test "when open road shows that a lean ended hours before, the cleaned level doe
   began = lines.timestamp(chart.desk.time)
   expect chart.worst_error(from: began) <= 12
 }
+
+test "after a slow road, the cleaned level is right again once a lean that raised it is over" {
+  var chart = Chart { desk: Office() }
+  chart.go(180, speed: 60)
+  chart.go(240, speed: 40)
+  chart.go(10, speed: 0)
+  chart.go(10, speed: 0, hill: 45)
+  chart.go(1, speed: 40)
+  left = lines.timestamp(chart.desk.time)
+  chart.go(30, speed: 40)
+  expect chart.worst_error(from: left) <= 3
+}
