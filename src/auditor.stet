@@ -367,11 +367,12 @@ fn Auditor.close(edit self, gauge: Gauge, verdict: Verdict, is_on_level_ground: 
 // What the tanks would hold if the engine had burned nothing since the last check.
 fn Auditor.unburned(self) -> Liters { @books.end + changes.net(@pending) + @recovered }
 
-// On a rough road, the cleaned level can lag a little above the fuel, which would shrink a fill
-// that's measured from it. So it's only used in place of the nearest amount on a plain climb.
+// The cleaned level can lag above the fuel, on a rough road or after a lean, which would shrink a
+// fill that's measured from it. So it only takes the place of the nearest amount on a plain climb.
 fn Auditor.base_for_fills(self, gauge: Gauge) -> Liters {
   nearest = @clean(gauge, @latest_level())
-  if @cleaned - nearest > gauge.noise() * 2 { @cleaned } else { nearest }
+  may_be_lean = @pending.any(change => 0 < change.liters <= gauge.slope_error())
+  if @cleaned - nearest > gauge.noise() * 2 and not may_be_lean { @cleaned } else { nearest }
 }
 
 // Returns the amount nearest to `level` that the engine and the pending changes can explain.

@@ -247,6 +247,14 @@ test "these honest trips once gave a drop, from a lean and then a slope at the p
   expect trip.total(:drop) == 0
 }
 
+test "these honest trips once gave a refill, from a lean that the cleaned level had kept" {
+  var trip = Trip(each(114, 1876, 2435, 4945, 15923, 25891, 27596), has_marks: false)
+  for _ in 0..10 { trip.wander() }
+
+  trip.cruise(200)
+  expect trip.events.count(event => event.change.kind() is :refill) == trip.fills.size
+}
+
 // Takes 50 liters from a parked truck, and leaves it still on either side of that.
 fn Trip.siphon(edit self, tilt: F64) {
   @park(5, tilt)
