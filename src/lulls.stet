@@ -17,6 +17,9 @@ const shortest_lull = 4m
 const longest_trail = 1h
 const trail_without_rise = 20m
 
+// The trail is saved with every reading, so it skips those that come faster than this.
+const sample_interval = 15s
+
 // `unburned` has all of the truck's usual burn added back, so that samples can be compared.
 data Sample { time: Moment, unburned: Liters, is_moving: Bool }
 
@@ -28,6 +31,7 @@ pub Trail is Bytes
 pub fn Trail.new() -> Trail { Trail {} }
 
 pub fn Trail.add(edit self, gauge: Gauge, reading: Reading, totals: Odometer, liters: Liters) {
+  if @samples.last() is some(last) and reading.time - last.time < sample_interval { return }
   @forget_before(reading.time - longest_trail)
   @samples.push(Sample {
     time: reading.time,

@@ -1,6 +1,6 @@
 #!/usr/bin/env python3
 """Runs the built server over real sockets: several trucks at once, a kill, long listings, the
-largest truck and the most receipts. The test runner sets PROGRAM and PORT."""
+largest truck, a lean before a fill and the most receipts. The test runner sets PROGRAM and PORT."""
 import os
 import socket
 import subprocess
@@ -72,6 +72,23 @@ def drive_largest_truck():
         assert client.ask(f"READ largest {stamp(second)} 250 on {heights}") == []
 
 
+def lean_and_fill():
+    """Leans in eight tanks, is back for under 5 minutes on the way to a pump, and fills them all. The
+    readings are a second apart."""
+    client = Client()
+    client.ask("TRUCK leaner 2.5 0")
+    for tank in range(8):
+        client.ask(f"TANK leaner tank{tank} 0:0 6000:600")
+    stretches = [(900, 0, 3000), (3600, 0, 2500), (280, 20, 3000), (1200, 0, 5000)]
+    readings = [each[1:] for each in stretches for _ in range(each[0])]
+    for second, (speed, height) in enumerate(readings):
+        motion = f"{speed} {'on' if speed else 'off'}"
+        mark = "slope" if height == 2500 else "level"
+        client.ask(f"READ leaner {stamp(second)} {motion} {','.join([str(height)] * 8)} {mark}")
+    found = [line.split()[3:5] for line in client.ask("EVENTS leaner")]
+    assert found == [["kind=refill", "liters=200.00"]] * 8, found
+
+
 def check_most_receipts():
     """Half of them are at one time, and each of the rest is a purchase of its own."""
     numbers = [f"{i:032}" for i in range(MAX_RECEIPTS)]
@@ -136,6 +153,10 @@ try:
     began = time.time()
     drive_largest_truck()
     print(f"the largest truck took {time.time() - began:.1f} s")
+
+    began = time.time()
+    lean_and_fill()
+    print(f"a lean and a fill took {time.time() - began:.1f} s")
 
     began = time.time()
     check_most_receipts()
