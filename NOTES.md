@@ -1,7 +1,10 @@
 # Notes
 
 ## Open questions
-None.
+- **How thrifty can an engine be, and still give no more false refills than before quick fills were
+  looked for?** For now it's three quarters of its usual rate, as elsewhere. If it burns less for hours,
+  a slope that comes on slowly and ends at a stop gives just the readings of a quick fill, and is taken
+  for one, by rule 17. The other choice is to miss those fills.
 
 ## Rules that must always hold
 1. A drop that recovers once the truck is on level ground is never reported as a loss, whatever fills

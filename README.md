@@ -145,7 +145,8 @@ evidence before you blame anyone. These can give a drop or a refill that never h
 
 Here's how often that happened in one-off runs of simulated trips, with a 600-liter tank and a lean
 or a siphoning of 30 to 80 liters. Up to 60 liters go in a gap, whatever its length. Each first figure
-is for gaps of 20 minutes, and each second for gaps of 35 minutes to 3 hours.
+is for gaps of 20 minutes, and each second for gaps of 35 minutes to 3 hours. They were measured on an
+earlier version, which blamed more leans and slopes near a fill.
 
 | Trips | Of each | Leans with a false drop | Siphonings with no drop |
 |-|-|-|-|
@@ -170,7 +171,8 @@ road, if it's still there on level ground. These fills can still give no event, 
 - **One in a truck that finds no level ground** for two tankfuls, unless it's over a fifth of the capacity.
 
 A slope that comes on slowly, and ends at a stop, can pass for such a fill. That takes one that ends
-while the truck stands, or an engine that burns under three quarters of its usual rate for hours.
+while the truck stands, or an engine that burns under three quarters of its usual rate for hours. With
+such an engine, heavy sloshing can make any slope at a stop look like that.
 
 ## Receipts and purchases
 Receipts and refills that are at most 30 minutes apart, directly or through others, make one
@@ -219,8 +221,8 @@ second is for one on a slope that shows up to 50 liters, with slow road around i
 
 | Honest purchases | `short` | `extra` | `unclear` |
 |-|-|-|-|
-| No marks, 30 to 120 liters | 0.3%, 0.3% | 0.8%, 0.8% | 14%, 19% |
-| No marks, 120 to 300 liters | **1.9%**, **3.2%** | 1.0%, 1.3% | 3.7%, 2.9% |
+| No marks, 30 to 120 liters | 0.4%, 0.4% | 0.5%, 0.8% | 13%, 17% |
+| No marks, 120 to 300 liters | **1.8%**, **3.1%** | 0.5%, 1.1% | 3.6%, 2.9% |
 | With marks, 30 to 120 liters | 0.01%, 0.01% | None, 0.01% | 2.7%, 4.0% |
 | With marks, 120 to 300 liters | 0.05%, 0.08% | 0.02%, 0.02% | 3.4%, 2.4% |
 
@@ -306,10 +308,11 @@ rest on these, which are only tested:
 - With nothing pending and level ground at the last closing, a level that's within the noise of what
   the usual burn would leave is no event, unless the readings were seen to rise during a quick stop.
 
-**Quick fills.** The search for fills that no stop measured adds only refills, and none if a gap is
-pending. It finds none unless the fuel is over the noise above what the levels' burn would leave. Unless
-the readings rose during a stop, it also has to be that far above what the thriftiest engine would
-leave. That it finds the real ones, and their size, are only tested.
+**Quick fills.** At a closing on level ground, the search for fills that no stop measured changes
+nothing but refills, and finds none if a gap is pending. It only finds one if the fuel is over the noise
+above what the other changes and the levels' burn would leave. If no stop's readings rose, the same goes
+for the thriftiest burn that's allowed. That it finds the real ones, their sizes, and making one pending
+before a fall are only tested.
 
 **GPS drift.** With the engine off, the odometer and every supply are given a speed of up to 10 km/h
 as 0, and they're given any other speed as it was sent. That the reports are then the same is tested.
@@ -341,6 +344,7 @@ as 0, and they're given any other speed as it was sent. That the reports are the
 Checked on every write: readings and reports are never changed or removed, a truck's events add up to
 the changes in its books, and a receipt is never removed and only changes to void.
 
-The rest is only tested. That includes the text of replies, surviving crashes, and that no reading makes
-the server panic. Simulated trips over hills, with a known amount of fuel, test it end to end.
+The rest is only tested. That includes the cleaned levels, the end of a slope after a fill, that a drop's
+times cover its liters, the text of replies, surviving crashes, and that no reading makes the server
+panic. Simulated trips over hills, with a known amount of fuel, test it end to end.
 REVIEWS.md lists the cases that are known to go wrong.

@@ -1,9 +1,11 @@
 # Reviews
 
+Findings that have been fixed are taken out, and the rest keep their numbers.
+
 ## 2027-01-07, at 00d0868
 
-Four bugs, all in what's reported as a drop. I found none in the protocol, the storage or the rule
-of a day.
+Four bugs, all in what's reported as a drop, of which three are still open. I found none in the
+protocol, the storage or the rule of a day.
 
 **What I tried,** on the built server:
 - Odd numbers, names and times, a line cut short, and wrong tokens.
@@ -13,7 +15,7 @@ of a day.
 - 3,805 wild trips. None gave an error, lost a gap, had a `short` with a gap in its reach, or had
   events that disagreed with its balance.
 - 12,000 drawn trips with known siphonings, leans, hills and fills. 38 went wrong, some of them in
-  ways that README.md names. Bugs 1 to 3 are cut down from the others.
+  ways that README.md names. Bugs 2 and 3 are cut down from the others.
 
 **The inputs below** each have a new truck, `TRUCK T 2.5 40` and `TANK T main 0:0 60000:600`, so a
 height is a hundredth of a liter. It starts with 400 liters, and sends a reading each minute from
@@ -81,12 +83,12 @@ README.md or NOTES.md names each of these. I saw each happen, and each could hur
 
 ## 2027-01-07, second review, at dcbe744
 
-Four more bugs, numbered on from those above, which are still open. Two come from a hill after a fill.
+Four more bugs, numbered on from those above. One is still open.
 
 **What I tried,** on the built server, where the first review hadn't looked:
 - 4,000 drawn trips with readings from 10 seconds to 5 minutes apart, sloshing, marks, town traffic,
   and light and heavy loads. None gave an error, a false drop or a false refill.
-- 6,000 with one hill, steep or gradual, alone or after a fill or a siphoning. Bugs 5 and 6 are from those.
+- 6,000 with one hill, steep or gradual, alone or after a fill or a siphoning. Bug 6 is from those.
 - Slow leaks, slow fills, towing and a sensor that drops out, and the `cleaned` levels and EVIDENCE.
 - 107 trips split at random over two linked tanks, beside an unlinked one. Each gave the events that
   it gave with one tank, and its balances for periods that meet added up.
