@@ -91,7 +91,7 @@
   it may have been at. A lone one that the engine couldn't have taken runs from the last closing.
 - From one level to the next on a slow road, `cleaned` falls by no more than the engine can burn, apart
   from what's spotted. It only moves faster, or rises, to get back to the fuel that the levels' burn
-  would leave, as it does when a slope ends.
+  would leave, as it does when a slope ends, or when a small rise goes again as the truck leaves its stop.
 - Every gap gives an unobserved event, even of 0 liters. Gaps with no level between them give one.
 - A rise between two stops is pending only if it's over a fifth of the capacity, or if both are
   marked level. A smaller one is found on level ground, though a top-up that was seen to go in, with

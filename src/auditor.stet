@@ -371,8 +371,8 @@ fn Auditor.unburned(self) -> Liters { @books.end + changes.net(@pending) + @reco
 // fill that's measured from it. So it only takes the place of the nearest amount on a plain climb.
 fn Auditor.base_for_fills(self, gauge: Gauge) -> Liters {
   nearest = @clean(gauge, @latest_level())
-  may_be_lean = @pending.any(change => 0 < change.liters <= gauge.slope_error())
-  if @cleaned - nearest > gauge.noise() * 2 and not may_be_lean { @cleaned } else { nearest }
+  has_lean = @pending.any(change => may_be_lean(gauge, change))
+  if @cleaned - nearest > gauge.noise() * 2 and not has_lean { @cleaned } else { nearest }
 }
 
 // Returns the amount nearest to `level` that the engine and the pending changes can explain.
@@ -397,18 +397,19 @@ fn Auditor.clean_since(
   likely = @unburned() - tracking.likely_burn(gauge, @check.level, level)
   if (nearest - likely).abs() * 4 <= gauge.noise() { return nearest }
 
-  // A slope that comes on in a step gets none of the allowance from before it.
+  // It also does when a small rise turns out to be a lean, and goes as the truck leaves its stop.
   burn = gauge.rates.burn(previous.odometer, level.odometer)
   start = @cleaned + spotted
+  leans = @pending.filter(
+    rise => may_be_lean(gauge, rise) and changes.is_same_stop(rise.before, previous)
+  )
+  without_leans = start - burn.usual - changes.net(leans)
+  if not leans.is_empty() and (nearest - without_leans).abs() <= gauge.noise() { return nearest }
+
+  // A slope that comes on in a step gets none of the allowance from before it.
   is_step = @cleaned == previous.liters and nearest < start - burn.most - gauge.noise()
-  var lowest = start - if is_step { burn.usual } else { burn.most }
-
-  // A small rise may have been a lean, which ends as the truck leaves its stop.
-  for rise in @pending {
-    if 0 < rise.liters <= gauge.slope_error() and changes.is_same_stop(rise.before, previous) {
-      lowest -= rise.liters
-    }
-  }
-
+  lowest = start - if is_step { burn.usual } else { burn.most }
   nearest.clamp(lowest, max(start, likely)).clamp(0, gauge.capacity)
 }
+
+fn may_be_lean(gauge: Gauge, change: Change) -> Bool { 0 < change.liters <= gauge.slope_error() }

@@ -105,3 +105,12 @@ test "after a slow road, the cleaned level is right again once a lean that raise
   chart.go(30, speed: 40)
   expect chart.worst_error(from: left) <= 3
 }
+
+test "after a slow road, a climb straight after a small fill doesn't move the cleaned level far" {
+  var desk = Office()
+  desk.drive()
+  desk.drive(240, speed: 40)
+  desk.fill([80])
+  desk.drive(30, speed: 40, hill: -60)
+  expect (liters_in(desk.ask("STATUS T")[0], "cleaned") - desk.fuel[0]).abs() <= 20
+}
