@@ -1,51 +1,35 @@
 # Notes
 
-## Open questions
-- **How thrifty can an engine be, and still give no more false refills than before quick fills were
-  looked for?** For now it's three quarters of its usual rate, as elsewhere. If it burns less for hours,
-  a slope that comes on slowly and ends at a stop gives just the readings of a quick fill, and is taken
-  for one, by rule 17. The other choice is to miss those fills.
-
 ## Rules that must always hold
-1. A drop that recovers once the truck is on level ground is never reported as a loss, whatever fills
-   come before or after it.
+1. A fall that's all made up once the truck is on level ground is never reported as a loss. That holds
+   whatever fills come before or after it, and allows for the burn in its early gaps.
 2. Starting fuel plus refills, minus consumption and unexplained changes, equals ending fuel exactly.
 3. A change during a gap in the readings is labeled unobserved, and is never a refill or a drop.
-4. Sloshing, and fuel that moves between linked tanks, are never a refill or a drop.
-5. Fuel that's really gone is reported, with the readings that show it.
-6. A reading that was acknowledged is never lost or counted twice, and a report is never rewritten.
-7. Nobody reads or writes a fleet's data without a token.
-8. Fuel that's seen to go at a stop, and never comes back, is reported as a drop at that stop. Its
-   liters don't go to consumption, to a gap or to a refill. Where this clashes with rule 1, rule 1 wins.
-9. A fall that's all made up on level ground, once the burn in its early gaps is allowed for, is never
-   reported as a loss. Early gaps are defined below.
-10. A truck with its engine off gets the same levels and events, whatever speeds up to 10 km/h it sends.
-11. Every refill, and every receipt that isn't void, counts in exactly one purchase, whatever order
+4. Sloshing, and fuel that moves between linked tanks, are never a refill or a drop. With the engine
+   off, speeds of up to 10 km/h change no level or event.
+5. Fuel that's really gone is reported, with times, levels and readings that cover its going, within the
+   noise. If it's seen to go at a stop, it's a drop at that stop, and its liters don't go to consumption,
+   to a gap or to a refill. Where this clashes with rule 1, rule 1 wins.
+6. A fill of a tenth of the capacity or more that's still there on level ground is a refill, however
+   slow the road before it, and its times take in its stop. README.md's limits have the exceptions.
+7. A slope moves the cleaned level no further after a slow road than straight after open road.
+8. A reading or a receipt that was acknowledged is never lost, changed or counted twice, except that a
+   receipt can be voided, for good. A report is never rewritten.
+9. Nobody reads or writes a fleet's data without a token.
+10. Every refill, and every receipt that isn't void, counts in exactly one purchase, whatever order
     receipts arrive in. Paid minus seen equals the five verdicts' liters exactly, and periods that meet
     add up.
-12. A receipt never changes a level, an event or a balance.
-13. A purchase is never `short` while its refill waits for level ground, or with a gap in its reach.
-14. A receipt that was acknowledged is never lost or changed, except that it can be voided, for good.
-15. A purchase whose books are closed 2 hours past it gets the same verdict, whether or not a day has
-    passed.
-16. The passing of a day closes no books, and changes no level, event or balance.
-17. A fill of a tenth of the capacity or more that's still there on level ground is a refill, however
-    slow the road before it, and its times take in its stop. README.md lists the exceptions.
-18. The times, levels and evidence of a drop cover the time over which its liters went, within the noise.
-19. A slope moves the cleaned level no further after a slow road than straight after open road.
+11. A purchase is never `short` while its refill waits for level ground, or with a gap in its reach.
+12. Neither a receipt nor the passing of a day closes the books, or changes a level, an event or a
+    balance. Once the books are closed 2 hours past a purchase, the day doesn't change its verdict.
 
 ## Other rules
-- Marks are optional, and without them 100 km of open road is taken to include level ground. A truck
-  that stays parked on unmarked ground has its fall listed as pending, and not as a drop.
-- Burn comes from the office's rates. A fall on the road that the engine could have burned is
-  consumption, and a fall that no stop showed is no readier to be a drop.
-- A fall isn't ignored just because the mark turns from `level` to `slope`.
+- A fall on the road that the engine could have burned, going by the office's rates, is consumption.
 - The noise is 2% of the linked tanks' capacity, and at least 5 liters. A smaller change is carried
   forward until it adds up. A drop that wasn't seen within one stop has to be twice the noise.
   It's dated from the last closing that carried forward no more than a quarter of the noise.
 - The engine may burn a quarter more than usual, and three times as much below 50 km/h. It burns
   nothing while it's off, or in a gap, where its burn is part of the unobserved change.
-- With the engine off, up to 10 km/h counts as 0, though READINGS and EVIDENCE show what was sent.
 - Up to 2 km/h is standing. A standing level skips the stop's first minute, and takes 2 minutes and
   3 readings. A moving one takes 5 minutes and 5 readings, and up to an hour on a rough road.
 - A level that agrees with the books closes them at once, on marked level ground or open road, unless
@@ -67,7 +51,8 @@
   first level that's marked `level`. What went before a pause, or after that level, is still a fall.
   The first stop is the first at which a level settles, if that's before the books are checked on level
   ground. It lasts until a reading shows the truck moving. So a stop after 100 km of open road isn't
-  the first: the end of its slope gives no event, and a real loss there is a drop.
+  the first: the end of its slope gives no event, and a real loss there is a drop. No other change of
+  mark excuses a fall.
 - If a stop has both falls and rises of up to a fifth of the capacity, they're all left out whenever
   the books add up without them.
 - A fall's *early gaps* are those that begin after it, before the truck has since had 10 km of open
@@ -106,9 +91,7 @@
   `A2`, and `a1` isn't `A1`. A truck can have 100,000 receipts, counting the void ones.
 - A receipt is refused for the first of these that fits: `future`, a `missing` truck, `conflict`, `full`.
 - For a verdict, a tank's books opened at the `from` of its whole BALANCE, and are closed up to its
-  `to`. A truck with no tanks, or with a tank that has no level yet, has only `waiting` purchases.
-- A purchase waits until the books are closed 2 hours past its end, or the truck's latest reading is
-  24 hours past it. The server's clock plays no part.
+  `to`.
 - One that would be `short` is `waiting` while a rise in its reach is pending, even if the books are
   closed or a day has passed. Rises at one stop that would make one refill count from the first to
   the last.
