@@ -1,6 +1,8 @@
 // These tests run the real main on a simulated network, disk and clock.
 import tasks
 import server/scenarios { checkpoint, power_loss, send_sigterm, set_disk_fault, start, write_bytes }
+import ./examples { lean_then_fill, leak_on_road, top_up_then_siphoning }
+import ./office { Office, at }
 
 with scenarios
 
@@ -297,6 +299,44 @@ test "a verdict that a day of readings gave is the same after a restart" {
     start([])
     sign_in("after")
     expect send("after", "PURCHASES KBX1\nSPENDING KBX1") == before
+  })
+}
+
+// Sends the requests, and expects the replies that `desk` gets for them.
+fn expect_same_replies(connection: Str, requests: [Text], edit desk: Office) {
+  for batch in requests.chunks(20) {
+    var expected = List<Text>()
+    for request in batch {
+      reply = desk.ask(request)
+      expected.push("OK {reply.size}")
+      expected.append(reply)
+    }
+
+    expect send(connection, batch.join("\n")) == expected.join("\n")
+  }
+}
+
+test "a restart changes no reply, just before a fill, just after a top-up or during a leak" {
+  set_time_limit(120s)
+  (begun, clock) = match each(0..3) {
+    0 => (lean_then_fill(), "03:27")
+    1 => (top_up_then_siphoning(), "05:20")
+    else => (leak_on_road(), "04:30")
+  }
+
+  var trip = begun
+  trip.drive(300)
+  last = trip.writes.find_where(request => request.starts_with("READ T {at(clock)}"))
+    else panic("the trip has that reading")
+  reports: List<Text> = ["STATUS T", "LEVELS T", "EVENTS T", "BALANCE T", "PURCHASES T"]
+
+  with_server(() => {
+    var never_stopped = Office()
+    expect_same_replies("office", trip.writes[..last + 1], edit never_stopped)
+    send_sigterm()
+    start([])
+    sign_in("after")
+    expect_same_replies("after", reports + trip.writes[last + 1..] + reports, edit never_stopped)
   })
 }
 

@@ -15,7 +15,9 @@ pub type Office {
   pub fuel: List<Liters> = [400],  // in each of T's tanks
   pub drift: Int = 0,              // the speed of every third parked reading
   pub mark: Text = "",
-  pub tilt: Liters = 0,  // what the first tank shows too much
+  pub tilt: Liters = 0,                  // what the first tank shows too much
+  pub is_idling: Bool = false,           // whether the engine runs at a stop
+  pub readonly writes: List<Text> = [],  // the requests that have changed the State, in order
 }
 
 // It has the truck T, with one tank of 600 liters in which a height is a hundredth of a liter.
@@ -31,7 +33,11 @@ pub fn Office.ask(edit self, request: Str) -> List<Text> {
   now = time.parse("2027-01-01T00:00:00Z") else panic("it's valid")
   match protocol.parse(request) {
     :query(query) => queries.run(@state, query)
-    :command(command) => commands.run(edit @state, command, now)
+    :command(command) => {
+      reply = commands.run(edit @state, command, now)
+      @writes.push(request)
+      reply
+    }
   }
 }
 
@@ -54,7 +60,7 @@ pub fn Office.read(edit self, minutes: Int, speed: Int, liters: [Liters]) {
     for tank, amount in liters { @fuel[tank] += share(amount, minute, minutes) }
 
     drift = if @time.seconds() % 180 == 0 { @drift } else { 0 }
-    motion = if speed > 0 { "{speed} on" } else { "{drift} off" }
+    motion = if speed > 0 or @is_idling { "{speed} on" } else { "{drift} off" }
     shown = [@fuel[0] + @tilt] + @fuel[1..]
     heights = shown.map(amount => "{amount.units}").join(",")
     _ = @ask("READ T {lines.timestamp(@time)} {motion} {heights} {@mark}")
@@ -69,7 +75,7 @@ fn share(amount: Liters, minute: Int, minutes: Int) -> Liters {
 // Ends any lean. A `hill` lasts through a stop that comes next.
 pub fn Office.drive(edit self, minutes: Int = 180, speed: Int = 60, hill: Liters = 0) {
   @tilt = hill
-  @read(minutes, speed, [(Liters(-0.4) * speed * minutes).div(60, :half_up)])
+  for minute in 0..minutes { @read(1, speed, [-share(Liters(0.4) * speed, minute, 60)]) }
 }
 
 pub fn Office.park(edit self, minutes: Int) { @read(minutes, 0, []) }
