@@ -3,6 +3,7 @@
 import bytes { Bytes }
 import ./books { Books }
 import ./changes { Change, Spotter }
+import ./cleaning { Cleaner }
 import ./gauge { Gauge }
 import ./lulls { Trail }
 import ./odometer { Odometer }
@@ -87,7 +88,7 @@ pub fn Auditor.add_level(edit self, gauge: Gauge, settled: Level) -> Verdict? {
 
   previous = @spotter.previous
   level = Level { ..settled, track: tracking.follow(gauge, previous, settled) }
-  base = @base_for_fills(gauge)
+  base = @cleaner(gauge).base_for_fills(previous)
   @forgive_on_leaving(gauge, level)
   spotted = @spotter.spot(gauge, level, base)
   if spotted is some(change) {
@@ -118,9 +119,9 @@ pub fn Auditor.add_level(edit self, gauge: Gauge, settled: Level) -> Verdict? {
   }
 
   @cleaned = if verdict is none {
-    @clean_since(gauge, previous, spotted?.liters else 0, level)
+    @cleaner(gauge).next(previous, spotted?.liters else 0, level)
   } else {
-    @clean(gauge, level)
+    @cleaner(gauge).nearest_to(level)
   }
 
   verdict
@@ -269,10 +270,9 @@ fn Auditor.watch(edit self, gauge: Gauge, level: Level) -> Verdict? {
 // Whether over a third of the watched levels are far from the middle one, which may then be on a
 // slope itself.
 fn Auditor.is_road_rolling(self, gauge: Gauge) -> Bool {
-  unburned =
-    @watched.map(level => level.liters + tracking.likely_burn(gauge, @check.level, level)).sorted()
-  middle = unburned[unburned.size / 2]
-  unburned.count(liters => (liters - middle).abs() > gauge.noise() * 2) * 3 > unburned.size
+  surpluses = @watched.map(level => @check.surplus_at(gauge, level)).sorted()
+  middle = surpluses[surpluses.size / 2]
+  surpluses.count(liters => (liters - middle).abs() > gauge.noise() * 2) * 3 > surpluses.size
 }
 
 fn is_step_down(gauge: Gauge, from: Level, to: Level) -> Bool {
@@ -285,9 +285,7 @@ fn Auditor.note_recovery(edit self, gauge: Gauge, latest: Verdict) {
   @recovered = 0
   if latest.has_drop() { return }
 
-  unburned = latest.level.liters + tracking.likely_burn(gauge, @check.level, latest.level)
-  surplus = unburned - (@books.end + changes.net(@pending))
-  @recovered = surplus.clamp(0, -changes.total(@pending, :drop))
+  @recovered = @cleaner(gauge).recovered_at(latest.level)
   if @watched.size >= levels_to_come_back {
     for edit change in @pending { change.has_come_back = change.kind() is :drop }
   }
@@ -364,52 +362,6 @@ fn Auditor.close(edit self, gauge: Gauge, verdict: Verdict, is_on_level_ground: 
   @recovered = 0
 }
 
-// What the tanks would hold if the engine had burned nothing since the last check.
-fn Auditor.unburned(self) -> Liters { @books.end + changes.net(@pending) + @recovered }
-
-// The cleaned level can lag above the fuel, on a rough road or after a lean, which would shrink a
-// fill that's measured from it. So it only takes the place of the nearest amount on a plain climb.
-fn Auditor.base_for_fills(self, gauge: Gauge) -> Liters {
-  nearest = @clean(gauge, @latest_level())
-  has_lean = @pending.any(change => may_be_lean(gauge, change))
-  if @cleaned - nearest > gauge.noise() * 2 and not has_lean { @cleaned } else { nearest }
+fn Auditor.cleaner(self, gauge: Gauge) -> Cleaner {
+  Cleaner { gauge, check: @check, pending: @pending, recovered: @recovered, cleaned: @cleaned }
 }
-
-// Returns the amount nearest to `level` that the engine and the pending changes can explain.
-fn Auditor.clean(self, gauge: Gauge, level: Level) -> Liters {
-  most = gauge.rates.burn(@check.level.odometer, level.odometer).most
-  level.liters.clamp(@unburned() - most, @unburned()).clamp(0, gauge.capacity)
-}
-
-// The engine's allowance adds up along a slow road, until it could hold a slope. So there, the
-// cleaned level also moves no faster than the engine can burn, apart from what was `spotted`.
-fn Auditor.clean_since(
-  self,
-  gauge: Gauge,
-  previous: Level,
-  spotted: Liters,
-  level: Level,
-) -> Liters {
-  nearest = @clean(gauge, level)
-  if previous.odometer.slow_millimeters == @check.level.odometer.slow_millimeters { return nearest }
-
-  // It goes straight back at the end of a slope, and a climb can have taken it well below that.
-  likely = @unburned() - tracking.likely_burn(gauge, @check.level, level)
-  if (nearest - likely).abs() * 4 <= gauge.noise() { return nearest }
-
-  // It also does when a small rise turns out to be a lean, and goes as the truck leaves its stop.
-  burn = gauge.rates.burn(previous.odometer, level.odometer)
-  start = @cleaned + spotted
-  leans = @pending.filter(
-    rise => may_be_lean(gauge, rise) and changes.is_same_stop(rise.before, previous)
-  )
-  without_leans = start - burn.usual - changes.net(leans)
-  if not leans.is_empty() and (nearest - without_leans).abs() <= gauge.noise() { return nearest }
-
-  // A slope that comes on in a step gets none of the allowance from before it.
-  is_step = @cleaned == previous.liters and nearest < start - burn.most - gauge.noise()
-  lowest = start - if is_step { burn.usual } else { burn.most }
-  nearest.clamp(lowest, max(start, likely)).clamp(0, gauge.capacity)
-}
-
-fn may_be_lean(gauge: Gauge, change: Change) -> Bool { 0 < change.liters <= gauge.slope_error() }

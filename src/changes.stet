@@ -90,8 +90,8 @@ pub fn Spotter.new(first: Level) -> Spotter {
   Spotter { previous: first, calm: first, resting: first }
 }
 
-// `cleaned` is the previous level with the effect of slopes taken out.
-pub fn Spotter.spot(edit self, gauge: Gauge, level: Level, cleaned: Liters) -> Change? {
+// `base_for_fills` is the fuel at the previous level, allowing for a climb there.
+pub fn Spotter.spot(edit self, gauge: Gauge, level: Level, base_for_fills: Liters) -> Change? {
   claim @previous == level
 
   // All that the level moved across a gap is one change, apart from any burn that was seen.
@@ -109,7 +109,7 @@ pub fn Spotter.spot(edit self, gauge: Gauge, level: Level, cleaned: Liters) -> C
   before = @previous
   self = Spotter(level)
   if has_gap(before, level) { return difference(gauge, before, level) }
-  refill_on_the_way(gauge, before, level, cleaned)
+  refill_on_the_way(gauge, before, level, base_for_fills)
 }
 
 fn Spotter.spot_at_rest(edit self, gauge: Gauge, level: Level) -> Change? {
@@ -154,8 +154,8 @@ fn change_at_rest(gauge: Gauge, before: Level, after: Level) -> Change? {
 
 // A driver often fills up and leaves before a level has settled on both sides of the refill. Unless
 // that's spotted, it would hide a drop that came before the next level ground.
-fn refill_on_the_way(gauge: Gauge, before: Level, after: Level, cleaned: Liters) -> Change? {
-  base = max(before.liters, cleaned)  // The end of a climb isn't a refill.
+fn refill_on_the_way(gauge: Gauge, before: Level, after: Level, base_for_fills: Liters) -> Change? {
+  base = max(before.liters, base_for_fills)  // The end of a climb isn't a refill.
   is_level = before.ground is :level and after.ground is :level
   margin = if is_level { gauge.noise() } else { gauge.slope_error() }
   if not has_stop(before, after) or after.liters - base <= margin { return none }

@@ -4,8 +4,8 @@ import ./samples { cruising, in_yard, parked, tank }
 fn spotted(levels: [Level]) -> Text {
   var spotter = Spotter(levels[0]), pending = List<Change>()
   for level in levels[1..] {
-    cleaned = levels[0].liters + net(pending)
-    if spotter.spot(tank, level, cleaned) is some(change) {
+    base_for_fills = levels[0].liters + net(pending)
+    if spotter.spot(tank, level, base_for_fills) is some(change) {
       add_pending(edit pending, change, tank.noise())
     }
   }

@@ -52,6 +52,11 @@ pub fn Check.expected_at(self, gauge: Gauge, level: Level) -> Liters {
   }
 }
 
+// How far `level` is above what the books expect there.
+pub fn Check.surplus_at(self, gauge: Gauge, level: Level) -> Liters {
+  level.liters - @expected_at(gauge, level)
+}
+
 // All that happened to the fuel between two checks.
 pub data Closing { consumption: Liters, changes: List<Change> }
 
