@@ -1,5 +1,8 @@
 // Decides when a supply's books can be closed. Anything but plain consumption has to last on level
 // ground first, since a hill can look like a drop or a refill.
+//
+// An Auditor is all that's saved of a supply between levels, so it also holds a few fields that
+// other modules work out. `add_level` hands each level to those modules, in order.
 import bytes { Bytes }
 import ./books { Books }
 import ./changes { Change, Spotter }
@@ -39,12 +42,12 @@ pub type Auditor {
   pub readonly books: Books,
   pub readonly check: Check,
   pending: List<Change> = [],
-  pub readonly cleaned: Liters,  // the latest level, with the effect of slopes taken out
+  pub readonly cleaned: Liters,  // for cleaning.stet: the latest level, without its slope
   spotter: Spotter,
-  watched: List<Level> = [],  // the levels that have shown what's pending, on likely level ground
-  recovered: Liters = 0,  // how much of the pending falls seems to be back, for the cleaned level
-  trail: Trail = Trail.new(),  // while a fall is pending, the readings that may be part of a rise
-  top_ups: List<TopUp> = [],  // since the last check, and not pending
+  watched: List<Level> = [],   // the levels that have shown what's pending, on likely level ground
+  recovered: Liters = 0,       // for cleaning.stet: how much of the pending falls seems to be back
+  trail: Trail = Trail.new(),  // for lulls.stet: the latest readings, while a fall is pending
+  top_ups: List<TopUp> = [],   // for top_ups.stet: those since the check that aren't pending
 }
   claim @books.end == @check.fuel
   claim every level in @watched { level.ground is :level | :open_road }
@@ -88,43 +91,68 @@ pub fn Auditor.add_level(edit self, gauge: Gauge, settled: Level) -> Verdict? {
 
   previous = @spotter.previous
   level = Level { ..settled, track: tracking.follow(gauge, previous, settled) }
-  base = @cleaner(gauge).base_for_fills(previous)
-  @forgive_on_leaving(gauge, level)
-  spotted = @spotter.spot(gauge, level, base)
-  if spotted is some(change) {
-    @add_pending(gauge, change)
-  } else {
-    @follow_top_ups(gauge, previous, level)
-  }
 
-  if spotted?.kind() is some(:refill) {
-    @take_out_recovery(gauge)
-  } else {
-    @trail.note_no_rise(level)
-  }
+  // The base belongs to the previous level, so it's taken before anything that's pending changes.
+  base_for_fills = @cleaner(gauge).base_for_fills(previous)
 
-  @adjust_for_first_slope(gauge, previous, level)
+  // What the earlier levels forgave is settled first, so that a new change can't bring it back.
+  @forgive_on_leaving(gauge, previous, level)
+  spotted = @spotter.spot(gauge, level, base_for_fills)
+  if spotted is not none { @restart_watch(gauge) }
 
-  var verdict = @watch(gauge, level)
-  if verdict is some(confirmed) {
-    @close(gauge, confirmed, is_on_level_ground: true)
-  } else if @is_overdue(gauge, level) {
-    @pending = recovery.without_recovered(gauge, @waiting(gauge), level)
-    @recovered = 0
-    if @is_overdue(gauge, level) {
-      forced = Verdict { level, closing: reconcile.without_blame(gauge, @check, @pending, level) }
-      @close(gauge, forced, is_on_level_ground: false)
-      verdict = forced
-    }
-  }
+  // The level is judged with its own change pending, or that would go to the engine.
+  @take_in(gauge, previous, spotted, level)
+  verdict = @close_if_due(gauge, level)
 
+  // This comes last, since a closing moves the check, and `take_in` needs the old cleaned level.
+  cleaner = @cleaner(gauge)
   @cleaned = if verdict is none {
-    @cleaner(gauge).next(previous, spotted?.liters else 0, level)
+    cleaner.next(previous, spotted?.liters else 0, level)
   } else {
-    @cleaner(gauge).nearest_to(level)
+    cleaner.nearest_to(level)
   }
 
   verdict
+}
+
+// Adds what `level` showed to the pending changes, or else to the top-ups.
+fn Auditor.take_in(edit self, gauge: Gauge, previous: Level, spotted: Change?, level: Level) {
+  if spotted is some(change) {
+    top_ups.make_pending_before(gauge, change, edit @top_ups, edit @pending)
+    changes.add_pending(edit @pending, change, gauge.noise())
+  } else {
+    top_ups.follow(gauge, @pending, previous, @cleaned, level, edit @top_ups)
+  }
+
+  // Both of these correct the latest pending change, so they wait until it has been joined up.
+  @recovered += @trail.take_out_recovery(gauge, spotted, level, edit @pending)
+  @adjust_for_first_slope(gauge, previous, level)
+}
+
+// Closes the books if the watch for level ground is over, or if they can't wait any longer.
+fn Auditor.close_if_due(edit self, gauge: Gauge, level: Level) -> Verdict? {
+  claim if level.ground is :slope | :unknown { @books.drops == old @books.drops }
+  claim if result is none { @books == old @books }
+  claim if result is some(verdict) {
+    @books.drops == old @books.drops + exact_loss(verdict.closing.changes)
+      and (verdict.level.ground is :level | :open_road or @books.drops == old @books.drops)
+  }
+
+  if @watch(gauge, level) is some(confirmed) {
+    @close(gauge, confirmed, is_on_level_ground: true)
+    return confirmed
+  }
+
+  if not @is_overdue(gauge, level) { return none }
+
+  // Falls that came back don't count toward the limit.
+  @pending = recovery.without_recovered(gauge, @waiting(gauge), level)
+  @recovered = 0
+  if not @is_overdue(gauge, level) { return none }
+
+  forced = Verdict { level, closing: reconcile.without_blame(gauge, @check, @pending, level) }
+  @close(gauge, forced, is_on_level_ground: false)
+  forced
 }
 
 pub fn Auditor.latest_level(self) -> Level { @spotter.previous }
@@ -168,7 +196,7 @@ fn inflow(all: [Change]) -> Liters {
 
 // A new change starts the watch again, but falls that were back on a road that's marked level, or
 // for longer than a slope could explain, stay forgiven.
-fn Auditor.add_pending(edit self, gauge: Gauge, change: Change) {
+fn Auditor.restart_watch(edit self, gauge: Gauge) {
   if changes.has_fall(@pending)
       and @watched.last() is some(latest)
       and ((latest.ground is :level and not latest.is_standing)
@@ -177,40 +205,12 @@ fn Auditor.add_pending(edit self, gauge: Gauge, change: Change) {
     @keep_lasting(gauge, latest)
   }
 
-  // A top-up has to be pending too, or a fall could be put down to it.
-  if change.kind() is :drop {
-    sure = @top_ups.filter(each => each.is_sure(gauge, @pending, change))
-    @top_ups.retain(each => not sure.has(each))
-    @pending = top_ups.added_to(@pending, sure.map(each => each.as_pending()))
-  }
-
-  changes.add_pending(edit @pending, change, gauge.noise())
   @watched.clear()
-}
-
-fn Auditor.follow_top_ups(edit self, gauge: Gauge, previous: Level, level: Level) {
-  for edit earlier in @top_ups { earlier.follow(gauge, @pending, level) }
-
-  found = top_ups.spot(gauge, previous, level, @cleaned) else return
-  @top_ups.push(found)
-  if @top_ups.size > max_pending and @top_ups.find_min_by(each => each.rise.liters) is some(least) {
-    _ = @top_ups.remove(least)
-  }
-}
-
-// A fall that was back just before a fill is no part of the rise that was spotted.
-fn Auditor.take_out_recovery(edit self, gauge: Gauge) {
-  fall = @pending.last_where(change => change.kind() is :drop) else return
-  last = @pending.size - 1
-  back = @trail.recovery_in(gauge, fall, @pending[last])
-  @pending[last].liters -= back
-  @recovered += back
 }
 
 // A fall that was back by the end of a stop on marked level ground stays forgiven, whatever the
 // road shows later. Any sooner, the start of a refill could pass for its recovery.
-fn Auditor.forgive_on_leaving(edit self, gauge: Gauge, next: Level) {
-  last = @spotter.previous
+fn Auditor.forgive_on_leaving(edit self, gauge: Gauge, last: Level, next: Level) {
   has_left = next.ground is not :level or not changes.is_same_stop(last, next)
   if last.is_standing and last.ground is :level and has_left and changes.has_fall(@pending) {
     @keep_lasting(gauge, last)
@@ -357,7 +357,7 @@ fn Auditor.close(edit self, gauge: Gauge, verdict: Verdict, is_on_level_ground: 
   @books.post(verdict.closing)
   @check = @check.next(gauge, verdict.level, @books.end, is_on_level_ground)
   @pending.clear()
-  @top_ups.retain(each => each.rise.after.to > verdict.level.to)
+  top_ups.forget_through(verdict.level, edit @top_ups)
   @watched.clear()
   @recovered = 0
 }

@@ -40,7 +40,26 @@ pub fn Trail.add(edit self, gauge: Gauge, reading: Reading, totals: Odometer, li
   })
 }
 
-pub fn Trail.note_no_rise(edit self, level: Level) { @forget_before(level.to - trail_without_rise) }
+// Takes each level, once anything that was `spotted` there is pending. A fall that was back just
+// before a fill is no part of that rise, so this takes it off, and returns its liters.
+pub fn Trail.take_out_recovery(
+  edit self,
+  gauge: Gauge,
+  spotted: Change?,
+  level: Level,
+  edit pending: List<Change>,
+) -> Liters {
+  if spotted?.kind() is not some(:refill) {
+    @forget_before(level.to - trail_without_rise)
+    return 0
+  }
+
+  fall = pending.last_where(change => change.kind() is :drop) else return 0
+  last = pending.size - 1
+  back = @recovery_in(gauge, fall, pending[last])
+  pending[last].liters -= back
+  back
+}
 
 fn Trail.forget_before(edit self, time: Moment) { @samples.retain(sample => sample.time >= time) }
 
@@ -49,7 +68,7 @@ fn unburned(gauge: Gauge, level: Level) -> Liters {
 }
 
 // How much of `rise` was seen to be `fall` coming back, before the rest of it went in.
-pub fn Trail.recovery_in(self, gauge: Gauge, fall: Change, rise: Change) -> Liters {
+fn Trail.recovery_in(self, gauge: Gauge, fall: Change, rise: Change) -> Liters {
   noise = gauge.noise()
   (before_fall, after_rise) = (unburned(gauge, fall.before), unburned(gauge, rise.after))
   if unburned(gauge, rise.before) >= before_fall - noise { return 0 }

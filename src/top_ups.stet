@@ -20,8 +20,50 @@ fn threshold(gauge: Gauge) -> Liters {
   max(gauge.capacity.div(10, :down) - gauge.noise(), gauge.noise())
 }
 
-// Looks between two levels that showed no change.
-pub fn spot(gauge: Gauge, before: Level, after: Level, cleaned: Liters) -> TopUp? {
+// Past this many, the smallest is forgotten, so that a truck's saved record stays small.
+const max_followed = 50
+
+// Takes a `level` that showed no change. `all` has the top-ups so far, and gains any since the
+// `previous` level, which was cleaned to `cleaned`.
+pub fn follow(
+  gauge: Gauge,
+  pending: [Change],
+  previous: Level,
+  cleaned: Liters,
+  level: Level,
+  edit all: List<TopUp>,
+) {
+  for edit earlier in all {
+    if not earlier.shows_at(gauge, pending, level) { earlier.has_stayed = false }
+  }
+
+  found = spot(gauge, previous, level, cleaned) else return
+  all.push(found)
+  if all.size > max_followed and all.find_min_by(each => each.rise.liters) is some(least) {
+    _ = all.remove(least)
+  }
+}
+
+// If `next` is a fall, moves the top-ups that are sure from `all` to `pending`. Otherwise the fall
+// could be put down to them.
+pub fn make_pending_before(
+  gauge: Gauge,
+  next: Change,
+  edit all: List<TopUp>,
+  edit pending: List<Change>,
+) {
+  if next.kind() is not :drop { return }
+  sure = all.filter(each => each.is_sure(gauge, pending, next))
+  all.retain(each => not sure.has(each))
+  pending = added_to(pending, sure.map(each => each.as_pending()))
+}
+
+// Keeps only the top-ups that came after the books were closed at `level`.
+pub fn forget_through(level: Level, edit all: List<TopUp>) {
+  all.retain(each => each.rise.after.to > level.to)
+}
+
+fn spot(gauge: Gauge, before: Level, after: Level, cleaned: Liters) -> TopUp? {
   if not changes.has_stop(before, after) or is_same_stop(before, after) { return none }
   found = TopUp { rise: changes.difference(gauge, before, after), cleaned }
   if found.is_step(gauge) or found.has_surge(gauge) { found } else { none }
@@ -49,13 +91,13 @@ fn TopUp.left_at(self, gauge: Gauge, base: Liters, known: [Change], level: Level
   level.liters + likely_burn(gauge, @rise.before, level) - net(later) - base
 }
 
-// Takes each later level that showed no change.
-pub fn TopUp.follow(edit self, gauge: Gauge, pending: [Change], level: Level) {
-  if @left_at(gauge, @rise.before.liters, pending, level) * 2 < @rise.liters { @has_stayed = false }
+// Whether at least half of it is still there at `level`.
+fn TopUp.shows_at(self, gauge: Gauge, pending: [Change], level: Level) -> Bool {
+  @left_at(gauge, @rise.before.liters, pending, level) * 2 >= @rise.liters
 }
 
 // Whether it can be pending ahead of `fall`. No slope or lean may have added to its size.
-pub fn TopUp.is_sure(self, gauge: Gauge, pending: [Change], fall: Change) -> Bool {
+fn TopUp.is_sure(self, gauge: Gauge, pending: [Change], fall: Change) -> Bool {
   Change { before, after, .. } = @rise
   @is_plain(gauge)
     and before.liters >= @cleaned - gauge.noise()
@@ -65,7 +107,7 @@ pub fn TopUp.is_sure(self, gauge: Gauge, pending: [Change], fall: Change) -> Boo
 }
 
 // A slope at the pump can make its levels show less than was seen to go in.
-pub fn TopUp.as_pending(self) -> Change {
+fn TopUp.as_pending(self) -> Change {
   Change { ..@rise, liters: max(@rise.liters, @rise.after.surge?.liters else 0) }
 }
 
