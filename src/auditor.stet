@@ -6,12 +6,13 @@
 import bytes { Bytes }
 import ./books { Books }
 import ./changes { Change, Spotter }
+import ./checks { Check, Closing, exact_loss }
 import ./cleaning { Cleaner }
 import ./gauge { Gauge }
 import ./lulls { Trail }
 import ./odometer { Odometer }
 import ./reading { Reading }
-import ./reconcile { Check, Closing, exact_loss }
+import ./reconcile
 import ./recovery
 import ./settling { Level }
 import ./top_ups { TopUp }

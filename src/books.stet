@@ -1,7 +1,7 @@
 // A supply's account of its fuel, from its first level to its latest check on level ground.
 import bytes { Bytes }
 import ./changes { total }
-import ./reconcile { Closing }
+import ./checks { Closing }
 import ./units { Liters }
 
 // Refills count fuel that came in. The other totals count fuel that went out, so `unobserved` and

@@ -1,7 +1,7 @@
 // Works out the cleaned level, which is a settled level with the effect of slopes taken out.
 import ./changes { Change }
+import ./checks { Check }
 import ./gauge { Gauge }
-import ./reconcile { Check }
 import ./settling { Level }
 import ./tracking { likely_burn }
 import ./units { Liters }

@@ -1,6 +1,7 @@
 // Accounts for the difference between the books and a level on level ground. Wherever it can't be
 // sure, the driver gets the benefit of the doubt.
 import ./changes { Change, gaps_in, has_fall, net, total }
+import ./checks { Check, Closing, exact_loss }
 import ./gaps { is_same_gap, keeps_gaps }
 import ./gauge { Gauge }
 import ./odometer { Burn }
@@ -11,60 +12,6 @@ import ./settling { Level }
 import ./top_ups { TopUp }
 import ./tracking { doubtful_burn, likely_burn }
 import ./units { Liters }
-
-// Where the books were last closed. `fuel` can differ from the level by a little. That's
-// carried forward and not written off, so that a slow leak adds up until it shows.
-pub data Check {
-  level: Level,
-  fuel: Liters,
-  is_on_level_ground: Bool,
-  carried_from: Level? = none,  // if a shortfall is being carried, the last check that had none
-}
-
-// The check that comes after this one, when the books are closed at `level` with this much `fuel`.
-pub fn Check.next(
-  self,
-  gauge: Gauge,
-  level: Level,
-  fuel: Liters,
-  is_on_level_ground: Bool,
-) -> Check {
-  // Less than this is the sensors' jitter, which a parked truck could carry for weeks.
-  is_short = (fuel - level.liters) * 4 > gauge.noise()
-  carried_from: Level? = if is_short { @shortfall_start() } else { none }
-  Check { level, fuel, is_on_level_ground, carried_from }
-}
-
-// Where fuel that's missing from the books can have begun to go. That's never before a gap.
-pub fn Check.shortfall_start(self) -> Level {
-  claim not changes.has_gap(result, @level)
-
-  if @carried_from is some(start) and not changes.has_gap(start, @level) { start } else { @level }
-}
-
-// What the books expect at `level` from the engine alone. That may come before the check, since the
-// books can be closed while a slow fall is still within the noise.
-pub fn Check.expected_at(self, gauge: Gauge, level: Level) -> Liters {
-  if level.to < @level.to {
-    @fuel + likely_burn(gauge, level, @level)
-  } else {
-    @fuel - likely_burn(gauge, @level, level)
-  }
-}
-
-// How far `level` is above what the books expect there.
-pub fn Check.surplus_at(self, gauge: Gauge, level: Level) -> Liters {
-  level.liters - @expected_at(gauge, level)
-}
-
-// All that happened to the fuel between two checks.
-pub data Closing { consumption: Liters, changes: List<Change> }
-
-pub fn Closing.lost(self) -> Liters {
-  claim result == exact_loss(@changes)
-
-  -total(@changes, :drop)
-}
 
 spec fn exact_net(all: [Change]) -> Liters { all.sum(change => change.liters) }
 
@@ -122,10 +69,6 @@ pub spec fn is_short(gauge: Gauge, last: Check, level: Level) -> Bool {
   last.is_on_level_ground
     and last.level.odometer.gaps == level.odometer.gaps
     and last.fuel - level.liters > most + gauge.noise() * 2
-}
-
-pub spec fn exact_loss(all: [Change]) -> Liters {
-  all.sum(change => if change.kind() is :drop { -change.liters } else { 0 })
 }
 
 // Whether `posted` has the same gaps as `seen`, and only the last of them differs in its liters.

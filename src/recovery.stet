@@ -1,8 +1,8 @@
 // Works out how much of a fall that was seen within one stop is still missing at a later level.
 import ./changes { Change, gaps_in, is_same_stop, net }
+import ./checks { Check }
 import ./gaps { assumed_burn, can_hide_recovery, hidden_recovery, keeps_gaps }
 import ./gauge { Gauge }
-import ./reconcile { Check }
 import ./settling { Level }
 import ./tracking { doubtful_burn, likely_burn, possible_burn }
 import ./units { Liters }

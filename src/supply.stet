@@ -4,10 +4,10 @@ import bytes { Bytes }
 import ./auditor { Auditor }
 import ./books { Books }
 import ./changes { Change }
+import ./checks { exact_loss }
 import ./gauge { Gauge }
 import ./odometer { Odometer }
 import ./reading { Reading }
-import ./reconcile { exact_loss }
 import ./settling { Level, Settler }
 import ./units { Liters, Volume }
 

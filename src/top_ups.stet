@@ -2,8 +2,8 @@
 // enough to be a slope. It isn't pending, so level ground has to find it, and keep its liters from
 // going to the engine.
 import ./changes { Change, gaps_in, is_same_stop, net }
+import ./checks { Check, exact_loss }
 import ./gauge { Gauge }
-import ./reconcile { Check, exact_loss }
 import ./settling { Level }
 import ./tracking { likely_burn }
 import ./units { Liters }
