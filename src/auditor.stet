@@ -11,6 +11,7 @@ import ./cleaning { Cleaner }
 import ./gauge { Gauge }
 import ./lulls { Trail }
 import ./odometer { Odometer }
+import ./persistence
 import ./reading { Reading }
 import ./reconcile
 import ./recovery
@@ -231,7 +232,7 @@ fn Auditor.adjust_for_first_slope(edit self, gauge: Gauge, previous: Level, leve
 }
 
 fn Auditor.keep_lasting(edit self, gauge: Gauge, level: Level) {
-  @pending = reconcile.lasting_changes(gauge, @check, @pending, level)
+  @pending = persistence.lasting_changes(gauge, @check, @pending, level)
   @recovered = 0
 }
 
