@@ -146,9 +146,9 @@ pub fn difference(gauge: Gauge, before: Level, after: Level) -> Change {
 
 // Within one stop, both levels are on the same slope, so even a small change stands out.
 fn change_at_rest(gauge: Gauge, before: Level, after: Level) -> Change? {
-  fall = before.liters - after.liters
+  gone = before.liters - after.liters
   burn = gauge.rates.burn(before.odometer, after.odometer)
-  if -gauge.noise() <= fall <= burn.most + gauge.noise() { return none }
+  if -gauge.noise() <= gone <= burn.most + gauge.noise() { return none }
   difference(gauge, before, after)
 }
 

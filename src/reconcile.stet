@@ -1,17 +1,21 @@
 // Accounts for the difference between the books and a level on level ground. Wherever it can't be
 // sure, the driver gets the benefit of the doubt.
+//
+// A closing has four steps. persistence.stet keeps the pending changes that still show, swings.stet
+// leaves out the leans that swung both ways, top_ups.stet adds the quick fills that weren't
+// pending, and remainder.stet accounts for the rest.
 import ./changes { Change, gaps_in, has_fall, net, total }
 import ./checks { Check, Closing, exact_loss }
 import ./gaps { keeps_gaps }
 import ./gauge { Gauge }
-import ./odometer { Burn }
 import ./persistence { lasting_changes }
 import ./recovery { is_back_to, is_plainly_gone, is_recovery, refilled }
+import ./remainder { account_for_the_rest }
 import ./settling { Level }
 import ./swings { without_swings }
 import ./terms {
-  could_be_leans, exact_net, has_allowed_for_gaps, has_drop_at, has_no_drop, has_same_gaps,
-  is_adjusted, is_beyond_engine, is_part_of, is_still_missing, made_up,
+  could_be_leans, exact_net, has_allowed_for_gaps, has_drop_at, has_no_drop, is_adjusted,
+  is_beyond_engine, is_part_of, is_still_missing, made_up,
 }
 import ./top_ups { TopUp }
 import ./units { Liters }
@@ -214,105 +218,4 @@ fn limit_drops(all: [Change], limit: Liters, noise: Liters) -> List<Change> {
   }
 
   kept
-}
-
-// Gives what the changes don't explain to the first of these that can take it: a gap, the engine, a
-// refill whose size was misjudged, the sensors' noise, or a new change.
-fn account_for_the_rest(
-  last: Check,
-  known: [Change],
-  level: Level,
-  burn: Burn,
-  noise: Liters,
-) -> Closing {
-  require noise > 0
-  spec gone = last.fuel - level.liters
-  claim terminates
-  claim -noise <= gone + exact_net(result.changes) - result.consumption <= noise * 2
-  claim 0 <= result.consumption <= burn.most
-
-  // Any new drop ends at this level, and needs level ground at the last check and no gap since.
-  spec has_no_adjustment = every change in known { change.kind() is not :adjustment }
-  spec can_blame = last.is_on_level_ground and not changes.has_gap(last.level, level)
-  claim every change in result.changes {
-    if change.kind() is :drop and not known.has(change) {
-      can_blame
-        and change.before == last.shortfall_start()
-        and change.after == level
-        and if has_no_adjustment { gone > burn.most + noise * 2 }
-    }
-  }
-
-  claim every change in known {
-    if change.kind() is :drop { result.changes.has(change) }
-  }
-
-  claim if not last.is_on_level_ground or (has_no_adjustment and gone <= burn.most + noise * 2) {
-    exact_loss(result.changes) == exact_loss(known)
-  }
-
-  claim if gaps_in(known).size > 0 {
-    has_same_gaps(result.changes, known)
-      and result.consumption == burn.usual
-      and gone + exact_net(result.changes) == burn.usual
-      and refilled(result.changes) == refilled(known)
-      and every change in result.changes { change.kind() is :unobserved or known.has(change) }
-  }
-
-  claim if known.is_empty()
-      and last.is_on_level_ground
-      and -noise <= gone <= burn.most + noise * 2 {
-    result.changes.is_empty()
-  }
-
-  claim if known.is_empty() and can_blame and gone > burn.most + noise * 2 {
-    result.changes is [change] and change.kind() is :drop and change.liters == burn.usual - gone
-  }
-
-  var all = copy known
-  fall = last.fuel + net(all) - level.liters
-  if all.find_last_where(change => change.kind() is :unobserved) is some(gap) {
-    all[gap].liters += burn.usual - fall
-    return Closing { consumption: burn.usual, changes: all }
-  }
-
-  if 0 <= fall <= burn.most { return Closing { consumption: fall, changes: all } }
-
-  rest = burn.usual - fall
-  if last.is_on_level_ground {
-    if all.find_last_where(change => change.kind() is :refill) is some(refill) {
-      all[refill].liters += rest
-      if all[refill].liters > noise { return Closing { consumption: burn.usual, changes: all } }
-      _ = all.remove(refill)
-
-      // allow(deep-input): each call has one refill fewer, and the auditor limits what's pending.
-      return account_for_the_rest(last, all, level, burn, noise)
-    }
-
-    // A drop that wasn't seen at a stop rests on two levels that may each be off by the noise.
-    if -noise <= fall <= burn.most + noise * 2 {
-      return Closing { consumption: fall.clamp(0, burn.most), changes: all }
-    }
-  }
-
-  // The end of a first slope is one adjustment, even if the stop measured it a little off.
-  if rest.abs() <= noise
-      and all.find_where(
-        change => change.kind() is :adjustment
-          and changes.ends_first_slope(change.before, change.after)
-      ) is some(slope) {
-    all[slope].liters += rest
-    return Closing { consumption: burn.usual, changes: all }
-  }
-
-  // Books that began on a slope were wrong from the start, and nobody refuels a moving truck.
-  is_adjustment =
-    not last.is_on_level_ground or (rest > 0 and not changes.has_stop(last.level, level))
-  found = Change { before: last.level, after: level, liters: rest, is_adjustment }
-
-  // A drop takes in what was being carried, so it has to show that going too.
-  all.push(
-    if found.kind() is :drop { Change { ..found, before: last.shortfall_start() } } else { found }
-  )
-  Closing { consumption: burn.usual, changes: all }
 }

@@ -50,12 +50,12 @@ pub fn follow(gauge: Gauge, previous: Level, level: Level) -> Track {
     return track
   }
 
-  fall = previous.liters + previous.track.lag - level.liters
-  var burned = fall.clamp(burn.least, burn.most)
-  if step(fall - burned, noise) is some(direction) {
+  gone = previous.liters + previous.track.lag - level.liters
+  var burned = gone.clamp(burn.least, burn.most)
+  if step(gone - burned, noise) is some(direction) {
     // On a rough road, a small step only counts if the next level shows it too.
     is_second = step(previous.track.lag, noise) == direction
-    if is_second or previous.is_standing or (fall - burned).abs() >= noise * 2 {
+    if is_second or previous.is_standing or (gone - burned).abs() >= noise * 2 {
       // A long creep is a lean that's fading, which would have hidden a climb.
       doubtful = previous.track.doubtful
       if direction is :up and doubtful * 2 > noise { track.spared -= doubtful }
@@ -68,7 +68,7 @@ pub fn follow(gauge: Gauge, previous: Level, level: Level) -> Track {
   spared = burn.most - burned
   track.extra += burned - burn.usual
   track.spared += spared
-  track.lag = fall - burned
+  track.lag = gone - burned
   if track.lag < 0 {
     track.doubtful = previous.track.doubtful
       + if level.liters > previous.liters { spared } else { 0 }
