@@ -5,7 +5,7 @@
 // other modules work out. `add_level` hands each level to those modules, in order.
 import bytes { Bytes }
 import ./books { Books }
-import ./changes { Change, Spotter }
+import ./changes { Change }
 import ./checks { Check, Closing, exact_loss }
 import ./cleaning { Cleaner }
 import ./gauge { Gauge }
@@ -16,6 +16,7 @@ import ./reading { Reading }
 import ./reconcile
 import ./recovery
 import ./settling { Level }
+import ./spotting { Spotter }
 import ./top_ups { TopUp }
 import ./tracking
 import ./units { Liters }
@@ -128,7 +129,9 @@ fn Auditor.take_in(edit self, gauge: Gauge, previous: Level, spotted: Change?, l
 
   // Both of these correct the latest pending change, so they wait until it has been joined up.
   @recovered += @trail.take_out_recovery(gauge, spotted, level, edit @pending)
-  @adjust_for_first_slope(gauge, previous, level)
+  if not @check.is_on_level_ground {
+    @spotter.adjust_for_first_slope(gauge, previous, level, edit @pending)
+  }
 }
 
 // Closes the books if the watch for level ground is over, or if they can't wait any longer.
@@ -216,18 +219,6 @@ fn Auditor.forgive_on_leaving(edit self, gauge: Gauge, last: Level, next: Level)
   has_left = next.ground is not :level or not changes.is_same_stop(last, next)
   if last.is_standing and last.ground is :level and has_left and changes.has_fall(@pending) {
     @keep_lasting(gauge, last)
-  }
-}
-
-// Books that began on a slope can't show its tilt, so its end would look like a drop. That can show
-// in `previous` already, since one reading on a slope is enough to mark a level as being there.
-fn Auditor.adjust_for_first_slope(edit self, gauge: Gauge, previous: Level, level: Level) {
-  if @check.is_on_level_ground or not changes.ends_first_slope(previous, level) { return }
-  fall = @pending.last() else return
-  start = @spotter.flow_start else fall.before
-  if fall.kind() is :drop and fall.after.to >= previous.to and start.ground is :slope {
-    _ = @pending.pop()
-    @pending.append(changes.split_at_slope_end(gauge, fall, start, level))
   }
 }
 

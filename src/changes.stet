@@ -1,6 +1,4 @@
-// Compares each settled level with those before it, to spot fuel going in or out. What's spotted is
-// only pending, since a slope can explain it, and reconcile.stet has the last word.
-import bytes { Bytes }
+// A change in the fuel between two levels, and how the pending ones join up.
 import ./gauge { Gauge }
 import ./settling { Level }
 import ./units { Liters }
@@ -72,95 +70,9 @@ pub fn share_a_stop(one: Change, other: Change) -> Bool {
     and is_same_stop(one.before, other.before)
 }
 
-pub type Spotter {
-  pub readonly previous: Level,
-  // The latest level at which the fuel was still. A siphon may have begun during `previous`.
-  calm: Level,
-  // The first level since the truck stopped or its fuel changed. A slow drain shows against this.
-  resting: Level,
-  // The change within this stop that ended at `previous`, or 0. It may not be over yet.
-  flow: Liters = 0,
-  // Where the latest unbroken rise or fall within this stop began.
-  pub readonly flow_start: Level? = none,
-}
-
-pub Spotter is Bytes
-
-pub fn Spotter.new(first: Level) -> Spotter {
-  Spotter { previous: first, calm: first, resting: first }
-}
-
-// `base_for_fills` is the fuel at the previous level, allowing for a climb there.
-pub fn Spotter.spot(edit self, gauge: Gauge, level: Level, base_for_fills: Liters) -> Change? {
-  claim @previous == level
-
-  // All that the level moved across a gap is one change, apart from any burn that was seen.
-  spec from = old @previous
-  claim if from.odometer.gaps != level.odometer.gaps {
-    result is some(change)
-      and change.before == from
-      and change.after == level
-      and change.liters
-        == level.liters - from.liters + gauge.rates.burn(from.odometer, level.odometer).usual
-  }
-
-  if is_same_stop(@previous, level) { return @spot_at_rest(gauge, level) }
-
-  before = @previous
-  self = Spotter(level)
-  if has_gap(before, level) { return difference(gauge, before, level) }
-  refill_on_the_way(gauge, before, level, base_for_fills)
-}
-
-fn Spotter.spot_at_rest(edit self, gauge: Gauge, level: Level) -> Change? {
-  // **Sloshing.** Unless fuel is already flowing, a level that's within the noise is no change.
-  claim if old @flow == 0
-      and (level.liters - (old @calm).liters).abs() <= gauge.noise()
-      and (level.liters - (old @resting).liters).abs() <= gauge.noise() {
-    result is none
-  }
-
-  step = difference(gauge, @previous, level)
-  is_still = step.liters.abs() * 4 <= gauge.noise()
-  change: Change? = if not is_still and step.liters.units.sign() == @flow.units.sign() {
-    step
-  } else {
-    change_at_rest(gauge, @calm, level) else change_at_rest(gauge, @resting, level)
-  }
-
-  if change is some(seen) and seen.liters.units.sign() != @flow.units.sign() {
-    @flow_start = seen.before
-  }
-
-  @previous = level
-  @flow = change?.liters else 0
-  if change is not none { @resting = level }
-  if change is not none or is_still { @calm = level }
-  change
-}
-
 pub fn difference(gauge: Gauge, before: Level, after: Level) -> Change {
   burn = gauge.rates.burn(before.odometer, after.odometer)
   Change { before, after, liters: after.liters - before.liters + burn.usual }
-}
-
-// Within one stop, both levels are on the same slope, so even a small change stands out.
-fn change_at_rest(gauge: Gauge, before: Level, after: Level) -> Change? {
-  gone = before.liters - after.liters
-  burn = gauge.rates.burn(before.odometer, after.odometer)
-  if -gauge.noise() <= gone <= burn.most + gauge.noise() { return none }
-  difference(gauge, before, after)
-}
-
-// A driver often fills up and leaves before a level has settled on both sides of the refill. Unless
-// that's spotted, it would hide a drop that came before the next level ground.
-fn refill_on_the_way(gauge: Gauge, before: Level, after: Level, base_for_fills: Liters) -> Change? {
-  base = max(before.liters, base_for_fills)  // The end of a climb isn't a refill.
-  is_level = before.ground is :level and after.ground is :level
-  margin = if is_level { gauge.noise() } else { gauge.slope_error() }
-  if not has_stop(before, after) or after.liters - base <= margin { return none }
-  burn = gauge.rates.burn(before.odometer, after.odometer)
-  Change { before, after, liters: after.liters - base + burn.usual }
 }
 
 // Adds a change to those that are pending, or joins it to the one that it continues. A rise after a
@@ -192,18 +104,6 @@ pub fn ends_first_slope(slope: Level, level: Level) -> Bool {
     and is_same_stop(slope, level)
     and level.track.marked_levels == 0
     and not level.track.has_left_a_stop
-}
-
-// Splits a fall that ran on to `level`. Its last unbroken part, which began at `start`, is an
-// adjustment. Anything that went before a pause is still a fall.
-pub fn split_at_slope_end(gauge: Gauge, fall: Change, start: Level, level: Level) -> List<Change> {
-  liters = difference(gauge, start, fall.after).liters
-  earlier = Change { ..fall, after: start, liters: fall.liters - liters }
-  if earlier.liters >= -gauge.noise() {
-    return [Change { ..fall, after: level, is_adjustment: true }]
-  }
-
-  [earlier, Change { before: start, after: level, liters, is_adjustment: true }]
 }
 
 // The pending changes as they look so far, with a rise that undoes a fall taken to be its recovery.

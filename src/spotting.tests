@@ -1,3 +1,4 @@
+import ./changes { add_pending, net, summary }
 import ./samples { cruising, in_yard, parked, tank }
 
 // Returns what's pending after these levels, if the first is right and the rest may be on slopes.
