@@ -26,18 +26,6 @@ pub fn Change.kind(self) -> Kind {
   if @is_adjustment { :adjustment } else if @liters < 0 { :drop } else { :refill }
 }
 
-// Its liters, going by the readings at the pump if it's a quick fill. Its levels can be on slopes.
-pub fn Change.liters_at_pump(self, noise: Liters) -> Liters {
-  surge = @after.surge else return @liters
-  if @kind() is not :refill or @after.ground is :level or surge.liters <= noise * 2 {
-    return @liters
-  }
-
-  // The pump may be on a slope too, so all that was seen to go in there counts.
-  seen = max(@liters - max(@after.liters - surge.peak, 0), surge.liters)
-  if (seen - @liters).abs() > noise { seen } else { @liters }
-}
-
 // The net amount of the changes of one kind.
 pub fn total(changes: [Change], kind: Kind) -> Liters {
   changes.sum(change => if change.kind() == kind { change.liters } else { 0 })

@@ -3,6 +3,7 @@ import ./changes { Change, gaps_in, net }
 import ./checks { Check }
 import ./gaps { keeps_gaps }
 import ./gauge { Gauge }
+import ./quick_fills { liters_at_pump }
 import ./recovery { is_plainly_gone, is_recovery, refilled, refilled_after }
 import ./settling { Level }
 import ./terms { begin_as, has_drop_at, is_adjusted, is_still_missing }
@@ -93,7 +94,7 @@ fn keep_rise(
   }
 
   // What wasn't there at the pump, and isn't there now, was a slope.
-  lasting = Change { ..rise, liters: rise.liters_at_pump(noise).clamp(left.liters, rise.liters) }
+  lasting = Change { ..rise, liters: liters_at_pump(gauge, rise).clamp(left.liters, rise.liters) }
 
   // Rises at one stop are one refill, unless the first may be the end of a lean.
   may_be_recovery = earlier.any(fall => changes.can_undo(rise, fall, noise))

@@ -20,13 +20,14 @@ import ./terms {
 import ./top_ups { TopUp }
 import ./units { Liters }
 
-// `pending` has the changes that were spotted since `last`, and `quick` the rises that weren't.
+// `pending` has the changes that were spotted since `last`, and `all_top_ups` the rises that
+// weren't.
 pub fn reconcile(
   gauge: Gauge,
   last: Check,
   pending: [Change],
   level: Level,
-  quick: [TopUp] = [],
+  all_top_ups: [TopUp] = [],
 ) -> Closing {
   spec engine = gauge.rates.burn(last.level.odometer, level.odometer)
   spec gone = last.fuel - level.liters
@@ -52,7 +53,7 @@ pub fn reconcile(
   claim if pending.is_empty()
       and last.is_on_level_ground
       and fits_usual_burn
-      and every each in quick { not each.has_surge(gauge) } {
+      and every each in all_top_ups { not each.has_surge(gauge) } {
     result.changes.is_empty()
   }
 
@@ -140,7 +141,7 @@ pub fn reconcile(
     change.kind() is not :adjustment or is_adjusted(last, pending, change)
   }
 
-  known = top_ups.added_to(kept, top_ups.lasting(gauge, last, kept, quick, level))
+  known = top_ups.added_to(kept, top_ups.lasting(gauge, last, kept, all_top_ups, level))
   prove if gaps_in(pending).size > 0 { known == kept }
   prove if pending.is_empty() and gone > engine.most { known.is_empty() }
   prove if pending is [fall] and has_drop_at(kept, fall) { has_drop_at(known, fall) }

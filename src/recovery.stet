@@ -3,6 +3,7 @@ import ./changes { Change, gaps_in, is_same_stop, net }
 import ./checks { Check }
 import ./gaps { assumed_burn, can_hide_recovery, hidden_recovery, keeps_gaps }
 import ./gauge { Gauge }
+import ./quick_fills { liters_at_pump }
 import ./settling { Level }
 import ./tracking { doubtful_burn, likely_burn, possible_burn }
 import ./units { Liters }
@@ -287,7 +288,7 @@ fn tilt_at(gauge: Gauge, last: Check, earlier: [Change], stop: Level) -> Tilt {
   // Whichever of the earlier changes were real, the tank can't hold more than came in.
   beyond_inflow = by_books
     + falls_left(earlier, gauge.noise())
-    + earlier.sum(change => change.liters - change.liters_at_pump(gauge.noise()))
+    + earlier.sum(change => change.liters - liters_at_pump(gauge, change))
   is_on_slope = last.is_on_level_ground
     and stop.ground is not :level
     and beyond_inflow > max(sure, gauge.noise())

@@ -37,6 +37,7 @@ pub data Level {
 }
 
 // A rise from one reading to a later one at the same stop, which may be too quick for any level.
+// `peak` is the later reading. quick_fills.stet says what it's for.
 pub data Surge { liters: Liters, peak: Liters }
 
 // Readings that haven't made a level yet. Each amount has the fuel that was burned since `from`

@@ -1,8 +1,9 @@
 // Compares each settled level with those before it, to spot fuel going in or out. What's spotted is
 // only pending, since a slope can explain it, and reconcile.stet has the last word.
 import bytes { Bytes }
-import ./changes { Change, difference, has_gap, has_stop, is_same_stop }
+import ./changes { Change, difference, has_gap, is_same_stop }
 import ./gauge { Gauge }
+import ./quick_fills
 import ./settling { Level }
 import ./units { Liters }
 
@@ -43,7 +44,7 @@ pub fn Spotter.spot(edit self, gauge: Gauge, level: Level, base_for_fills: Liter
   before = @previous
   self = Spotter(level)
   if has_gap(before, level) { return difference(gauge, before, level) }
-  refill_on_the_way(gauge, before, level, base_for_fills)
+  quick_fills.spot_large(gauge, before, level, base_for_fills)
 }
 
 fn Spotter.spot_at_rest(edit self, gauge: Gauge, level: Level) -> Change? {
@@ -79,17 +80,6 @@ fn change_at_rest(gauge: Gauge, before: Level, after: Level) -> Change? {
   burn = gauge.rates.burn(before.odometer, after.odometer)
   if -gauge.noise() <= gone <= burn.most + gauge.noise() { return none }
   difference(gauge, before, after)
-}
-
-// A driver often fills up and leaves before a level has settled on both sides of the refill. Unless
-// that's spotted, it would hide a drop that came before the next level ground.
-fn refill_on_the_way(gauge: Gauge, before: Level, after: Level, base_for_fills: Liters) -> Change? {
-  base = max(before.liters, base_for_fills)  // The end of a climb isn't a refill.
-  is_level = before.ground is :level and after.ground is :level
-  margin = if is_level { gauge.noise() } else { gauge.slope_error() }
-  if not has_stop(before, after) or after.liters - base <= margin { return none }
-  burn = gauge.rates.burn(before.odometer, after.odometer)
-  Change { before, after, liters: after.liters - base + burn.usual }
 }
 
 // Books that began on a slope can't show its tilt, so its end would look like a drop. That can show

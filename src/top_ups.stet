@@ -1,9 +1,9 @@
-// A top-up is a fill at a stop that's too quick for a level to settle on each side of it, and small
-// enough to be a slope. It isn't pending, so level ground has to find it, and keep its liters from
-// going to the engine.
+// A top-up is a quick fill that's small enough to be a slope, as quick_fills.stet explains. It
+// isn't pending, so level ground has to find it, and keep its liters from going to the engine.
 import ./changes { Change, gaps_in, is_same_stop, net }
 import ./checks { Check, exact_loss }
 import ./gauge { Gauge }
+import ./quick_fills { size_by_surge }
 import ./settling { Level }
 import ./tracking { likely_burn }
 import ./units { Liters }
@@ -55,7 +55,10 @@ pub fn make_pending_before(
   if next.kind() is not :drop { return }
   sure = all.filter(each => each.is_sure(gauge, pending, next))
   all.retain(each => not sure.has(each))
-  pending = added_to(pending, sure.map(each => each.as_pending()))
+
+  // One that's sure has no slope after it.
+  rises = sure.map(each => Change { ..each.rise, liters: size_by_surge(each.rise, slope_after: 0) })
+  pending = added_to(pending, rises)
 }
 
 // Keeps only the top-ups that came after the books were closed at `level`.
@@ -104,11 +107,6 @@ fn TopUp.is_sure(self, gauge: Gauge, pending: [Change], fall: Change) -> Bool {
     and after.liters <= (after.surge?.peak else 0) + gauge.noise()
     and not (before.is_standing and changes.has_fall(pending))
     and not is_same_stop(after, fall.before)
-}
-
-// A slope at the pump can make its levels show less than was seen to go in.
-fn TopUp.as_pending(self) -> Change {
-  Change { ..@rise, liters: max(@rise.liters, @rise.after.surge?.liters else 0) }
 }
 
 // The fuel at a level that the known changes don't explain, by four ideas of what the engine
