@@ -110,3 +110,18 @@ pub fn account_for_the_rest(
   )
   Closing { consumption: burn.usual, changes: all }
 }
+
+// The refill that `account_for_the_rest` finds by itself, if the `known` changes have none.
+pub fn new_refill(
+  last: Check,
+  known: [Change],
+  level: Level,
+  burn: Burn,
+  noise: Liters,
+) -> Change? {
+  require noise > 0
+
+  if known.any(change => change.kind() is :refill) { return none }
+  closing = account_for_the_rest(last, known, level, burn, noise)
+  closing.changes.first_where(change => change.kind() is :refill)
+}

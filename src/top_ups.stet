@@ -4,6 +4,7 @@ import ./changes { Change, gaps_in, is_same_stop, net }
 import ./checks { Check, exact_loss }
 import ./gauge { Gauge }
 import ./quick_fills { size_by_surge }
+import ./remainder
 import ./settling { Level }
 import ./tracking { likely_burn }
 import ./units { Liters }
@@ -166,14 +167,15 @@ pub fn lasting(
   // The levels can show too much burn, so either the rises or the rates have to agree with them.
   by_levels = min(surplus.by_levels, first.left_at(gauge, first.cleaned, known, level))
   liters = min(by_levels, max(net(rises), surplus.by_rates))
+  if liters <= threshold(gauge) { return [] }
 
-  // What neither the engine nor a refill can take becomes a refill anyway.
-  is_found_anyway = last.is_on_level_ground
-    and rises.size == 1
-    and gained > gauge.noise()
-    and changes.total(known, :refill) == 0
-    and (liters - surplus.by_rates).abs() * 4 <= gauge.noise()
-  if is_found_anyway or liters <= threshold(gauge) { return [] }
+  // A lone one is left to the last step of the closing, if that finds the same refill without it.
+  if rises.size == 1
+      and remainder.new_refill(last, known, level, burn, gauge.noise()) is some(refill)
+      and (liters - refill.liters).abs() * 4 <= gauge.noise() {
+    return []
+  }
+
   with_total(gauge, rises, liters)
 }
 
