@@ -265,11 +265,13 @@ fn Auditor.watch(edit self, gauge: Gauge, level: Level) -> Verdict? {
 fn Auditor.is_road_rolling(self, gauge: Gauge) -> Bool {
   surpluses = @watched.map(level => @check.surplus_at(gauge, level)).sorted()
   middle = surpluses[surpluses.size / 2]
-  surpluses.count(liters => (liters - middle).abs() > gauge.noise() * 2) * 3 > surpluses.size
+  far = surpluses.count(liters => (liters - middle).abs() > gauge.noise_of_two_levels())
+  far * 3 > surpluses.size
 }
 
 fn is_step_down(gauge: Gauge, from: Level, to: Level) -> Bool {
-  from.liters - to.liters > gauge.rates.burn(from.odometer, to.odometer).most + gauge.noise() * 2
+  most = gauge.rates.burn(from.odometer, to.odometer).most
+  from.liters - to.liters > most + gauge.noise_of_two_levels()
 }
 
 fn Auditor.watched_distance(self) -> Int { @watched.sum(each => each.millimeters) }

@@ -23,8 +23,8 @@ pub fn Check.next(
   fuel: Liters,
   is_on_level_ground: Bool,
 ) -> Check {
-  // Less than this is the sensors' jitter, which a parked truck could carry for weeks.
-  is_carrying = (fuel - level.liters) * 4 > gauge.noise()
+  // Jitter doesn't count, since a parked truck could carry that for weeks.
+  is_carrying = fuel - level.liters > gauge.jitter()
   carried_from: Level? = if is_carrying { @shortfall_start() } else { none }
   Check { level, fuel, is_on_level_ground, carried_from }
 }

@@ -35,7 +35,7 @@ pub fn Cleaner.next(self, previous: Level, spotted: Liters, level: Level) -> Lit
   // It goes straight back at the end of a slope, and a climb can have taken it well below that.
   noise = @gauge.noise()
   likely = @ceiling() - likely_burn(@gauge, @check.level, level)
-  if (nearest - likely).abs() * 4 <= noise { return nearest }
+  if (nearest - likely).abs() <= @gauge.jitter() { return nearest }
 
   // It also does when a small rise turns out to be a lean, and goes as the truck leaves its stop.
   burn = @gauge.rates.burn(previous.odometer, level.odometer)
@@ -58,7 +58,7 @@ pub fn Cleaner.next(self, previous: Level, spotted: Liters, level: Level) -> Lit
 pub fn Cleaner.base_for_fills(self, latest: Level) -> Liters {
   nearest = @nearest_to(latest)
   has_lean = @pending.any(change => may_be_lean(@gauge, change))
-  if @cleaned - nearest > @gauge.noise() * 2 and not has_lean { @cleaned } else { nearest }
+  if @cleaned - nearest > harmless_lag(@gauge) and not has_lean { @cleaned } else { nearest }
 }
 
 // How much of the pending falls seems to be back at `level`, which shows no drop.
@@ -66,5 +66,8 @@ pub fn Cleaner.recovered_at(self, level: Level) -> Liters {
   surplus = @check.surplus_at(@gauge, level) - changes.net(@pending)
   surplus.clamp(0, -changes.total(@pending, :drop))
 }
+
+// How far the cleaned level can stay above the settled ones with no climb, as on a rough road.
+fn harmless_lag(gauge: Gauge) -> Liters { gauge.noise() * 2 }
 
 fn may_be_lean(gauge: Gauge, change: Change) -> Bool { 0 < change.liters <= gauge.slope_error() }

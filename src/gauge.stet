@@ -14,5 +14,13 @@ pub fn Gauge.noise(self) -> Liters {
   max(@capacity.div(50, :up), min_noise)
 }
 
+// Two levels can each be off by the noise, in opposite directions. So unless one stop showed both,
+// this much between them may be nothing.
+pub fn Gauge.noise_of_two_levels(self) -> Liters { @noise() * 2 }
+
+// Amounts that are this close are as good as equal. The sensors wander by this much from one level
+// to the next, even in a parked truck.
+pub fn Gauge.jitter(self) -> Liters { @noise().div(4, :down) }
+
 // The most that a slope is expected to add to a level.
 pub fn Gauge.slope_error(self) -> Liters { max(@capacity.div(5, :up), @noise()) }

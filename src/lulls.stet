@@ -12,6 +12,9 @@ import ./units { Liters }
 const readings_in_lull = 5
 const shortest_lull = 4m
 
+// A lull has to be much flatter than the rise as a whole, or any part of a slow fill would do.
+const times_flatter = 4
+
 // A level can take an hour to settle. One that shows no rise can still have the start of a slow
 // fill.
 const longest_trail = 1h
@@ -73,12 +76,11 @@ fn Trail.recovery_in(self, gauge: Gauge, fall: Change, rise: Change) -> Liters {
   (before_fall, after_rise) = (unburned(gauge, fall.before), unburned(gauge, rise.after))
   if unburned(gauge, rise.before) >= before_fall - noise { return 0 }
 
-  // A lull has to be much flatter than the rise as a whole, or any part of a slow fill would do.
   lulls_long = max((rise.after.to - rise.before.to).seconds() / shortest_lull.seconds(), 1)
-  max_creep = min(rise.liters.div(lulls_long, :down), noise).div(4, :down)
+  max_creep = min(rise.liters.div(lulls_long, :down).div(times_flatter, :down), gauge.jitter())
 
   for end in reverse 0..@samples.size {
-    lull = lull_at_end(@samples[..end + 1], noise, max_creep) else continue
+    lull = lull_at_end(gauge, @samples[..end + 1], max_creep) else continue
 
     // A higher lull is a pause in the fill or comes after it, unless it's a slope on the way there.
     is_on_the_way = @samples[end].is_moving and after_rise - lull.unburned > gauge.slope_error()
@@ -99,14 +101,14 @@ fn Trail.recovery_in(self, gauge: Gauge, fall: Change, rise: Change) -> Liters {
 data Lull { unburned: Liters, doubt: Liters }
 
 // Returns none unless the last few samples hold steady.
-fn lull_at_end(samples: [Sample], noise: Liters, max_creep: Liters) -> Lull? {
+fn lull_at_end(gauge: Gauge, samples: [Sample], max_creep: Liters) -> Lull? {
   last = try samples.last()
   start = try samples.find_last_where(sample => last.time - sample.time >= shortest_lull)
   run = samples.last_items(max(samples.size - start, readings_in_lull))
   if run.size < readings_in_lull { return none }
 
   // Moving readings slosh, but fuel can only be going in during the others.
-  if drift(run) > noise * 2 or drift(run.filter(each => not each.is_moving)) > max_creep {
+  if drift(run) > max_slosh(gauge) or drift(run.filter(each => not each.is_moving)) > max_creep {
     return none
   }
 
@@ -115,6 +117,9 @@ fn lull_at_end(samples: [Sample], noise: Liters, max_creep: Liters) -> Lull? {
   spread = middle[middle.size - 1].unburned - middle[0].unburned
   Lull { unburned: mean(middle), doubt: spread.div(2, :up) }
 }
+
+// How far sloshing can put one half of a lull from the other, since each has only a few readings.
+fn max_slosh(gauge: Gauge) -> Liters { gauge.noise() * 2 }
 
 // How far the later half of the samples is from the earlier half.
 fn drift(samples: [Sample]) -> Liters {

@@ -25,6 +25,10 @@ pub fn spot_large(gauge: Gauge, before: Level, after: Level, base_for_fills: Lit
   Change { before, after, liters: after.liters - base + burn.usual }
 }
 
+// A surge is between two single readings, which haven't settled. So one of up to this may only be
+// sloshing, and can't overrule the levels.
+fn surge_error(gauge: Gauge) -> Liters { gauge.noise() * 2 }
+
 // Corrects the size of `rise` by its surge. As much as `slope_after` of it may be a slope that
 // began after the pump. The pump may be on a slope too, so all that was seen to go in there still
 // counts.
@@ -38,7 +42,7 @@ pub fn liters_at_pump(gauge: Gauge, change: Change) -> Liters {
   surge = change.after.surge else return change.liters
   if change.kind() is not :refill
       or change.after.ground is :level
-      or surge.liters <= gauge.noise() * 2 {
+      or surge.liters <= surge_error(gauge) {
     return change.liters
   }
 

@@ -145,7 +145,7 @@ pub fn reconcile(
   prove if gaps_in(pending).size > 0 { known == kept }
   prove if pending.is_empty() and gone > engine.most { known.is_empty() }
   prove if pending is [fall] and has_drop_at(kept, fall) { has_drop_at(known, fall) }
-  account_for_the_rest(last, known, level, burn, noise)
+  account_for_the_rest(gauge, last, known, level, burn)
 }
 
 // Closes the books on ground that may not be level, so a fall is only an adjustment.
@@ -154,13 +154,7 @@ pub fn without_blame(gauge: Gauge, last: Check, pending: [Change], level: Level)
 
   known = pending.map(change => Change { ..change, is_adjustment: change.liters < 0 })
   burn = gauge.rates.burn(last.level.odometer, level.odometer)
-  account_for_the_rest(
-    Check { ..last, is_on_level_ground: false },
-    known,
-    level,
-    burn,
-    gauge.noise(),
-  )
+  account_for_the_rest(gauge, Check { ..last, is_on_level_ground: false }, known, level, burn)
 }
 
 fn only_gaps(all: [Change]) -> List<Change> {

@@ -248,12 +248,13 @@ fn missing_liters(
 // `added` is the net amount of the changes between the fall and `level`.
 fn missing_at(gauge: Gauge, fall: Change, tilt: Tilt, added: Liters, level: Level) -> Liters? {
   gone = fall.before.liters + added - level.liters
-
-  // Small errors add up along the road, and mustn't bring back a fall that was seen to recover.
-  margin = if fall.has_come_back { gauge.noise() * 2 } else { gauge.noise() }
+  margin = if fall.has_come_back { margin_once_back(gauge) } else { gauge.noise() }
   if gone - tilt.sure - possible_burn(gauge, fall.before, level) <= margin { return none }
   gone - tilt.likely - likely_burn(gauge, fall.before, level)
 }
+
+// Small errors add up along the road, and mustn't bring back a fall that was seen to recover.
+fn margin_once_back(gauge: Gauge) -> Liters { gauge.noise() * 2 }
 
 // The books show a stop's slope if nothing has put them in doubt, and so does a step on the way in.
 fn tilt_at(gauge: Gauge, last: Check, earlier: [Change], stop: Level) -> Tilt {

@@ -1,23 +1,23 @@
 // The last step of a closing, which makes the books follow the tank.
 import ./changes { Change, gaps_in, net }
 import ./checks { Check, Closing, exact_loss }
+import ./gauge { Gauge }
 import ./odometer { Burn }
 import ./recovery { refilled }
 import ./settling { Level }
 import ./terms { exact_net, has_same_gaps }
-import ./units { Liters }
 
 // Gives the liters that the `known` changes don't explain to the first of these that can take them:
 // a gap, the engine, a refill whose size was misjudged, the sensors' noise, the adjustment for the
 // end of a first slope, or a new change.
 pub fn account_for_the_rest(
+  gauge: Gauge,
   last: Check,
   known: [Change],
   level: Level,
   burn: Burn,
-  noise: Liters,
 ) -> Closing {
-  require noise > 0
+  spec noise = gauge.noise()
   spec gone = last.fuel - level.liters
   claim terminates
   claim -noise <= gone + exact_net(result.changes) - result.consumption <= noise * 2
@@ -76,21 +76,24 @@ pub fn account_for_the_rest(
   if last.is_on_level_ground {
     if all.find_last_where(change => change.kind() is :refill) is some(refill) {
       all[refill].liters += rest
-      if all[refill].liters > noise { return Closing { consumption: burn.usual, changes: all } }
+      if all[refill].liters > gauge.noise() {
+        return Closing { consumption: burn.usual, changes: all }
+      }
+
       _ = all.remove(refill)
 
       // allow(deep-input): each call has one refill fewer, and the auditor limits what's pending.
-      return account_for_the_rest(last, all, level, burn, noise)
+      return account_for_the_rest(gauge, last, all, level, burn)
     }
 
     // A drop that wasn't seen at a stop rests on two levels that may each be off by the noise.
-    if -noise <= implied_burn <= burn.most + noise * 2 {
+    if -gauge.noise() <= implied_burn <= burn.most + gauge.noise_of_two_levels() {
       return Closing { consumption: implied_burn.clamp(0, burn.most), changes: all }
     }
   }
 
   // The end of a first slope is one adjustment, even if the stop measured it a little off.
-  if rest.abs() <= noise
+  if rest.abs() <= gauge.noise()
       and all.find_where(
         change => change.kind() is :adjustment
           and changes.ends_first_slope(change.before, change.after)
@@ -112,16 +115,8 @@ pub fn account_for_the_rest(
 }
 
 // The refill that `account_for_the_rest` finds by itself, if the `known` changes have none.
-pub fn new_refill(
-  last: Check,
-  known: [Change],
-  level: Level,
-  burn: Burn,
-  noise: Liters,
-) -> Change? {
-  require noise > 0
-
+pub fn new_refill(gauge: Gauge, last: Check, known: [Change], level: Level, burn: Burn) -> Change? {
   if known.any(change => change.kind() is :refill) { return none }
-  closing = account_for_the_rest(last, known, level, burn, noise)
+  closing = account_for_the_rest(gauge, last, known, level, burn)
   closing.changes.first_where(change => change.kind() is :refill)
 }

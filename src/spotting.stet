@@ -56,7 +56,7 @@ fn Spotter.spot_at_rest(edit self, gauge: Gauge, level: Level) -> Change? {
   }
 
   step = difference(gauge, @previous, level)
-  is_still = step.liters.abs() * 4 <= gauge.noise()
+  is_still = step.liters.abs() <= gauge.jitter()
   change: Change? = if not is_still and step.liters.units.sign() == @flow.units.sign() {
     step
   } else {

@@ -21,6 +21,9 @@ fn threshold(gauge: Gauge) -> Liters {
   max(gauge.capacity.div(10, :down) - gauge.noise(), gauge.noise())
 }
 
+// A surge or a step can miss the start or the end of a top-up, so it only has to show this much.
+fn telling_part(gauge: Gauge) -> Liters { threshold(gauge).div(2, :down) }
+
 // Past this many, the smallest is forgotten, so that a truck's saved record stays small.
 const max_followed = 50
 
@@ -80,7 +83,7 @@ fn TopUp.is_step(self, gauge: Gauge) -> Bool {
 
 // Whether the readings rose while the truck stood. A hill only moves them as it drives.
 pub fn TopUp.has_surge(self, gauge: Gauge) -> Bool {
-  (@rise.after.surge?.liters else 0) > max(threshold(gauge).div(2, :down), gauge.noise())
+  (@rise.after.surge?.liters else 0) > max(telling_part(gauge), gauge.noise())
 }
 
 // Whether it was seen to go in, and to stay.
@@ -171,8 +174,8 @@ pub fn lasting(
 
   // A lone one is left to the last step of the closing, if that finds the same refill without it.
   if rises.size == 1
-      and remainder.new_refill(last, known, level, burn, gauge.noise()) is some(refill)
-      and (liters - refill.liters).abs() * 4 <= gauge.noise() {
+      and remainder.new_refill(gauge, last, known, level, burn) is some(refill)
+      and (liters - refill.liters).abs() <= gauge.jitter() {
     return []
   }
 
@@ -183,7 +186,7 @@ pub fn lasting(
 // not, there's no more fuel than a thrifty engine could have saved. A plain top-up has to pass one
 // of those tests, and any other both, in books that were right to begin with.
 fn borne_out(gauge: Gauge, all: [TopUp], surplus: Surplus, are_books_sure: Bool) -> List<TopUp> {
-  beyond_steps = surplus.by_steps - threshold(gauge).div(2, :down)
+  beyond_steps = surplus.by_steps - telling_part(gauge)
   beyond_thrift = surplus.at_least - gauge.noise()
   plain = all.filter(each => each.is_plain(gauge) and (beyond_steps > 0 or beyond_thrift > 0))
 

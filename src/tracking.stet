@@ -28,7 +28,10 @@ pub fn follow(gauge: Gauge, previous: Level, level: Level) -> Track {
   track.open_road = (track.open_road else 0)
     + if previous.ground is :open_road { previous.millimeters } else { 0 }
   moved = changes.difference(gauge, previous, level).liters
-  if is_same_stop(previous, level) or moved.abs() > gauge.noise() * 2 { track.stepped += moved }
+  if is_same_stop(previous, level) or moved.abs() > gauge.noise_of_two_levels() {
+    track.stepped += moved
+  }
+
   if is_same_stop(previous, level) { return track }
 
   if previous.is_standing and previous.odometer.moving_readings != level.odometer.moving_readings {
@@ -46,16 +49,15 @@ pub fn follow(gauge: Gauge, previous: Level, level: Level) -> Track {
   // Between levels that are far apart, a climb could hide the end of a lean. That's likeliest as
   // the truck leaves a stop.
   noise = gauge.noise()
-  if burn.most - burn.usual > (if previous.is_standing { noise } else { noise * 2 }) {
-    return track
-  }
+  plain_step = if previous.is_standing { noise } else { gauge.noise_of_two_levels() }
+  if burn.most - burn.usual > plain_step { return track }
 
   gone = previous.liters + previous.track.lag - level.liters
   var burned = gone.clamp(burn.least, burn.most)
   if step(gone - burned, noise) is some(direction) {
     // On a rough road, a small step only counts if the next level shows it too.
     is_second = step(previous.track.lag, noise) == direction
-    if is_second or previous.is_standing or (gone - burned).abs() >= noise * 2 {
+    if is_second or previous.is_standing or (gone - burned).abs() >= plain_step {
       // A long creep is a lean that's fading, which would have hidden a climb.
       doubtful = previous.track.doubtful
       if direction is :up and doubtful * 2 > noise { track.spared -= doubtful }
