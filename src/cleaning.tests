@@ -1,27 +1,15 @@
 // How far slopes move the cleaned level, and whether it follows the engine.
 import random
 import ./lines
-import ./office { Office, field, liters_in }
+import ./office { Office, field, liters_in, moment_in }
 import ./units { Liters }
 
-// An office that also knows the true fuel at the time of each reading.
-type Chart { desk: Office, truth: Map<Text, Liters> = Map() }
-
-fn Chart.go(edit self, minutes: Int, speed: Int, hill: Liters = 0, per_km: Liters = 0.4) {
-  @desk.tilt = hill
-  (start, burned) = (@desk.fuel[0], per_km * speed)
-  for minute in 1..=minutes {
-    @desk.read(1, speed, [start - (burned * minute).div(60, :half_up) - @desk.fuel[0]])
-    @truth[lines.timestamp(@desk.time)] = @desk.fuel[0]
-  }
-}
-
 // Ends the trip on open road, and returns the furthest that a cleaned level was from the truth.
-fn Chart.worst_error(edit self, from: Str = "") -> Liters {
-  @go(300, speed: 60)
-  expect @desk.ask("EVENTS T").is_empty()
-  errors = @desk.ask("LEVELS T {from}").map(line => {
-    fuel = @truth.get(field(line, "time")) else panic("a level ends at a reading")
+fn Office.worst_error(edit self, from: Str = "") -> Liters {
+  @drive(300, speed: 60)
+  expect @ask("EVENTS T").is_empty()
+  errors = @ask("LEVELS T {from}").map(line => {
+    fuel = @fuel_at(moment_in(line, "time"))
     (liters_in(line, "cleaned") - fuel).abs()
   })
 
@@ -29,27 +17,27 @@ fn Chart.worst_error(edit self, from: Str = "") -> Liters {
 }
 
 test "after a slow road, the cleaned level leaves out a hill, and follows a hard climb" {
-  var chart = Chart { desk: Office() }
-  chart.go(180, speed: 60)
-  chart.go(240, speed: 40)
-  chart.desk.mark = each("", "slope")
+  var desk = Office()
+  desk.drive(180, speed: 60)
+  desk.drive(240, speed: 40)
+  desk.mark = each("", "slope")
   (hill, per_km): (Liters, Liters) = each((-60, 0.4), (60, 0.4), (0, 1.2))
-  chart.go(30, speed: 40, hill, per_km)
-  chart.desk.mark = ""
-  chart.go(30, speed: 40)
-  expect chart.worst_error() <= 20
+  desk.drive(30, speed: 40, hill, per_km)
+  desk.mark = ""
+  desk.drive(30, speed: 40)
+  expect desk.worst_error() <= 20
 }
 
 data Hill { minutes: Int, speed: Int, liters: Liters, onset: Int, mark: Text }
 
 // The hill comes on over its `onset` minutes.
-fn Chart.cross(edit self, hill: Hill) {
-  @desk.mark = hill.mark
+fn Office.cross(edit self, hill: Hill) {
+  @mark = hill.mark
   for minute in 1..=hill.minutes {
-    @go(1, hill.speed, (hill.liters * min(minute, hill.onset)).div(hill.onset, :half_up))
+    @drive(1, hill.speed, (hill.liters * min(minute, hill.onset)).div(hill.onset, :half_up))
   }
 
-  @desk.mark = ""
+  @mark = ""
 }
 
 test "whatever road came before it, a slope moves the cleaned level no further than after open road" {
@@ -63,18 +51,18 @@ test "whatever road came before it, a slope moves the cleaned level no further t
     mark: if rng.below(2) == 0 { "" } else { "slope" },
   }
 
-  var open = Chart { desk: Office() }, slow = Chart { desk: Office() }
-  open.go(180, speed: 60)
+  var open = Office(), slow = Office()
+  open.drive(180, speed: 60)
   open.cross(hill)
 
   // The slow road has any burn that the engine is allowed, and may have a stop or a hill of its
   // own.
-  slow.desk.fuel = [580]
-  slow.go(180, speed: 60)
+  slow.fuel = [580]
+  slow.drive(180, speed: 60)
   for _ in 0..1 + rng.below(3) {
     if rng.below(3) == 0 { slow.cross(Hill { ..hill, minutes: 12 }) }
-    slow.go(rng.below(2) * rng.below(20), speed: 0)
-    slow.go(30 + rng.below(70), hill.speed, per_km: Liters.units(30 + rng.below(71)))
+    slow.drive(rng.below(2) * rng.below(20), speed: 0)
+    slow.drive(30 + rng.below(70), hill.speed, per_km: Liters.units(30 + rng.below(71)))
   }
 
   slow.cross(hill)
@@ -85,32 +73,34 @@ test "whatever road came before it, a slope moves the cleaned level no further t
 }
 
 test "when open road shows that a lean ended hours before, the cleaned level doesn't jump" {
-  var chart = Chart { desk: Office() }
-  chart.go(180, speed: 60)
-  chart.go(10, speed: 0)
-  chart.go(10, speed: 0, hill: -50)
-  chart.go(400, speed: 40, per_km: each(0.2, 0.4))
-  began = lines.timestamp(chart.desk.time)
-  expect chart.worst_error(from: began) <= 12
+  var desk = Office()
+  desk.drive(180, speed: 60)
+  desk.park(10)
+  desk.lean(-50, minutes: 1)
+  desk.park(9)
+  desk.drive(400, speed: 40, per_km: each(0.2, 0.4))
+  began = lines.timestamp(desk.time)
+  expect desk.worst_error(from: began) <= 12
 }
 
 test "after a slow road, the cleaned level is right again once a lean that raised it is over" {
-  var chart = Chart { desk: Office() }
-  chart.go(180, speed: 60)
-  chart.go(240, speed: 40)
-  chart.go(10, speed: 0)
-  chart.go(10, speed: 0, hill: 45)
-  chart.go(1, speed: 40)
-  left = lines.timestamp(chart.desk.time)
-  chart.go(30, speed: 40)
-  expect chart.worst_error(from: left) <= 3
+  var desk = Office()
+  desk.drive(180, speed: 60)
+  desk.drive(240, speed: 40)
+  desk.park(10)
+  desk.lean(45, minutes: 1)
+  desk.park(9)
+  desk.drive(1, speed: 40)
+  left = lines.timestamp(desk.time)
+  desk.drive(30, speed: 40)
+  expect desk.worst_error(from: left) <= 3
 }
 
 test "after a slow road, a climb straight after a small fill doesn't move the cleaned level far" {
   var desk = Office()
   desk.drive()
   desk.drive(240, speed: 40)
-  desk.fill([80])
+  desk.stop_to_fill(80)
   desk.drive(30, speed: 40, hill: -60)
   expect (liters_in(desk.ask("STATUS T")[0], "cleaned") - desk.fuel[0]).abs() <= 20
 }

@@ -1,17 +1,12 @@
 // The times and readings that come with a drop that no stop showed.
 import random
-import time
-import ./office { Office, field, liters_in }
+import ./office { Office, field, liters_in, moment_in }
 import ./units { Liters }
-
-fn moment(line: Str, name: Str) -> Moment {
-  time.parse(field(line, name)) else panic("it's a time")
-}
 
 // The times of the readings that EVIDENCE gives for an event, from its `from` through its `to`.
 fn Office.readings_across(edit self, event: Str) -> List<Moment> {
   found = @all_pages("EVIDENCE T {field(event, "id")}").filter(line => line.starts_with("reading "))
-  found.map(line => moment(line, "time")).filter(each => each <= moment(event, "to"))
+  found.map(line => moment_in(line, "time")).filter(each => each <= moment_in(event, "to"))
 }
 
 test "a drop from a leak on the road covers the time in which its liters went" {
@@ -22,10 +17,10 @@ test "a drop from a leak on the road covers the time in which its liters went" {
   [drop] = desk.ask("EVENTS T") else panic("there's one event")
   expect field(drop, "kind") == "drop" and liters_in(drop, "liters") == -24.97
 
-  minutes = (moment(drop, "to") - moment(drop, "from")).seconds() / 60
+  minutes = (moment_in(drop, "to") - moment_in(drop, "from")).seconds() / 60
   expect liters_in(drop, "before") - liters_in(drop, "after") - Liters(0.4) * minutes >= 12.97
   expect desk.readings_across(drop)
-    == List.filled_by(minutes + 1, minute => moment(drop, "from") + 1m * minute)
+    == List.filled_by(minutes + 1, minute => moment_in(drop, "from") + 1m * minute)
 }
 
 // What leaked out in one minute of a trip, and what the engine burned.
@@ -50,7 +45,7 @@ test "wherever fuel leaks, each drop's times and levels show its liters, and beg
   }
 
   for drop in desk.ask("EVENTS T") {
-    (from, to, size) = (moment(drop, "from"), moment(drop, "to"), -liters_in(drop, "liters"))
+    (from, to, size) = (moment_in(drop, "from"), moment_in(drop, "to"), -liters_in(drop, "liters"))
     within = trip.filter(minute => from < minute.time <= to)
     shown = liters_in(drop, "before") - liters_in(drop, "after") - within.sum(each => each.burned)
     expect field(drop, "kind") == "drop" and from >= began - 15m

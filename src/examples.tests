@@ -49,7 +49,7 @@ pub fn top_up_then_siphoning() -> Office {
   desk.buy(80, minutes: 3)
   desk.drive(30, speed: 40)
   desk.park(10)
-  desk.read(2, 0, [-50])
+  desk.siphon(50, minutes: 2)
   desk.park(10)
   desk
 }

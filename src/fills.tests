@@ -2,7 +2,7 @@
 import random
 import ./changes { Kind }
 import ./lines
-import ./office { Office, at, field, liters_in }
+import ./office { Office, at, draw, field, liters_in }
 import ./units { Liters }
 
 // Open road, and then the first 10 minutes of a stop.
@@ -35,14 +35,10 @@ test "a lean that's over for seven readings before a fill is no drop, and no par
 
 test "a siphoning in its place is still a drop" {
   var desk = stopped()
-  desk.read(2, 0, [-50])
+  desk.siphon(50, minutes: 2)
   desk.park(10)
   desk.fill_at_next_pump(minutes_away: 5)
   desk.ends_with([(:drop, -50), (:refill, 200)])
-}
-
-fn draw(edit rng: random.Rng, low: Int, high: Int) -> Liters {
-  Liters.units((low + rng.below(high - low + 1)) * 100)
 }
 
 type Way = same_stop | next_pump | stop_and_go
@@ -67,7 +63,7 @@ test "however a truck gets from a fall to a fill, only fuel that didn't come bac
   var rng = random.new(u32(each(0..150))), desk = stopped(), truth = List<(Kind, Liters)>()
   (taken, leaned) = (draw(edit rng, 30, 60) * each(0, 1), draw(edit rng, 30, 80) * rng.below(2))
   if taken > 0 { truth.push((:drop, -taken)) }
-  desk.read(1, 0, [-taken])
+  desk.siphon(taken, minutes: 1)
   desk.lean(if taken > 0 { -leaned } else { -draw(edit rng, 30, 100) }, minutes: 2)
   desk.park(10 + rng.below(3))
   way = each(Way.all)
@@ -95,11 +91,11 @@ test "a lean that's over for under five readings before a fill can't be told fro
 
 test "a slow fill doesn't forgive a siphoning on its way past the old level, though it jitters" {
   var rng = random.new(u32(each(0..50))), desk = stopped()
-  desk.read(2, 0, [-50])
+  desk.siphon(50, minutes: 2)
   desk.park(10)
   for _ in 0..120 {
     desk.tilt = Liters.units(rng.below(201) - 100)
-    desk.read(1, 0, [1.6])
+    desk.pump(1.6, minutes: 1)
   }
 
   desk.park(10)
@@ -109,7 +105,7 @@ test "a slow fill doesn't forgive a siphoning on its way past the old level, tho
 
 test "nor does a descent that ends at the pump" {
   var desk = stopped()
-  desk.read(2, 0, [-50])
+  desk.siphon(50, minutes: 2)
   desk.park(10)
   desk.drive(5, speed: 20, hill: 50)
   desk.tilt = 0
@@ -157,7 +153,7 @@ test "after a fill, a siphoning with no hill is still a drop" {
   var desk = filled_and_on_road()
   desk.drive(30, speed: 30)
   desk.park(10)
-  desk.read(2, 0, [-40])
+  desk.siphon(40, minutes: 2)
   desk.park(10)
   desk.ends_with([(:refill, 80), (:drop, -40)])
 }
@@ -210,7 +206,7 @@ test "whatever came before a stop, the end of its slope is nothing, and a siphon
     desk.park_on_hill(liters)
   } else {
     desk.park(10)
-    desk.read(2, 0, [-liters])
+    desk.siphon(liters, minutes: 2)
     truth.push((:drop, -liters))
   }
 
@@ -222,7 +218,7 @@ test "whatever came before a stop, the end of its slope is nothing, and a siphon
 fn after_slow_road(minutes: Int, per_km: Liters = 0.4) -> Office {
   var desk = Office()
   desk.drive()
-  desk.read(minutes, 40, [(-per_km * 40 * minutes).div(60, :half_up)])
+  desk.drive(minutes, speed: 40, per_km: per_km)
   desk
 }
 
@@ -250,7 +246,7 @@ test "a thrifty engine before a quick stop is no refill, and nor is a climb that
 fn Office.crawl(edit self, edit rng: random.Rng, most_per_km: Int) {
   (speed, per_km) = (15 * (1 + rng.below(3)), Liters.units(30 + rng.below(most_per_km - 29)))
   minutes = 30 + rng.below(if per_km > 0.4 { 120 } else { 390 })
-  @read(minutes, speed, [(-per_km * speed * minutes).div(60, :half_up)])
+  @drive(minutes, speed, per_km: per_km)
 }
 
 type Around = nothing | hill_before | hill_after | lean_before | fill_before | top_up | siphoning
@@ -294,7 +290,7 @@ test "however slow the road, a quick fill of a tenth of the capacity is a refill
 
   if around is :siphoning {
     desk.park(10)
-    desk.read(2, 0, [-other])
+    desk.siphon(other, minutes: 2)
     desk.park(10)
     truth.push((:drop, -other))
   }
@@ -346,7 +342,7 @@ test "leaving a pump that's on a slope doesn't hide a later siphoning" {
   desk.park(minutes)
   desk.drive(30, speed: 30)
   desk.park(10)
-  desk.read(2, 0, [-40])
+  desk.siphon(40, minutes: 2)
   desk.park(10)
   desk.ends_with([(:refill, liters), (:drop, -40)])
 }

@@ -10,7 +10,7 @@ const filled = "purchase from=2026-09-21T03:08:00Z to=2026-09-21T03:22:00Z"
 fn after_fill(minutes: Int = 180) -> Office {
   var desk = Office()
   desk.drive()
-  desk.fill([200])
+  desk.stop_to_fill(200)
   desk.drive(minutes)
   desk
 }
@@ -72,10 +72,10 @@ test "fuel that's siphoned and bought back gives no event, but is short" {
   var desk = Office()
   desk.drive()
   desk.park(30)
-  desk.read(10, 0, [-250])
+  desk.siphon(250, minutes: 10)
   desk.park(30)
   desk.drive(60)
-  desk.fill([250])
+  desk.stop_to_fill(250)
   desk.drive()
   desk.tell("RECEIPT T A1 {at("05:30")} 250")
   expect desk.ask("EVENTS T").is_empty()
@@ -100,7 +100,7 @@ test "a receipt near an adjustment is unclear, and one near a drop is short" {
   desk.drive()
   desk.read(1, 60, [80])
   desk.drive()
-  desk.fill([-80])
+  desk.stop_to_siphon(80)
   desk.drive()
   expect desk.ask("EVENTS T").map(line => field(line, "kind")) == ["adjustment", "drop"]
   desk.tell("RECEIPT T A1 {at("03:01")} 150")
@@ -162,7 +162,7 @@ test "it isn't short while a slow refill waits, though the books were closed hou
   desk.tell("RECEIPT T A1 {at("03:20")} 200")
   expect outcomes(edit desk) == "200.00 short"
 
-  desk.read(20, 0, [16])
+  desk.pump(16, minutes: 20)
   expect desk.ask("STATUS T") is [_, rise] and field(rise, "from") < at("03:20")
   expect desk.ask("BALANCE T") is [books] and field(books, "to") > at("05:20")
   expect outcomes(edit desk) == "200.00 waiting"
@@ -182,7 +182,9 @@ test "the refills and the capacity are those of all the tanks" {
   desk.tell("TANK T spare 0:0 20000:200")
   desk.fuel.push(50)
   desk.drive()
-  desk.fill([200, 100])
+  desk.park(10)
+  desk.read(10, 0, [200, 100])
+  desk.park(10)
   desk.drive()
   (liters, rest) = each(("340.00", "40.00 verdict=matched"), ("340.01", "40.01 verdict=short"))
   desk.tell("RECEIPT T A1 {at("03:20")} {liters}")
@@ -336,8 +338,8 @@ test "a fill isn't short if no level has settled in the day since" {
 
 test "after a day, a purchase still waits for a pending rise, and not for a pending fall" {
   var desk = just_parked(60)
-  (liters, verdict) = each((Liters(200), "waiting"), (Liters(-100), "short"))
-  desk.fill([liters])
+  (is_rise, verdict) = each((true, "waiting"), (false, "short"))
+  if is_rise { desk.stop_to_fill(200) } else { desk.stop_to_siphon(100) }
   desk.park_until("09:00")
   desk.tell("RECEIPT T A1 {at("04:20")} 200")
   desk.tell("RECEIPT T A2 {at("08:00")} 200")
@@ -346,9 +348,9 @@ test "after a day, a purchase still waits for a pending rise, and not for a pend
 
 test "a purchase between two rises at one stop waits, since they'll be one refill" {
   var desk = just_parked(60)
-  desk.fill([100])
+  desk.stop_to_fill(100)
   desk.park(240)
-  desk.fill([100])
+  desk.stop_to_fill(100)
   desk.park_until("07:00")
   desk.tell("RECEIPT T A1 {at("06:30")} 200")
   expect outcomes(edit desk) == "200.00 waiting"
@@ -360,10 +362,10 @@ test "it waits too if they only join once a fall between them is found to end a 
   var desk = just_parked(0)
   desk.read(1, 0, [100])
   desk.park(60)
-  desk.fill([50])
+  desk.stop_to_fill(50)
   desk.park(240)
-  desk.fill([-25])
-  desk.fill([35])
+  desk.stop_to_siphon(25)
+  desk.stop_to_fill(35)
   desk.park_until("07:00")
   desk.tell("RECEIPT T A1 {at("06:30")} 200")
   expect desk.ask("STATUS T").map(line => line.contains(" kind=fall ")).has(true)
@@ -374,7 +376,7 @@ test "it waits too if they only join once a fall between them is found to end a 
 
 // A stop that's too quick to settle a level, and is followed by slow road and a day parked.
 fn Office.top_up_and_park(edit self, liters: Liters) {
-  @read(2, 0, [liters])
+  @pump(liters, minutes: 2)
   @drive(10, speed: 30)
   @park_until("07:00")
 }
@@ -395,7 +397,7 @@ test "it waits for that too if an earlier change or the engine could take up the
   var desk = just_parked(10)
   match each(0..3) {
     0 => desk.go_silent(20, 0)
-    1 => desk.fill([50])
+    1 => desk.stop_to_fill(50)
     else => desk.drive(400, speed: 30)
   }
 
@@ -430,7 +432,7 @@ test "a slope in the workshop doesn't hold back a purchase whose reach is all st
 
   // A quick fill is pending, and begins at the level that the books were closed on.
   if each(false, true) {
-    desk.read(2, 0, [150])
+    desk.pump(150, minutes: 2)
     desk.drive(10, speed: 30)
   }
 

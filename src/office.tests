@@ -1,4 +1,5 @@
 // An office that sends its requests straight to a State, with no connection or disk.
+import random
 import time
 import ./changes { Kind }
 import ./commands
@@ -18,6 +19,7 @@ pub type Office {
   pub tilt: Liters = 0,                  // what the first tank shows too much
   pub is_idling: Bool = false,           // whether the engine runs at a stop
   pub readonly writes: List<Text> = [],  // the requests that have changed the State, in order
+  history: List<(Moment, Liters)> = [],  // the true fuel in the first tank, at each reading
 }
 
 // It has the truck T, with one tank of 600 liters in which a height is a hundredth of a liter.
@@ -64,7 +66,13 @@ pub fn Office.read(edit self, minutes: Int, speed: Int, liters: [Liters]) {
     shown = [@fuel[0] + @tilt] + @fuel[1..]
     heights = shown.map(amount => "{amount.units}").join(",")
     _ = @ask("READ T {lines.timestamp(@time)} {motion} {heights} {@mark}")
+    @history.push((@time, @fuel[0]))
   }
+}
+
+// The true fuel in the first tank at the reading with this time.
+pub fn Office.fuel_at(self, moment: Moment) -> Liters {
+  @history.first_where(entry => entry.0 == moment)?.1 else panic("there was a reading then")
 }
 
 // What one minute gets of an amount that's spread over all of them.
@@ -72,10 +80,17 @@ fn share(amount: Liters, minute: Int, minutes: Int) -> Liters {
   (amount * (minute + 1)).div(minutes, :half_up) - (amount * minute).div(minutes, :half_up)
 }
 
-// Ends any lean. A `hill` lasts through a stop that comes next.
-pub fn Office.drive(edit self, minutes: Int = 180, speed: Int = 60, hill: Liters = 0) {
+// Ends any lean. A `hill` is what the tank shows too much, and lasts through a stop that comes
+// next.
+pub fn Office.drive(
+  edit self,
+  minutes: Int = 180,
+  speed: Int = 60,
+  hill: Liters = 0,
+  per_km: Liters = 0.4,
+) {
   @tilt = hill
-  for minute in 0..minutes { @read(1, speed, [-share(Liters(0.4) * speed, minute, 60)]) }
+  for minute in 0..minutes { @read(1, speed, [-share(per_km * speed, minute, 60)]) }
 }
 
 pub fn Office.park(edit self, minutes: Int) { @read(minutes, 0, []) }
@@ -86,9 +101,20 @@ pub fn Office.park_until(edit self, clock: Str) {
   @park((end + 24h - @time).seconds() / 60)
 }
 
-pub fn Office.fill(edit self, liters: [Liters]) {
+pub fn Office.pump(edit self, liters: Liters, minutes: Int) { @read(minutes, 0, [liters]) }
+
+pub fn Office.siphon(edit self, liters: Liters, minutes: Int) { @read(minutes, 0, [-liters]) }
+
+// A fill with time for a level to settle on each side of it.
+pub fn Office.stop_to_fill(edit self, liters: Liters) {
   @park(10)
-  @read(10, 0, liters)
+  @pump(liters, minutes: 10)
+  @park(10)
+}
+
+pub fn Office.stop_to_siphon(edit self, liters: Liters) {
+  @park(10)
+  @siphon(liters, minutes: 10)
   @park(10)
 }
 
@@ -102,7 +128,7 @@ pub fn Office.lean(edit self, liters: Liters, minutes: Int) {
 
 // A fill with an exact receipt, which is timed at its last minute.
 pub fn Office.buy(edit self, liters: Liters, minutes: Int) {
-  @read(minutes, 0, [liters])
+  @pump(liters, minutes)
   @tell("RECEIPT T R{@time.seconds()} {lines.timestamp(@time)} {liters}")
 }
 
@@ -134,4 +160,13 @@ pub fn field(line: Str, name: Str) -> Text {
 
 pub fn liters_in(line: Str, name: Str) -> Liters {
   Liters.read(field(line, name)) else panic("it's an amount")
+}
+
+pub fn moment_in(line: Str, name: Str) -> Moment {
+  time.parse(field(line, name)) else panic("it's a time")
+}
+
+// A whole number of liters, from `low` through `high`.
+pub fn draw(edit rng: random.Rng, low: Int, high: Int) -> Liters {
+  Liters.units((low + rng.below(high - low + 1)) * 100)
 }

@@ -1,7 +1,6 @@
 import random
-import time
 import ./lines
-import ./office { Office, at, field }
+import ./office { Office, at, draw, field, liters_in, moment_in }
 import ./rejection { Rejection }
 
 test "spending adds up the purchases that begin in a period" {
@@ -11,7 +10,7 @@ test "spending adds up the purchases that begin in a period" {
     == ["spending paid=0.00 seen=0.00 waiting=0.00 matched=0.00 unclear=0.00 short=0.00 extra=0.00"]
 
   desk.drive()
-  desk.fill([200])
+  desk.stop_to_fill(200)
   desk.drive(60)
   desk.tell("RECEIPT T A1 {at("03:20")} 250")
   expect desk.ask("SPENDING T") == [
@@ -19,7 +18,7 @@ test "spending adds up the purchases that begin in a period" {
   ]
 
   desk.drive(180 + 120)
-  desk.fill([150])
+  desk.stop_to_fill(150)
   desk.drive()
   expect desk.ask("SPENDING T") == [
     "spending paid=250.00 seen=350.00 waiting=0.00 matched=0.00 unclear=0.00 short=50.00 extra=-150.00",
@@ -30,10 +29,6 @@ test "spending adds up the purchases that begin in a period" {
   expect desk.ask("SPENDING T {at("09:38")} {at("13:00")}") == [
     "spending paid=0.00 seen=150.00 waiting=0.00 matched=0.00 unclear=0.00 short=0.00 extra=-150.00",
   ]
-}
-
-fn liters(line: Str, name: Str) -> Liters {
-  Liters.read(field(line, name)) else panic("it's an amount")
 }
 
 fn listed_in(all: [Text], name: Str) -> List<Text> {
@@ -63,14 +58,15 @@ fn Drawn.go_on(edit self) {
       @desk.go_silent(minutes, 0)
       @desk.park(1)
     }
-    3 => @desk.fill([Liters(-1) * @rng.below(60)])
+    3 => @desk.stop_to_siphon(draw(edit @rng, 0, 59))
     4 => @desk.mark = if @desk.mark.is_empty() { "level" } else { "" }
     else => @desk.drive(1 + @rng.below(200))
   }
 
   if @desk.fuel[0] < 300 {
     began = @desk.time
-    @desk.read(1 + @rng.below(200), 0, [Liters(1) * (100 + @rng.below(180))])
+    minutes = 1 + @rng.below(200)
+    @desk.pump(draw(edit @rng, 100, 279), minutes)
     @fills.push((began - 5m, @desk.time + 5m))
   }
 
@@ -92,18 +88,18 @@ test "all through a drawn trip, everything counts once, periods add up, and no g
     expect listed_in(bought, "refills") == listed_in(refills, "id")
 
     whole = trip.desk.ask("SPENDING T")[0]
-    expect liters(whole, "paid") == receipts.sum(line => liters(line, "liters"))
-    expect liters(whole, "seen") == refills.sum(line => liters(line, "liters"))
+    expect liters_in(whole, "paid") == receipts.sum(line => liters_in(line, "liters"))
+    expect liters_in(whole, "seen") == refills.sum(line => liters_in(line, "liters"))
     for verdict in Verdict.all {
       judged = bought.filter(line => field(line, "verdict") == verdict.name)
-      expect liters(whole, verdict.name) == judged.sum(line => liters(line, "missing"))
+      expect liters_in(whole, verdict.name) == judged.sum(line => liters_in(line, "missing"))
     }
 
     cut = lines.timestamp(trip.desk.time - 1m * trip.rng.below(1_000))
     before = trip.desk.ask("SPENDING T 2026-01-01T00:00:00Z {cut}")[0]
     after = trip.desk.ask("SPENDING T {cut} 2027-01-01T00:00:00Z")[0]
     for name in ["paid", "seen", "waiting", "matched", "unclear", "short", "extra"] {
-      expect liters(before, name) + liters(after, name) == liters(whole, name)
+      expect liters_in(before, name) + liters_in(after, name) == liters_in(whole, name)
     }
 
     expect trip.desk.ask("PURCHASES T {cut}") == bought.filter(line => field(line, "from") >= cut)
@@ -113,47 +109,45 @@ test "all through a drawn trip, everything counts once, periods add up, and no g
       for (from, to) in trip.gaps { expect not is_near(line, from, to) }
 
       for rise in rises {
-        expect not is_near(line, moment(rise, "from"), moment(rise, "to"))
+        expect not is_near(line, moment_in(rise, "from"), moment_in(rise, "to"))
       }
     }
   }
 }
 
-fn moment(line: Str, name: Str) -> Moment {
-  time.parse(field(line, name)) else panic("it's a time")
-}
-
 fn is_near(purchase: Str, from: Moment, to: Moment) -> Bool {
-  from - moment(purchase, "to") <= 30m and moment(purchase, "from") - to <= 30m
+  from - moment_in(purchase, "to") <= 30m and moment_in(purchase, "from") - to <= 30m
 }
 
-// The verdict in the ticket's own words, from the other replies and the events so far.
+// The verdict by README.md's five rules, from the other replies and the events so far.
 fn plain_verdict(edit desk: Office, purchase: Str) -> Verdict {
   books = desk.ask("BALANCE T").first() else return :waiting
-  if not is_closed(books, purchase) and desk.time < moment(purchase, "to") + 24h { return :waiting }
+  if not is_closed(books, purchase) and desk.time < moment_in(purchase, "to") + 24h {
+    return :waiting
+  }
 
-  missing = liters(purchase, "missing")
+  missing = liters_in(purchase, "missing")
   if -30 <= missing <= 30 { return :matched }
 
   has_doubt = desk.ask("EVENTS T").any(event => {
     field(event, "kind") is "unobserved" | "adjustment"
-      and is_near(purchase, moment(event, "from"), moment(event, "to"))
+      and is_near(purchase, moment_in(event, "from"), moment_in(event, "to"))
   })
 
-  if has_doubt or moment(purchase, "from") - 30m < moment(books, "from") { return :unclear }
-  is_small = field(purchase, "refills").is_empty() and liters(purchase, "paid") <= 120
+  if has_doubt or moment_in(purchase, "from") - 30m < moment_in(books, "from") { return :unclear }
+  is_small = field(purchase, "refills").is_empty() and liters_in(purchase, "paid") <= 120
   if is_small and not is_steady(edit desk, purchase) { return :unclear }
   if missing > 0 { :short } else { :extra }
 }
 
 fn is_closed(books: Str, purchase: Str) -> Bool {
-  moment(books, "to") >= moment(purchase, "to") + 2h
+  moment_in(books, "to") >= moment_in(purchase, "to") + 2h
 }
 
 // Whether the readings in a purchase's reach are all parked, or all on the open road.
 fn is_steady(edit desk: Office, purchase: Str) -> Bool {
   speeds = desk.all_pages("READINGS T")
-    .filter(line => is_near(purchase, moment(line, "time"), moment(line, "time")))
+    .filter(line => is_near(purchase, moment_in(line, "time"), moment_in(line, "time")))
     .map(line => field(line, "speed"))
   speeds.all(speed => speed == "0") or speeds.all(speed => speed == "60")
 }
@@ -166,12 +160,12 @@ fn Drawn.go_to_workshop(edit self) {
     match @rng.below(6) {
       0 => {
         @fills.push((@desk.time + 5m, @desk.time + 25m))
-        @desk.fill([(580 - @desk.fuel[0]).div(2, :down)])
+        @desk.stop_to_fill((580 - @desk.fuel[0]).div(2, :down))
       }
       1 => {
         @desk.drive(5, speed: 30)
-        amount = min(580 - @desk.fuel[0], Liters(1) * @rng.below(120))
-        @desk.read(2, 0, [amount])
+        amount = min(580 - @desk.fuel[0], draw(edit @rng, 0, 119))
+        @desk.pump(amount, minutes: 2)
         @top_ups.push((@desk.time, amount))
         @desk.drive(10, speed: 30)
       }
@@ -180,7 +174,7 @@ fn Drawn.go_to_workshop(edit self) {
         @desk.go_silent(20, 0)
         @desk.park(1)
       }
-      3 => @desk.fill([Liters(-1) * @rng.below(30)])
+      3 => @desk.stop_to_siphon(draw(edit @rng, 0, 29))
       else => @desk.park(40)
     }
 
@@ -191,7 +185,7 @@ fn Drawn.go_to_workshop(edit self) {
   @desk.park(20 * 60 + @rng.below(5 * 60))
 }
 
-test "after a drawn day in a workshop, verdicts are the ticket's, except for a hasty short" {
+test "after a drawn day in a workshop, verdicts follow the five rules, except for a hasty short" {
   set_time_limit(120s)
   var trip = Drawn { desk: Office(), rng: random.new(u32(each(0..150))) }
   for _ in 0..4 { trip.go_on() }
@@ -219,7 +213,7 @@ test "after a drawn day in a workshop, verdicts are the ticket's, except for a h
     // In books that were never checked on level ground, a top-up is an adjustment.
     has_refill = found.any(event => {
       is_kind_near(event, "refill", line)
-        or (is_kind_near(event, "adjustment", line) and liters(event, "liters") > 12)
+        or (is_kind_near(event, "adjustment", line) and liters_in(event, "liters") > 12)
     })
 
     could_hide = not is_steady(edit trip.desk, line)
@@ -248,5 +242,5 @@ test "after a drawn day in a workshop, verdicts are the ticket's, except for a h
 
 fn is_kind_near(change: Str, kind: Str, purchase: Str) -> Bool {
   change.contains(" kind={kind} ")
-    and is_near(purchase, moment(change, "from"), moment(change, "to"))
+    and is_near(purchase, moment_in(change, "from"), moment_in(change, "to"))
 }

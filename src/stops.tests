@@ -3,6 +3,7 @@
 import random
 import ./calibration { Calibration, Point }
 import ./changes { Kind }
+import ./office { draw }
 import ./odometer { Rates }
 import ./reading { Reading }
 import ./supply { Event }
@@ -181,10 +182,6 @@ test "fuel that goes in a gap is no drop" {
   drive.go_silent(-60)
   drive.crawl()
   drive.ends_with([(:unobserved, -60)])
-}
-
-fn draw(edit rng: random.Rng, low: Int, high: Int) -> Liters {
-  Liters.units((low + rng.below(high - low + 1)) * 100)
 }
 
 // Up to three things that happen on an honest drive, each followed by a little level road. Returns
