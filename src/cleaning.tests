@@ -1,7 +1,7 @@
 // How far slopes move the cleaned level, and whether it follows the engine.
 import random
 import ./lines
-import ./office { Office, field, liters_in, moment_in }
+import ./office { Marks, Office, field, liters_in, moment_in }
 import ./units { Liters }
 
 // Ends the trip on open road, and returns the furthest that a cleaned level was from the truth.
@@ -20,24 +20,24 @@ test "after a slow road, the cleaned level leaves out a hill, and follows a hard
   var desk = Office()
   desk.drive(180, speed: 60)
   desk.drive(240, speed: 40)
-  desk.mark = each("", "slope")
+  desk.marks = each(:unmarked, :slope)
   (hill, per_km): (Liters, Liters) = each((-60, 0.4), (60, 0.4), (0, 1.2))
   desk.drive(30, speed: 40, hill, per_km)
-  desk.mark = ""
+  desk.marks = :unmarked
   desk.drive(30, speed: 40)
   expect desk.worst_error() <= 20
 }
 
-data Hill { minutes: Int, speed: Int, liters: Liters, onset: Int, mark: Text }
+data Hill { minutes: Int, speed: Int, liters: Liters, onset: Int, marks: Marks }
 
 // The hill comes on over its `onset` minutes.
 fn Office.cross(edit self, hill: Hill) {
-  @mark = hill.mark
+  @marks = hill.marks
   for minute in 1..=hill.minutes {
     @drive(1, hill.speed, (hill.liters * min(minute, hill.onset)).div(hill.onset, :half_up))
   }
 
-  @mark = ""
+  @marks = :unmarked
 }
 
 test "whatever road came before it, a slope moves the cleaned level no further than after open road" {
@@ -48,7 +48,7 @@ test "whatever road came before it, a slope moves the cleaned level no further t
     speed: 15 * (1 + rng.below(3)),
     liters: Liters.units((15 + rng.below(66)) * 100) * each(-1, 1),
     onset: 1 + rng.below(2) * rng.below(10),
-    mark: if rng.below(2) == 0 { "" } else { "slope" },
+    marks: if rng.below(2) == 0 { :unmarked } else { :slope },
   }
 
   var open = Office(), slow = Office()
@@ -61,7 +61,7 @@ test "whatever road came before it, a slope moves the cleaned level no further t
   slow.drive(180, speed: 60)
   for _ in 0..1 + rng.below(3) {
     if rng.below(3) == 0 { slow.cross(Hill { ..hill, minutes: 12 }) }
-    slow.drive(rng.below(2) * rng.below(20), speed: 0)
+    slow.park(rng.below(2) * rng.below(20), tilt: 0)
     slow.drive(30 + rng.below(70), hill.speed, per_km: Liters.units(30 + rng.below(71)))
   }
 

@@ -30,7 +30,7 @@ test "wherever fuel leaks, each drop's times and levels show its liters, and beg
   set_time_limit(120s)
   var rng = random.new(u32(each(0..300))), desk = Office(), trip = List<Minute>()
   desk.fuel = [600]
-  desk.mark = each("", "level")
+  desk.marks = each(:unmarked, :level)
   desk.drive()
   began = desk.time
   leak = Liters.units(15 + rng.below(60))

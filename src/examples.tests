@@ -1,5 +1,5 @@
 // Whole trips whose answers are checked to the hundredth. Each begins and ends on open road.
-import ./office { Office, at, field }
+import ./office { Marks, Office, at, field }
 import ./units { Liters }
 
 fn on_road() -> Office {
@@ -65,8 +65,8 @@ test "a top-up becomes pending with the fall after it, and both are then reporte
 
 test "a sensor that reads 0 for 15 minutes is no event, or for 5 on marked level ground" {
   var desk = Office()
-  (mark, minutes) = each(("", 15), ("level", 5))
-  desk.mark = mark
+  (marks, minutes): (Marks, Int) = each((:unmarked, 15), (:level, 5))
+  desk.marks = marks
   desk.drive()
   desk.park(10)
   desk.tilt = -desk.fuel[0]
@@ -79,7 +79,7 @@ test "a sensor that reads 0 for 15 minutes is no event, or for 5 on marked level
 test "ten hours of idling are consumption" {
   var desk = on_road()
   desk.is_idling = true
-  desk.read(600, 0, [-25])
+  desk.park(600)
   expect desk.final_events().is_empty()
   expect desk.fields("BALANCE T", ["consumption", "unexplained", "end"]) == ["214.60 0.00 183.00"]
 }

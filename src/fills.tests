@@ -2,13 +2,13 @@
 import random
 import ./changes { Kind }
 import ./lines
-import ./office { Office, at, draw, field, liters_in }
+import ./office { Marks, Office, at, draw, field, liters_in }
 import ./units { Liters }
 
 // Open road, and then the first 10 minutes of a stop.
-fn stopped(mark: Str = "") -> Office {
+fn stopped(marks: Marks = :unmarked) -> Office {
   var desk = Office()
-  desk.mark = mark
+  desk.marks = marks
   desk.drive()
   desk.park(10)
   desk
@@ -22,13 +22,13 @@ fn Office.fill_at_next_pump(edit self, minutes_away: Int) {
 }
 
 test "a lean that's over for seven readings before a fill is no drop, and no part of the refill" {
-  (level, slope) = each(("", ""), ("level", "slope"))
+  (level, slope): (Marks, Marks) = each((:unmarked, :unmarked), (:level, :slope))
   var desk = stopped(level)
-  desk.mark = slope
+  desk.marks = slope
   desk.lean(-50, minutes: 2)
   desk.park(10)
   desk.drive(1, speed: 20)
-  desk.mark = level
+  desk.marks = level
   desk.fill_at_next_pump(minutes_away: 4)
   desk.ends_with([(:refill, 200)])
 }
@@ -75,7 +75,8 @@ test "however a truck gets from a fall to a fill, only fuel that didn't come bac
   is_slow = way is :same_stop and rng.below(2) == 0
   desk.buy(added, minutes: 1 + rng.below(if is_slow { 60 } else { 10 }))
   desk.park(if is_slow or added < 130 { 10 } else { rng.below(11) })
-  desk.ends_with(truth + [(:refill, added)], margin: if is_slow { 12 } else { 5 })
+  desk.margin = if is_slow { 12 } else { 5 }
+  desk.ends_with(truth + [(:refill, added)])
 }
 
 // README.md gives this limit.
@@ -100,7 +101,8 @@ test "a slow fill doesn't forgive a siphoning on its way past the old level, tho
 
   desk.park(10)
   desk.tell("RECEIPT T A1 {at("04:00")} 192")
-  desk.ends_with([(:drop, -50), (:refill, 192)], margin: 12)
+  desk.margin = 12
+  desk.ends_with([(:drop, -50), (:refill, 192)])
 }
 
 test "nor does a descent that ends at the pump" {
@@ -130,12 +132,13 @@ fn Office.park_on_hill(edit self, hill: Liters) {
 
 test "after a fill, the end of a slope at a stop is no drop, and adds nothing to the refill" {
   var desk = filled_and_on_road()
-  (slope, level, minutes) = each(("", "", 10), ("slope", "level", 20))
-  desk.mark = slope
+  (slope, level, minutes): (Marks, Marks, Int) =
+    each((:unmarked, :unmarked, 10), (:slope, :level, 20))
+  desk.marks = slope
   desk.park_on_hill(each(40, 60))
-  desk.mark = level
+  desk.marks = level
   desk.park(minutes)
-  desk.mark = ""
+  desk.marks = :unmarked
   desk.ends_with([(:refill, 80)])
 }
 
@@ -243,7 +246,7 @@ test "a thrifty engine before a quick stop is no refill, and nor is a climb that
 }
 
 // Up to 7 hours of slow road, at any burn that the engine is allowed.
-fn Office.crawl(edit self, edit rng: random.Rng, most_per_km: Int) {
+fn Office.crawl_at_random(edit self, edit rng: random.Rng, most_per_km: Int) {
   (speed, per_km) = (15 * (1 + rng.below(3)), Liters.units(30 + rng.below(most_per_km - 29)))
   minutes = 30 + rng.below(if per_km > 0.4 { 120 } else { 390 })
   @drive(minutes, speed, per_km: per_km)
@@ -274,7 +277,10 @@ test "however slow the road, a quick fill of a tenth of the capacity is a refill
   // README.md says what a fill in one reading needs, since that can't be seen to go in.
   minutes = 1 + rng.below(5)
   is_seen = minutes > 1 or around is :siphoning
-  desk.crawl(edit rng, most_per_km: if is_seen and around is not :hill_after { 120 } else { 40 })
+  desk.crawl_at_random(
+    edit rng,
+    most_per_km: if is_seen and around is not :hill_after { 120 } else { 40 },
+  )
 
   desk.park(if is_seen and minutes == 1 { 1 } else { 0 })
   (began, added) = (desk.time + 1m, draw(edit rng, 60, 120))
@@ -295,7 +301,8 @@ test "however slow the road, a quick fill of a tenth of the capacity is a refill
     truth.push((:drop, -other))
   }
 
-  desk.ends_with(truth, margin: 12)
+  desk.margin = 12
+  desk.ends_with(truth)
   refill = desk.ask("EVENTS T")[at_fill]
   expect field(refill, "from") <= lines.timestamp(began)
   expect lines.timestamp(ended) <= field(refill, "to")
@@ -307,7 +314,7 @@ test "on a slow road, no hill or lean at a quick stop is a refill, however thrif
   desk.fuel = [520]
   desk.drive()
   for _ in 0..2 {
-    desk.crawl(edit rng, most_per_km: 50)
+    desk.crawl_at_random(edit rng, most_per_km: 50)
     tilt = draw(edit rng, 30, 80) * (2 * rng.below(2) - 1)
 
     // The slope comes on in a step or over half an hour, and ends at the stop or after it.

@@ -157,7 +157,7 @@ test "it waits if the truck has no tanks, no readings or no level" {
 test "it isn't short while a slow refill waits, though the books were closed hours later" {
   var desk = Office()
   desk.drive()
-  desk.mark = "level"
+  desk.marks = :level
   desk.park(240)
   desk.tell("RECEIPT T A1 {at("03:20")} 200")
   expect outcomes(edit desk) == "200.00 short"

@@ -59,7 +59,7 @@ fn Drawn.go_on(edit self) {
       @desk.park(1)
     }
     3 => @desk.stop_to_siphon(draw(edit @rng, 0, 59))
-    4 => @desk.mark = if @desk.mark.is_empty() { "level" } else { "" }
+    4 => @desk.marks = if @desk.marks is :unmarked { :level } else { :unmarked }
     else => @desk.drive(1 + @rng.below(200))
   }
 
@@ -155,7 +155,7 @@ fn is_steady(edit desk: Office, purchase: Str) -> Bool {
 // Ends the trip on unmarked ground that closes no books, with a receipt for each thing that
 // happens.
 fn Drawn.go_to_workshop(edit self) {
-  @desk.mark = ""
+  @desk.marks = :unmarked
   for i in 0..6 {
     match @rng.below(6) {
       0 => {
@@ -195,7 +195,7 @@ test "after a drawn day in a workshop, verdicts follow the five rules, except fo
 
   // What the same truck's refills turn out to be, once it's on level ground.
   var later = copy trip.desk
-  later.mark = "level"
+  later.marks = :level
   later.park(15)
   found = later.ask("EVENTS T {trip.desk.ask("EVENTS T").size + 1}")
 
