@@ -79,17 +79,6 @@ test "however a truck gets from a fall to a fill, only fuel that didn't come bac
   desk.ends_with(truth + [(:refill, added)])
 }
 
-// README.md gives this limit.
-test "a lean that's over for under five readings before a fill can't be told from a siphoning" {
-  var desk = stopped()
-  desk.lean(-50, minutes: 2)
-  desk.park(10)
-  desk.drive(3, speed: 20)
-  desk.buy(200, minutes: 10)
-  desk.drive(300)
-  expect desk.ask("EVENTS T").map(line => field(line, "kind")) == ["drop", "refill"]
-}
-
 test "a slow fill doesn't forgive a siphoning on its way past the old level, though it jitters" {
   var rng = random.new(u32(each(0..50))), desk = stopped()
   desk.siphon(50, minutes: 2)

@@ -100,7 +100,7 @@ test "a receipt near an adjustment is unclear, and one near a drop is short" {
   desk.drive()
   desk.read(1, 60, [80])
   desk.drive()
-  desk.stop_to_siphon(80)
+  desk.stop_to_siphon(80, wait: 10)
   desk.drive()
   expect desk.ask("EVENTS T").map(line => field(line, "kind")) == ["adjustment", "drop"]
   desk.tell("RECEIPT T A1 {at("03:01")} 150")
@@ -339,7 +339,7 @@ test "a fill isn't short if no level has settled in the day since" {
 test "after a day, a purchase still waits for a pending rise, and not for a pending fall" {
   var desk = just_parked(60)
   (is_rise, verdict) = each((true, "waiting"), (false, "short"))
-  if is_rise { desk.stop_to_fill(200) } else { desk.stop_to_siphon(100) }
+  if is_rise { desk.stop_to_fill(200) } else { desk.stop_to_siphon(100, wait: 10) }
   desk.park_until("09:00")
   desk.tell("RECEIPT T A1 {at("04:20")} 200")
   desk.tell("RECEIPT T A2 {at("08:00")} 200")
@@ -364,7 +364,7 @@ test "it waits too if they only join once a fall between them is found to end a 
   desk.park(60)
   desk.stop_to_fill(50)
   desk.park(240)
-  desk.stop_to_siphon(25)
+  desk.stop_to_siphon(25, wait: 10)
   desk.stop_to_fill(35)
   desk.park_until("07:00")
   desk.tell("RECEIPT T A1 {at("06:30")} 200")

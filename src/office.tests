@@ -199,18 +199,36 @@ pub fn Office.siphon(edit self, liters: Liters, minutes: Int) {
   @read(minutes, 0, [-liters])
 }
 
-// A fill, with time for a level to settle on each side of it.
-pub fn Office.stop_to_fill(edit self, liters: Liters, minutes: Int = 10) {
-  @park(10)
+// These three stops have time for a level to settle on each side of what happens. Each is on ground
+// that shows `tilt` too much, whatever came before it.
+pub fn Office.stop_to_fill(edit self, liters: Liters, tilt: Liters = 0, minutes: Int = 10) {
+  @park(10, tilt)
   @pump(liters, minutes)
   @park(10)
 }
 
-// A siphoning, with a `wait` of so many minutes on each side of it.
-pub fn Office.stop_to_siphon(edit self, liters: Liters, wait: Int = 10) {
-  @park(wait)
+pub fn Office.stop_to_siphon(edit self, liters: Liters = 60, tilt: Liters = 0, wait: Int = 30) {
+  @park(wait, tilt)
   @siphon(liters, minutes: 10)
   @park(wait)
+}
+
+pub fn Office.stop_to_lean(edit self, liters: Liters = -60, tilt: Liters = 0) {
+  @park(30, tilt)
+  @lean(liters, minutes: 1)
+  @park(39)
+}
+
+// A stop on ground that the office knows to be level, such as a weighbridge.
+pub fn Office.park_on_level_ground(edit self, minutes: Int) {
+  @marks = :level
+  @park(minutes, tilt: 0)
+  @marks = :unmarked
+}
+
+// A climb that's steep at first, and flattens out toward the top.
+pub fn Office.ease_uphill(edit self, minutes: Int, per_km: Liters, hill: Liters) {
+  for left in reverse 0..minutes { @crawl(1, per_km, (hill * left).div(minutes, :half_up)) }
 }
 
 pub fn Office.go_silent(edit self, minutes: Int = 20, change: Liters = 0) {

@@ -58,7 +58,7 @@ fn Drawn.go_on(edit self) {
       @desk.go_silent(minutes, 0)
       @desk.park(1)
     }
-    3 => @desk.stop_to_siphon(draw(edit @rng, 0, 59))
+    3 => @desk.stop_to_siphon(draw(edit @rng, 0, 59), wait: 10)
     4 => @desk.marks = if @desk.marks is :unmarked { :level } else { :unmarked }
     else => @desk.drive(1 + @rng.below(200))
   }
@@ -174,7 +174,7 @@ fn Drawn.go_to_workshop(edit self) {
         @desk.go_silent(20, 0)
         @desk.park(1)
       }
-      3 => @desk.stop_to_siphon(draw(edit @rng, 0, 29))
+      3 => @desk.stop_to_siphon(draw(edit @rng, 0, 29), wait: 10)
       else => @desk.park(40)
     }
 

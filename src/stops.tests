@@ -1,59 +1,17 @@
 // What becomes of a fall that's seen within one stop, by where the truck drives before and after.
 import random
 import ./changes { Kind }
-import ./office { Marks, Office, draw }
+import ./known_wrong
+import ./office { Office, draw }
+import ./stops/drawn_drives {
+  LeanEnd, drawn_drive, drive_into_gaps, drive_past_weighbridge, drive_with_swings,
+}
+import ./stops/helpers { new_truck, on_road }
 import ./units { Liters }
-
-// A truck with 500 liters and no readings yet. Its events have to be right to within the noise, by
-// the end of 180 minutes of open road.
-fn new_truck(marks: Marks = :unmarked) -> Office {
-  var desk = Office()
-  desk.is_direct = true
-  desk.fuel = [500]
-  desk.marks = marks
-  desk.margin = 12
-  desk.last_road = 180
-  desk
-}
-
-fn on_road(marks: Marks = :unmarked) -> Office {
-  var desk = new_truck(marks)
-  desk.drive()
-  desk
-}
-
-// Each of these stops is on ground that shows `tilt` too much, whatever came before it.
-fn Office.siphoning_stop(edit self, liters: Liters = 60, tilt: Liters = 0) {
-  @tilt = tilt
-  @stop_to_siphon(liters, wait: 30)
-}
-
-fn Office.leaning_stop(edit self, liters: Liters = -60, tilt: Liters = 0) {
-  @park(30, tilt)
-  @lean(liters, minutes: 1)
-  @park(39)
-}
-
-fn Office.filling_stop(edit self, liters: Liters = 200, tilt: Liters = 0) {
-  @tilt = tilt
-  @stop_to_fill(liters, minutes: 5)
-}
-
-// A stop on ground that the office knows to be level, such as a weighbridge.
-fn Office.park_on_level_ground(edit self, minutes: Int) {
-  @marks = :level
-  @park(minutes, tilt: 0)
-  @marks = :unmarked
-}
-
-// A climb that's steep at first, and flattens out toward the top.
-fn Office.ease_uphill(edit self, minutes: Int, per_km: Liters, hill: Liters) {
-  for left in reverse 0..minutes { @crawl(1, per_km, (hill * left).div(minutes, :half_up)) }
-}
 
 test "a siphoning isn't put down to the slow road after it" {
   var desk = on_road()
-  desk.siphoning_stop()
+  desk.stop_to_siphon()
   desk.crawl()
   desk.ends_with([(:drop, -60)])
   expect (desk.auditor().books.consumption - 165).abs() <= 12
@@ -61,7 +19,7 @@ test "a siphoning isn't put down to the slow road after it" {
 
 test "a siphoning isn't put in a later gap" {
   var desk = on_road()
-  desk.siphoning_stop()
+  desk.stop_to_siphon()
   desk.crawl()
   desk.go_silent()
   desk.ends_with([(:drop, -60), (:unobserved, 0)])
@@ -71,23 +29,23 @@ test "a siphoning isn't put in an earlier gap" {
   var desk = on_road()
   desk.go_silent()
   desk.drive(20)
-  desk.siphoning_stop()
+  desk.stop_to_siphon()
   desk.crawl()
   desk.ends_with([(:unobserved, 0), (:drop, -60)])
 }
 
 test "a siphoning isn't taken off the refill after a descent" {
   var desk = on_road()
-  desk.siphoning_stop()
+  desk.stop_to_siphon()
   desk.drive(20)
   desk.drive(10, hill: 45)
-  desk.filling_stop()
+  desk.stop_to_fill(200, minutes: 5)
   desk.ends_with([(:drop, -60), (:refill, 200)])
 }
 
 test "a lean is no drop, whether it ends before a hard climb or after it" {
   var desk = on_road()
-  desk.leaning_stop()
+  desk.stop_to_lean()
   desk.crawl(per_km: 1, hill: each(0, -60))
   desk.ends_with([])
 }
@@ -99,84 +57,15 @@ test "fuel that goes in a gap is no drop" {
   desk.ends_with([(:unobserved, -60)])
 }
 
-// Up to three things that happen on an honest drive, each followed by a little level road. Returns
-// the events that they should give. It keeps to what README.md says the readings can tell apart, so
-// slopes are clear steps that don't touch a gap, and a refill is larger than any lean.
-fn Office.wander(edit self, edit rng: random.Rng) -> List<(Kind, Liters)> {
-  var truth = List<(Kind, Liters)>()
-  for _ in 0..rng.below(4) {
-    minutes = 10 + rng.below(30)
-    size = draw(edit rng, 30, 60)
-    (tilt, down) = (size * (2 * rng.below(2) - 1), -size * rng.below(2))
-    match if @fuel[0] < 280 { 0 } else { rng.below(8) } {
-      0 => if @fuel[0] < 400 {
-        liters = 530 - @fuel[0]
-        @filling_stop(liters)
-        truth.push((:refill, liters))
-      }
-      1 => {
-        @go_silent(change: down)
-        truth.push((:unobserved, down))
-      }
-      2 => @crawl(3 * minutes)
-      3 => @crawl(3 * minutes, per_km: 1, hill: down)
-      4 => @crawl(minutes, per_km: 0.1, hill: size)
-      5 => {
-        @drive(minutes, hill: tilt)
-        @drive(minutes)  // Fast slopes make up less than half of the open road.
-      }
-      6 => @park(minutes, tilt)
-      else => @leaning_stop(-tilt)
-    }
-
-    @drive(15)
-  }
-
-  truth
-}
-
-// Returns a drive around a siphoning or a lean, and the events that it should give.
-fn drawn_drive(seed: u32, is_siphoned: Bool) -> (Office, List<(Kind, Liters)>) {
-  var rng = random.new(seed), desk = on_road()
-  var truth = desk.wander(edit rng)
-  (liters, tilt) = (draw(edit rng, 30, 80), draw(edit rng, -15, 15))
-  if is_siphoned {
-    desk.siphoning_stop(liters, tilt)
-    truth.push((:drop, -liters))
-  } else {
-    desk.leaning_stop(-liters, tilt)
-  }
-
-  desk.crawl(15)
-  truth.append(desk.wander(edit rng))
-  (desk, truth)
-}
-
-// The seeds below 3,000 whose siphoning is missed or made smaller, and how much of it is reported.
-// The first three are small ones just before a gap, which takes off so much that the rest is
-// forgiven.
-const known_misses: List<(u32, Liters)> = [
-  (1031, 0),
-  (1416, 0),
-  (2601, 0),
-  (2743, 0),
-  (2751, -60.48),
-  (2895, -23.93),
-]
-
 test "wherever the truck drives, a siphoning is a drop at its stop and a lean is nothing" {
   set_time_limit(120s)
   is_siphoned = each(true, false)
   first = 100 * each(0..30)
   for seed in first..first + 100 {
+    if is_siphoned and known_wrong.missed_siphonings.any(miss => miss.0 == seed) { continue }
     (drawn, truth) = drawn_drive(u32(seed), is_siphoned)
     var desk = copy drawn
-    if is_siphoned and known_misses.first_where(miss => miss.0 == seed) is some(miss) {
-      desk.drive()
-      expect changes.total(desk.posted(), :drop) == miss.1
-    } else {
-      desk.ends_with(truth)
-    }
+    desk.ends_with(truth)
   }
 }
 
@@ -187,40 +76,24 @@ test "these drawn drives once blamed a lean or a slope" {
   desk.ends_with(truth)
 }
 
-// README.md gives these two as limits that go against the driver.
-test "a lean that ends in a gap, in which too much fuel goes, can't be told from a siphoning" {
-  var desk = on_road()
-  desk.leaning_stop()
-  desk.go_silent(change: -60)
-  desk.drive()
-  expect desk.posted().map(change => change.kind()) == [:drop, :unobserved]
-}
-
-test "a small siphoning on a slope can be put down to the lean at the stop before it" {
-  (drawn, _) = drawn_drive(11949, is_siphoned: true)
-  var desk = copy drawn
-  desk.drive()
-  expect desk.posted() is [change] and change.after.to < desk.siphonings[0].from
-}
-
 test "the engine's allowance doesn't hide a siphoning, however long or steep the slow road" {
   var desk = on_road()
   liters: Liters = each(20, 60)
-  desk.siphoning_stop(liters)
+  desk.stop_to_siphon(liters)
   desk.crawl(200, per_km: each(0.4, 1.2), hill: each(0, -45))
   desk.ends_with([(:drop, -liters)])
 }
 
 test "a long coast downhill doesn't hide a siphoning" {
   var desk = on_road()
-  desk.siphoning_stop()
+  desk.stop_to_siphon()
   desk.crawl(per_km: 0.1)
   desk.ends_with([(:drop, -60)])
 }
 
 test "a descent doesn't forgive a siphoning, even if it's 90 km long" {
   var desk = on_road()
-  desk.siphoning_stop()
+  desk.stop_to_siphon()
   (minutes, tilt): (Int, Liters) = each((10, 45), (45, 45), (10, 80), (90, 60))
   desk.drive(minutes, hill: tilt)
   desk.crawl()
@@ -229,7 +102,7 @@ test "a descent doesn't forgive a siphoning, even if it's 90 km long" {
 
 test "a rise that went away before a gap doesn't forgive a siphoning" {
   var desk = on_road()
-  desk.siphoning_stop()
+  desk.stop_to_siphon()
   desk.drive(30, hill: 60)
   desk.crawl()
   change: Liters = each(0, -40)
@@ -239,7 +112,7 @@ test "a rise that went away before a gap doesn't forgive a siphoning" {
 
 test "a rise at a stop doesn't forgive a siphoning if it goes away" {
   var desk = on_road()
-  desk.siphoning_stop()
+  desk.stop_to_siphon()
   desk.drive(each(0, 20))
   desk.park(each(0, 20))
   desk.park(20, tilt: 60)
@@ -251,7 +124,7 @@ test "a rise at a stop doesn't forgive a siphoning if it goes away" {
 test "a refill doesn't forgive a siphoning, even on a slope or at a slow pump" {
   var desk = on_road()
   tilt: Liters = each(0, 45)
-  desk.siphoning_stop()
+  desk.stop_to_siphon()
   desk.drive(20)
   desk.drive(10, hill: tilt)
   desk.park(10, tilt)
@@ -263,22 +136,22 @@ test "a refill doesn't forgive a siphoning, even on a slope or at a slow pump" {
 test "fuel that went in earlier doesn't make up for a siphoning" {
   var desk = on_road()
   kind: Kind = each(:refill, :unobserved)
-  if kind is :refill { desk.filling_stop(60) } else { desk.go_silent(change: 60) }
+  if kind is :refill { desk.stop_to_fill(60, minutes: 5) } else { desk.go_silent(change: 60) }
   desk.drive(20)
-  desk.siphoning_stop()
+  desk.stop_to_siphon()
   desk.ends_with([(kind, 60), (:drop, -60)])
 }
 
 test "leaving a sloping stop isn't fuel coming back" {
   var desk = on_road()
-  desk.siphoning_stop(tilt: each(-60, 60))
+  desk.stop_to_siphon(tilt: each(-60, 60))
   desk.crawl()
   desk.ends_with([(:drop, -60)])
 }
 
 test "a fall is forgiven only as far as it comes back" {
   var desk = on_road()
-  desk.siphoning_stop()
+  desk.stop_to_siphon()
   desk.park(20, tilt: -40)
   desk.crawl(per_km: each(0.4, 1))
   desk.ends_with([(:drop, -60)])
@@ -286,18 +159,18 @@ test "a fall is forgiven only as far as it comes back" {
 
 test "a lean doesn't take the place of a siphoning at another stop" {
   var desk = on_road()
-  desk.leaning_stop()
+  desk.stop_to_lean()
   desk.crawl(20)
-  desk.siphoning_stop()
+  desk.stop_to_siphon()
   desk.crawl(20)
-  desk.leaning_stop()
+  desk.stop_to_lean()
   desk.crawl()
   desk.ends_with([(:drop, -60)])
 }
 
 test "a lean is no drop, however slowly it ends" {
   var desk = on_road()
-  desk.leaning_stop()
+  desk.stop_to_lean()
   if each(true, false) {
     desk.drive(90, hill: -60)
   } else {
@@ -311,16 +184,16 @@ test "a lean is no drop, however slowly it ends" {
 
 test "a lean that ends at the pump isn't part of the refill" {
   var desk = on_road()
-  desk.leaning_stop()
+  desk.stop_to_lean()
   desk.park(each(0, 20), tilt: -30)
-  desk.filling_stop(150)
+  desk.stop_to_fill(150, minutes: 5)
   desk.ends_with([(:refill, 150)])
 }
 
 test "a pause at the pump doesn't split a refill" {
   var desk = on_road()
-  desk.filling_stop(80)
-  desk.filling_stop(80)
+  desk.stop_to_fill(80, minutes: 5)
+  desk.stop_to_fill(80, minutes: 5)
   desk.ends_with([(:refill, 160)])
 }
 
@@ -334,7 +207,7 @@ test "the end of a slope that the truck stopped on is no drop" {
 
 test "a lean is no drop if it ends in a gap, or fuel goes in a gap after it has ended" {
   var desk = on_road()
-  desk.leaning_stop()
+  desk.stop_to_lean()
   desk.crawl(each(0, 30), hill: -60)
   is_back = each(true, false)
   if is_back { desk.crawl(15) }
@@ -345,7 +218,7 @@ test "a lean is no drop if it ends in a gap, or fuel goes in a gap after it has 
 
 test "a lean that has been over for 50 km doesn't come back in a climb that ends in a gap" {
   var desk = on_road()
-  desk.leaning_stop()
+  desk.stop_to_lean()
   desk.drive(60)
   desk.crawl(20, hill: -45)
   desk.go_silent(change: -45)
@@ -355,7 +228,7 @@ test "a lean that has been over for 50 km doesn't come back in a climb that ends
 test "leans that come too often to wait out leave no events behind" {
   var desk = on_road()
   for _ in 0..60 {
-    desk.leaning_stop()
+    desk.stop_to_lean()
     desk.drive(12)
   }
 
@@ -364,7 +237,7 @@ test "leans that come too often to wait out leave no events behind" {
 
 test "the cleaned level is right again as soon as a lean is over on open road" {
   var desk = on_road()
-  desk.leaning_stop()
+  desk.stop_to_lean()
   desk.drive(10)
   desk.park(each(0, 10))
   expect (desk.auditor().cleaned - desk.fuel[0]).abs() <= 2
@@ -372,7 +245,7 @@ test "the cleaned level is right again as soon as a lean is over on open road" {
 
 test "a lean that's over doesn't come back if the truck leans again at the pump" {
   var desk = on_road()
-  desk.leaning_stop()
+  desk.stop_to_lean()
   desk.drive(30)
   desk.park(10)
   desk.pump(130, 5)
@@ -385,25 +258,25 @@ test "a lean that raised the level earlier doesn't make a drop of one that lower
   var desk = on_road()
   desk.go_silent()
   desk.drive(15)
-  desk.leaning_stop(50)
+  desk.stop_to_lean(50)
   desk.drive(15)
-  desk.leaning_stop(tilt: 15)
+  desk.stop_to_lean(tilt: 15)
   desk.crawl(15)
   desk.ends_with([(:unobserved, 0)])
 }
 
 test "a siphoning on a slope isn't blamed on the lean at the stop before it" {
   var desk = on_road()
-  desk.leaning_stop(-40)
+  desk.stop_to_lean(-40)
   desk.drive(15)
-  desk.siphoning_stop(30, tilt: -20)
+  desk.stop_to_siphon(30, tilt: -20)
   desk.crawl(15)
   desk.ends_with([(:drop, -30)])
 }
 
 test "a descent that has ended doesn't help to forgive a small siphoning" {
   var desk = on_road()
-  desk.siphoning_stop(22)
+  desk.stop_to_siphon(22)
   desk.drive(30, hill: 45)
   desk.ends_with([(:drop, -22)])
 }
@@ -422,7 +295,7 @@ test "a lean that raises the level isn't a refill that a gap has to make up for"
   var desk = on_road()
   desk.go_silent()
   desk.drive(15)
-  desk.leaning_stop(60)
+  desk.stop_to_lean(60)
   desk.ends_with([(:unobserved, 0)])
 }
 
@@ -460,36 +333,24 @@ test "a hill gives no event, even with no level road between the climb and the d
 
 test "a lean that swings the other way before it ends is no drop" {
   var desk = on_road()
-  desk.filling_stop(100)
-  desk.leaning_stop(-30)
+  desk.stop_to_fill(100, minutes: 5)
+  desk.stop_to_lean(-30)
   desk.park(20, tilt: 40)
   desk.ends_with([(:refill, 100)])
 }
 
 test "however a truck leans at a stop, there's no drop if the fuel is all there on level ground" {
   set_time_limit(120s)
-  seed = each(0..500)
-  var rng = random.new(u32(seed)), desk = on_road(), truth = List<(Kind, Liters)>()
-  if rng.below(2) == 0 {
-    desk.filling_stop(100)
-    truth.push((:refill, 100))
-  }
-
-  desk.drive(15)
-  desk.park(20)
-  leans = each(2..=5)
-  for _ in 0..leans { desk.park(10 + rng.below(30), tilt: draw(edit rng, -60, 60)) }
-
-  if (seed, leans) != (174, 2) { return desk.ends_with(truth) }
-
-  // This one is still wrong. It first rises by just the noise, which is too little to be spotted.
-  desk.drive()
-  expect desk.posted().map(change => change.liters) == [100, -16]
+  (seed, leans) = (u32(each(0..500)), each(2..=5))
+  if (seed, leans) == known_wrong.blamed_swing { return }
+  (drawn, truth) = drive_with_swings(seed, leans)
+  var desk = copy drawn
+  desk.ends_with(truth)
 }
 
 test "a refill isn't lost in the hard climb after it" {
   var desk = on_road()
-  desk.filling_stop(60)
+  desk.stop_to_fill(60, minutes: 5)
   desk.crawl(200, per_km: 1)
   desk.ends_with([(:refill, 60)])
 }
@@ -497,7 +358,7 @@ test "a refill isn't lost in the hard climb after it" {
 test "however hard the engine works after a stop, a refill there is reported and a lean isn't" {
   var rng = random.new(u32(each(0..300))), desk = on_road()
   (liters, is_refill) = (draw(edit rng, 30, 100), each(true, false))
-  if is_refill { desk.filling_stop(liters) } else { desk.leaning_stop(liters) }
+  if is_refill { desk.stop_to_fill(liters, minutes: 5) } else { desk.stop_to_lean(liters) }
 
   per_km = Liters.units(40 + rng.below(71))
   desk.crawl(30 + rng.below(270), per_km, hill: draw(edit rng, 30, 60) * -rng.below(2))
@@ -506,50 +367,24 @@ test "however hard the engine works after a stop, a refill there is reported and
 
 test "a lean that was over on marked level ground doesn't come back after a climb" {
   var desk = on_road()
-  desk.leaning_stop(-45)
+  desk.stop_to_lean(-45)
   desk.crawl(10)
   desk.park_on_level_ground(7)
   desk.ease_uphill(150, per_km: 1, hill: -45)
   desk.ends_with([])
 }
 
-// Returns a drive with a lean, a short marked stop and a climb, and the events that it should give.
-fn drive_past_weighbridge(seed: u32) -> (Office, List<(Kind, Liters)>) {
-  var rng = random.new(seed), desk = on_road(), truth = List<(Kind, Liters)>()
-  if rng.below(2) == 0 {
-    desk.siphoning_stop()
-    desk.crawl(10)
-    truth.push((:drop, -60))
-  }
-
-  desk.leaning_stop(-draw(edit rng, 30, 80))
-  desk.crawl(10)
-  desk.park_on_level_ground(4 + rng.below(6))
-
-  per_km = Liters.units(40 + rng.below(71))
-  desk.ease_uphill(30 + rng.below(150), per_km, hill: draw(edit rng, -60, 0))
-  if rng.below(2) == 0 {
-    desk.go_silent(change: -40)
-    truth.push((:unobserved, -40))
-  }
-
-  (desk, truth)
-}
-
 test "one marked level that shows a lean to be over settles it, whatever comes next" {
-  seed = each(0..300)
-  (drawn, truth) = drive_past_weighbridge(u32(seed))
+  seed = u32(each(0..300))
+  if known_wrong.missed_at_weighbridge.has(seed) { return }
+  (drawn, truth) = drive_past_weighbridge(seed)
   var desk = copy drawn
-  if seed is not 13 | 242 { return desk.ends_with(truth) }
-
-  // These miss their siphoning, since a gentle climb that flattens out looks like a lean fading.
-  desk.drive()
-  expect desk.posted().all(change => change.kind() is :unobserved)
+  desk.ends_with(truth)
 }
 
 test "the start of a refill at a marked pump isn't a siphoning coming back" {
   var desk = on_road()
-  desk.siphoning_stop()
+  desk.stop_to_siphon()
   desk.crawl(20)
   desk.marks = :by_tilt
   desk.park(5)
@@ -561,7 +396,7 @@ test "the start of a refill at a marked pump isn't a siphoning coming back" {
 test "a large refill never forgives a siphoning, whatever its pace and its marks" {
   var rng = random.new(u32(each(0..200))), desk = on_road()
   (taken, added) = (draw(edit rng, 30, 80), draw(edit rng, 130, 190))
-  desk.siphoning_stop(taken)
+  desk.stop_to_siphon(taken)
   desk.crawl(10 + rng.below(100))
   desk.marks = each(:by_tilt, :unmarked)
   desk.park(4 + rng.below(10))
@@ -573,7 +408,7 @@ test "a large refill never forgives a siphoning, whatever its pace and its marks
 test "a siphoning isn't hidden by what a thrifty engine saved before it" {
   var desk = on_road()
   desk.crawl(900, per_km: 0.31)
-  desk.siphoning_stop(40)
+  desk.stop_to_siphon(40)
   desk.ends_with([(:drop, -40)])
 }
 
@@ -581,13 +416,13 @@ test "a siphoning is reported, whatever the engine burned on the way to it" {
   var rng = random.new(u32(each(0..300))), desk = on_road()
   liters = draw(edit rng, 30, 60)
   desk.crawl(300 + rng.below(700), per_km: Liters.units(30 + rng.below(21)))
-  desk.siphoning_stop(liters)
+  desk.stop_to_siphon(liters)
   desk.ends_with([(:drop, -liters)])
 }
 
 test "a lean that swings down, up and down again is no drop" {
   var desk = on_road()
-  desk.leaning_stop(-24)
+  desk.stop_to_lean(-24)
   desk.park(15, tilt: 35)
   desk.park(30, tilt: -43)
   desk.ends_with([])
@@ -595,7 +430,7 @@ test "a lean that swings down, up and down again is no drop" {
 
 test "a lean that ends in a gap is no drop, if the truck could have burned what went" {
   var desk = on_road(each(:unmarked, :by_tilt))
-  desk.leaning_stop()
+  desk.stop_to_lean()
   desk.drive(each(0, 20), speed: 25, hill: -60)
   desk.go_silent(100, change: -40)
   desk.ends_with([(:unobserved, -40)])
@@ -604,76 +439,35 @@ test "a lean that ends in a gap is no drop, if the truck could have burned what 
 test "a siphoning just before a gap loses what the truck could have burned there, and didn't" {
   var desk = on_road()
   (taken, change): (Liters, Liters) = each((100, 0), (60, -40))
-  desk.siphoning_stop(taken)
+  desk.stop_to_siphon(taken)
   desk.go_silent(100, change)
   desk.ends_with([(:drop, -60), (:unobserved, -40)])
 }
 
 test "a long gap takes nothing off a siphoning that open road or marked level ground has shown" {
   var desk = on_road(each(:unmarked, :by_tilt))
-  desk.siphoning_stop()
+  desk.stop_to_siphon()
   if desk.marks is :unmarked { desk.drive(30) }
   desk.go_silent(240)
   desk.ends_with([(:drop, -60), (:unobserved, 0)])
 }
 
-type LeanEnd = at_its_stop | before_gap | in_gap | on_later_road | at_later_stop
-
-// Returns an honest drive whose lean is followed by gaps, and the events that it should give.
-fn drive_into_gaps(seed: u32, ending: LeanEnd) -> (Office, List<(Kind, Liters)>) {
-  var rng = random.new(seed), desk = on_road(), truth = List<(Kind, Liters)>()
-  if rng.below(2) == 0 {
-    liters = draw(edit rng, 30, 90)
-    desk.filling_stop(liters)
-    desk.drive(15)
-    truth.push((:refill, liters))
-  }
-
-  if rng.below(2) == 0 {
-    desk.leaning_stop(-draw(edit rng, 30, 80))
-    desk.drive(15, speed: if rng.below(2) == 0 { 30 } else { 60 })
-  }
-
-  tilt = -draw(edit rng, 30, 80)
-  desk.leaning_stop(liters: tilt)
-  if ending is :at_its_stop { desk.park(15, tilt: 0) }
-  desk.crawl(15 * rng.below(3), hill: if ending is :at_its_stop | :before_gap { 0 } else { tilt })
-  for index in 0..1 + rng.below(3) {
-    minutes = 15 + rng.below(150)
-    burned = draw(edit rng, 0, minutes * 2 / 5)
-    desk.go_silent(minutes, change: -burned)
-    truth.push((:unobserved, -burned))
-    if index == 0 and ending is :on_later_road { desk.crawl(15, hill: tilt) }
-    if index == 0 and ending is :at_later_stop {
-      desk.park(15, tilt)
-      desk.park(15, tilt: 0)
-    }
-
-    desk.drive(15, speed: if rng.below(2) == 0 { 30 } else { 60 })
-  }
-
-  (desk, truth)
-}
-
-test "wherever a lean ends around a gap, it's no drop if the truck could have burned the rest" {
+// known_wrong.tests has the lean that ends at a later stop.
+test "wherever a lean ends before the next stop, it's no drop if the gaps could have burned the rest" {
   set_time_limit(120s)
-  ending = each(LeanEnd.all)
+  ending: LeanEnd = each(:at_its_stop, :before_gap, :in_gap, :on_later_road)
   (drawn, truth) = drive_into_gaps(u32(each(0..400)), ending)
   var desk = copy drawn
-  if ending is not :at_later_stop { return desk.ends_with(truth) }
-
-  // If the gaps alone can explain the fall, the rise at the later stop reads like a refill.
-  desk.drive()
-  expect desk.posted().all(change => change.kind() is :unobserved | :refill)
+  desk.ends_with(truth)
 }
 
 test "a rise that comes next after a gap is the end of a lean, unless the gap has explained that" {
   var desk = on_road()
   is_still_leaning = each(true, false)
-  desk.leaning_stop()
+  desk.stop_to_lean()
   desk.go_silent(100, change: -40)
   desk.park(15, tilt: if is_still_leaning { -60 } else { 0 })
-  if is_still_leaning { desk.park(15, tilt: 0) } else { desk.filling_stop(60) }
+  if is_still_leaning { desk.park(15, tilt: 0) } else { desk.stop_to_fill(60, minutes: 5) }
   desk.ends_with(
     if is_still_leaning { [(:unobserved, -40)] } else { [(:unobserved, -40), (:refill, 60)] }
   )
@@ -693,7 +487,7 @@ test "however a truck swings at a stop, a lean that lowers the level and ends in
 
 test "a fast road that's marked as a slope doesn't show a fall to be real" {
   var desk = on_road(:by_tilt)
-  desk.leaning_stop()
+  desk.stop_to_lean()
   desk.drive(30, hill: -60)
   desk.go_silent(100, change: -40)
   desk.ends_with([(:unobserved, -40)])
@@ -701,7 +495,7 @@ test "a fast road that's marked as a slope doesn't show a fall to be real" {
 
 test "gaps count by their silence alone, and add up even with no level between them" {
   var desk = on_road()
-  desk.siphoning_stop(100)
+  desk.stop_to_siphon(100)
   for _ in 0..2 {
     for _ in 0..20 {
       desk.park(2)
@@ -782,7 +576,7 @@ test "a gap's liters come off the falls that are still in doubt, once, and off n
 test "a siphoning is measured while the GPS drifts" {
   var desk = on_road()
   desk.drift = each(4, 10)
-  desk.siphoning_stop()
+  desk.stop_to_siphon()
   desk.crawl()
   desk.ends_with([(:drop, -60)])
   expect (desk.auditor().books.consumption - 166).abs() <= 12
@@ -791,7 +585,7 @@ test "a siphoning is measured while the GPS drifts" {
 test "a level settles in a marked yard while the GPS drifts" {
   var desk = on_road(:by_tilt)
   desk.drift = 4
-  desk.siphoning_stop()
+  desk.stop_to_siphon()
   expect desk.posted() is [change] and change.kind() is :drop and (change.liters + 60).abs() <= 12
   expect desk.auditor().latest_level().liters == 368
 }
@@ -806,7 +600,7 @@ test "the end of a marked slope at a truck's first stop is an adjustment" {
 
 test "a siphoning at a truck's first stop is a drop, on unmarked or level ground" {
   var desk = new_truck(each(:unmarked, :by_tilt))
-  desk.siphoning_stop()
+  desk.stop_to_siphon()
   desk.ends_with([(:drop, -60)])
 }
 
