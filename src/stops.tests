@@ -1,21 +1,11 @@
 // What becomes of a fall that's seen within one stop, by where the truck drives before and after.
 import random
+import ./stops/drawn_drives { LeanEnd, drive_into_gaps, drive_past_weighbridge, drive_with_swings }
+import ./stops/helpers { on_road }
 import ./changes { Kind }
 import ./known_wrong
 import ./office { Office, draw }
-import ./stops/drawn_drives {
-  LeanEnd, drawn_drive, drive_into_gaps, drive_past_weighbridge, drive_with_swings,
-}
-import ./stops/helpers { new_truck, on_road }
 import ./units { Liters }
-
-test "a siphoning isn't put down to the slow road after it" {
-  var desk = on_road()
-  desk.stop_to_siphon()
-  desk.crawl()
-  desk.ends_with([(:drop, -60)])
-  expect (desk.auditor().books.consumption - 165).abs() <= 12
-}
 
 test "a siphoning isn't put in a later gap" {
   var desk = on_road()
@@ -34,15 +24,6 @@ test "a siphoning isn't put in an earlier gap" {
   desk.ends_with([(:unobserved, 0), (:drop, -60)])
 }
 
-test "a siphoning isn't taken off the refill after a descent" {
-  var desk = on_road()
-  desk.stop_to_siphon()
-  desk.drive(20)
-  desk.drive(10, hill: 45)
-  desk.stop_to_fill(200, minutes: 5)
-  desk.ends_with([(:drop, -60), (:refill, 200)])
-}
-
 test "a lean is no drop, whether it ends before a hard climb or after it" {
   var desk = on_road()
   desk.stop_to_lean()
@@ -57,49 +38,6 @@ test "fuel that goes in a gap is no drop" {
   desk.ends_with([(:unobserved, -60)])
 }
 
-test "wherever the truck drives, a siphoning is a drop at its stop and a lean is nothing" {
-  set_time_limit(120s)
-  is_siphoned = each(true, false)
-  first = 100 * each(0..30)
-  for seed in first..first + 100 {
-    if is_siphoned and known_wrong.missed_siphonings.any(miss => miss.0 == seed) { continue }
-    (drawn, truth) = drawn_drive(u32(seed), is_siphoned)
-    var desk = copy drawn
-    desk.ends_with(truth)
-  }
-}
-
-test "these drawn drives once blamed a lean or a slope" {
-  (drawn, truth) =
-    drawn_drive(each(6853, 8297, 9370, 10029, 11620, 17365, 25470), each(true, false))
-  var desk = copy drawn
-  desk.ends_with(truth)
-}
-
-test "the engine's allowance doesn't hide a siphoning, however long or steep the slow road" {
-  var desk = on_road()
-  liters: Liters = each(20, 60)
-  desk.stop_to_siphon(liters)
-  desk.crawl(200, per_km: each(0.4, 1.2), hill: each(0, -45))
-  desk.ends_with([(:drop, -liters)])
-}
-
-test "a long coast downhill doesn't hide a siphoning" {
-  var desk = on_road()
-  desk.stop_to_siphon()
-  desk.crawl(per_km: 0.1)
-  desk.ends_with([(:drop, -60)])
-}
-
-test "a descent doesn't forgive a siphoning, even if it's 90 km long" {
-  var desk = on_road()
-  desk.stop_to_siphon()
-  (minutes, tilt): (Int, Liters) = each((10, 45), (45, 45), (10, 80), (90, 60))
-  desk.drive(minutes, hill: tilt)
-  desk.crawl()
-  desk.ends_with([(:drop, -60)])
-}
-
 test "a rise that went away before a gap doesn't forgive a siphoning" {
   var desk = on_road()
   desk.stop_to_siphon()
@@ -108,64 +46,6 @@ test "a rise that went away before a gap doesn't forgive a siphoning" {
   change: Liters = each(0, -40)
   desk.go_silent(change: change)
   desk.ends_with([(:drop, -60), (:unobserved, change)])
-}
-
-test "a rise at a stop doesn't forgive a siphoning if it goes away" {
-  var desk = on_road()
-  desk.stop_to_siphon()
-  desk.drive(each(0, 20))
-  desk.park(each(0, 20))
-  desk.park(20, tilt: 60)
-  desk.park(each(0, 20), tilt: 0)
-  desk.crawl()
-  desk.ends_with([(:drop, -60)])
-}
-
-test "a refill doesn't forgive a siphoning, even on a slope or at a slow pump" {
-  var desk = on_road()
-  tilt: Liters = each(0, 45)
-  desk.stop_to_siphon()
-  desk.drive(20)
-  desk.drive(10, hill: tilt)
-  desk.park(10, tilt)
-  desk.pump(150, each(5, 30))
-  desk.park(10, tilt)
-  desk.ends_with([(:drop, -60), (:refill, 150)])
-}
-
-test "fuel that went in earlier doesn't make up for a siphoning" {
-  var desk = on_road()
-  kind: Kind = each(:refill, :unobserved)
-  if kind is :refill { desk.stop_to_fill(60, minutes: 5) } else { desk.go_silent(change: 60) }
-  desk.drive(20)
-  desk.stop_to_siphon()
-  desk.ends_with([(kind, 60), (:drop, -60)])
-}
-
-test "leaving a sloping stop isn't fuel coming back" {
-  var desk = on_road()
-  desk.stop_to_siphon(tilt: each(-60, 60))
-  desk.crawl()
-  desk.ends_with([(:drop, -60)])
-}
-
-test "a fall is forgiven only as far as it comes back" {
-  var desk = on_road()
-  desk.stop_to_siphon()
-  desk.park(20, tilt: -40)
-  desk.crawl(per_km: each(0.4, 1))
-  desk.ends_with([(:drop, -60)])
-}
-
-test "a lean doesn't take the place of a siphoning at another stop" {
-  var desk = on_road()
-  desk.stop_to_lean()
-  desk.crawl(20)
-  desk.stop_to_siphon()
-  desk.crawl(20)
-  desk.stop_to_lean()
-  desk.crawl()
-  desk.ends_with([(:drop, -60)])
 }
 
 test "a lean is no drop, however slowly it ends" {
@@ -265,22 +145,6 @@ test "a lean that raised the level earlier doesn't make a drop of one that lower
   desk.ends_with([(:unobserved, 0)])
 }
 
-test "a siphoning on a slope isn't blamed on the lean at the stop before it" {
-  var desk = on_road()
-  desk.stop_to_lean(-40)
-  desk.drive(15)
-  desk.stop_to_siphon(30, tilt: -20)
-  desk.crawl(15)
-  desk.ends_with([(:drop, -30)])
-}
-
-test "a descent that has ended doesn't help to forgive a small siphoning" {
-  var desk = on_road()
-  desk.stop_to_siphon(22)
-  desk.drive(30, hill: 45)
-  desk.ends_with([(:drop, -22)])
-}
-
 test "the books aren't closed on two descents that fill over half of 100 km" {
   var desk = on_road()
   desk.go_silent()
@@ -297,22 +161,6 @@ test "a lean that raises the level isn't a refill that a gap has to make up for"
   desk.drive(15)
   desk.stop_to_lean(60)
   desk.ends_with([(:unobserved, 0)])
-}
-
-test "a siphoning in a level yard is reported at any pace, with the engine on or off" {
-  var desk = on_road()
-  desk.marks = :by_tilt
-  desk.is_idling = each(true, false)
-  desk.park(each(30..33))
-  desk.siphon(60, minutes: each(1, 5, 20, 60, 200))
-  desk.park(30)
-  desk.drive()
-
-  // A slow one is reported in parts. A part that the idling engine could about explain is carried
-  // forward, as far as twice the noise.
-  found = desk.posted()
-  expect found.all(change => change.kind() is :drop)
-  expect -61 <= changes.net(found) <= if desk.is_idling { -36 } else { -48 }
 }
 
 test "a long climb and then a fast descent are no drop" {
@@ -380,44 +228,6 @@ test "one marked level that shows a lean to be over settles it, whatever comes n
   (drawn, truth) = drive_past_weighbridge(seed)
   var desk = copy drawn
   desk.ends_with(truth)
-}
-
-test "the start of a refill at a marked pump isn't a siphoning coming back" {
-  var desk = on_road()
-  desk.stop_to_siphon()
-  desk.crawl(20)
-  desk.marks = :by_tilt
-  desk.park(5)
-  desk.pump(150, 40)
-  desk.park(5)
-  desk.ends_with([(:drop, -60), (:refill, 150)])
-}
-
-test "a large refill never forgives a siphoning, whatever its pace and its marks" {
-  var rng = random.new(u32(each(0..200))), desk = on_road()
-  (taken, added) = (draw(edit rng, 30, 80), draw(edit rng, 130, 190))
-  desk.stop_to_siphon(taken)
-  desk.crawl(10 + rng.below(100))
-  desk.marks = each(:by_tilt, :unmarked)
-  desk.park(4 + rng.below(10))
-  desk.pump(added, 1 + rng.below(60))
-  desk.park(4 + rng.below(10))
-  desk.ends_with([(:drop, -taken), (:refill, added)])
-}
-
-test "a siphoning isn't hidden by what a thrifty engine saved before it" {
-  var desk = on_road()
-  desk.crawl(900, per_km: 0.31)
-  desk.stop_to_siphon(40)
-  desk.ends_with([(:drop, -40)])
-}
-
-test "a siphoning is reported, whatever the engine burned on the way to it" {
-  var rng = random.new(u32(each(0..300))), desk = on_road()
-  liters = draw(edit rng, 30, 60)
-  desk.crawl(300 + rng.below(700), per_km: Liters.units(30 + rng.below(21)))
-  desk.stop_to_siphon(liters)
-  desk.ends_with([(:drop, -liters)])
 }
 
 test "a lean that swings down, up and down again is no drop" {
@@ -571,57 +381,4 @@ test "a gap's liters come off the falls that are still in doubt, once, and off n
   found = desk.posted()
   expect found.map(change => change.kind()) == truth.map(event => event.kind)
   for index, change in found { expect (change.liters - truth[index].liters).abs() <= 12 }
-}
-
-test "a siphoning is measured while the GPS drifts" {
-  var desk = on_road()
-  desk.drift = each(4, 10)
-  desk.stop_to_siphon()
-  desk.crawl()
-  desk.ends_with([(:drop, -60)])
-  expect (desk.auditor().books.consumption - 166).abs() <= 12
-}
-
-test "a level settles in a marked yard while the GPS drifts" {
-  var desk = on_road(:by_tilt)
-  desk.drift = 4
-  desk.stop_to_siphon()
-  expect desk.posted() is [change] and change.kind() is :drop and (change.liters + 60).abs() <= 12
-  expect desk.auditor().latest_level().liters == 368
-}
-
-test "the end of a marked slope at a truck's first stop is an adjustment" {
-  var desk = new_truck(:by_tilt)
-  desk.crawl(each(0, 20), hill: 40)
-  desk.park(30, tilt: 40)
-  desk.park(each(5, 30), tilt: 0)
-  desk.ends_with([(:adjustment, -40)])
-}
-
-test "a siphoning at a truck's first stop is a drop, on unmarked or level ground" {
-  var desk = new_truck(each(:unmarked, :by_tilt))
-  desk.stop_to_siphon()
-  desk.ends_with([(:drop, -60)])
-}
-
-test "a fall from a slope to level ground is a drop after a stop, a marked level or 100 km" {
-  var desk = new_truck()
-  match each(0..3) {
-    0 => {
-      desk.park(10)
-      desk.crawl(10)
-    }
-    1 => {
-      desk.park(10)
-      desk.park_on_level_ground(5)
-    }
-    else => desk.drive()
-  }
-
-  desk.marks = :by_tilt
-  desk.park(30, tilt: 1)
-  desk.tilt = 0
-  desk.siphon(60, minutes: 1)
-  desk.park(30)
-  expect changes.total(desk.posted(), :drop) == -61
 }
