@@ -8,17 +8,6 @@ fn on_road() -> Office {
   desk
 }
 
-// The named fields of each line in the reply.
-fn Office.fields(edit self, request: Str, names: [Str]) -> List<Text> {
-  @ask(request).map(line => names.map(name => field(line, name)).join(" "))
-}
-
-// Ends the trip, and returns the kind and the liters of each event.
-fn Office.final_events(edit self) -> List<Text> {
-  @drive(300)
-  @fields("EVENTS T", ["kind", "liters"])
-}
-
 test "a spare tank that isn't linked has its own books, and a noise of 5 liters" {
   var desk = Office()
   desk.tell("TANK T spare 0:0 10000:100")

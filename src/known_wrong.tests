@@ -2,14 +2,50 @@
 // the server says today, so it fails when that changes. If the new answer is right, move the case
 // to the tests of its kind, and take the limit out of README.md.
 import ./changes
-import ./office { Office }
+import ./office { Marks, Office }
 import ./stops/drawn_drives {
   drawn_drive, drive_into_gaps, drive_past_weighbridge, drive_with_swings,
 }
 import ./stops/helpers { on_road }
 import ./units { Liters }
 
+// Open road, and then the first 10 minutes of a stop, with every reading sent as a request.
+fn stopped(marks: Marks = :unmarked) -> Office {
+  var desk = Office()
+  desk.marks = marks
+  desk.drive()
+  desk.park(10)
+  desk
+}
+
 // These blame an honest driver.
+
+test "known wrong: in a level yard, a sensor that reads 0 for a quarter of an hour is a drop" {
+  var desk = stopped(:level)
+  desk.park(15, tilt: -desk.fuel[0])
+  desk.park(10, tilt: 0)
+  expect desk.final_events() == ["drop -328.00", "refill 328.00"]
+}
+
+test "known wrong: a heavy load is a drop" {
+  var desk = Office()
+  desk.drive()
+  desk.drive(240, per_km: 0.64)
+  expect desk.final_events() == ["drop -25.20"]
+}
+
+test "known wrong: a hill of a fill's size, soon after it, moves the refill and makes it short" {
+  var desk = stopped()
+  desk.park(20)
+  desk.buy(60, minutes: 10)
+  desk.park(40)
+  desk.drive(60)
+  desk.drive(12, hill: -60)
+  desk.drive(30)
+  desk.park(10)
+  expect desk.final_events() == ["refill 60.00"]
+  expect desk.fields("PURCHASES T", ["seen", "verdict"]) == ["0.00 short", "60.00 extra"]
+}
 
 test "known wrong: a lean that ends in a gap, in which too much fuel goes, is a drop" {
   var desk = on_road()
@@ -20,9 +56,7 @@ test "known wrong: a lean that ends in a gap, in which too much fuel goes, is a 
 }
 
 test "known wrong: a lean that's over for under five readings before a fill is a drop" {
-  var desk = Office()
-  desk.drive()
-  desk.park(10)
+  var desk = stopped()
   desk.lean(-50, minutes: 2)
   desk.park(10)
   desk.drive(3, speed: 20)
@@ -47,6 +81,48 @@ test "known wrong: a small siphoning on a slope is put down to the lean at the s
 }
 
 // These miss a loss.
+
+test "known wrong: a later lean that raises the level, and then a fill, hide a siphoning" {
+  var desk = stopped()
+  desk.siphon(60, minutes: 5)
+  desk.park(10)
+  desk.drive(40)
+  desk.park(10)
+  desk.lean(60, minutes: 2)
+  desk.park(10)
+  desk.drive(1, speed: 20)
+  desk.drive(40)
+  desk.park(10)
+  desk.buy(200, minutes: 10)
+  desk.park(1)
+  expect desk.final_events() == ["refill 150.06"]
+  expect desk.fields("PURCHASES T", ["verdict"]) == ["short"]
+}
+
+test "known wrong: a fill that about equals two siphonings hides them both" {
+  var desk = stopped()
+  for _ in 0..2 {
+    desk.siphon(75, minutes: 5)
+    desk.park(10)
+    desk.drive(40)
+    desk.park(10)
+  }
+
+  desk.buy(160, minutes: 10)
+  desk.park(10)
+  expect desk.final_events().is_empty()
+  expect desk.fields("PURCHASES T", ["verdict"]) == ["short"]
+}
+
+test "known wrong: long idling hides a siphoning" {
+  var desk = stopped()
+  (liters, hours): (Liters, Int) = each((20, 16), (30, 30))
+  desk.siphon(liters, minutes: 5)
+  desk.park(10)
+  desk.is_idling = true
+  desk.park(hours * 60)
+  expect desk.final_events().is_empty()
+}
 
 // The seeds below 3,000 whose siphoning is missed or made smaller, and how much of it is reported.
 // The first three are small ones just before a gap, which takes off so much that the rest is

@@ -261,6 +261,17 @@ pub fn Office.ends_with(edit self, expected: [(Kind, Liters)]) {
   for line in @ask("PURCHASES T") { expect field(line, "verdict") == "matched" }
 }
 
+// The named fields of each line in the reply.
+pub fn Office.fields(edit self, request: Str, names: [Str]) -> List<Text> {
+  @ask(request).map(line => names.map(name => field(line, name)).join(" "))
+}
+
+// Ends the trip on open road, and returns the kind and the liters of each event.
+pub fn Office.final_events(edit self) -> List<Text> {
+  @drive(@last_road)
+  @fields("EVENTS T", ["kind", "liters"])
+}
+
 // A time on 2026-09-21, from its hours and minutes.
 pub fn at(clock: Str) -> Text { "2026-09-21T{clock}:00Z" }
 
