@@ -263,7 +263,8 @@ test "however slow the road, a quick fill of a tenth of the capacity is a refill
 
   desk.drive(40, speed: 30)
 
-  // README.md says what a fill in one reading needs, since that can't be seen to go in.
+  // A fill in one reading can't be seen to go in, so after a hard climb it passes for the end of a
+  // slope.
   minutes = 1 + rng.below(5)
   is_seen = minutes > 1 or around is :siphoning
   desk.crawl_at_random(

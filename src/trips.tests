@@ -379,7 +379,7 @@ fn verdict_after_a_day(seed: u32, fill: Fill) -> Verdict {
   trip.verdict_on_fill(paid_at)
 }
 
-// README.md has this for 1,000 seeds. Of those, 106 and 709 were once short, with a gap pending.
+// Of the first 1,000 seeds, 106 and 709 were once short, with a gap pending.
 test "an honest purchase isn't short after a day parked, though its refill isn't posted" {
   set_time_limit(120s)
   (fill, expected) = each((Fill.small, Verdict.unclear), (Fill.large, Verdict.waiting))
