@@ -1,12 +1,6 @@
 // Whole trips whose answers are checked to the hundredth. Each begins and ends on open road.
-import ./office { Marks, Office, at, field }
+import ./office { Marks, Office, at, field, just_parked }
 import ./units { Liters }
-
-fn on_road() -> Office {
-  var desk = Office()
-  desk.drive()
-  desk
-}
 
 test "a spare tank that isn't linked has its own books, and a noise of 5 liters" {
   var desk = Office()
@@ -25,7 +19,8 @@ test "a spare tank that isn't linked has its own books, and a noise of 5 liters"
 }
 
 test "a quick fill of under a tenth of the capacity is no event, and its purchase is unclear" {
-  var desk = on_road()
+  var desk = Office()
+  desk.drive()
   desk.drive(180, speed: 40)
   desk.buy(40, minutes: 3)
   expect desk.final_events().is_empty()
@@ -33,7 +28,8 @@ test "a quick fill of under a tenth of the capacity is no event, and its purchas
 }
 
 pub fn top_up_then_siphoning() -> Office {
-  var desk = on_road()
+  var desk = Office()
+  desk.drive()
   desk.drive(120, speed: 40)
   desk.buy(80, minutes: 3)
   desk.drive(30, speed: 40)
@@ -66,7 +62,8 @@ test "a sensor that reads 0 for 15 minutes is no event, or for 5 on marked level
 }
 
 test "ten hours of idling are consumption" {
-  var desk = on_road()
+  var desk = Office()
+  desk.drive()
   desk.is_idling = true
   desk.park(600)
   expect desk.final_events().is_empty()
@@ -74,7 +71,8 @@ test "ten hours of idling are consumption" {
 }
 
 test "a small leak on each side of a gap goes to the gap" {
-  var desk = on_road()
+  var desk = Office()
+  desk.drive()
   desk.read(30, 60, [-12 - 10])
   desk.go_silent(20, -8)
   desk.read(30, 60, [-12 - 10])
@@ -82,8 +80,7 @@ test "a small leak on each side of a gap goes to the gap" {
 }
 
 pub fn lean_then_fill() -> Office {
-  var desk = on_road()
-  desk.park(10)
+  var desk = just_parked(10)
   desk.lean(-50, minutes: 2)
   desk.park(10)
   desk.drive(5, speed: 20)
@@ -99,7 +96,8 @@ test "a fill just after a lean is measured from the readings between them" {
 }
 
 pub fn leak_on_road() -> Office {
-  var desk = on_road()
+  var desk = Office()
+  desk.drive()
   desk.read(180, 60, [-72 - 60])
   desk
 }

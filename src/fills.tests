@@ -2,17 +2,8 @@
 import random
 import ./changes { Kind }
 import ./lines
-import ./office { Marks, Office, at, draw, field, liters_in }
+import ./office { Marks, Office, at, draw, field, just_parked, liters_in }
 import ./units { Liters }
-
-// Open road, and then the first 10 minutes of a stop.
-fn stopped(marks: Marks = :unmarked) -> Office {
-  var desk = Office()
-  desk.marks = marks
-  desk.drive()
-  desk.park(10)
-  desk
-}
 
 fn Office.fill_at_next_pump(edit self, minutes_away: Int) {
   @drive(minutes_away, speed: 20)
@@ -23,7 +14,7 @@ fn Office.fill_at_next_pump(edit self, minutes_away: Int) {
 
 test "a lean that's over for seven readings before a fill is no drop, and no part of the refill" {
   (level, slope): (Marks, Marks) = each((:unmarked, :unmarked), (:level, :slope))
-  var desk = stopped(level)
+  var desk = just_parked(10, level)
   desk.marks = slope
   desk.lean(-50, minutes: 2)
   desk.park(10)
@@ -34,7 +25,7 @@ test "a lean that's over for seven readings before a fill is no drop, and no par
 }
 
 test "a siphoning in its place is still a drop" {
-  var desk = stopped()
+  var desk = just_parked(10)
   desk.siphon(50, minutes: 2)
   desk.park(10)
   desk.fill_at_next_pump(minutes_away: 5)
@@ -60,7 +51,7 @@ fn Office.approach(edit self, edit rng: random.Rng, way: Way, readings: Int) {
 
 test "however a truck gets from a fall to a fill, only fuel that didn't come back is a drop" {
   set_time_limit(120s)
-  var rng = random.new(u32(each(0..150))), desk = stopped(), truth = List<(Kind, Liters)>()
+  var rng = random.new(u32(each(0..150))), desk = just_parked(10), truth = List<(Kind, Liters)>()
   (taken, leaned) = (draw(edit rng, 30, 60) * each(0, 1), draw(edit rng, 30, 80) * rng.below(2))
   if taken > 0 { truth.push((:drop, -taken)) }
   desk.siphon(taken, minutes: 1)
@@ -80,7 +71,7 @@ test "however a truck gets from a fall to a fill, only fuel that didn't come bac
 }
 
 test "a slow fill doesn't forgive a siphoning on its way past the old level, though it jitters" {
-  var rng = random.new(u32(each(0..50))), desk = stopped()
+  var rng = random.new(u32(each(0..50))), desk = just_parked(10)
   desk.siphon(50, minutes: 2)
   desk.park(10)
   for _ in 0..120 {
@@ -95,7 +86,7 @@ test "a slow fill doesn't forgive a siphoning on its way past the old level, tho
 }
 
 test "nor does a descent that ends at the pump" {
-  var desk = stopped()
+  var desk = just_parked(10)
   desk.siphon(50, minutes: 2)
   desk.park(10)
   desk.drive(5, speed: 20, hill: 50)
@@ -105,7 +96,7 @@ test "nor does a descent that ends at the pump" {
 }
 
 fn filled_and_on_road() -> Office {
-  var desk = stopped()
+  var desk = just_parked(10)
   desk.buy(80, minutes: 10)
   desk.park(10)
   desk.drive(40)

@@ -2,26 +2,17 @@
 // the server says today, so it fails when that changes. If the new answer is right, move the case
 // to the tests of its kind, and take the limit out of README.md.
 import ./changes
-import ./office { Marks, Office }
+import ./office { Office, just_parked }
 import ./stops/drawn_drives {
   drawn_drive, drive_into_gaps, drive_past_weighbridge, drive_with_swings,
 }
 import ./stops/helpers { on_road }
 import ./units { Liters }
 
-// Open road, and then the first 10 minutes of a stop, with every reading sent as a request.
-fn stopped(marks: Marks = :unmarked) -> Office {
-  var desk = Office()
-  desk.marks = marks
-  desk.drive()
-  desk.park(10)
-  desk
-}
-
 // These blame an honest driver.
 
 test "known wrong: in a level yard, a sensor that reads 0 for a quarter of an hour is a drop" {
-  var desk = stopped(:level)
+  var desk = just_parked(10, :level)
   desk.park(15, tilt: -desk.fuel[0])
   desk.park(10, tilt: 0)
   expect desk.final_events() == ["drop -328.00", "refill 328.00"]
@@ -35,7 +26,7 @@ test "known wrong: a heavy load is a drop" {
 }
 
 test "known wrong: a hill of a fill's size, soon after it, moves the refill and makes it short" {
-  var desk = stopped()
+  var desk = just_parked(10)
   desk.park(20)
   desk.buy(60, minutes: 10)
   desk.park(40)
@@ -56,7 +47,7 @@ test "known wrong: a lean that ends in a gap, in which too much fuel goes, is a 
 }
 
 test "known wrong: a lean that's over for under five readings before a fill is a drop" {
-  var desk = stopped()
+  var desk = just_parked(10)
   desk.lean(-50, minutes: 2)
   desk.park(10)
   desk.drive(3, speed: 20)
@@ -83,7 +74,7 @@ test "known wrong: a small siphoning on a slope is put down to the lean at the s
 // These miss a loss.
 
 test "known wrong: a later lean that raises the level, and then a fill, hide a siphoning" {
-  var desk = stopped()
+  var desk = just_parked(10)
   desk.siphon(60, minutes: 5)
   desk.park(10)
   desk.drive(40)
@@ -100,7 +91,7 @@ test "known wrong: a later lean that raises the level, and then a fill, hide a s
 }
 
 test "known wrong: a fill that about equals two siphonings hides them both" {
-  var desk = stopped()
+  var desk = just_parked(10)
   for _ in 0..2 {
     desk.siphon(75, minutes: 5)
     desk.park(10)
@@ -115,7 +106,7 @@ test "known wrong: a fill that about equals two siphonings hides them both" {
 }
 
 test "known wrong: long idling hides a siphoning" {
-  var desk = stopped()
+  var desk = just_parked(10)
   (liters, hours): (Liters, Int) = each((20, 16), (30, 30))
   desk.siphon(liters, minutes: 5)
   desk.park(10)

@@ -1,6 +1,6 @@
 // Purchases from end to end, as the office sees them.
 import ./lines
-import ./office { Office, at, field }
+import ./office { Office, at, field, just_parked }
 import ./rejection { Rejection }
 import ./units { Liters }
 
@@ -203,14 +203,6 @@ test "no purchase is skipped, split or repeated between pages" {
   expect desk.all_pages("PURCHASES T").map(line => field(line, "receipts"))
     == List.filled_by(2_100, i => "A{i},B{i}")
   expect field(desk.ask("SPENDING T")[0], "paid") == "21000.00"
-}
-
-// Open road, and then a stop that isn't over.
-fn just_parked(minutes: Int) -> Office {
-  var desk = Office()
-  desk.drive()
-  desk.park(minutes)
-  desk
 }
 
 // Open road, and then parked until `clock` on the next day.

@@ -56,6 +56,15 @@ pub fn Office.new() -> Office {
   office
 }
 
+// Open road, and then the first `minutes` of a stop.
+pub fn just_parked(minutes: Int, marks: Marks = :unmarked) -> Office {
+  var desk = Office()
+  desk.marks = marks
+  desk.drive()
+  desk.park(minutes)
+  desk
+}
+
 // Returns the lines of the reply.
 pub fn Office.ask(edit self, request: Str) -> List<Text> {
   match protocol.parse(request) {
